@@ -1,0 +1,69 @@
+// A deal is one home changing hands. It's a sale to one household and a purchase to another.
+import json { Json }
+
+pub type Usd = Decimal(2)
+
+// A sum that someone enters. The limit keeps every total far from overflowing.
+pub type Amount = Usd where 0 <= it <= 10_000_000_000, "Enter from $0 to $10 billion."
+
+// Days are counted from January 1, 1970. These two are the ends of the years 2000 to 2199.
+pub const first_day = 10_957
+pub const last_day = 84_005
+
+pub type Day = Int where first_day <= it <= last_day
+pub type StayDays = Int where 0 <= it <= 365, "Enter from 0 to 365 days."
+
+pub type DealId = distinct Int
+pub type Deals = Map<DealId, Deal>
+
+pub table Stage  | label: Str {
+  under_contract | "Under contract"
+  inspected      | "Inspected"
+  financed       | "Financed"
+  closed         | "Closed"
+}
+
+pub data Deal {
+  address: Text,
+  seller: Text,
+  buyer: Text,
+  stage: Stage = :under_contract,
+  has_collapsed: Bool = false,
+  // The day agreed for closing or, once the deal has closed, the day that it did.
+  day: Day,
+  deadline: Day? = none,
+  price: Amount,
+  // What comes out of the price before the seller sees any: their mortgage and their costs.
+  payoff: Amount = 0,
+  // How long the seller stays on after closing, which is also how long the buyer waits for keys.
+  stay_days: StayDays = 0,
+  cash_needed: Amount = 0,
+  own_cash: Amount = 0,
+  // The day that the buyer has to leave a rental, or any other place that isn't on the board.
+  housed_until: Day? = none,
+}
+
+pub Deal is Json
+
+pub fn Deal.is_closed(self) -> Bool { @stage == :closed }
+
+// Whether the deal is still heading for a closing.
+pub fn Deal.is_pending(self) -> Bool { not @is_closed() and not @has_collapsed }
+
+// What the seller walks away with.
+pub fn Deal.proceeds(self) -> Amount { max(@price - @payoff, 0) }
+
+// What the seller has to find when the price doesn't cover what they owe.
+pub fn Deal.seller_shortfall(self) -> Amount {
+  claim @price + result == @payoff + @proceeds()
+  claim result == 0 or @proceeds() == 0
+
+  max(@payoff - @price, 0)
+}
+
+// What the buyer needs from sales, once their own cash is in.
+pub fn Deal.cash_gap(self) -> Amount {
+  claim if @own_cash >= @cash_needed { result == 0 } else { @own_cash + result == @cash_needed }
+
+  max(@cash_needed - @own_cash, 0)
+}

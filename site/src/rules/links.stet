@@ -1,0 +1,66 @@
+// Links join deals into chains and circles.
+import json { Json }
+import ./deal { Amount, DealId }
+
+// The proceeds of `sale` go toward `purchase`.
+pub data Link {
+  sale: DealId,
+  purchase: DealId,
+  // The most that the purchase may take, as when a couple splits what their home brings.
+  limit: Amount? = none,
+  // Whether the buyer lives in the home that's being sold.
+  is_move: Bool = true,
+  // The money that goes this way.
+  amount: Amount = 0,
+}
+
+pub Link is Json
+
+// No sale outside the group funds a purchase inside it.
+pub spec fn funds_itself(links: [Link], group: Set<DealId>) -> Bool {
+  every link in links {
+    if group.has(link.purchase) { group.has(link.sale) }
+  }
+}
+
+// A deal and all those that it waits for: the sales that fund it, those that fund them, and so on.
+pub fn upstream(links: [Link], id: DealId) -> Set<DealId> {
+  claim result.has(id) and funds_itself(links, result)
+
+  // It's the smallest such group, so it has no deal that isn't really waited for.
+  claim every group: Set<DealId> {
+    if group.has(id) and funds_itself(links, group) {
+      every other in result { group.has(other) }
+    }
+  }
+
+  var found = Set<DealId>()
+  found.add(id)
+  loop {
+    next = links.first_where(link => found.has(link.purchase) and not found.has(link.sale))
+      else return found
+    found.add(next.sale)
+  }
+}
+
+pub spec fn wait_for_each_other(links: [Link], a: DealId, b: DealId) -> Bool {
+  upstream(links, a).has(b) and upstream(links, b).has(a)
+}
+
+// The deals that have to close at one table with this one. Outside a circle, that's just itself.
+pub fn circle(links: [Link], id: DealId) -> Set<DealId> {
+  claim every other: DealId { result.has(other) == wait_for_each_other(links, id, other) }
+
+  var members = Set<DealId>()
+  for other in upstream(links, id) {
+    if upstream(links, other).has(id) { members.add(other) }
+  }
+
+  members
+}
+
+// Every deal that's joined to this one, whichever way the money goes.
+pub fn chain(links: [Link], id: DealId) -> Set<DealId> {
+  backward = links.map(link => Link { sale: link.purchase, purchase: link.sale })
+  upstream(backward + links, id)
+}
