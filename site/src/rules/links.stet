@@ -16,6 +16,8 @@ pub data Link {
 
 pub Link is Json
 
+pub fn Link.is_within_limit(self) -> Bool { @amount <= (@limit else @amount) }
+
 // No sale outside the group funds a purchase inside it.
 pub spec fn funds_itself(links: [Link], group: Set<DealId>) -> Bool {
   every link in links {
