@@ -1,13 +1,11 @@
 import ./deal { Deal }
-import ./helpers { home }
+import ./helpers { home, needing }
 
 fn amounts(deals: [Deal], links: [Link]) -> Text {
   var by_id = Map<DealId, Deal>()
   for i, deal in deals { by_id[DealId(i)] = deal }
   payouts(by_id, links).map(link => "{link.amount}").join(" ")
 }
-
-fn needing(cash_needed: Amount) -> Deal { Deal { ..home(), cash_needed } }
 
 const to_first = Link { sale: 0, purchase: 1 }
 const to_second = Link { sale: 0, purchase: 2 }

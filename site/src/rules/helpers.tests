@@ -1,4 +1,5 @@
-import ./deal { Day, Deal }
+import ./board { Board }
+import ./deal { Amount, Day, Deal, DealId }
 
 // This is Monday, March 1, 2027, which is also the day that a page test begins.
 pub const today: Day = 20_878
@@ -14,4 +15,15 @@ pub fn home(address: Str = "1 Elm St") -> Deal {
     price: 300_000,
     payoff: 200_000,
   }
+}
+
+// The same, but its buyer needs this much from a sale.
+pub fn needing(cash_needed: Amount) -> Deal { Deal { ..home(), cash_needed } }
+
+// The deals get the ids 1, 2, 3 and so on. Each pair is a sale and the purchase that it funds.
+pub fn board_of(deals: [Deal], pairs: [(Int, Int)]) -> Board {
+  var board = Board()
+  for deal in deals { _ = board.add(deal) }
+  for (sale, purchase) in pairs { board.link(DealId(sale), DealId(purchase)) }
+  board
 }
