@@ -1,8 +1,8 @@
 // The board is all that's saved. Its claims are the brief's rules, so no change can break them.
 import json { Json }
 import ./deal { Amount, Day, Deal, DealId, Deals, Usd }
-import ./funding { cents_in, cents_out, spends_once }
-import ./links { Link }
+import ./funding { cents_in, cents_out, payouts, received, spends_once, spent_only }
+import ./links { Link, circle }
 
 pub type Board {
   pub readonly deals: Deals = Map(),
@@ -41,7 +41,20 @@ spec fn closes_in_order(deals: Deals, link: Link) -> Bool {
   }
 }
 
-pub type Refusal = missing | already_closed(DealId) | needs_closing | funds_itself | already_linked
+// Why a change wasn't made. An id is that of the deal that's in the way.
+pub type Refusal =
+  | missing
+  | already_closed(DealId)
+  | needs_closing
+  | funds_itself
+  | already_linked
+  | collapsed(DealId)
+  | not_financed(DealId)
+  | sale_still_open(DealId)
+  | before_sale(DealId)
+  | buyer_short(DealId, Usd)
+  | seller_short(DealId, Usd)
+  | proceeds_spent(DealId)
 
 pub fn Board.new() -> Board { Board {} }
 
@@ -53,6 +66,10 @@ pub fn Board.deal(self, id: DealId) -> read Deal {
 fn Board.check_open(self, id: DealId) {
   deal = @deals.get(id) else fail Refusal.missing
   if deal.is_closed() { fail Refusal.already_closed(id) }
+}
+
+fn Board.check_unspent(self, link: Link) {
+  if @deal(link.purchase).is_closed() { fail Refusal.proceeds_spent(link.purchase) }
 }
 
 pub fn Board.add(edit self, deal: Deal) -> DealId {
@@ -123,7 +140,7 @@ pub fn Board.remove(edit self, ids: [DealId]) {
   }
 
   for link in @links {
-    if ids.has(link.sale) != ids.has(link.purchase) { @check_open(link.purchase) }
+    if ids.has(link.sale) != ids.has(link.purchase) { @check_unspent(link) }
   }
 
   @links = links_without(@links, ids)
@@ -141,4 +158,96 @@ fn links_without(links: [Link], ids: [DealId]) -> List<Link> {
   }
 
   links.filter(link => not ids.has(link.sale) and not ids.has(link.purchase))
+}
+
+// Fails with the first reason that a deal, and any circle that it's in, can't close on this day.
+pub fn Board.check_closing(self, id: DealId, day: Day) {
+  claim succeeds
+    == ((every link in @links { is_sold_by(@deals, link, circle(@links, id), day) })
+      and (every member in circle(@links, id) { can_pay(@deals, payouts(@deals, @links), member) }))
+
+  group = circle(@links, id)
+  paid = payouts(@deals, @links)
+  for link in @links {
+    if group.has(link.purchase) and not group.has(link.sale) {
+      if not @deal(link.sale).is_closed() { fail Refusal.sale_still_open(link.sale) }
+      if @deal(link.sale).day > day { fail Refusal.before_sale(link.sale) }
+    }
+  }
+
+  for member in group { @check_ready(member, paid) }
+}
+
+// If the link brings money into the group from outside, its sale had closed by this day.
+spec fn is_sold_by(deals: Deals, link: Link, group: Set<DealId>, day: Day) -> Bool {
+  sale = deals.get(link.sale) else return false
+  not group.has(link.purchase) or group.has(link.sale) or (sale.is_closed() and sale.day <= day)
+}
+
+spec fn can_pay(deals: Deals, paid: [Link], id: DealId) -> Bool {
+  deal = deals.get(id) else return false
+  deal.stage == :financed
+    and not deal.has_collapsed
+    and deal.seller_shortfall() == 0
+    and cents_in(paid, id) >= deal.cash_gap().units
+}
+
+fn Board.check_ready(self, id: DealId, paid: [Link]) {
+  claim succeeds == can_pay(@deals, paid, id)
+
+  @check_open(id)
+  deal = @deal(id)
+  if deal.has_collapsed { fail Refusal.collapsed(id) }
+  if deal.stage != :financed { fail Refusal.not_financed(id) }
+  shortfall = deal.cash_gap() - received(paid, id)
+  if shortfall > 0 { fail Refusal.buyer_short(id, shortfall) }
+  if deal.seller_shortfall() > 0 { fail Refusal.seller_short(id, deal.seller_shortfall()) }
+}
+
+// Closes a deal, with every other in its circle, and records the proceeds that they spend.
+pub fn Board.close(edit self, id: DealId, day: Day) {
+  claim if fails { identical(self, old self) }
+  claim if succeeds {
+    every other, deal in old @deals {
+      if circle(old @links, id).has(other) {
+        deal.stage == :financed and @deals.get(other) == Deal { ..deal, stage: :closed, day }
+      } else {
+        @deals.get(other) == deal
+      }
+    }
+  }
+
+  @check_closing(id, day)
+  group = circle(@links, id)
+  paid = payouts(@deals, @links)
+  mark_closed(edit @deals, group, day)
+  @links = spent_only(@deals, paid)
+}
+
+fn mark_closed(edit deals: Deals, group: Set<DealId>, day: Day) {
+  claim every id: DealId { deals.has(id) == (old deals).has(id) }
+  claim every id, deal in old deals {
+    deals.get(id) == if group.has(id) { Deal { ..deal, stage: :closed, day } } else { deal }
+  }
+
+  for id, edit deal in deals {
+    if group.has(id) { deal = Deal { ..deal, stage: :closed, day } }
+  }
+}
+
+// Takes back a closing that was recorded by mistake. A circle reopens together.
+pub fn Board.reopen(edit self, id: DealId) {
+  claim if fails { identical(self, old self) } else { @deals.get(id)?.is_closed() == false }
+
+  if not @deals.has(id) { fail Refusal.missing }
+  group = circle(@links, id)
+  for link in @links {
+    if group.has(link.sale) and not group.has(link.purchase) { @check_unspent(link) }
+  }
+
+  for other, edit deal in @deals {
+    if group.has(other) and deal.is_closed() { deal.stage = :financed }
+  }
+
+  @links = spent_only(@deals, @links)
 }

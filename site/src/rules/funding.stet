@@ -63,6 +63,7 @@ pub fn payouts(deals: Deals, links: [Link]) -> List<Link> {
   }
 
   claim spends_once(deals, result)
+  claim every id: DealId { cents_in(result, id) >= cents_in(links, id) }
   claim result.size == links.size
   claim every i, link in links { result[i] == Link { ..link, amount: result[i].amount } }
   claim every i, link in links {
@@ -115,4 +116,20 @@ fn pay(edit links: List<Link>, at: Size, amount: Amount) {
   }
 
   links[at].amount = amount
+}
+
+// Keeps the amounts that closed purchases have spent, and clears those that are only expected.
+pub fn spent_only(deals: Deals, links: [Link]) -> List<Link> {
+  claim result.size == links.size
+  claim every i, link in links { result[i] == Link { ..link, amount: spent(deals, link) } }
+  claim every id: DealId { cents_out(result, id) <= cents_out(links, id) }
+  claim every id, deal in deals {
+    cents_in(result, id) == if deal.is_closed() { cents_in(links, id) } else { 0 }
+  }
+
+  links.map(link => Link { ..link, amount: spent(deals, link) })
+}
+
+fn spent(deals: Deals, link: Link) -> Amount {
+  if deals.get(link.purchase)?.is_closed() == true { link.amount } else { 0 }
 }

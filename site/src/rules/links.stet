@@ -27,6 +27,7 @@ pub spec fn funds_itself(links: [Link], group: Set<DealId>) -> Bool {
 
 // A deal and all those that it waits for: the sales that fund it, those that fund them, and so on.
 pub fn upstream(links: [Link], id: DealId) -> Set<DealId> {
+  claim terminates
   claim result.has(id) and funds_itself(links, result)
 
   // It's the smallest such group, so it has no deal that isn't really waited for.
@@ -39,9 +40,13 @@ pub fn upstream(links: [Link], id: DealId) -> Set<DealId> {
   var found = Set<DealId>()
   found.add(id)
   loop {
+    decreases links.count(link => not found.has(link.sale))
+
     next = links.first_where(link => found.has(link.purchase) and not found.has(link.sale))
       else return found
+    spec before = found
     found.add(next.sale)
+    proof counts_fewer(links, link => not found.has(link.sale), link => not before.has(link.sale))
   }
 }
 
@@ -51,6 +56,7 @@ pub spec fn wait_for_each_other(links: [Link], a: DealId, b: DealId) -> Bool {
 
 // The deals that have to close at one table with this one. Outside a circle, that's just itself.
 pub fn circle(links: [Link], id: DealId) -> Set<DealId> {
+  claim result.has(id)
   claim every other: DealId { result.has(other) == wait_for_each_other(links, id, other) }
 
   var members = Set<DealId>()
@@ -65,4 +71,18 @@ pub fn circle(links: [Link], id: DealId) -> Set<DealId> {
 pub fn chain(links: [Link], id: DealId) -> Set<DealId> {
   backward = links.map(link => Link { sale: link.purchase, purchase: link.sale })
   upstream(backward + links, id)
+}
+
+// A stricter test passes fewer links.
+pub proof fn counts_fewer(links: [Link], strict: fn(Link) -> Bool, loose: fn(Link) -> Bool) {
+  require every link in links {
+    if strict(link) { loose(link) }
+  }
+
+  claim links.count(strict) <= links.count(loose)
+  claim if links.any(link => loose(link) and not strict(link)) {
+    links.count(strict) < links.count(loose)
+  }
+
+  if links.size > 0 { counts_fewer(links[..links.size - 1], strict, loose) }
 }
