@@ -25,17 +25,19 @@ pub spec fn funds_itself(links: [Link], group: Set<DealId>) -> Bool {
   }
 }
 
+// `found` is the smallest group that has the deal and funds itself.
+pub spec fn is_upstream(links: [Link], id: DealId, found: Set<DealId>) -> Bool {
+  found.has(id) and funds_itself(links, found) and every group: Set<DealId> {
+    if group.has(id) and funds_itself(links, group) {
+      every other in found { group.has(other) }
+    }
+  }
+}
+
 // A deal and all those that it waits for: the sales that fund it, those that fund them, and so on.
 pub fn upstream(links: [Link], id: DealId) -> Set<DealId> {
   claim terminates
-  claim result.has(id) and funds_itself(links, result)
-
-  // It's the smallest such group, so it has no deal that isn't really waited for.
-  claim every group: Set<DealId> {
-    if group.has(id) and funds_itself(links, group) {
-      every other in result { group.has(other) }
-    }
-  }
+  claim is_upstream(links, id, result)
 
   var found = Set<DealId>()
   found.add(id)
