@@ -1,5 +1,6 @@
 // A deal is one home changing hands. It's a sale to one household and a purchase to another.
 import json { Json }
+import unicode
 
 pub type Usd = Decimal(2)
 
@@ -67,3 +68,5 @@ pub fn Deal.cash_gap(self) -> Amount {
 
   max(@cash_needed - @own_cash, 0)
 }
+
+pub fn is_same_household(a: Str, b: Str) -> Bool { unicode.name_key(a) == unicode.name_key(b) }

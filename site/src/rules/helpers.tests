@@ -27,3 +27,5 @@ pub fn board_of(deals: [Deal], pairs: [(Int, Int)]) -> Board {
   for (sale, purchase) in pairs { board.link(DealId(sale), DealId(purchase)) }
   board
 }
+
+pub fn due_in(days: Int) -> Deal { Deal { ..home(), day: today + days } }

@@ -1,6 +1,4 @@
-import ./helpers { board_of, home, today }
-
-fn due_in(days: Int) -> Deal { Deal { ..home(), day: today + days } }
+import ./helpers { board_of, due_in, today }
 
 // Each deal's id, with the days from today until it closes, in the proposed order.
 fn plan(board: Board) -> Text {

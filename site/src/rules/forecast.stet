@@ -1,0 +1,89 @@
+// What a board leads to: when deals close, where the money goes and what's held up.
+import ./board { Board }
+import ./deal { Day, Deal, DealId, Usd }
+import ./funding { cents_in, paid_out, payouts, received }
+import ./links { Link, chain }
+import ./schedule { Closing, closing_order }
+
+pub type Forecast {
+  pub readonly board: Board,
+  pub readonly today: Day,
+  // These are in the proposed order.
+  pub readonly closings: Map<DealId, Closing>,
+  pub readonly paid: List<Link>,
+}
+
+pub fn Forecast.new(board: Board, today: Day) -> Forecast {
+  closings = Map.of(closing_order(board, today), closing => (closing.id, closing))
+  Forecast { board, today, closings, paid: payouts(board.deals, board.links) }
+}
+
+pub fn Forecast.deal(self, id: DealId) -> read Deal { @board.deal(id) }
+
+pub fn Forecast.closing(self, id: DealId) -> read Closing {
+  @closings.get(id) else panic("every deal has a closing")
+}
+
+// What a buyer will still lack when all of their sales have paid.
+pub fn Forecast.shortfall(self, id: DealId) -> Usd {
+  spec deal = @deal(id)
+  spec cents_in_hand = deal.own_cash.units + cents_in(@paid, id)
+  claim result.units
+    == if deal.is_pending() { max(deal.cash_needed.units - cents_in_hand, 0) } else { 0 }
+
+  if not @deal(id).is_pending() { return 0 }
+  max(@deal(id).cash_gap() - received(@paid, id), 0)
+}
+
+// What a seller keeps, after the purchases that their sale funds.
+pub fn Forecast.left_over(self, id: DealId) -> Usd { @deal(id).proceeds() - paid_out(@paid, id) }
+
+// What's missing at a deal's closing table, from its buyer and its seller together.
+pub fn Forecast.money_missing(self, id: DealId) -> Usd {
+  if @deal(id).is_pending() { @shortfall(id) + @deal(id).seller_shortfall() } else { 0 }
+}
+
+// The one thing most worth knowing about a deal. An id is that of the deal that's the cause.
+pub type Standing =
+  | closed
+  | collapsed
+  | stalled(DealId)
+  | short(Usd)
+  | held_up(DealId)
+  | pushed(DealId, Int)
+  | overdue(Int)
+  | on_track
+
+pub fn Forecast.standing(self, id: DealId) -> Standing {
+  (deal, closing) = (@deal(id), @closing(id))
+  if deal.is_closed() { return :closed }
+  if deal.has_collapsed { return :collapsed }
+  day = closing.day else return :stalled(closing.decided_by)
+  if @money_missing(id) > 0 { return :short(@money_missing(id)) }
+  for other in closing.waits_for {
+    if @money_missing(other) > 0 { return :held_up(other) }
+  }
+
+  if closing.decided_by != id { return :pushed(closing.decided_by, day - deal.day) }
+  if day > deal.day { :overdue(day - deal.day) } else { :on_track }
+}
+
+// The deals in their chains, each in closing order. A deal with no links is a chain of one.
+pub fn Forecast.chains(self) -> List<List<DealId>> {
+  var found = List<List<DealId>>()
+  for id, _ in @board.deals {
+    if found.any(ids => ids.has(id)) { continue }
+    members = chain(@board.links, id)
+    found.push(@closings.keys().filter(other => members.has(other)))
+  }
+
+  found
+}
+
+// The circles that still have to be brought to one table.
+pub fn Forecast.joint_closings(self) -> List<List<DealId>> {
+  @closings.values()
+    .filter(closing => closing.is_joint() and closing.joint.first() == closing.id)
+    .filter(closing => closing.day is not none and not @deal(closing.id).is_closed())
+    .map(closing => closing.joint)
+}
