@@ -1,0 +1,23 @@
+import ./helpers { board_of, home, today }
+
+test "twists change only the open deals that they name" {
+  var board = board_of([home(), home(), home()], [])
+  board.close(1, today)
+  twist = Twist { day: today + 3, cut: 300_000.01, collapses: true }
+  trial = suppose(board, Map.of([1, 2, 9], id => (DealId(id), twist)))
+  expect trial.deals.values()
+    == [board.deal(1), Deal { ..home(), day: today + 3, price: 0, has_collapsed: true }, home()]
+}
+
+fn about(harm: Harm) -> Trouble { Trouble { deal: 1, household: "Ames", harm } }
+
+test "a trouble is compared with the same one before" {
+  before = [about(:short(5)), about(:late(3))]
+  expect trend(about(:short(5.01)), before) == :worse
+  expect trend(about(:short(5)), before) == :same
+  expect trend(about(:late(2)), before) == :better
+  expect trend(about(:late(none)), before) == :worse
+  expect trend(about(:underwater(5)), before) == :new
+  expect trend(Trouble { ..about(:short(5)), deal: 2 }, before) == :new
+  expect solved(before, [about(:late(1))]) == [about(:short(5))]
+}
