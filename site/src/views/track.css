@@ -1,0 +1,78 @@
+.track { position: relative; overflow: clip; border-top: 1px solid var(--border); font-size: 0.75rem; white-space: nowrap }
+.track > * { position: absolute }
+
+.place { top: 50%; z-index: 2; translate: -50% -50%; color: var(--tone) }
+.place.success { --tone: var(--money) }
+.place.warning { --tone: var(--caution) }
+.place.danger { --tone: var(--harm) }
+
+.marker {
+  display: flex;
+  align-items: center;
+  justify-content: center;
+  min-width: 4rem;
+  height: 1.7rem;
+  padding: 0 8px;
+  border: 2px solid var(--tone);
+  border-radius: 1rem;
+  background: var(--sheet);
+  color: inherit;
+  font-size: inherit;
+  font-weight: 600;
+}
+
+.marker.closed { background: var(--tone); color: var(--sheet) }
+.marker.stalled { border-style: dashed }
+
+.note {
+  position: absolute;
+  top: 50%;
+  left: calc(100% + 12px);
+  translate: 0 -50%;
+  padding: 0 4px;
+  border-radius: 4px;
+  background: color-mix(in srgb, var(--sheet) 88%, transparent);
+  pointer-events: none;
+}
+
+.flipped .note { left: auto; right: calc(100% + 12px) }
+
+.slip { top: 50%; height: 12px; translate: 0 -50%; background: color-mix(in srgb, orange 28%, transparent) }
+
+.origin {
+  top: 50%;
+  width: 12px;
+  height: 12px;
+  translate: -50% -50%;
+  border: 2px solid var(--caution);
+  border-radius: 50%;
+  background: var(--sheet);
+}
+
+.deadline {
+  inset-block: 3px 50%;
+  display: flex;
+  gap: 3px;
+  padding-left: 3px;
+  border-left: 1.5px solid;
+  color: var(--muted-foreground);
+  font-size: 0.7rem;
+  line-height: 1.2;
+}
+
+.deadline.missed { color: var(--harm); font-weight: 600 }
+
+.gap {
+  bottom: 2px;
+  display: flex;
+  align-items: center;
+  gap: 3px;
+  padding-left: 3px;
+  border-radius: 4px;
+  background: color-mix(in srgb, var(--harm) 15%, var(--sheet));
+  color: var(--harm);
+  font-size: 0.7rem;
+  font-weight: 600;
+}
+
+.track :global(svg) { flex: none; width: 12px; height: 12px }

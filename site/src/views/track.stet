@@ -1,0 +1,70 @@
+// One deal's row of a timeline: its closing, its deadline and any nights without a home.
+import icons { Icon }
+import ../desk
+import ../rules/deal { Day, DealId }
+import ../rules/span { Span }
+import ../words
+
+// A stalled deal has no day of its own, so it's drawn at the one that was agreed.
+pub fn marker_day(id: DealId) -> Day { desk.outlook.closing(id).day else desk.outlook.deal(id).day }
+
+pub view Track(id: DealId, span: Span) {
+  live deal = desk.outlook.deal(id)
+  live day = marker_day(id)
+  live standing = desk.outlook.standing(id)
+  live harms = desk.problems.filter(trouble => trouble.deal == id).map(trouble => trouble.harm)
+
+  <div class="track" id="track-{Int(id)}">
+    if @deal.day != @day { <Slip from={@deal.day} to={@day} span={span}/> }
+    if @deal.is_pending() and @deal.deadline is some(deadline) and span.has(deadline) {
+      <span
+        class="deadline"
+        class.missed={@harms.any(harm => harm is :late(_))}
+        style.left="{span.percent(deadline)}%"
+      >
+        <Icon name={icons.flag}/>"Deadline {words.date(deadline, desk.today)}"
+      </span>
+    }
+    for i, harm in @harms key i {
+      if harm is :unhoused(from, nights) { <Gap from={from} nights={nights} span={span}/> }
+    }
+    <div
+      class="place {words.tone(@standing)}"
+      class.flipped={span.percent(@day) > 62.0}
+      style.left="{span.percent(@day)}%"
+    >
+      <Marker id={id}/>
+      if @standing is not :on_track | :closed {
+        <span class="note">{words.standing(desk.outlook, @standing)}</span>
+      }
+    </div>
+  </div>
+}
+
+view Marker(id: DealId) {
+  if desk.outlook.closing(id).day is some(day) {
+    <span class="marker" class.closed={desk.outlook.deal(id).is_closed()}>
+      {words.date(day, desk.today)}
+    </span>
+  } else {
+    <span class="marker stalled">"No date"</span>
+  }
+}
+
+// A trail from where a closing was to where it is now.
+view Slip(from: Int, to: Int, span: Span) {
+  (start, end) = (span.percent(min(from, to)), span.percent(max(from, to)))
+
+  <div class="slip" style.left="{start}%" style.width="{end - start}%"></div>
+  <div class="origin" style.left="{span.percent(from)}%"></div>
+}
+
+view Gap(from: Int, nights: Int?, span: Span) {
+  start = span.percent(from)
+  end = nights.map(count => span.percent(from + count)) else 100.0
+
+  <div class="gap" style.left="{start}%" style.width="{end - start}%">
+    <Icon name={icons.luggage}/>
+    {nights.map(count => count.with_noun("night", "nights")) else "Nowhere to stay"}
+  </div>
+}

@@ -1,0 +1,36 @@
+// How the page words its figures and findings.
+import locale
+import time
+import ./rules/deal { Usd }
+import ./rules/forecast { Forecast, Standing }
+
+pub fn money(amount: Usd) -> Text { locale.money(amount, "USD") }
+
+pub fn days(count: Int) -> Text { count.with_noun("day", "days") }
+
+// The year is left out for a day that's within about six months.
+pub fn date(day: Int, today: Int) -> Text {
+  is_near = (day - today).abs() <= 180
+  locale.date(time.Date.from_day_number(day), if is_near { :month_and_day } else { :medium })
+}
+
+pub fn standing(forecast: Forecast, found: Standing) -> Text {
+  match found {
+    :closed => "Closed"
+    :collapsed => "Fell through"
+    :stalled(cause) => "Stalled by {forecast.deal(cause).address}"
+    :short(amount) => "{money(amount)} short"
+    :held_up(cause) => "At risk: {forecast.deal(cause).address} is short"
+    :pushed(cause, count) => "Waits {days(count)} for {forecast.deal(cause).address}"
+    :overdue(count) => "{days(count)} overdue"
+    :on_track => "On schedule"
+  }
+}
+
+pub fn tone(found: Standing) -> Literal {
+  match found {
+    :closed | :on_track => "success"
+    :collapsed | :stalled(_) | :short(_) => "danger"
+    :held_up(_) | :pushed(_, _) | :overdue(_) => "warning"
+  }
+}
