@@ -1,4 +1,5 @@
 import ./views/chains { Chains }
+import ./views/households { Households, Totals }
 
 view Page() {
   <div class="page">
@@ -9,6 +10,9 @@ view Page() {
         <p>"See how far one delay will spread."</p>
       </hgroup>
     </header>
-    <main><Chains/></main>
+    <div class="workspace">
+      <main><Totals/><Chains/></main>
+      <aside><Households/></aside>
+    </div>
   </div>
 }

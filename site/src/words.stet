@@ -3,6 +3,7 @@ import locale
 import time
 import ./rules/deal { Usd }
 import ./rules/forecast { Forecast, Standing }
+import ./rules/troubles { Harm, Trouble }
 
 pub fn money(amount: Usd) -> Text { locale.money(amount, "USD") }
 
@@ -32,5 +33,30 @@ pub fn tone(found: Standing) -> Literal {
     :closed | :on_track => "success"
     :collapsed | :stalled(_) | :short(_) => "danger"
     :held_up(_) | :pushed(_, _) | :overdue(_) => "warning"
+  }
+}
+
+pub fn households(count: Int) -> Text { count.with_noun("household", "households") }
+
+pub fn harm(found: Harm) -> Text {
+  match found {
+    :short(amount) | :underwater(amount) => "{money(amount)} short"
+    :late(some(count)) => "{days(count)} past the deadline"
+    :late(none) => "Will miss the deadline"
+    :unhoused(_, some(nights)) => "Nowhere to stay for {nights.with_noun("night", "nights")}"
+    :unhoused(_, none) => "Nowhere to stay"
+  }
+}
+
+// The rest of a sentence that begins with the harm.
+pub fn circumstances(forecast: Forecast, trouble: Trouble) -> Text {
+  deal = forecast.deal(trouble.deal)
+  match trouble.harm {
+    :short(_) => "of the cash to buy {deal.address}"
+    :underwater(_) => "of what they owe on {deal.address}"
+    :late(_) => "to buy {deal.address}"
+    :unhoused(from, some(_)) =>
+      "from {date(from, forecast.today)}, before moving into {deal.address}"
+    :unhoused(from, none) => "from {date(from, forecast.today)}, since {deal.address} can't close"
   }
 }

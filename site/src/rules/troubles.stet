@@ -90,3 +90,24 @@ fn is_replaced(forecast: Forecast, id: DealId) -> Bool {
       and moves.any(lost => lost.purchase == id and lost.sale == next.sale)
   })
 }
+
+pub data Household { key name: Text, troubles: List<Trouble> }
+
+pub fn by_household(found: [Trouble]) -> List<Household> {
+  var households = List<Household>()
+  for trouble in found {
+    match households.find_where(other => is_same_household(other.name, trouble.household)) {
+      some(at) => households[at].troubles.push(trouble)
+      none => households.push(Household { name: trouble.household, troubles: [trouble] })
+    }
+  }
+
+  households
+}
+
+pub fn total_shortfall(found: [Trouble]) -> Usd {
+  found.sum(trouble => match trouble.harm {
+    :short(amount) | :underwater(amount) => amount
+    else => 0
+  })
+}

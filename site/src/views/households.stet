@@ -1,0 +1,62 @@
+// Who is in trouble: the totals, and then each household.
+import icons { Icon }
+import ../desk
+import ../rules/troubles { Kind, Trouble, by_household, total_shortfall }
+import ../words
+
+pub view Totals() {
+  live missing = total_shortfall(desk.problems)
+  live late = desk.problems.count(trouble => trouble.harm.kind() == :deadline)
+  live unhoused =
+    by_household(desk.problems.filter(trouble => trouble.harm.kind() == :housing)).size
+  live circles = desk.outlook.joint_closings().size
+
+  <dl class="totals">
+    <div class="panel" class.bad={@missing > 0}>
+      <dt><KindIcon kind={:money}/>"Money short"</dt><dd>{words.money(@missing)}</dd>
+    </div>
+    <div class="panel" class.bad={@late > 0}>
+      <dt><KindIcon kind={:deadline}/>"Deadlines missed"</dt><dd>{@late}</dd>
+    </div>
+    <div class="panel" class.bad={@unhoused > 0}>
+      <dt><KindIcon kind={:housing}/>"Nowhere to stay"</dt><dd>{words.households(@unhoused)}</dd>
+    </div>
+    <div class="panel" class.joint={@circles > 0}>
+      <dt><Icon name={icons.refresh_cw}/>"Joint closings"</dt><dd>{@circles}</dd>
+    </div>
+  </dl>
+}
+
+pub view Households() {
+  <section class="households panel" aria-label="Households at risk">
+    <h2>"Households at risk"</h2>
+    if desk.problems.is_empty() {
+      <p class="muted">"Everyone has the money, the time and somewhere to stay."</p>
+    }
+    for household in by_household(desk.problems) {
+      <article>
+        <h3>{household.name}</h3>
+        <ul>
+          for i, trouble in household.troubles key i { <Finding trouble={trouble}/> }
+        </ul>
+      </article>
+    }
+  </section>
+}
+
+view Finding(trouble: Trouble) {
+  <li>
+    <KindIcon kind={trouble.harm.kind()}/>
+    <p>
+      <strong>{words.harm(trouble.harm)}</strong>" {words.circumstances(desk.outlook, trouble)}"
+    </p>
+  </li>
+}
+
+view KindIcon(kind: Kind) {
+  match kind {
+    :money => <Icon name={icons.banknote}/>
+    :deadline => <Icon name={icons.flag}/>
+    :housing => <Icon name={icons.luggage}/>
+  }
+}
