@@ -1,18 +1,45 @@
+import widgets/shortcuts
+import widgets/toasts
+import widgets/tooltips
+import ./desk
+import ./views/toolbar { Toolbar }
+import ./views/trial { TrialBar, WhatIf }
 import ./views/chains { Chains }
 import ./views/households { Households, Totals }
 
+type Command = undo | redo
+
+const commands = [
+  shortcuts.Command { id: Command.undo, label: "Undo", keys: "mod+z" },
+  shortcuts.Command { id: Command.redo, label: "Redo", keys: "mod+shift+z" },
+]
+
 view Page() {
-  <div class="page">
+  var listener = shortcuts.Listener()
+
+  fn hear(key: KeyEvent) {
+    command = @listener.press(key, commands) else return
+    match command {
+      :undo => desk.undo()
+      :redo => desk.redo()
+    }
+  }
+
+  <div class="page" on.keydown={hear(event)}>
     <header class="top">
       <img src="/icon.svg" alt="" width="36" height="36"/>
       <hgroup>
         <h1>"Linked Home Closings"</h1>
         <p>"See how far one delay will spread."</p>
       </hgroup>
+      <Toolbar/>
     </header>
     <div class="workspace">
       <main><Totals/><Chains/></main>
-      <aside><Households/></aside>
+      <aside><WhatIf/><Households/></aside>
     </div>
+    <TrialBar/>
+    <toasts.ToastList/>
+    <tooltips.Tooltips/>
   </div>
 }

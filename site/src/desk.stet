@@ -1,20 +1,47 @@
-// The page's state: the saved board, and what follows from it.
+// The page's state: the saved board, its history, and the what-if that's being tried on it.
 import locale
 import storage
-import ./rules/deal { Day }
+import extra/undo { History }
+import widgets/toasts
+import ./rules/board { Board, Refusal }
+import ./rules/deal { Amount, Day, DealId, last_day }
 import ./rules/forecast { Forecast }
 import ./rules/sample
 import ./rules/troubles { find_all }
+import ./rules/what_if { Twist, Twists, suppose }
+import ./words
 
 pub var today = read_today()
 
 // The sample is dated once, so that its deals stay put as the days go by.
 var first_board = sample.board(read_today())
-live saved = storage.slot("board", @first_board)
+live saved = storage.slot("board", @first_board, on.outside_change: forget_past())
+var history = History<Board>.new(max_steps: 200)
 
+pub var twists: Twists = Map()
+var chosen: DealId? = none
+
+// The board as it's saved.
 pub live board = @saved.value
-pub live outlook = Forecast(@board, @today)
+pub live plan = Forecast(@board, @today)
+pub live plan_problems = find_all(@plan)
+
+// The board as it would be after the what-if.
+pub live is_supposing = not @twists.is_empty()
+pub live outlook = if @is_supposing { Forecast(suppose(@board, @twists), @today) } else { @plan }
 pub live problems = find_all(@outlook)
+
+// The deals that a what-if can be about, and the one that its controls are for.
+pub live pending = @board.deals.keys().filter(id => @board.deal(id).is_pending())
+
+pub live subject: DealId? = if @chosen is some(id) and @pending.has(id) {
+  id
+} else {
+  @pending.first()
+}
+
+pub live can_undo = @is_supposing or @history.can_undo()
+pub live can_redo = not @is_supposing and @history.can_redo()
 
 fn read_today() -> Day {
   date = locale.local_date(Clock.now()) else panic("the clock gives a date")
@@ -27,4 +54,76 @@ task follow_calendar {
     await sleep(1m)
     @today = read_today()
   }
+}
+
+// Saves a change as one step that can be undone. If the board refuses it, this says why.
+pub fn change(make_change: fn(edit Board) fails Refusal) -> ignorable Bool {
+  @saved.read_again()
+  var next = copy @board
+  @history.change(edit next, make_change) catch refusal {
+    toasts.show(words.refusal(@board, refusal), kind: :warning)
+    return false
+  }
+
+  @saved.set(next)
+  @twists.retain((id, _) => next.deals.get(id)?.is_pending() == true)
+  true
+}
+
+// A what-if is the latest thing that was done, so it's the first to go.
+pub fn undo() {
+  if @is_supposing { return discard() }
+  var earlier = copy @board
+  if @history.undo(edit earlier) { @saved.set(earlier) }
+}
+
+pub fn redo() {
+  var later = copy @board
+  if @can_redo and @history.redo(edit later) { @saved.set(later) }
+}
+
+// Once another tab has changed the board, Undo would erase its work, and a what-if could be applied
+// to figures that it wasn't meant for.
+fn forget_past() {
+  @history.clear()
+  if @is_supposing {
+    toasts.show("Another tab changed the board, so the what-if was discarded.")
+  }
+
+  discard()
+}
+
+pub fn choose(id: DealId) { @chosen = id }
+
+pub fn twist_on(id: DealId) -> Twist { @twists.get(id) else Twist {} }
+
+pub fn set_twist(id: DealId, twist: Twist) {
+  if twist == Twist {} {
+    @twists.retain((other, _) => other != id)
+  } else if @pending.has(id) {
+    @twists[id] = twist
+  }
+}
+
+// Bringing a deal back to the day that it's expected anyway supposes nothing.
+pub fn suppose_day(id: DealId, wanted: Int) {
+  day: Day = wanted.clamp(@today, last_day)
+  is_expected = @plan.closings.get(id)?.day == day
+  set_twist(id, Twist { ..twist_on(id), day: if is_expected { none } else { day } })
+}
+
+pub fn suppose_cut(id: DealId, cut: Amount) {
+  set_twist(id, Twist { ..twist_on(id), cut: min(cut, @board.deal(id).price) })
+}
+
+pub fn suppose_collapse(id: DealId, collapses: Bool) {
+  set_twist(id, Twist { ..twist_on(id), collapses })
+}
+
+pub fn discard() { @twists.clear() }
+
+pub fn keep() {
+  kept = copy @twists
+  discard()
+  change(it => it = suppose(it, kept))
 }

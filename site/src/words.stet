@@ -1,6 +1,7 @@
 // How the page words its figures and findings.
 import locale
 import time
+import ./rules/board { Board, Refusal }
 import ./rules/deal { Usd }
 import ./rules/forecast { Forecast, Standing }
 import ./rules/troubles { Harm, Trouble }
@@ -58,5 +59,24 @@ pub fn circumstances(forecast: Forecast, trouble: Trouble) -> Text {
     :unhoused(from, some(_)) =>
       "from {date(from, forecast.today)}, before moving into {deal.address}"
     :unhoused(from, none) => "from {date(from, forecast.today)}, since {deal.address} can't close"
+  }
+}
+
+pub fn refusal(board: Board, reason: Refusal) -> Text {
+  match reason {
+    :missing => "That's no longer on the board."
+    :already_closed(id) => "{board.deal(id).address} has closed. Reopen it to change it."
+    :needs_closing => "A deal is closed by recording its closing."
+    :funds_itself => "A home's sale can't pay for the same home."
+    :already_linked => "Those two deals are linked already."
+    :collapsed(id) => "{board.deal(id).address} has fallen through."
+    :not_financed(id) => "{board.deal(id).address} isn't financed yet."
+    :sale_still_open(id) => "The sale of {board.deal(id).address} has to close first."
+    :before_sale(id) => "That's before the sale of {board.deal(id).address} closed."
+    :buyer_short(id, amount) => "The buyer of {board.deal(id).address} is {money(amount)} short."
+    :seller_short(id, amount) =>
+      "The seller of {board.deal(id).address} owes {money(amount)} more than its price."
+    :proceeds_spent(id) =>
+      "{board.deal(id).address} has closed with linked proceeds. Reopen it first."
   }
 }

@@ -8,9 +8,10 @@ import ../words
 import ./track { Track, marker_day }
 
 pub view Chains() {
+  // The rows keep the saved order during a what-if, so that they don't jump about.
   live groups =
-    desk.outlook.chains().filter(ids => ids.any(id => not desk.outlook.deal(id).is_closed()))
-  live unlinked = desk.outlook.closings.keys().filter(id => @groups.has([id]))
+    desk.plan.chains().filter(ids => ids.any(id => not desk.outlook.deal(id).is_closed()))
+  live unlinked = desk.plan.closings.keys().filter(id => @groups.has([id]))
 
   <div class="stack">
     for ids in @groups key ids.min() else 0 {

@@ -2,6 +2,7 @@
 import icons { Icon }
 import ../desk
 import ../rules/troubles { Kind, Trouble, by_household, total_shortfall }
+import ../rules/what_if { trend }
 import ../words
 
 pub view Totals() {
@@ -28,12 +29,15 @@ pub view Totals() {
 }
 
 pub view Households() {
+  // Those that the what-if hurts come first.
+  live ranked = desk.problems.sorted_by(trouble => not trend(trouble, desk.plan_problems).hurts())
+
   <section class="households panel" aria-label="Households at risk">
     <h2>"Households at risk"</h2>
     if desk.problems.is_empty() {
       <p class="muted">"Everyone has the money, the time and somewhere to stay."</p>
     }
-    for household in by_household(desk.problems) {
+    for household in by_household(@ranked) {
       <article>
         <h3>{household.name}</h3>
         <ul>
@@ -45,11 +49,18 @@ pub view Households() {
 }
 
 view Finding(trouble: Trouble) {
+  change = trend(trouble, desk.plan_problems)
+
   <li>
     <KindIcon kind={trouble.harm.kind()}/>
     <p>
       <strong>{words.harm(trouble.harm)}</strong>" {words.circumstances(desk.outlook, trouble)}"
     </p>
+    if change != :same {
+      <span class="badge" class.danger={change.hurts()} class.success={not change.hurts()}>
+        {change.name}
+      </span>
+    }
   </li>
 }
 

@@ -11,11 +11,17 @@ pub fn marker_day(id: DealId) -> Day { desk.outlook.closing(id).day else desk.ou
 pub view Track(id: DealId, span: Span) {
   live deal = desk.outlook.deal(id)
   live day = marker_day(id)
+  live origin = if desk.plan.closing(id).day is some(planned) and planned != @day {
+    planned
+  } else {
+    @deal.day
+  }
+
   live standing = desk.outlook.standing(id)
   live harms = desk.problems.filter(trouble => trouble.deal == id).map(trouble => trouble.harm)
 
   <div class="track" id="track-{Int(id)}">
-    if @deal.day != @day { <Slip from={@deal.day} to={@day} span={span}/> }
+    if @origin != @day { <Slip from={@origin} to={@day} span={span}/> }
     if @deal.is_pending() and @deal.deadline is some(deadline) and span.has(deadline) {
       <span
         class="deadline"

@@ -1,0 +1,178 @@
+// The controls of a what-if, and the bar that offers to keep it.
+import ../desk
+import ../rules/deal { Amount, DealId, Usd }
+import ../rules/headroom { Headroom, measure }
+import ../rules/troubles { by_household }
+import ../rules/what_if { solved, trend }
+import ../words
+
+const longest_slide = 60
+
+pub view WhatIf() {
+  id = desk.subject else return
+
+  <section class="what-if panel" aria-label="What if">
+    <header>
+      <h2>"What if"</h2>
+      <select aria-label="Deal to try" value={Int(id)} on.change={desk.choose(DealId(value))}>
+        for other in desk.pending {
+          <option value={Int(other)}>{desk.board.deal(other).address}</option>
+        }
+      </select>
+    </header>
+    <Controls id={id} key={id}/>
+  </section>
+}
+
+view Controls(id: DealId) {
+  live room = measure(desk.plan, id)
+
+  if @room is some(room) and desk.plan.closing(id).day is some(expected) {
+    <Delay id={id} expected={expected} safe={room.days}/>
+    <Cut id={id} safe={room.cut}/>
+    <Collapse id={id} stalls={room.stalls}/>
+  } else {
+    <p class="muted">"This deal is stalled already, by a sale that fell through."</p>
+  }
+}
+
+view Delay(id: DealId, expected: Int, safe: Int?) {
+  day: Int = desk.twist_on(id).day else expected
+  delay = day - expected
+
+  <div class="control">
+    <label for="delay">"…closes on"</label>
+    <output>
+      {words.date(day, desk.today)}
+      if delay != 0 {
+        ", {words.days(delay.abs())} {if delay > 0 { "later" } else { "sooner" }}"
+      }
+    </output>
+    <input
+      id="delay"
+      type="range"
+      aria-label="Days of delay"
+      min={min(delay, max(desk.today - expected, -longest_slide))}
+      max={max(delay, longest_slide)}
+      value={delay}
+      on.input={desk.suppose_day(id, expected + value)}
+    />
+    <small>
+      match safe {
+        none => "A delay would hurt nobody."
+        some(0) => "Any delay leaves someone worse off."
+        some(count) => "It can slip {words.days(count)} with nobody worse off."
+      }
+    </small>
+  </div>
+}
+
+view Cut(id: DealId, safe: Usd?) {
+  cut = desk.twist_on(id).cut
+  typed: Amount? = if cut == 0 { none } else { cut }
+
+  <div class="control">
+    <label for="cut">"…has its price cut by"</label>
+    <span class="input">
+      "$"
+      <input
+        id="cut"
+        aria-label="Price cut"
+        inputmode="decimal"
+        placeholder="0.00"
+        value={typed}
+        on.change={desk.suppose_cut(id, value else 0)}
+      />
+    </span>
+    <input
+      type="range"
+      aria-label="Price cut in dollars"
+      min="0"
+      step="500"
+      max={desk.board.deal(id).price.to_int(:down) / 5}
+      value={cut.to_int(:down)}
+      on.input={desk.suppose_cut(id, Usd(value))}
+    />
+    <small>
+      match safe {
+        none => "A cut would leave nobody short."
+        some(amount) if amount == 0 => "Any cut leaves someone worse off."
+        some(amount) => "It can lose {words.money(amount)} with nobody worse off."
+      }
+    </small>
+  </div>
+}
+
+view Collapse(id: DealId, stalls: Int) {
+  <div class="control">
+    <label for="collapse">"…falls through"</label>
+    <input
+      id="collapse"
+      type="checkbox"
+      role="switch"
+      checked={desk.twist_on(id).collapses}
+      on.change={desk.suppose_collapse(id, checked)}
+    />
+    <small>
+      if stalls == 0 {
+        "No other deal depends on it."
+      } else {
+        "That would stall {stalls.with_noun("other deal", "other deals")}."
+      }
+    </small>
+  </div>
+}
+
+pub view TrialBar() {
+  if not desk.is_supposing { return }
+
+  <section class="trial-bar" aria-label="Unsaved what-if">
+    <div role="status">
+      <strong>{consequences()}</strong>
+      <small>"Not saved. Supposing {suppositions().join("; ")}."</small>
+    </div>
+    <button on.click={desk.discard()}>"Discard"</button>
+    <button class="primary" on.click={desk.keep()}>"Keep changes"</button>
+  </section>
+}
+
+fn suppositions() -> List<Text> {
+  var parts = List<Text>()
+  for id, twist in desk.twists {
+    address = desk.board.deals.get(id)?.address else continue
+    if twist.day is some(day) {
+      parts.push("{address} is set for {words.date(day, desk.today)}")
+    }
+
+    if twist.cut > 0 {
+      parts.push("{address} sells for {words.money(twist.cut)} less")
+    }
+
+    if twist.collapses { parts.push("{address} falls through") }
+  }
+
+  parts
+}
+
+fn consequences() -> Text {
+  changed = desk.outlook.closings.values()
+    .filter(closing => closing.day != desk.plan.closing(closing.id).day)
+  lost = changed.count(closing => closing.day is none)
+  hurt = by_household(desk.problems.filter(trouble => trend(trouble, desk.plan_problems).hurts()))
+  mended = solved(desk.plan_problems, desk.problems).size
+
+  var parts = List<Text>()
+  if changed.size > lost {
+    parts.push((changed.size - lost).with_noun("closing moves", "closings move"))
+  }
+
+  if lost > 0 { parts.push("{lost.with_noun("deal", "deals")} can't close") }
+  parts.push(
+    if hurt.is_empty() { "Nobody is worse off" } else { "{words.households(hurt.size)} worse off" }
+  )
+  if mended > 0 {
+    parts.push(mended.with_noun("problem goes away", "problems go away"))
+  }
+
+  parts.join(" · ")
+}

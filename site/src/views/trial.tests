@@ -1,0 +1,93 @@
+import test_tabs { BrowserTab, css, open_tab }
+
+with test_tabs
+
+fn dates(tab: BrowserTab) -> List<Text> { tab.texts(css(".chain:first-of-type .marker")) }
+fn findings(tab: BrowserTab) -> List<Text> { tab.texts(css(".households li p")) }
+
+test "a delay spreads down the chain, and Discard takes it back" {
+  tab = open_tab("/")
+  tab.type("Days of delay", "9")
+  expect dates(tab) == ["Feb 26", "Mar 17", "Mar 17", "Mar 17", "Mar 18"]
+  expect tab.texts(css(".households h3")) == ["The Okafors", "The Bergstroms", "Sam and Jo"]
+  expect findings(tab)[..2] == [
+    "Nowhere to stay for 3 nights from Mar 17, before moving into 14 Alder Lane",
+    "1 day past the deadline to buy 220 Harbor View",
+  ]
+  expect tab.texts(css(".households .badge")) == ["new", "new"]
+  expect tab.texts(css(".totals dd")) == ["$1,849.75", "1", "2 households", "1"]
+  expect tab.is_visible("3 closings move · 2 households worse off")
+  tab.click("Discard")
+  expect dates(tab) == ["Feb 26", "Mar 8", "Mar 11", "Mar 15", "Mar 18"]
+}
+
+// The Bergstroms clear $187,749.60, and need $181,480.25 of it.
+test "the headroom that the page promises is right to the day and the cent" {
+  tab = open_tab("/")
+  expect tab.texts(css(".control small")) == [
+    "It can slip 6 days with nobody worse off.",
+    "It can lose $6,269.35 with nobody worse off.",
+    "That would stall 3 other deals.",
+  ]
+  tab.type("Days of delay", "6")
+  tab.type("Price cut", "6,269.35")
+  tab.press("enter")
+  expect tab.is_visible("2 closings move · Nobody is worse off")
+  tab.type("Price cut", "6269.36")
+  tab.press("enter")
+  expect findings(tab)[0] == "$0.01 short of the cash to buy 220 Harbor View"
+  expect tab.texts(css("#track-5 .note")) == ["At risk: 220 Harbor View is short"]
+  expect tab.texts(css(".totals dd"))[0] == "$1,849.76"
+}
+
+test "a collapse strands its buyer, and starves the purchases after it" {
+  tab = open_tab("/")
+  tab.type("Deal to try", "220 Harbor View")
+  tab.click("…falls through")
+  expect dates(tab) == ["Feb 26", "Mar 8", "No date", "No date", "No date"]
+  expect findings(tab)[..4] == [
+    "Nowhere to stay from Mar 11, since 220 Harbor View can't close",
+    "$201,500.00 short of the cash to buy 9 Orchard Court",
+    "Will miss the deadline to buy 9 Orchard Court",
+    "$183,750.00 short of the cash to buy 31 Quarry Road",
+  ]
+  expect tab.is_visible("3 deals can't close · 3 households worse off")
+}
+
+test "closing sooner can mend a problem" {
+  tab = open_tab("/")
+  tab.type("Deal to try", "5 Larkspur Hill")
+  tab.type("Days of delay", "-2")
+  expect tab.texts(css(".households .badge")) == ["better"]
+  tab.type("Days of delay", "-9")
+  expect tab.texts(css("#track-11 .marker")) == ["Mar 19"]
+  expect tab.is_visible("1 closing moves · Nobody is worse off · 1 problem goes away")
+}
+
+test "a what-if is saved only if it's kept, and then it can be undone" {
+  tab = open_tab("/")
+  tab.type("Days of delay", "1")
+  tab.reload()
+  expect dates(tab)[1] == "Mar 8"
+  tab.type("Days of delay", "2")
+  tab.type("Price cut in dollars", "1000")
+  tab.click("Keep changes")
+  expect tab.is_visible("It can lose $5,269.35 with nobody worse off.")
+  expect tab.value("Price cut") == "" and tab.value("Days of delay") == "0"
+  tab.press("ctrl+z")
+  expect dates(tab)[1] == "Mar 8"
+  tab.click("Redo")
+  tab.reload()
+  expect dates(tab)[1] == "Mar 10"
+}
+
+test "a change in one tab reaches another, which can't then undo it" {
+  (first, second) = (open_tab("/"), open_tab("/"))
+  first.type("Days of delay", "1")
+  first.click("Keep changes")
+  first.type("Days of delay", "20")
+  second.type("Days of delay", "1")
+  second.click("Keep changes")
+  expect dates(first)[1] == "Mar 10" and first.is_disabled("Undo")
+  expect first.is_visible("Another tab changed the board, so the what-if was discarded.")
+}
