@@ -21,4 +21,5 @@ body { background: var(--paper) }
   border-radius: 14px;
 }
 
+h2, h3, p { margin: 0 }
 h2 { font-family: var(--font-heading); font-size: 1.25rem }

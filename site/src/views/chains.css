@@ -68,7 +68,7 @@ li { display: grid; grid-template-columns: var(--heading) 1fr; height: var(--row
 .ring {
   position: absolute;
   top: calc(var(--from) * var(--row) + 10px);
-  width: 5.2rem;
+  width: 5.6rem;
   height: calc(var(--rows) * var(--row) - 20px);
   translate: -50%;
   border: 2px solid var(--joint);

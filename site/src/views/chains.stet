@@ -27,7 +27,8 @@ pub view Chains() {
 }
 
 view Timeline(title: Str, ids: List<DealId>) {
-  live span = Span.covering(desk.outlook, ids)
+  var held_span: Span? = none
+  live span = @held_span else Span.covering(desk.outlook, ids)
   live circles = desk.outlook.joint_closings().filter(members => ids.has(members[0]))
 
   <section class="chain panel" aria-label={title}>
@@ -56,7 +57,10 @@ view Timeline(title: Str, ids: List<DealId>) {
         </div>
         <ol>
           for id in ids {
-            <li><Heading id={id}/><Track id={id} span={@span}/></li>
+            <li>
+              <Heading id={id}/>
+              <Track id={id} span={@span} on.hold={@held_span = if value { @span } else { none }}/>
+            </li>
           }
         </ol>
       </div>

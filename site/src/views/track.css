@@ -6,24 +6,6 @@
 .place.warning { --tone: var(--caution) }
 .place.danger { --tone: var(--harm) }
 
-.marker {
-  display: flex;
-  align-items: center;
-  justify-content: center;
-  min-width: 4rem;
-  height: 1.7rem;
-  padding: 0 8px;
-  border: 2px solid var(--tone);
-  border-radius: 1rem;
-  background: var(--sheet);
-  color: inherit;
-  font-size: inherit;
-  font-weight: 600;
-}
-
-.marker.closed { background: var(--tone); color: var(--sheet) }
-.marker.stalled { border-style: dashed }
-
 .note {
   position: absolute;
   top: 50%;
@@ -51,7 +33,9 @@
 
 .deadline {
   inset-block: 3px 50%;
+  z-index: 2;
   display: flex;
+  align-items: start;
   gap: 3px;
   padding-left: 3px;
   border-left: 1.5px solid;
@@ -60,10 +44,12 @@
   line-height: 1.2;
 }
 
+.deadline span { border-radius: 3px; background: var(--sheet) }
 .deadline.missed { color: var(--harm); font-weight: 600 }
 
 .gap {
   bottom: 2px;
+  z-index: 2;
   display: flex;
   align-items: center;
   gap: 3px;

@@ -4,11 +4,12 @@ import ../desk
 import ../rules/deal { Day, DealId }
 import ../rules/span { Span }
 import ../words
+import ./marker { Marker }
 
 // A stalled deal has no day of its own, so it's drawn at the one that was agreed.
 pub fn marker_day(id: DealId) -> Day { desk.outlook.closing(id).day else desk.outlook.deal(id).day }
 
-pub view Track(id: DealId, span: Span) {
+pub view Track(id: DealId, span: Span, on.hold: Bool) {
   live deal = desk.outlook.deal(id)
   live day = marker_day(id)
   live origin = if desk.plan.closing(id).day is some(planned) and planned != @day {
@@ -28,7 +29,7 @@ pub view Track(id: DealId, span: Span) {
         class.missed={@harms.any(harm => harm is :late(_))}
         style.left="{span.percent(deadline)}%"
       >
-        <Icon name={icons.flag}/>"Deadline {words.date(deadline, desk.today)}"
+        <Icon name={icons.flag}/><span>"Deadline {words.date(deadline, desk.today)}"</span>
       </span>
     }
     for i, harm in @harms key i {
@@ -39,22 +40,12 @@ pub view Track(id: DealId, span: Span) {
       class.flipped={span.percent(@day) > 62.0}
       style.left="{span.percent(@day)}%"
     >
-      <Marker id={id}/>
+      <Marker id={id} span={span} on.hold={on.hold(value)}/>
       if @standing is not :on_track | :closed {
         <span class="note">{words.standing(desk.outlook, @standing)}</span>
       }
     </div>
   </div>
-}
-
-view Marker(id: DealId) {
-  if desk.outlook.closing(id).day is some(day) {
-    <span class="marker" class.closed={desk.outlook.deal(id).is_closed()}>
-      {words.date(day, desk.today)}
-    </span>
-  } else {
-    <span class="marker stalled">"No date"</span>
-  }
 }
 
 // A trail from where a closing was to where it is now.

@@ -74,7 +74,7 @@ view Cut(id: DealId, safe: Usd?) {
   <div class="control">
     <label for="cut">"…has its price cut by"</label>
     <span class="input">
-      "$"
+      <span>"$"</span>
       <input
         id="cut"
         aria-label="Price cut"

@@ -1,0 +1,85 @@
+// A closing's place on the timeline, which is dragged or moved with the arrow keys.
+import icons { Icon }
+import page
+import extra/sortable/dragging
+import ../desk
+import ../rules/deal { Day, DealId }
+import ../rules/span { Span }
+import ../rules/what_if { Twist }
+import ../words
+
+// `on.hold` says when a drag begins and ends, so that the calendar can keep still meanwhile.
+pub view Marker(id: DealId, span: Span, on.hold: Bool) {
+  match desk.outlook.closing(id).day {
+    none => <span class="marker stalled">"No date"</span>
+    some(day) if desk.outlook.deal(id).is_closed() => <span class="marker closed">
+      <Icon name={icons.check}/>{words.date(day, desk.today)}
+    </span>
+    some(day) => <Handle id={id} day={day} span={span} on.hold={on.hold(value)}/>
+  }
+}
+
+// How things stood when the marker was pressed.
+data Grip { x: F64, day: Day, twist: Twist }
+
+view Handle(id: DealId, day: Day, span: Span, on.hold: Bool) {
+  var grip: Grip? = none
+  live drag = dragging.drag<DealId>(
+    on.lift: lift(),
+    on.follow: follow(),
+    on.drop: on.hold(false),
+    on.cancel: put_back(),
+  )
+
+  fn press(pointer: PointerEvent) {
+    if @drag.begin(id, pointer.handle, on_handle: true) {
+      desk.choose(id)
+      @grip = Grip { x: pointer.client_x, day, twist: desk.twist_on(id) }
+    }
+  }
+
+  fn lift() {
+    on.hold(true)
+    follow()
+  }
+
+  fn follow() {
+    start = @grip else return
+    track = page.rect("#track-{Int(id)}") else return
+    days = (@drag.pointer.x - start.x) * F64(span.size()) / track.width
+    wanted = start.day + days.round().to_int_clamped(-span.size(), span.size())
+    furthest = max(span.last - 1, start.day)
+    desk.suppose_day(id, min(wanted, furthest))
+  }
+
+  fn put_back() {
+    if @grip is some(start) { desk.set_twist(id, start.twist) }
+    on.hold(false)
+  }
+
+  task cancel_on_escape {
+    run while @drag.is_lifted
+
+    await Window.wait_for_key("Escape")
+    @drag.stop()
+    put_back()
+  }
+
+  fn nudge(days: Int) {
+    desk.choose(id)
+    desk.suppose_day(id, day + days)
+  }
+
+  <button
+    class="marker plain"
+    class.chosen={desk.subject == id}
+    class.held={@drag.is_lifted}
+    aria-label="{desk.outlook.deal(id).address} closes {words.date(day, desk.today)}. Move it with the arrow keys."
+    on.pointerdown={press(event)}
+    on.click={desk.choose(id)}
+    on.keydown.left.prevent={nudge(-1)}
+    on.keydown.right.prevent={nudge(1)}
+  >
+    <Icon name={icons.grip_vertical}/>{words.date(day, desk.today)}
+  </button>
+}
