@@ -32,7 +32,9 @@ test "a line runs from each sale's day and row to its purchase's" {
 
 test "a closing that's missed slides along with today" {
   tab = open_tab("/")
-  wait(24h * 8)
-  expect tab.texts(css("#track-2 .marker")) == ["Mar 9"]
+  tab.type("Days of delay", "-7")
+  tab.click("Keep changes")
+  wait(24h)
+  expect tab.texts(css("#track-2 .marker")) == ["Mar 2"]
   expect tab.texts(css("#track-2 .note")) == ["1 day overdue"]
 }
