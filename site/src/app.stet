@@ -5,6 +5,7 @@ import ./desk
 import ./views/toolbar { Toolbar }
 import ./views/trial { TrialBar, WhatIf }
 import ./views/chains { Chains }
+import ./views/dialogs { Dialogs }
 import ./views/households { Households, Totals }
 
 type Command = undo | redo
@@ -39,6 +40,7 @@ view Page() {
       <aside><WhatIf/><Households/></aside>
     </div>
     <TrialBar/>
+    <Dialogs/>
     <toasts.ToastList/>
     <tooltips.Tooltips/>
   </div>

@@ -4,7 +4,7 @@ import storage
 import extra/undo { History }
 import widgets/toasts
 import ./rules/board { Board, Refusal }
-import ./rules/deal { Amount, Day, DealId, last_day }
+import ./rules/deal { Amount, Day, Deal, DealId, last_day }
 import ./rules/forecast { Forecast }
 import ./rules/sample
 import ./rules/troubles { find_all }
@@ -68,6 +68,14 @@ pub fn change(make_change: fn(edit Board) fails Refusal) -> ignorable Bool {
   @saved.set(next)
   @twists.retain((id, _) => next.deals.get(id)?.is_pending() == true)
   true
+}
+
+pub fn amend(id: DealId, make_change: fn(edit Deal)) -> ignorable Bool {
+  change(it => {
+    var deal = copy it.deals.get(id) else fail Refusal.missing
+    make_change(edit deal)
+    it.revise(id, deal)
+  })
 }
 
 // A what-if is the latest thing that was done, so it's the first to go.

@@ -5,6 +5,7 @@ import ../desk
 import ../rules/deal { DealId, Stage }
 import ../rules/span { Span }
 import ../words
+import ./deal_button { DealButton }
 import ./track { Track, marker_day }
 
 pub view Chains() {
@@ -82,7 +83,7 @@ view Heading(id: DealId) {
   deal = desk.outlook.deal(id)
 
   <div class="heading">
-    <strong class="address">{deal.address}</strong>
+    <DealButton id={id}/>
     <small>"{deal.seller} → {deal.buyer}"</small>
     <small class="progress">
       for stage in Stage.all { <i class.reached={Int(stage) <= Int(deal.stage)}></i> }

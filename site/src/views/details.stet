@@ -1,0 +1,75 @@
+// Everything about one deal, as it's saved.
+import icons { Icon }
+import widgets/dialog
+import widgets/toasts
+import ../desk
+import ../panels
+import ../rules/deal { DealId }
+import ../words
+import ./statement { BuyerStatement, SellerStatement }
+
+pub view Details(id: DealId) {
+  deal = desk.board.deal(id)
+  standing = desk.plan.standing(id)
+
+  <dialog.Sheet side={:right} class="details" aria-label={deal.address} on.close={panels.hide()}>
+    <div class="body">
+      <header>
+        <h2>{deal.address}</h2>
+        <button class="ghost icon" aria-label="Done" on.click={panels.hide()}>
+          <Icon name={icons.x}/>
+        </button>
+      </header>
+      <p class="status {words.tone(standing)}">{words.standing(desk.plan, standing)}</p>
+      if desk.is_supposing {
+        <p class="alert">"These are the saved figures, without your what-if."</p>
+      }
+      <Dates id={id}/>
+      <BuyerStatement id={id}/>
+      <SellerStatement id={id}/>
+      <Actions id={id}/>
+    </div>
+  </dialog.Sheet>
+}
+
+view Dates(id: DealId) {
+  deal = desk.board.deal(id)
+  expected = desk.plan.closing(id).day
+
+  <dl class="dates">
+    <Dated label={if deal.is_closed() { "Closed on" } else { "Agreed for" }} day={deal.day}/>
+    if expected is some(day) {
+      if day != deal.day { <Dated label="Expected" day={day}/> }
+      if deal.stay_days > 0 {
+        <Dated label="Keys handed over" day={day + deal.stay_days}/>
+      }
+    }
+    if deal.deadline is some(day) { <Dated label="Deadline" day={day}/> }
+    if deal.housed_until is some(day) { <Dated label="Buyer's lodging ends" day={day}/> }
+  </dl>
+}
+
+view Dated(label: Str, day: Int) {
+  <div><dt>{label}</dt><dd>{words.date(day, desk.today)}</dd></div>
+}
+
+view Actions(id: DealId) {
+  deal = desk.board.deal(id)
+
+  <div class="row actions">
+    if not deal.is_closed() {
+      <button on.click={desk.amend(id, it => it.has_collapsed = not deal.has_collapsed)}>
+        if deal.has_collapsed { "It's back on" } else { "It fell through" }
+      </button>
+    }
+    <button class="ghost danger end" on.click={remove(id)}>"Remove"</button>
+  </div>
+}
+
+fn remove(id: DealId) {
+  address = copy desk.board.deal(id).address
+  if desk.change(board => board.remove([id])) {
+    panels.hide()
+    toasts.show("Removed {address}. Undo brings it back.")
+  }
+}
