@@ -58,6 +58,7 @@ view Actions(id: DealId) {
 
   <div class="row actions">
     if not deal.is_closed() {
+      <button on.click={panels.show(:editing(id))}><Icon name={icons.pencil}/>"Edit"</button>
       <button on.click={desk.amend(id, it => it.has_collapsed = not deal.has_collapsed)}>
         if deal.has_collapsed { "It's back on" } else { "It fell through" }
       </button>

@@ -1,11 +1,14 @@
 import ../desk
 import ../panels
+import ./deal_form { DealForm }
 import ./details { Details }
 
 // Draws the open dialog, unless its deal has gone, as it may have in another tab.
 pub view Dialogs() {
   match panels.open {
     some(:details(id)) if desk.board.deals.has(id) => <Details id={id} key={id}/>
+    some(:adding) => <DealForm id={none}/>
+    some(:editing(id)) if desk.board.deals.has(id) => <DealForm id={id} key={id}/>
     else => {}
   }
 }

@@ -1,6 +1,7 @@
 // The buttons that act on the whole board.
 import icons { Icon }
 import ../desk
+import ../panels
 
 pub view Toolbar() {
   <div class="row">
@@ -21,6 +22,9 @@ pub view Toolbar() {
       on.click={desk.redo()}
     >
       <Icon name={icons.redo_2}/>
+    </button>
+    <button class="primary" on.click={panels.show(:adding)}>
+      <Icon name={icons.plus}/>"Add deal"
     </button>
   </div>
 }

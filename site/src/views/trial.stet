@@ -1,6 +1,7 @@
 // The controls of a what-if, and the bar that offers to keep it.
 import ../desk
-import ../rules/deal { Amount, DealId, Usd }
+import ../rules/deal { DealId, Usd }
+import ../rules/dollars { Dollars, or_zero }
 import ../rules/headroom { Headroom, measure }
 import ../rules/troubles { by_household }
 import ../rules/what_if { solved, trend }
@@ -69,7 +70,7 @@ view Delay(id: DealId, expected: Int, safe: Int?) {
 
 view Cut(id: DealId, safe: Usd?) {
   cut = desk.twist_on(id).cut
-  typed: Amount? = if cut == 0 { none } else { cut }
+  typed: Dollars? = if cut == 0 { none } else { Dollars(cut) }
 
   <div class="control">
     <label for="cut">"…has its price cut by"</label>
@@ -81,7 +82,7 @@ view Cut(id: DealId, safe: Usd?) {
         inputmode="decimal"
         placeholder="0.00"
         value={typed}
-        on.change={desk.suppose_cut(id, value else 0)}
+        on.change={desk.suppose_cut(id, or_zero(value))}
       />
     </span>
     <input

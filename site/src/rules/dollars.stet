@@ -1,0 +1,40 @@
+// A sum as it's typed or pasted into a field, where a plain decimal wouldn't take a dollar sign.
+import ./deal { Amount, Usd }
+
+pub data Dollars { amount: Amount }
+
+pub fn Dollars.new(amount: Amount) -> Dollars { Dollars { amount } }
+
+// A blank field counts as nothing.
+pub fn or_zero(typed: Dollars?) -> Amount { typed?.amount else 0 }
+
+pub Dollars is Shown {
+  fn text(self) -> Text {
+    "{(@amount.units / 100).with_commas()}.{(@amount.units % 100).zero_pad(2)}"
+  }
+}
+
+pub Dollars is FromText {
+  misfit = "must be dollars and cents, such as 1,250.50"
+
+  fn read(text: Str) -> Dollars? {
+    figure = text.trim().strip_prefix("$") else text.trim()
+    (whole, cents) = figure.trim().cut('.')
+    if not has_commas_in_place(whole) { return none }
+    digits = whole.replace(",", "")
+    amount = try Usd.read(if cents is some(places) { "{digits}.{places}" } else { digits })
+    Dollars(try Amount.of(amount))
+  }
+}
+
+// "12,50" was surely not meant as 1,250.
+fn has_commas_in_place(whole: Str) -> Bool {
+  whole.split(',').list()[1..].all(group => group.size == 3)
+}
+
+expect Dollars.read(" $1,250.5 ") == Dollars(1_250.50)
+expect Dollars.read(each("12,50", "1.005", "-5", "$", "1.2,3", "10,000,000,000.01")) is none
+
+test "a sum reads back as it's shown" (amount: Amount) {
+  expect Dollars.read("{Dollars(amount)}") == Dollars(amount)
+}

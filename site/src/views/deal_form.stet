@@ -1,0 +1,125 @@
+// The form that adds a deal, or edits one.
+import time { Date }
+import widgets/dialog
+import ../desk
+import ../panels
+import ../rules/deal { Deal, DealId }
+import ../rules/dollars { Dollars, or_zero }
+import ../rules/entry { Entry }
+import ../rules/what_if { Twist }
+import ../words
+
+pub view DealForm(id: DealId?) {
+  live saved = saved_deal(id)
+  var original = saved_deal(id)
+  var entry = saved_deal(id).map(deal => Entry.from(deal)) else Entry {}
+  live title = if id is none { "Add a deal" } else { "Edit the deal" }
+
+  <dialog.AlertDialog class="deal-form" aria-label={@title} on.close={leave(id)}>
+    <form on.submit={if @entry.to_deal() is some(deal) { save(id, deal) }}>
+      <h2>{@title}</h2>
+      if @saved != @original {
+        <p class="alert warning" role="alert">
+          "Another tab has just changed this deal. Saving replaces its figures with these."
+        </p>
+      }
+      <Name label="Address" text={edit @entry.address}/>
+      <div class="pair">
+        <DateField label="Closing date" date={edit @entry.day} required/>
+        <DateField
+          label="Deadline"
+          hint="When the contract or rate lock runs out"
+          date={edit @entry.deadline}
+        />
+      </div>
+      <div class="pair"><SellerFields entry={edit @entry}/><BuyerFields entry={edit @entry}/></div>
+      <footer>
+        <button type="button" on.click={leave(id)}>"Cancel"</button>
+        <button class="primary">"Save deal"</button>
+      </footer>
+    </form>
+  </dialog.AlertDialog>
+}
+
+fn saved_deal(id: DealId?) -> Deal? { desk.board.deals.get(try id) }
+
+fn leave(id: DealId?) {
+  if id is some(known) { panels.show(:details(known)) } else { panels.hide() }
+}
+
+fn save(id: DealId?, deal: Deal) {
+  known = id else {
+    if desk.change(board => _ = board.add(deal)) { leave(desk.board.deals.keys().last()) }
+    return
+  }
+
+  is_saved =
+    desk.amend(known, it => it = Deal { ..deal, stage: it.stage, has_collapsed: it.has_collapsed })
+  if is_saved {
+    // What was supposed about the old figures doesn't carry over to the new ones.
+    desk.set_twist(known, Twist {})
+    leave(known)
+  }
+}
+
+view SellerFields(edit entry: Entry) {
+  proceeds = or_zero(@entry.price) - or_zero(@entry.payoff)
+
+  <div class="party">
+    <Name label="Seller" text={edit @entry.seller}/>
+    <Money label="Sale price" amount={edit @entry.price} required/>
+    <Money label="Mortgage payoff and costs" amount={edit @entry.payoff}/>
+    <label>
+      "Days the seller stays after closing"
+      <input inputmode="numeric" placeholder="0" value={edit @entry.stay_days}/>
+    </label>
+    <p>"Sale proceeds" <output>{words.money(proceeds)}</output></p>
+  </div>
+}
+
+view BuyerFields(edit entry: Entry) {
+  gap = max(or_zero(@entry.cash_needed) - or_zero(@entry.own_cash), 0)
+
+  <div class="party">
+    <Name label="Buyer" text={edit @entry.buyer}/>
+    <Money label="Cash needed to close" amount={edit @entry.cash_needed}/>
+    <Money label="Buyer's own cash" amount={edit @entry.own_cash}/>
+    <DateField label="Buyer's lease or lodging ends" date={edit @entry.housed_until}/>
+    <p>"Needed from a sale" <output>{words.money(gap)}</output></p>
+  </div>
+}
+
+view Name(label: Str, edit text: Text) {
+  <label>{label}<input required pattern={`.*\S.*`} autocomplete="off" value={edit @text}/></label>
+}
+
+view Money(label: Str, edit amount: Dollars?, required: Bool = false) {
+  <label>
+    {label}
+    <span class="input">
+      <span>"$"</span>
+      <input
+        aria-label={label}
+        inputmode="decimal"
+        placeholder="0.00"
+        required={required}
+        value={edit @amount}
+      />
+    </span>
+  </label>
+}
+
+view DateField(label: Str, edit date: Date?, hint: Str? = none, required: Bool = false) {
+  <label>
+    {label}
+    <input
+      type="date"
+      aria-label={label}
+      min="2000-01-01"
+      max="2199-12-31"
+      required={required}
+      value={edit @date}
+    />
+    if hint is some(text) { <small>{text}</small> }
+  </label>
+}

@@ -1,0 +1,70 @@
+import test_tabs { BrowserTab, css, open_tab, role }
+
+with test_tabs
+
+fn fill_in(tab: BrowserTab) {
+  tab.click("Add deal")
+  tab.type("Address", " 2 Pine Row ")
+  tab.type("Closing date", "2027-03-30")
+  tab.type("Seller", "Ada")
+  tab.type("Buyer", "Walter Finch")
+  tab.type("Sale price", "250,000.50")
+  tab.type("Mortgage payoff and costs", "100000.75")
+  tab.type("Cash needed to close", "$60,000")
+  tab.type("Buyer's own cash", "1000.01")
+}
+
+test "a new deal is worked out as it's typed, and lasts through a reload" {
+  tab = open_tab("/")
+  fill_in(tab)
+  expect tab.texts(css("form output")) == ["$149,999.75", "$58,999.99"]
+  tab.click("Save deal")
+  expect tab.texts(css(".details .status")) == ["$58,999.99 short"]
+  tab.reload()
+  expect tab.texts(css(".chain:last-of-type .address")) == ["2 Pine Row"]
+  expect tab.texts(css(".chain:last-of-type .marker")) == ["Mar 30"]
+}
+
+test "a form with a mistake stays open, and saves nothing" {
+  (field, mistake) = each(
+    ("Seller", "  "),
+    ("Sale price", ""),
+    ("Buyer's own cash", "-5"),
+    ("Buyer's own cash", "1.005"),
+    ("Buyer's own cash", "lots"),
+    ("Deadline", "0027-03-01"),
+    ("Days the seller stays after closing", "400"),
+  )
+  tab = open_tab("/")
+  fill_in(tab)
+  tab.type(field, mistake)
+  tab.click("Save deal")
+  expect tab.is_visible("Add a deal") and tab.stored(:local, "board") is none
+}
+
+test "an edit keeps the deal's stage, and Cancel keeps everything" {
+  tab = open_tab("/")
+  tab.click("14 Alder Lane")
+  tab.click("Edit")
+  tab.type("Sale price", "1")
+  tab.click("Cancel")
+  expect tab.texts(css(".seller .number"))[0] == "$489,000.00"
+  tab.click("Edit")
+  tab.type("Sale price", "300000")
+  tab.click("Save deal")
+  expect tab.texts(css(".seller .total span")) == ["Still owed", "$1,250.40"]
+  tab.click("Done")
+  expect tab.texts(css(".progress span"))[1] == "Financed"
+  expect tab.texts(css(".households li p"))[0]
+    == "$1,250.40 short of what they owe on 14 Alder Lane"
+  expect tab.texts(css(".totals dd"))[0] == "$184,580.40"
+}
+
+test "a form says when another tab has changed its deal" {
+  (first, second) = (open_tab("/"), open_tab("/"))
+  first.click("14 Alder Lane")
+  first.click("Edit")
+  second.type("Days of delay", "1")
+  second.click("Keep changes")
+  expect first.has_text(role(:alert), "Another tab has just changed this deal.")
+}
