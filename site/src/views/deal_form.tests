@@ -26,7 +26,7 @@ test "a new deal is worked out as it's typed, and lasts through a reload" {
 }
 
 test "a form with a mistake stays open, and saves nothing" {
-  (field, mistake) = each(
+  mistakes = [
     ("Seller", "  "),
     ("Sale price", ""),
     ("Buyer's own cash", "-5"),
@@ -34,12 +34,19 @@ test "a form with a mistake stays open, and saves nothing" {
     ("Buyer's own cash", "lots"),
     ("Deadline", "0027-03-01"),
     ("Days the seller stays after closing", "400"),
-  )
+  ]
   tab = open_tab("/")
   fill_in(tab)
-  tab.type(field, mistake)
+  for (field, mistake) in mistakes {
+    correct = tab.value(field)
+    tab.type(field, mistake)
+    tab.click("Save deal")
+    expect tab.is_visible("Add a deal") and tab.stored(:local, "board") is none
+    tab.type(field, correct)
+  }
+
   tab.click("Save deal")
-  expect tab.is_visible("Add a deal") and tab.stored(:local, "board") is none
+  expect tab.stored(:local, "board") is not none
 }
 
 test "an edit keeps the deal's stage, and Cancel keeps everything" {

@@ -6,6 +6,7 @@ import ../desk
 import ../panels
 import ../rules/deal { DealId }
 import ../words
+import ./linking { Suggestions }
 import ./statement { BuyerStatement, SellerStatement }
 
 pub view Details(id: DealId) {
@@ -25,6 +26,7 @@ pub view Details(id: DealId) {
         <p class="alert">"These are the saved figures, without your what-if."</p>
       }
       <Dates id={id}/>
+      <Suggestions id={id}/>
       <BuyerStatement id={id}/>
       <SellerStatement id={id}/>
       <Actions id={id}/>

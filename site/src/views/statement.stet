@@ -3,6 +3,7 @@ import ../desk
 import ../rules/deal { DealId, Usd }
 import ../words
 import ./deal_button { DealButton }
+import ./linking { LinkTerms, SalePicker }
 
 pub view BuyerStatement(id: DealId) {
   deal = desk.board.deal(id)
@@ -14,10 +15,12 @@ pub view BuyerStatement(id: DealId) {
     <Line amount={-deal.own_cash}>"Their own cash"</Line>
     for link in desk.plan.paid.filter(each => each.purchase == id) key link.sale {
       <Line amount={-link.amount}>"From selling " <DealButton id={link.sale}/></Line>
+      if not deal.is_closed() { <LinkTerms link={link}/> }
     }
     if not deal.has_collapsed {
       <Line amount={shortfall} class="total" class.short={shortfall > 0}>"Still to find"</Line>
     }
+    if deal.is_pending() { <SalePicker purchase={id}/> }
   </section>
 }
 

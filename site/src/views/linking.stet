@@ -1,0 +1,84 @@
+// The controls that link a purchase to the sales that fund it.
+import icons { Icon }
+import text_search
+import widgets/combobox
+import ../desk
+import ../rules/deal { DealId }
+import ../rules/dollars { Dollars }
+import ../rules/links { Link }
+import ../rules/matching { possible_sales, suggestions }
+
+pub view SalePicker(purchase: DealId) {
+  var query = ""
+  live matches = possible_sales(desk.board, purchase)
+    .filter(sale => text_search.contains(describe(sale), @query))
+
+  fn pick(sale: DealId) {
+    desk.change(board => board.link(sale, purchase))
+    @query = ""
+  }
+
+  <combobox.Combobox
+    aria-label="Link a sale"
+    placeholder="Link a sale that funds this purchase…"
+    no_options="No other sale matches."
+    mode={:auto_highlight}
+    text={@query}
+    options={@matches}
+    on.input={@query = value}
+    on.pick={pick(value)}
+  >
+    view row(sale) { {describe(sale)} }
+  </combobox.Combobox>
+}
+
+fn describe(sale: DealId) -> Text {
+  desk.board.deals.get(sale).map(deal => "{deal.address}, sold by {deal.seller}") else ""
+}
+
+pub view LinkTerms(link: Link) {
+  address = desk.board.deal(link.sale).address
+
+  <div class="terms">
+    <label>
+      <input
+        type="checkbox"
+        aria-label="Lives at {address}"
+        checked={link.is_move}
+        on.change={revise(Link { ..link, is_move: checked })}
+      />
+      "Lives there"
+    </label>
+    <label>
+      "Up to $"
+      <input
+        aria-label="Most to take from {address}"
+        inputmode="decimal"
+        placeholder="all of it"
+        value={link.limit.map(amount => Dollars(amount))}
+        on.change={revise(Link { ..link, limit: value?.amount })}
+      />
+    </label>
+    <button
+      class="ghost small"
+      aria-label="Unlink {address}"
+      on.click={desk.change(board => board.unlink(link.sale, link.purchase))}
+    >
+      "Unlink"
+    </button>
+  </div>
+}
+
+fn revise(link: Link) { desk.change(board => board.revise_link(link)) }
+
+pub view Suggestions(id: DealId) {
+  for link in suggestions(desk.board, id) key "{link.sale}-{link.purchase}" {
+    (sale, purchase) = (desk.board.deal(link.sale), desk.board.deal(link.purchase))
+    <div class="suggestion">
+      <p>"{sale.seller}: selling {sale.address} to buy {purchase.address}?"</p>
+      <button class="small" on.click={desk.change(board => board.link(link.sale, link.purchase))}>
+        <Icon name={icons.link}/>"Link them"
+      </button>
+    </div>
+  }
+}

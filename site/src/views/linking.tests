@@ -1,0 +1,49 @@
+import test_tabs { BrowserTab, css, open_tab }
+
+with test_tabs
+
+fn link_to(tab: BrowserTab, search: Str) {
+  tab.type("Link a sale", search)
+  tab.press("enter")
+}
+
+// The Bergstroms' purchase leaves $6,269.35 of the proceeds of 14 Alder Lane.
+test "a second purchase gets only what the first left" {
+  tab = open_tab("/")
+  tab.click("5 Larkspur Hill")
+  tab.click("Unlink 12 Canal Walk")
+  link_to(tab, "alder")
+  expect tab.texts(css(".buyer .number"))
+    == ["$140,100.00", "-$9,000.00", "-$71,560.75", "-$6,269.35", "$53,269.90"]
+}
+
+test "a link's limit and whether it's a move both count" {
+  tab = open_tab("/")
+  tab.click("5 Larkspur Hill")
+  tab.type("Most to take from 12 Canal Walk", "50000")
+  tab.click("Lives at 86 Birch Terrace")
+  tab.click("Done")
+  expect tab.texts(css(".households strong"))
+    == ["$9,539.25 short", "Nowhere to stay for 16 nights"]
+}
+
+test "a link that completes a circle is flagged" {
+  tab = open_tab("/")
+  tab.click("12 Canal Walk")
+  link_to(tab, "finch")
+  tab.click("Done")
+  expect tab.texts(css(".joint-flag"))[1]
+    == "Needs a joint closing. 12 Canal Walk and 5 Larkspur Hill fund each other, so none can go first."
+  expect tab.texts(css(".chain:last-of-type .marker")) == ["Mar 19", "Mar 25", "Mar 25"]
+}
+
+test "a household that's both selling and buying is offered the link" {
+  tab = open_tab("/")
+  tab.click("3 Millpond Way")
+  expect tab.count(css(".suggestion")) == 0
+  tab.click("Unlink 58 Juniper Street")
+  expect tab.texts(css(".suggestion p"))
+    == ["The Nguyens: selling 58 Juniper Street to buy 3 Millpond Way?"]
+  tab.click("Link them")
+  expect tab.texts(css(".details .status")) == ["On schedule"]
+}
