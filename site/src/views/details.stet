@@ -7,6 +7,7 @@ import ../panels
 import ../rules/deal { DealId }
 import ../words
 import ./linking { Suggestions }
+import ./progress { StagePicker }
 import ./statement { BuyerStatement, SellerStatement }
 
 pub view Details(id: DealId) {
@@ -25,6 +26,7 @@ pub view Details(id: DealId) {
       if desk.is_supposing {
         <p class="alert">"These are the saved figures, without your what-if."</p>
       }
+      <StagePicker id={id}/>
       <Dates id={id}/>
       <Suggestions id={id}/>
       <BuyerStatement id={id}/>

@@ -2,6 +2,7 @@ import ../desk
 import ../panels
 import ./deal_form { DealForm }
 import ./details { Details }
+import ./progress { ClosingDialog }
 
 // Draws the open dialog, unless its deal has gone, as it may have in another tab.
 pub view Dialogs() {
@@ -11,4 +12,5 @@ pub view Dialogs() {
     some(:editing(id)) if desk.board.deals.has(id) => <DealForm id={id} key={id}/>
     else => {}
   }
+  if panels.closing is some(id) and desk.board.deals.has(id) { <ClosingDialog id={id} key={id}/> }
 }

@@ -1,0 +1,90 @@
+// Moves a deal from stage to stage, and records its closing.
+import time { Date }
+import widgets/dialog
+import widgets/toasts
+import ../desk
+import ../panels
+import ../rules/deal { Day, Deal, DealId, Stage }
+import ../words
+
+pub fn move_to_stage(id: DealId, stage: Stage) {
+  current = desk.board.deals.get(id)?.stage else return
+  if stage == current { return }
+  if stage == :closed { return panels.ask_to_close(id) }
+  is_moved = desk.change(board => {
+    if current == :closed { board.reopen(id) }
+    board.revise(id, Deal { ..board.deal(id), stage })
+  })
+
+  if is_moved and current == :closed and desk.plan.closing(id).is_joint() {
+    toasts.show("It closed jointly, so its whole circle has reopened.")
+  }
+}
+
+pub view StagePicker(id: DealId) {
+  <div class="segmented" role="group" aria-label="Stage">
+    for stage in Stage.all {
+      <button aria-pressed={desk.board.deal(id).stage == stage} on.click={move_to_stage(id, stage)}>
+        {stage.label}
+      </button>
+    }
+  </div>
+}
+
+pub view ClosingDialog(id: DealId) {
+  var date: Date? = Date.from_day_number(desk.today)
+  live day = day_so_far(@date)
+  live members = desk.plan.closing(id).joint
+  live problem: Text? = if @day is some(day) {
+    obstacle(id, day)
+  } else {
+    "Enter today's date or an earlier one."
+  }
+
+  live title = if @members.size > 1 { "Record a joint closing" } else { "Record the closing" }
+
+  <dialog.AlertDialog class="closing" aria-label={@title} on.close={panels.stop_closing()}>
+    <form on.submit={if @day is some(day) { close(id, day) }}>
+      <h2>{@title}</h2>
+      <ul class="list">
+        for member in @members { <Transfers purchase={member}/> }
+      </ul>
+      <label>"Day it closed" <input type="date" value={edit @date}/></label>
+      if @problem is some(problem) { <p class="alert warning" role="alert">{problem}</p> }
+      <footer>
+        <button type="button" on.click={panels.stop_closing()}>"Cancel"</button>
+        <button class="primary" disabled={@problem is not none}>
+          if @members.size > 1 { "Close {@members.size} deals together" } else { "Close the deal" }
+        </button>
+      </footer>
+    </form>
+  </dialog.AlertDialog>
+}
+
+view Transfers(purchase: DealId) {
+  <li>
+    <div>
+      <strong>{desk.board.deal(purchase).address}</strong>
+      for link in desk.plan.paid.filter(each => each.purchase == purchase) key link.sale {
+        <small>"Spends {words.money(link.amount)} from {desk.board.deal(link.sale).address}"</small>
+      }
+    </div>
+  </li>
+}
+
+fn day_so_far(date: Date?) -> Day? {
+  day = try Day.of((try date).day_number())
+  if day <= desk.today { day } else { none }
+}
+
+fn obstacle(id: DealId, day: Day) -> Text? {
+  desk.board.check_closing(id, day) catch refusal { return words.refusal(desk.board, refusal) }
+  none
+}
+
+fn close(id: DealId, day: Day) {
+  if desk.change(board => board.close(id, day)) {
+    panels.stop_closing()
+    toasts.show("The closing is recorded.", kind: :success)
+  }
+}

@@ -1,0 +1,58 @@
+import test_tabs { BrowserTab, css, open_tab, role }
+
+with test_tabs
+
+fn set_stage(tab: BrowserTab, stage: Str) { tab.click(role(:button, stage)) }
+fn obstacles(tab: BrowserTab) -> List<Text> { tab.texts(css(".closing .alert")) }
+
+test "a purchase can't be closed ahead of its sale" {
+  tab = open_tab("/")
+  tab.click("220 Harbor View")
+  set_stage(tab, "Financed")
+  set_stage(tab, "Closed")
+  expect obstacles(tab) == ["The sale of 14 Alder Lane has to close first."]
+  expect tab.is_disabled("Close the deal")
+}
+
+test "a closing is dated between its sale and today, and then locks what it spent" {
+  tab = open_tab("/")
+  tab.click("14 Alder Lane")
+  set_stage(tab, "Closed")
+  expect tab.texts(css(".closing small")) == ["Spends $102,300.00 from 7 Foundry Loft"]
+  tab.type("Day it closed", "2027-02-25")
+  expect obstacles(tab) == ["That's before the sale of 7 Foundry Loft closed."]
+  tab.type("Day it closed", "2027-03-02")
+  expect obstacles(tab) == ["Enter today's date or an earlier one."]
+  tab.type("Day it closed", "2027-02-27")
+  tab.click("Close the deal")
+  expect tab.texts(css(".dates dd"))[0] == "Feb 27" and tab.count(css(".terms")) == 0
+  tab.click(css(".details .address", text: "7 Foundry Loft"))
+  set_stage(tab, "Financed")
+  expect tab.is_visible("14 Alder Lane has closed with linked proceeds. Reopen it first.")
+}
+
+test "a circle closes together once all of it is financed, and reopens together" {
+  tab = open_tab("/")
+  tab.click("3 Millpond Way")
+  set_stage(tab, "Closed")
+  expect obstacles(tab) == ["410 Summit Avenue isn't financed yet."]
+  tab.click("Cancel")
+  tab.click(css(".details .address", text: "410 Summit Avenue"))
+  set_stage(tab, "Financed")
+  set_stage(tab, "Closed")
+  tab.click("Close 3 deals together")
+  expect tab.count(css(".chain")) == 2 and tab.count(css(".joint-flag")) == 0
+  set_stage(tab, "Inspected")
+  expect tab.count(css(".joint-flag")) == 1
+}
+
+test "two tabs can't both close the same deal" {
+  (first, second) = (open_tab("/"), open_tab("/"))
+  for tab in [first, second] {
+    tab.click("14 Alder Lane")
+    set_stage(tab, "Closed")
+  }
+
+  first.click("Close the deal")
+  expect obstacles(second) == ["14 Alder Lane has closed. Reopen it to change it."]
+}
