@@ -4,14 +4,6 @@ hgroup { display: block; flex: 1 0 auto }
 h1 { font-size: 1.45rem; line-height: 1.1 }
 hgroup p { margin: 0; font-size: 0.85rem }
 
-.workspace { display: grid; grid-template-columns: minmax(0, 1fr); align-items: start; gap: 16px }
-main, aside { display: grid; grid-template-columns: minmax(0, 1fr); gap: 12px }
-
-@media screen and (min-width: 1100px) {
-  .workspace { grid-template-columns: minmax(0, 1fr) 23rem }
-  aside { position: sticky; top: 12px; max-height: calc(100dvh - 24px); overflow-y: auto }
-}
-
 @media (max-width: 640px) {
   .page { padding-inline: 10px }
 }

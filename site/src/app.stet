@@ -3,10 +3,9 @@ import widgets/toasts
 import widgets/tooltips
 import ./desk
 import ./views/toolbar { Toolbar }
-import ./views/trial { TrialBar, WhatIf }
-import ./views/chains { Chains }
+import ./views/trial { TrialBar }
+import ./views/workspace { Workspace }
 import ./views/dialogs { Dialogs }
-import ./views/households { Households, Totals }
 
 type Command = undo | redo
 
@@ -35,10 +34,7 @@ view Page() {
       </hgroup>
       <Toolbar/>
     </header>
-    <div class="workspace">
-      <main><Totals/><Chains/></main>
-      <aside><WhatIf/><Households/></aside>
-    </div>
+    <Workspace/>
     <TrialBar/>
     <Dialogs/>
     <toasts.ToastList/>

@@ -2,7 +2,7 @@
 import locale
 import time
 import ./rules/board { Board, Refusal }
-import ./rules/deal { Usd }
+import ./rules/deal { Day, Usd }
 import ./rules/forecast { Forecast, Standing }
 import ./rules/troubles { Harm, Trouble }
 
@@ -14,6 +14,10 @@ pub fn days(count: Int) -> Text { count.with_noun("day", "days") }
 pub fn date(day: Int, today: Int) -> Text {
   is_near = (day - today).abs() <= 180
   locale.date(time.Date.from_day_number(day), if is_near { :month_and_day } else { :medium })
+}
+
+pub fn closing_date(day: Day?, today: Int) -> Text {
+  day.map(known => date(known, today)) else "No date"
 }
 
 pub fn standing(forecast: Forecast, found: Standing) -> Text {

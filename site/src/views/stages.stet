@@ -1,0 +1,48 @@
+// A column for each stage, with cards to drag between them.
+import extra/sortable
+import ../desk
+import ../rules/deal { DealId, Stage }
+import ../words
+import ./deal_button { DealButton }
+import ./progress { move_to_stage }
+
+pub view Stages() {
+  live lists = Stage.all.map(
+    stage => desk.plan.closings.keys().filter(id => desk.plan.deal(id).stage == stage)
+  )
+  live columns = sortable.board(
+    @lists,
+    id => id,
+    id => desk.board.deals.get(id)?.address else "",
+    on.move: move_to_stage(value.id, Stage.all[value.to.list]),
+  )
+
+  <div class="stages">
+    for at, stage in Stage.all key stage {
+      <section class="stage-{stage.name}">
+        <h2>{stage.label} <small>{@lists[at].size}</small></h2>
+        <sortable.Column board={@columns} index={at} label={stage.label} class="cards">
+          view row(id) { <Card id={id}/> }
+        </sortable.Column>
+      </section>
+    }
+  </div>
+}
+
+view Card(id: DealId) {
+  closing = desk.outlook.closings.get(id) else return
+  deal = desk.outlook.deal(id)
+  standing = desk.outlook.standing(id)
+
+  <div class="deal">
+    <DealButton id={id}/>
+    <small class="muted">"{deal.seller} → {deal.buyer}"</small>
+    <small class="figures">
+      "{words.closing_date(closing.day, desk.today)} · {words.money(deal.price)}"
+    </small>
+    if standing is not :on_track | :closed {
+      <small class={words.tone(standing)}>{words.standing(desk.outlook, standing)}</small>
+    }
+    if closing.is_joint() { <small class="joint">"Joint closing"</small> }
+  </div>
+}

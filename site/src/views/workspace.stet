@@ -1,0 +1,41 @@
+// The board, seen in whichever way is chosen, beside the what-if and its findings.
+import icons { Icon }
+import widgets/tabs
+import ./chains { Chains }
+import ./households { Households, Totals }
+import ./stages { Stages }
+import ./trial { WhatIf }
+
+table Screen | label: Str | hint: Str {
+  chains     | "Chains"   | "Drag a date to the right, and see who is affected."
+  stages     | "Stages"   | "Drag a card to move its deal along."
+}
+
+var screen = Screen.chains
+
+pub view Workspace() {
+  <div class="workspace">
+    <main>
+      <Totals/>
+      <div class="switcher">
+        <tabs.Tabs
+          id="screens"
+          aria-label="Views"
+          items={Screen.all}
+          selected={@screen}
+          on.select={@screen = value}
+        >
+          view label(choice) { {choice.label} }
+        </tabs.Tabs>
+        <p class="hint"><Icon name={icons.lightbulb}/>{@screen.hint}</p>
+      </div>
+      <tabs.Panel id="screens" class="screen">
+        match @screen {
+          :chains => <Chains/>
+          :stages => <Stages/>
+        }
+      </tabs.Panel>
+    </main>
+    <aside><WhatIf/><Households/></aside>
+  </div>
+}
