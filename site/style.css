@@ -13,7 +13,7 @@
   --joint: light-dark(#6741b8, #bda5f7);
 }
 
-body { background: var(--paper) }
+html, body { background: var(--paper) }
 
 .panel {
   background: var(--sheet);

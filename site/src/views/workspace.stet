@@ -3,12 +3,14 @@ import icons { Icon }
 import widgets/tabs
 import ./chains { Chains }
 import ./households { Households, Totals }
+import ./order { Order }
 import ./stages { Stages }
 import ./trial { WhatIf }
 
-table Screen | label: Str | hint: Str {
-  chains     | "Chains"   | "Drag a date to the right, and see who is affected."
-  stages     | "Stages"   | "Drag a card to move its deal along."
+table Screen | label: Str      | hint: Str {
+  chains     | "Chains"        | "Drag a date to the right, and see who is affected."
+  stages     | "Stages"        | "Drag a card to move its deal along."
+  order      | "Closing order" | "Close them from the top down."
 }
 
 var screen = Screen.chains
@@ -33,6 +35,7 @@ pub view Workspace() {
         match @screen {
           :chains => <Chains/>
           :stages => <Stages/>
+          :order => <Order/>
         }
       </tabs.Panel>
     </main>

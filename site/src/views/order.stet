@@ -1,0 +1,94 @@
+// The proposed closing order, across every chain.
+import fields
+import extra/data_table
+import ../desk
+import ../rules/deal { Day, DealId, Usd }
+import ../rules/forecast { Forecast }
+import ../rules/funding { received }
+import ../words
+import ./deal_button { DealButton }
+
+data Row {
+  id: DealId,
+  // The deals of a joint closing share a step, and a stalled deal has none.
+  step: Int?,
+  day: Day?,
+  address: Text,
+  parties: Text,
+  after: Text,
+  proceeds_used: Usd,
+  standing: Text,
+}
+
+Row is fields.Fields
+
+fn rows(forecast: Forecast) -> List<Row> {
+  var found = List<Row>(), steps = 0
+  for id, closing in forecast.closings {
+    deal = forecast.deal(id)
+    if deal.is_closed() { continue }
+    if not (found.last() is some(previous) and closing.joint.has(previous.id)) { steps += 1 }
+    found.push(Row {
+      id,
+      step: if closing.day is none { none } else { steps },
+      day: closing.day,
+      address: deal.address,
+      parties: "{deal.seller} → {deal.buyer}",
+      after: condition(forecast, id),
+      proceeds_used: received(forecast.paid, id),
+      standing: words.standing(forecast, forecast.standing(id)),
+    })
+  }
+
+  found
+}
+
+// What has to happen for a deal to close, as far as other deals go.
+fn condition(forecast: Forecast, id: DealId) -> Text {
+  closing = forecast.closing(id)
+  sales = forecast.paid
+    .filter(link => link.purchase == id and not closing.joint.has(link.sale))
+    .filter(link => not forecast.deal(link.sale).is_closed())
+    .map(link => forecast.deal(link.sale).address)
+
+  match (closing.is_joint(), sales.is_empty()) {
+    (true, true) => "Joint closing"
+    (true, false) => "Joint closing, after {sales.join(" and ")}"
+    (false, true) => "No sale to wait for"
+    (false, false) => "After {sales.join(" and ")}"
+  }
+}
+
+pub view Order() {
+  live columns = [
+    data_table.column("step", "Step", searchable: false),
+    data_table.column("day", "Closes", searchable: false),
+    data_table.column("address", "Home", also_shows: ["parties"]),
+    data_table.column("after", "When", sortable: false),
+    data_table.column("proceeds_used", "From sales", numeric: true),
+    data_table.column("standing", "Outlook"),
+  ]
+  live records = rows(desk.outlook)
+  live table = data_table.table(@records, row => "{row.id}", @columns)
+
+  <div class="order panel stack">
+    <data_table.Search table={@table} label="Find a home or a household"/>
+    <data_table.Table table={@table} label="Closing order" empty="Nothing is waiting to close.">
+      view cell(row, field) {
+        match field {
+          "day" => <span class="day">{words.closing_date(row.day, desk.today)}</span>
+          "address" => <div class="home">
+            <DealButton id={row.id}/><small class="muted">{row.parties}</small>
+          </div>
+          "after" => <span class="after">{row.after}</span>
+          "proceeds_used" => <span class="used">{words.money(row.proceeds_used)}</span>
+          "standing" => <span class="outlook {tone(row.id)}">{row.standing}</span>
+          else => <strong class="step">{@table.cell_text(row, field)}</strong>
+        }
+      }
+    </data_table.Table>
+    <data_table.Footer table={@table}/>
+  </div>
+}
+
+fn tone(id: DealId) -> Literal { words.tone(desk.outlook.standing(id)) }

@@ -1,0 +1,34 @@
+import test_tabs { css, open_tab }
+
+with test_tabs
+
+test "the order runs across all chains, and a joint closing is one step" {
+  tab = open_tab("/")
+  tab.click("Closing order")
+  expect tab.texts(css(".step")) == ["1", "2", "3", "4", "5", "6", "7", "7", "7", "8"]
+  expect tab.texts(css(".order .day")).join(" ").replace("Mar ", "")
+    == "8 9 11 15 18 19 23 23 23 25"
+  expect tab.texts(css(".order .address"))[..3]
+    == ["14 Alder Lane", "12 Canal Walk", "220 Harbor View"]
+  expect tab.texts(css(".used"))[..3] == ["$102,300.00", "$0.00", "$181,480.25"]
+  conditions = tab.texts(css(".after"))
+  expect conditions[0] == "No sale to wait for"
+  expect conditions[8..] == ["Joint closing", "After 12 Canal Walk and 86 Birch Terrace"]
+}
+
+test "the order follows a what-if, and stalled deals go to the end" {
+  tab = open_tab("/")
+  tab.click("Closing order")
+  tab.click("…falls through")
+  expect tab.texts(css(".order .address"))[0] == "12 Canal Walk"
+  expect tab.texts(css(".outlook"))[5..8]
+    == ["$1,849.75 short", "Fell through", "Stalled by 14 Alder Lane"]
+}
+
+test "a search finds both of a household's deals" {
+  tab = open_tab("/")
+  tab.click("Closing order")
+  tab.type("Find a home or a household", "bergstrom")
+  tab.press("enter")
+  expect tab.texts(css(".order .address")) == ["14 Alder Lane", "220 Harbor View"]
+}
