@@ -1,7 +1,10 @@
+import widgets/dialog
 import widgets/shortcuts
 import widgets/toasts
 import widgets/tooltips
 import ./desk
+import ./panels
+import ./views/board_menu { SampleNotice }
 import ./views/toolbar { Toolbar }
 import ./views/trial { TrialBar }
 import ./views/workspace { Workspace }
@@ -32,12 +35,22 @@ view Page() {
         <h1>"Linked Home Closings"</h1>
         <p>"See how far one delay will spread."</p>
       </hgroup>
+      <SampleNotice/>
       <Toolbar/>
     </header>
-    <Workspace/>
+    if desk.board.deals.is_empty() { <Welcome/> } else { <Workspace/> }
     <TrialBar/>
     <Dialogs/>
+    <dialog.ConfirmDialog/>
     <toasts.ToastList/>
     <tooltips.Tooltips/>
   </div>
+}
+
+view Welcome() {
+  <main class="panel empty">
+    <h2>"No deals yet"</h2>
+    <p>"Add a family's sale, then the purchase that it pays for, and link the two into a chain."</p>
+    <button on.click={panels.show(:adding)}>"Add the first deal"</button>
+  </main>
 }

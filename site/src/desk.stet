@@ -23,6 +23,8 @@ var chosen: DealId? = none
 
 // The board as it's saved.
 pub live board = @saved.value
+pub live is_untouched = @saved.found is none
+pub live is_unreadable = @saved.is_unreadable
 pub live plan = Forecast(@board, @today)
 pub live plan_problems = find_all(@plan)
 

@@ -1,7 +1,7 @@
 // Which dialog is open.
 import ./rules/deal { DealId }
 
-pub type Panel = details(DealId) | adding | editing(DealId)
+pub type Panel = details(DealId) | adding | editing(DealId) | restoring
 
 pub var open: Panel? = none
 

@@ -1,5 +1,6 @@
 import ../desk
 import ../panels
+import ./board_menu { RestoreDialog }
 import ./deal_form { DealForm }
 import ./details { Details }
 import ./progress { ClosingDialog }
@@ -10,6 +11,7 @@ pub view Dialogs() {
     some(:details(id)) if desk.board.deals.has(id) => <Details id={id} key={id}/>
     some(:adding) => <DealForm id={none}/>
     some(:editing(id)) if desk.board.deals.has(id) => <DealForm id={id} key={id}/>
+    some(:restoring) => <RestoreDialog/>
     else => {}
   }
   if panels.closing is some(id) and desk.board.deals.has(id) { <ClosingDialog id={id} key={id}/> }

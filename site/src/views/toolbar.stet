@@ -2,6 +2,7 @@
 import icons { Icon }
 import ../desk
 import ../panels
+import ./board_menu { BoardMenu }
 
 pub view Toolbar() {
   <div class="row">
@@ -23,6 +24,7 @@ pub view Toolbar() {
     >
       <Icon name={icons.redo_2}/>
     </button>
+    <BoardMenu/>
     <button class="primary" on.click={panels.show(:adding)}>
       <Icon name={icons.plus}/>"Add deal"
     </button>
