@@ -26,6 +26,7 @@ pub fn standing(forecast: Forecast, found: Standing) -> Text {
     :collapsed => "Fell through"
     :stalled(cause) => "Stalled by {forecast.deal(cause).address}"
     :short(amount) => "{money(amount)} short"
+    :late(count) => "{days(count)} past its deadline"
     :held_up(cause) => "At risk: {forecast.deal(cause).address} is short"
     :pushed(cause, count) => "Waits {days(count)} for {forecast.deal(cause).address}"
     :overdue(count) => "{days(count)} overdue"
@@ -36,7 +37,7 @@ pub fn standing(forecast: Forecast, found: Standing) -> Text {
 pub fn tone(found: Standing) -> Literal {
   match found {
     :closed | :on_track => "success"
-    :collapsed | :stalled(_) | :short(_) => "danger"
+    :collapsed | :stalled(_) | :short(_) | :late(_) => "danger"
     :held_up(_) | :pushed(_, _) | :overdue(_) => "warning"
   }
 }

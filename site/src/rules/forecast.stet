@@ -49,6 +49,7 @@ pub type Standing =
   | collapsed
   | stalled(DealId)
   | short(Usd)
+  | late(Int)
   | held_up(DealId)
   | pushed(DealId, Int)
   | overdue(Int)
@@ -60,6 +61,7 @@ pub fn Forecast.standing(self, id: DealId) -> Standing {
   if deal.has_collapsed { return :collapsed }
   day = closing.day else return :stalled(closing.decided_by)
   if @money_missing(id) > 0 { return :short(@money_missing(id)) }
+  if deal.deadline is some(deadline) and day > deadline { return :late(day - deadline) }
   for other in closing.waits_for {
     if @money_missing(other) > 0 { return :held_up(other) }
   }

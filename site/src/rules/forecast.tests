@@ -23,3 +23,8 @@ test "chains and circles are each listed once" {
   expect forecast.chains() == [[3, 1], [2], [4, 5]]
   expect forecast.joint_closings() == [[4, 5]]
 }
+
+test "a deal that's set for after its deadline isn't on track" {
+  deals = [Deal { ..due_in(5), deadline: today + 5 }, Deal { ..due_in(7), deadline: today + 5 }]
+  expect standings(deals, []) == [:on_track, :late(2)]
+}
