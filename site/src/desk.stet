@@ -118,8 +118,14 @@ pub fn set_twist(id: DealId, twist: Twist) {
 // Bringing a deal back to the day that it's expected anyway supposes nothing.
 pub fn suppose_day(id: DealId, wanted: Int) {
   day: Day = wanted.clamp(@today, last_day)
-  is_expected = @plan.closings.get(id)?.day == day
-  set_twist(id, Twist { ..twist_on(id), day: if is_expected { none } else { day } })
+  if @plan.closings.get(id)?.day == day {
+    set_twist(id, Twist { ..twist_on(id), day: none })
+
+    // The rest of the what-if may have freed it to close sooner, and then it needs holding here.
+    if @outlook.closing(id).day is some(expected) and expected >= day { return }
+  }
+
+  set_twist(id, Twist { ..twist_on(id), day })
 }
 
 pub fn suppose_cut(id: DealId, cut: Amount) {

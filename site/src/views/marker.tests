@@ -70,3 +70,13 @@ test "moving one deal of a circle moves them all" {
   tab.press_in(css("#track-6 .marker"), "right")
   expect tab.texts(css(".chain:nth-of-type(2) .marker")) == ["Mar 24", "Mar 24", "Mar 24"]
 }
+
+test "a deal that a what-if has freed can still be moved to its old day" {
+  tab = open_tab("/")
+  tab.type("Days of delay", "5")
+  tab.click("Keep changes")
+  tab.type("Days of delay", "-5")
+  expect dates(tab)[2] == "Mar 11"
+  for _ in 0..2 { tab.press_in(css("#track-3 .marker"), "right") }
+  expect dates(tab)[2] == "Mar 13"
+}
