@@ -38,3 +38,18 @@ test "a closing that's missed slides along with today" {
   expect tab.texts(css("#track-2 .marker")) == ["Mar 2"]
   expect tab.texts(css("#track-2 .note")) == ["1 day overdue"]
 }
+
+test "every view fits a phone" {
+  tab = open_tab("/")
+  tab.resize(390, 800)
+  expect not tab.overflows_horizontally(css(".chain:first-of-type .scroller"))
+  for screen in ["Stages", "Closing order", "Chains"] {
+    tab.click(screen)
+    expect not tab.overflows_horizontally(css("html"))
+  }
+}
+
+test "random use doesn't break the page" {
+  set_time_limit(120s)
+  open_tab("/").run_random_steps(150)
+}

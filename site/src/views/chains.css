@@ -12,12 +12,13 @@
   background: color-mix(in srgb, var(--joint) 10%, transparent);
 }
 
-.scroller { overflow-x: auto }
+.scroller { overflow: auto hidden }
 
 .timeline {
   --heading: 15.5rem;
   --axis: 1.75rem;
   --row: 4.5rem;
+  --above: 0px;
   position: relative;
   min-width: calc(var(--heading) + var(--days) * 11px);
   padding-top: var(--axis);
@@ -39,7 +40,7 @@ li { display: grid; grid-template-columns: var(--heading) 1fr; height: var(--row
   line-height: 1.35;
 }
 
-.heading > * { overflow: hidden; text-overflow: ellipsis; white-space: nowrap }
+.heading > :global(*) { overflow: hidden; text-overflow: ellipsis; white-space: nowrap }
 .heading small { color: var(--muted-foreground); font-size: 0.75rem }
 .progress { display: flex; align-items: center; gap: 2px }
 .progress i { flex: none; width: 11px; height: 5px; border-radius: 2px; background: var(--border) }
@@ -67,17 +68,32 @@ li { display: grid; grid-template-columns: var(--heading) 1fr; height: var(--row
 
 .ring {
   position: absolute;
-  top: calc(var(--from) * var(--row) + 10px);
+  top: calc(var(--from) * var(--row) + var(--above) / 2 + 10px);
   width: 5.6rem;
-  height: calc(var(--rows) * var(--row) - 20px);
+  height: calc(var(--rows) * var(--row) - var(--above) - 20px);
   translate: -50%;
   border: 2px solid var(--joint);
   border-radius: 24px;
   background: color-mix(in srgb, var(--joint) 10%, transparent);
 }
 
+/* On a phone each heading goes above its track, so that the calendar gets the whole width. */
 @media (max-width: 640px) {
-  .timeline { --heading: 8.75rem }
-  .heading { padding-left: 10px }
-  .progress i { width: 5px }
+  .timeline { --heading: 0px; --above: 2.5rem; --row: 7rem; min-width: calc(var(--days) * 6px) }
+  li { grid-template: var(--above) 1fr / minmax(0, 1fr) }
+
+  .heading {
+    grid-template-columns: auto auto;
+    justify-content: space-between;
+    justify-items: start;
+    max-width: calc(100vw - 22px);
+    padding-inline: 12px;
+    border-right: 0;
+    background: none;
+  }
+
+  .heading > :global(*) { max-width: 100%; background: var(--sheet) }
+  .progress { grid-area: 1 / 2 }
+  .drawing { translate: 0 calc(var(--above) / 2) }
+  .calendar > span:nth-of-type(odd) { display: none }
 }

@@ -62,3 +62,9 @@
 }
 
 .track :global(svg) { flex: none; width: 12px; height: 12px }
+
+@media (max-width: 640px) {
+  .track { border-top: 0 }
+  .note { width: max-content; max-width: 6.5rem; font-size: 0.68rem; line-height: 1.15; white-space: normal }
+  .place:not(.flipped) .note { left: calc(100% + 8px) }
+}
