@@ -1,4 +1,7 @@
-import test_tabs { css, open_tab, wait }
+import json
+import test_tabs { css, open_blank_tab, open_tab, wait }
+import ./rules/deal { Deal }
+import ./rules/helpers { board_of, needing, today }
 
 with test_tabs
 
@@ -52,4 +55,23 @@ test "every view fits a phone" {
 test "random use doesn't break the page" {
   set_time_limit(120s)
   open_tab("/").run_random_steps(150)
+}
+
+test "a delay runs to the end of a long chain on a busy board" {
+  set_time_limit(120s)
+
+  // The first 20 deals are one chain, and the other 180 are in chains of four.
+  deals = List.filled_by(200, i => Deal {
+    ..needing(50_000),
+    address: "{i + 1} Elm St",
+    buyer: "Family {i}",
+    deadline: today + 20,
+  })
+
+  pairs = List.filled_by(199, i => (i + 1, i + 2)).filter(((sale, _)) => sale < 20 or sale % 4 != 0)
+  tab = open_blank_tab()
+  tab.store(:local, "board", json.encode(board_of(deals, pairs)))
+  tab.visit("/")
+  for days in 1..=11 { tab.type("Days of delay", "{days}") }
+  expect tab.is_visible("20 closings move · 20 households worse off")
 }

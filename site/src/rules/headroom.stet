@@ -1,6 +1,7 @@
 // How much can go wrong with one deal before anybody is worse off.
 import ./deal { DealId, Usd, last_day }
 import ./forecast { Forecast }
+import ./links { chain }
 import ./troubles
 import ./what_if { Twist, suppose, trend }
 
@@ -15,8 +16,9 @@ pub data Headroom {
 }
 
 // This is none for a deal that has closed or stalled.
-pub fn measure(forecast: Forecast, id: DealId) -> Headroom? {
-  if not forecast.deal(id).is_pending() { return none }
+pub fn measure(whole: Forecast, id: DealId) -> Headroom? {
+  if not whole.deal(id).is_pending() { return none }
+  forecast = chain_only(whole, id)
   day = try forecast.closing(id).day
   days = last_safe(min(longest_delay, last_day - day), delay => hurts(forecast, id, Twist {
     day: day + delay,
@@ -30,6 +32,17 @@ pub fn measure(forecast: Forecast, id: DealId) -> Headroom? {
     (other, closing) => other != id and closing.day is not none and closing.waits_for.has(id)
   )
   Headroom { days, cut: cents.map(count => Usd.units(count)), stalls }
+}
+
+// The search makes dozens of forecasts, and nothing outside a deal's chain can differ in them.
+fn chain_only(whole: Forecast, id: DealId) -> Forecast {
+  members = chain(whole.board.links, id)
+  var board = copy whole.board
+  board.remove(board.deals.keys().filter(other => not members.has(other))) catch _ {
+    panic("no link leaves a chain")
+  }
+
+  Forecast(board, whole.today)
 }
 
 fn hurts(forecast: Forecast, id: DealId, twist: Twist) -> Bool {

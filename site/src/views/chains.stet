@@ -10,8 +10,7 @@ import ./track { Track, marker_day }
 
 pub view Chains() {
   // The rows keep the saved order during a what-if, so that they don't jump about.
-  live groups =
-    desk.plan.chains().filter(ids => ids.any(id => not desk.outlook.deal(id).is_closed()))
+  live groups = desk.plan.chains().filter(ids => ids.any(id => not desk.plan.deal(id).is_closed()))
   live unlinked = desk.plan.closings.keys().filter(id => @groups.has([id]))
 
   <div class="stack">
