@@ -1,5 +1,5 @@
 import json
-import test_tabs { css, open_blank_tab, open_tab, wait }
+import test_tabs { BoundingBox, css, open_blank_tab, open_tab, wait }
 import ./rules/deal { Deal }
 import ./rules/helpers { board_of, needing, today }
 
@@ -74,4 +74,25 @@ test "a delay runs to the end of a long chain on a busy board" {
   tab.visit("/")
   for days in 1..=11 { tab.type("Days of delay", "{days}") }
   expect tab.is_visible("20 closings move · 20 households worse off")
+}
+
+// The first chain shows 50 days from February 23, so each day is 2% and March 1 is at 13%.
+test "markers, trails, deadlines and gaps are drawn on their days" {
+  tab = open_tab("/")
+  tab.type("Days of delay", "9")
+  track = tab.bounding_box(css("#track-2"))
+  for (part, percent_from, percent_to) in [(".slip", 27, 45), (".gap", 45, 51)] {
+    box = tab.bounding_box(css("#track-2 {part}"))
+    expect percent_along(track, box.x) == percent_from
+    expect percent_along(track, box.x + box.width) == percent_to
+  }
+
+  marker = tab.bounding_box(css("#track-2 .marker"))
+  expect percent_along(track, marker.x + marker.width / 2.0) == 45
+  expect percent_along(track, tab.bounding_box(css("#track-2 .deadline")).x) == 63
+  expect percent_along(track, tab.bounding_box(css(".chain:first-of-type .today")).x) == 13
+}
+
+fn percent_along(track: BoundingBox, x: F64) -> Int {
+  ((x - track.x) * 100.0 / track.width).round().to_int_clamped(-1, 101)
 }

@@ -97,8 +97,8 @@ view Calendar(span: Span) {
       <div class="weekend" style.left="{span.percent(saturday)}%"></div>
     }
     for monday in span.each_week(1) {
-      // The word "Today" needs the room.
-      if (monday - desk.today).abs() > 3 {
+      // A label is left out where it would run into "Today" or be cut by an edge.
+      if (monday - desk.today).abs() > 5 and span.first + 2 < monday < span.last - 2 {
         <span style.left="{span.percent(monday)}%">{words.date(monday, desk.today)}</span>
       }
     }

@@ -20,3 +20,8 @@
 button.marker { cursor: grab; touch-action: none; user-select: none }
 .marker.chosen, button.marker:hover { box-shadow: 0 0 0 4px color-mix(in srgb, var(--tone) 22%, transparent) }
 .marker.held { cursor: grabbing; scale: 1.08 }
+
+@media (max-width: 640px) {
+  .marker { min-width: 0; padding-inline: 4px }
+  .marker :global(svg) { display: none }
+}
