@@ -1,7 +1,7 @@
 // What a board leads to: when deals close, where the money goes and what's held up.
 import ./board { Board }
 import ./deal { Day, Deal, DealId, Usd }
-import ./funding { cents_in, paid_out, payouts, received }
+import ./funding { cents_in, paid_out, payouts, received, spends_once }
 import ./links { Link, chain }
 import ./schedule { Closing, closing_order }
 
@@ -12,6 +12,7 @@ pub type Forecast {
   pub readonly closings: Map<DealId, Closing>,
   pub readonly paid: List<Link>,
 }
+  claim spends_once(@board.deals, @paid)
 
 pub fn Forecast.new(board: Board, today: Day) -> Forecast {
   closings = Map.of(closing_order(board, today), closing => (closing.id, closing))

@@ -56,6 +56,9 @@ spec fn is_scheduled(board: Board, today: Day, closing: Closing) -> Bool {
 
 fn schedule(board: Board, id: DealId, today: Day) -> Closing {
   claim result.id == id and is_scheduled(board, today, result)
+  claim every other: DealId {
+    result.joint.has(other) == circle(board.links, id).has(other)
+  }
 
   waits_for = upstream(board.links, id)
   decided_by = if board.deal(id).is_closed() { id } else { slowest(board, id, waits_for, today) }
