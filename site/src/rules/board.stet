@@ -143,7 +143,14 @@ pub fn Board.remove(edit self, ids: [DealId]) {
     if ids.has(link.sale) != ids.has(link.purchase) { @check_unspent(link) }
   }
 
-  @links = links_without(@links, ids)
+  kept = links_without(@links, ids)
+
+  // A closed purchase that stays keeps every link that paid for it.
+  prove every id, deal in @deals {
+    if deal.is_closed() and not ids.has(id) { cents_in(kept, id) == cents_in(@links, id) }
+  }
+
+  @links = kept
   @deals.retain((id, _) => not ids.has(id))
 }
 

@@ -15,6 +15,8 @@ pub type Forecast {
   claim spends_once(@board.deals, @paid)
 
 pub fn Forecast.new(board: Board, today: Day) -> Forecast {
+  claim result.board == board and result.paid == payouts(board.deals, board.links)
+
   closings = Map.of(closing_order(board, today), closing => (closing.id, closing))
   Forecast { board, today, closings, paid: payouts(board.deals, board.links) }
 }
