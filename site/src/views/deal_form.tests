@@ -75,3 +75,14 @@ test "a form says when another tab has changed its deal" {
   second.click("Keep changes")
   expect first.has_text(role(:alert), "Another tab has just changed this deal.")
 }
+
+test "editing a deal ends the what-if about it" {
+  tab = open_tab("/")
+  tab.type("Days of delay", "9")
+  tab.click("14 Alder Lane")
+  tab.click("Edit")
+  tab.type("Closing date", "2027-03-09")
+  tab.click("Save deal")
+  tab.click("Done")
+  expect tab.texts(css("#track-2 .marker")) == ["Mar 9"]
+}

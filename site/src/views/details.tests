@@ -33,3 +33,10 @@ test "removing a deal splits its chain and ends its what-if, and Undo brings the
   tab.click("Undo")
   expect tab.is_visible("5 deals, done by Mar 18")
 }
+
+test "the keys change hands when the seller's stay is over" {
+  tab = open_tab("/")
+  tab.click("14 Alder Lane")
+  expect tab.texts(css(".dates dt")) == ["Agreed for", "Keys handed over", "Deadline"]
+  expect tab.texts(css(".dates dd")) == ["Mar 8", "Mar 11", "Mar 26"]
+}

@@ -44,6 +44,11 @@ test "a household that's both selling and buying is offered the link" {
   tab.click("Unlink 58 Juniper Street")
   expect tab.texts(css(".suggestion p"))
     == ["The Nguyens: selling 58 Juniper Street to buy 3 Millpond Way?"]
+
+  // It's offered from the sale's side too.
+  tab.click("Done")
+  tab.click("58 Juniper Street")
   tab.click("Link them")
+  tab.click(css(".details .address", text: "3 Millpond Way"))
   expect tab.texts(css(".details .status")) == ["On schedule"]
 }

@@ -91,3 +91,17 @@ test "a change in one tab reaches another, which can't then undo it" {
   expect dates(first)[1] == "Mar 10" and first.is_disabled("Undo")
   expect first.is_visible("Another tab changed the board, so the what-if was discarded.")
 }
+
+test "the page says all that's being supposed, across several deals" {
+  tab = open_tab("/")
+  tab.type("Days of delay", "2")
+  tab.type("Price cut in dollars", "1500")
+  expect tab.texts(css(".control output")) == ["Mar 10, 2 days later"]
+  tab.type("Deal to try", "31 Quarry Road")
+  tab.click("…falls through")
+  expect tab.texts(css(".trial-bar small"))[0].split_text("; ").list() == [
+    "Not saved. Supposing 14 Alder Lane is set for Mar 10",
+    "14 Alder Lane sells for $1,500.00 less",
+    "31 Quarry Road falls through.",
+  ]
+}
