@@ -94,6 +94,7 @@ li { display: grid; grid-template-columns: var(--heading) 1fr; height: var(--row
 
   .heading > :global(*) { max-width: 100%; background: var(--sheet) }
   .progress { grid-area: 1 / 2 }
+  .ring { width: 3.9rem }
   .drawing { translate: 0 calc(var(--above) / 2) }
   .calendar > span:nth-of-type(odd) { display: none }
 }

@@ -2,22 +2,24 @@
 .track > * { position: absolute }
 
 .place { top: 50%; z-index: 2; translate: -50% -50%; color: var(--tone) }
-.place.success { --tone: var(--money) }
-.place.warning { --tone: var(--caution) }
-.place.danger { --tone: var(--harm) }
+.success { --tone: var(--money) }
+.warning { --tone: var(--caution) }
+.danger { --tone: var(--harm) }
 
-.note {
-  position: absolute;
-  top: 50%;
-  left: calc(100% + 12px);
+/* A note wraps in the room to the right of its marker, or goes on the left if there's too little. */
+.beside {
+  --clearance: 3.1rem;
+  inset: 50% 2px auto calc(var(--at) * 1% + var(--clearance));
+  z-index: 2;
   translate: 0 -50%;
-  padding: 0 4px;
-  border-radius: 4px;
-  background: color-mix(in srgb, var(--sheet) 88%, transparent);
+  color: var(--tone);
+  line-height: 1.15;
+  white-space: normal;
   pointer-events: none;
 }
 
-.flipped .note { left: auto; right: calc(100% + 12px) }
+.beside.flipped { left: 2px; right: calc(100% - var(--at) * 1% + var(--clearance)); text-align: right }
+.note { border-radius: 3px; background: color-mix(in srgb, var(--sheet) 88%, transparent) }
 
 .slip { top: 50%; height: 12px; translate: 0 -50%; background: color-mix(in srgb, orange 28%, transparent) }
 
@@ -65,6 +67,5 @@
 
 @media (max-width: 640px) {
   .track { border-top: 0 }
-  .note { width: max-content; max-width: 6.5rem; font-size: 0.68rem; line-height: 1.15; white-space: normal }
-  .place:not(.flipped) .note { left: calc(100% + 8px) }
+  .beside { --clearance: 2.1rem; font-size: 0.68rem }
 }

@@ -35,16 +35,18 @@ pub view Track(id: DealId, span: Span, on.hold: Bool) {
     for i, harm in @harms key i {
       if harm is :unhoused(from, nights) { <Gap from={from} nights={nights} span={span}/> }
     }
-    <div
-      class="place {words.tone(@standing)}"
-      class.flipped={span.percent(@day) > 62.0}
-      style.left="{span.percent(@day)}%"
-    >
+    <div class="place {words.tone(@standing)}" style.left="{span.percent(@day)}%">
       <Marker id={id} span={span} on.hold={on.hold(value)}/>
-      if @standing is not :on_track | :closed {
-        <span class="note">{words.standing(desk.outlook, @standing)}</span>
-      }
     </div>
+    if @standing is not :on_track | :closed {
+      <div
+        class="beside {words.tone(@standing)}"
+        class.flipped={span.percent(@day) > 74.0}
+        style.--at={span.percent(@day)}
+      >
+        <span class="note">{words.standing(desk.outlook, @standing)}</span>
+      </div>
+    }
   </div>
 }
 
