@@ -29,3 +29,10 @@ pub fn board_of(deals: [Deal], pairs: [(Int, Int)]) -> Board {
 }
 
 pub fn due_in(days: Int) -> Deal { Deal { ..home(), day: today + days } }
+
+pub fn purchase(buyer: Str, address: Str, day: Day) -> Deal { Deal { ..home(address: address), buyer, day } }
+
+pub fn lost(deal: Deal) -> Deal { Deal { ..deal, has_collapsed: true } }
+
+pub fn march(day: Int) -> Day { today + day - 1 }
+pub fn april(day: Int) -> Day { march(31 + day) }

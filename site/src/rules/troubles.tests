@@ -1,12 +1,10 @@
 import ./deal { Deal }
-import ./helpers { board_of, due_in, home, needing, today }
+import ./helpers { board_of, due_in, home, lost, needing, today }
 import ./links { Link }
 
 fn harms(deals: [Deal], pairs: [(Int, Int)] = []) -> List<Harm> {
   find_all(Forecast(board_of(deals, pairs), today)).map(trouble => trouble.harm)
 }
-
-fn lost(deal: Deal) -> Deal { Deal { ..deal, has_collapsed: true } }
 
 test "a seller who owes more than the price is short, and so is their purchase" {
   board = board_of([Deal { ..home(), price: 199_999.99 }, needing(25.50)], [(1, 2)])
