@@ -1,9 +1,9 @@
 import ./deal { Deal }
-import ./helpers { board_of, home, needing, today }
+import ./helpers { board_of, home, needing, today, with_own_buyers }
 
 test "headroom is exact, and looks all the way down the chain" {
   deals = [home(), needing(87_654.33), Deal { ..home(), deadline: today + 14 }]
-  forecast = Forecast(board_of(deals, [(1, 2), (2, 3)]), today)
+  forecast = Forecast(board_of(with_own_buyers(deals), [(1, 2), (2, 3)]), today)
   expect measure(forecast, 1) == Headroom { days: 4, cut: 12_345.67, stalls: 2 }
 
   // Its buyers have moved out already, and its seller has a mortgage to pay off.

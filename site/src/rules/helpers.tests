@@ -28,9 +28,16 @@ pub fn board_of(deals: [Deal], pairs: [(Int, Int)]) -> Board {
   board
 }
 
+// Gives each deal a buyer of its own, so that no home is somewhere for another's buyer to stay.
+pub fn with_own_buyers(deals: [Deal]) -> List<Deal> {
+  List.filled_by(deals.size, i => Deal { ..deals[i], buyer: "Buyer {i + 1}" })
+}
+
 pub fn due_in(days: Int) -> Deal { Deal { ..home(), day: today + days } }
 
-pub fn purchase(buyer: Str, address: Str, day: Day) -> Deal { Deal { ..home(address: address), buyer, day } }
+pub fn purchase(buyer: Str, address: Str, day: Day) -> Deal {
+  Deal { ..home(address: address), buyer, day }
+}
 
 pub fn lost(deal: Deal) -> Deal { Deal { ..deal, has_collapsed: true } }
 

@@ -1,6 +1,7 @@
 // Finds the households that will be short of money, miss a deadline or have nowhere to stay.
 import ./deal { DealId, Usd, is_same_household }
 import ./forecast { Forecast }
+import ./housing { find_gap, purchases_by_household }
 
 // Where a number of days is none, there's no end in sight.
 pub type Harm = short(Usd) | underwater(Usd) | late(days: Int?) | unhoused(from: Int, nights: Int?)
@@ -18,6 +19,12 @@ pub fn Harm.kind(self) -> Kind {
 pub data Trouble { deal: DealId, household: Text, harm: Harm }
 
 pub fn find_all(forecast: Forecast) -> List<Trouble> {
+  var gaps = Map<DealId, Harm>()
+  for _, purchases in purchases_by_household(forecast.board.deals) {
+    gap = find_gap(forecast, purchases) else continue
+    gaps[gap.purchase] = :unhoused(gap.from, gap.nights)
+  }
+
   var found = List<Trouble>()
   for id, _ in forecast.closings {
     deal = forecast.deal(id)
@@ -29,11 +36,7 @@ pub fn find_all(forecast: Forecast) -> List<Trouble> {
       })
     }
 
-    for maybe in [
-      lack_of_money(forecast, id),
-      missed_deadline(forecast, id),
-      housing_gap(forecast, id),
-    ] {
+    for maybe in [lack_of_money(forecast, id), missed_deadline(forecast, id), gaps.get(id)] {
       if maybe is some(harm) {
         found.push(Trouble { deal: id, household: deal.buyer, harm })
       }
@@ -52,43 +55,6 @@ fn missed_deadline(forecast: Forecast, id: DealId) -> Harm? {
   deadline = try forecast.deal(id).deadline
   day = forecast.closing(id).day else return :late(none)
   if day > deadline { :late(day - deadline) } else { none }
-}
-
-fn housing_gap(forecast: Forecast, id: DealId) -> Harm? {
-  deal = forecast.deal(id)
-  if deal.has_collapsed and is_replaced(forecast, id) { return none }
-  moves_out = try last_day_housed(forecast, id)
-  moves_in = handover_day(forecast, id) else return :unhoused(moves_out, none)
-  if deal.is_closed() and moves_in <= forecast.today { return none }
-  if moves_in > moves_out { :unhoused(moves_out, moves_in - moves_out) } else { none }
-}
-
-// The day that a home's seller leaves, and its buyer gets the keys.
-fn handover_day(forecast: Forecast, id: DealId) -> Int? {
-  (try forecast.closing(id).day) + forecast.deal(id).stay_days
-}
-
-// The day that a buyer leaves the last place they have. It's none if nothing makes them leave, as
-// when the sale of their home has stalled.
-fn last_day_housed(forecast: Forecast, id: DealId) -> Int? {
-  var days = List<Int>()
-  if forecast.deal(id).housed_until is some(day) { days.push(day) }
-  for link in forecast.paid {
-    if link.purchase == id and link.is_move { days.push(try handover_day(forecast, link.sale)) }
-  }
-
-  days.max()
-}
-
-// Whether the buyer of a deal that fell through is now moving from the same home to another.
-fn is_replaced(forecast: Forecast, id: DealId) -> Bool {
-  moves = forecast.paid.filter(link => link.is_move)
-  moves.any(next => {
-    purchase = forecast.deal(next.purchase)
-    not purchase.has_collapsed
-      and is_same_household(purchase.buyer, forecast.deal(id).buyer)
-      and moves.any(lost => lost.purchase == id and lost.sale == next.sale)
-  })
 }
 
 pub data Household { key name: Text, troubles: List<Trouble> }

@@ -1,9 +1,9 @@
 import ./deal { Deal }
-import ./helpers { board_of, due_in, home, lost, needing, today }
+import ./helpers { board_of, due_in, home, lost, needing, today, with_own_buyers }
 import ./links { Link }
 
 fn harms(deals: [Deal], pairs: [(Int, Int)] = []) -> List<Harm> {
-  find_all(Forecast(board_of(deals, pairs), today)).map(trouble => trouble.harm)
+  find_all(Forecast(board_of(with_own_buyers(deals), pairs), today)).map(trouble => trouble.harm)
 }
 
 test "a seller who owes more than the price is short, and so is their purchase" {
@@ -47,14 +47,18 @@ test "a collapse leaves its buyer with no home, and its seller at home with no m
     == [:unhoused(today + 2, none), :short(500), :late(none)]
 }
 
+fn after_second_try(buyer: Str) -> List<Harm> {
+  deals = [Deal { ..home(), buyer: "Newcomer" }, lost(home()), Deal { ..home(), buyer }]
+  find_all(Forecast(board_of(deals, [(1, 2), (1, 3)]), today)).map(trouble => trouble.harm)
+}
+
 test "a buyer who has found another home is housed, but a former partner's home doesn't count" {
-  expect harms([home(), lost(home()), home()], [(1, 2), (1, 3)]) == []
-  expect harms([home(), lost(home()), Deal { ..home(), buyer: "Ex" }], [(1, 2), (1, 3)])
-    == [:unhoused(today + 10, none)]
+  expect after_second_try("Buyer") == []
+  expect after_second_try("Ex") == [:unhoused(today + 10, none)]
 }
 
 test "a gap that's over isn't reported" {
-  var board = board_of([home(), Deal { ..home(), stay_days: 2 }], [(1, 2)])
+  var board = board_of(with_own_buyers([home(), Deal { ..home(), stay_days: 2 }]), [(1, 2)])
   board.close(1, today - 5)
   board.close(2, today - 1)
   expect find_all(Forecast(board, today)).size == 1

@@ -1,6 +1,6 @@
 // Tries changes on a copy of the board, and compares the trouble before and after.
 import ./board { Board }
-import ./deal { Amount, Day, Deal, DealId }
+import ./deal { Amount, Day, Deal, DealId, is_same_household }
 import ./troubles { Harm, Trouble }
 
 // What's supposed about one deal.
@@ -44,10 +44,11 @@ pub fn solved(before: [Trouble], after: [Trouble]) -> List<Trouble> {
   before.filter(trouble => not after.any(other => is_same_matter(trouble, other)))
 }
 
+// A household has one gap in its housing, though the purchase that it names may change.
 fn is_same_matter(a: Trouble, b: Trouble) -> Bool {
-  a.deal == b.deal
-    and a.harm.kind() == b.harm.kind()
-    and (a.harm is :underwater(_)) == (b.harm is :underwater(_))
+  if a.harm.kind() != b.harm.kind() { return false }
+  if a.harm.kind() == :housing { return is_same_household(a.household, b.household) }
+  a.deal == b.deal and (a.harm is :underwater(_)) == (b.harm is :underwater(_))
 }
 
 fn severity(harm: Harm) -> Int {
