@@ -1,5 +1,6 @@
 import ./deal { Deal }
-import ./helpers { board_of, home, needing, today, with_own_buyers }
+import ./helpers { board_of, home, lost, march, needing, purchase, today, with_own_buyers }
+import ./links { Link }
 
 test "headroom is exact, and looks all the way down the chain" {
   deals = [home(), needing(87_654.33), Deal { ..home(), deadline: today + 14 }]
@@ -13,4 +14,32 @@ test "headroom is exact, and looks all the way down the chain" {
 test "a deal that nobody depends on has no limits" {
   forecast = Forecast(board_of([Deal { ..home(), payoff: 0 }], []), today)
   expect measure(forecast, 1) == Headroom { days: none, cut: none, stalls: 0 }
+}
+
+test "a home in another chain makes a delay harmless" {
+  first = Deal { ..purchase("Ann", "Elm", march(5)), housed_until: march(10) }
+  forecast = Forecast(board_of([first, purchase("Ann", "Oak", march(8))], []), today)
+  expect measure(forecast, 1) is some(room) and room.days is none
+}
+
+// Ann leaves Fir on March 20, and would have the keys to Oak on the 15th. Both wait for Elm. Once
+// it has slipped 20 days, she stays at Fir until she has the keys to Yew.
+test "a short delay can hurt when a long one doesn't" {
+  deals = [
+    purchase("Bo", "Elm", march(5)),
+    purchase("Cy", "Fir", march(20)),
+    Deal { ..purchase("Ann", "Oak", march(5)), stay_days: 10 },
+    lost(purchase("Ann", "Ash", march(20))),
+    purchase("Ann", "Yew", march(25)),
+  ]
+  var board = board_of(deals, [(1, 2), (1, 3), (2, 4), (5, 4)])
+  board.revise_link(Link { sale: 1, purchase: 3, is_move: false })
+  board.revise_link(Link { sale: 5, purchase: 4, is_move: false })
+  expect measure(Forecast(board, today), 1)?.days == 5
+}
+
+test "a delay is tried up to the last day of a year" {
+  (spare, expected): (Int, Int?) = each((364, some(364)), (365, none))
+  deal = Deal { ..home(), housed_until: home().day + spare }
+  expect measure(Forecast(board_of([deal], []), today), 1) is some(room) and room.days == expected
 }
