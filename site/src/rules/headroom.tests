@@ -1,5 +1,6 @@
 import ./deal { Deal }
 import ./helpers { board_of, home, lost, march, needing, purchase, today, with_own_buyers }
+import ./housing_model { random_board }
 import ./links { Link }
 
 test "headroom is exact, and looks all the way down the chain" {
@@ -42,4 +43,23 @@ test "a delay is tried up to the last day of a year" {
   (spare, expected): (Int, Int?) = each((364, some(364)), (365, none))
   deal = Deal { ..home(), housed_until: home().day + spare }
   expect measure(Forecast(board_of([deal], []), today), 1) is some(room) and room.days == expected
+}
+
+// A random board's dates are all within a month, so after 40 days a longer delay hurts nobody new.
+test "a deal can slip until just before the first what-if that hurts anyone on the board" (
+  seed: u32,
+) {
+  for round in 0..5 {
+    plan = Forecast(random_board(u64(seed) * 5 + u64(round)), today)
+    before = troubles.find_all(plan)
+    for id, closing in plan.closings {
+      (some(room), some(day)) = (measure(plan, id), closing.day) else continue
+      first_harmful = (List.filled_by(40, i => i + 1) + [365]).first_where(delay => {
+        trial = suppose(plan.board, Map.of([id], only => (only, Twist { day: day + delay })))
+        troubles.find_all(Forecast(trial, today)).any(trouble => trend(trouble, before).hurts())
+      })
+
+      expect room.days == first_harmful.map(delay => delay - 1)
+    }
+  }
 }
