@@ -27,6 +27,16 @@ pub fn Forecast.closing(self, id: DealId) -> read Closing {
   @closings.get(id) else panic("every deal has a closing")
 }
 
+// A deal is kept from closing until this day.
+pub data Delay { deal: DealId, until: Day }
+
+// A deal's day after any delay. That's much cheaper than making a new forecast.
+pub fn Forecast.closing_day(self, id: DealId, delay: Delay?) -> Day? {
+  closing = @closing(id)
+  day = try closing.day
+  if delay is some(late) and closing.waits_for.has(late.deal) { max(day, late.until) } else { day }
+}
+
 // What a buyer will still lack when all of their sales have paid.
 pub fn Forecast.shortfall(self, id: DealId) -> Usd {
   spec deal = @deal(id)

@@ -1,9 +1,10 @@
 // How much can go wrong with one deal before anybody is worse off.
-import ./deal { DealId, Usd, last_day }
-import ./forecast { Forecast }
+import ./deal { Day, DealId, Usd, last_day }
+import ./forecast { Delay, Forecast }
+import ./housing { find_gap, purchases_by_household }
 import ./links { chain }
-import ./troubles
-import ./what_if { Twist, suppose, trend }
+import ./troubles { lack_of_home, missed_deadline }
+import ./what_if { Twist, severity, suppose, trend }
 
 pub const longest_delay = 365
 
@@ -16,15 +17,11 @@ pub data Headroom {
 }
 
 // This is none for a deal that has closed or stalled.
-pub fn measure(whole: Forecast, id: DealId) -> Headroom? {
-  if not whole.deal(id).is_pending() { return none }
-  forecast = chain_only(whole, id)
-  day = try forecast.closing(id).day
-  days = last_safe(min(longest_delay, last_day - day), delay => hurts(forecast, id, Twist {
-    day: day + delay,
-  }))
-
-  cents = last_safe(forecast.deal(id).price.units, cut => hurts(forecast, id, Twist {
+pub fn measure(forecast: Forecast, id: DealId) -> Headroom? {
+  if not forecast.deal(id).is_pending() { return none }
+  days = safe_days(forecast, id, try forecast.closing(id).day)
+  linked = chain_only(forecast, id)
+  cents = last_safe(forecast.deal(id).price.units, cut => hurts(linked, id, Twist {
     cut: Usd.units(cut),
   }))
 
@@ -34,7 +31,41 @@ pub fn measure(whole: Forecast, id: DealId) -> Headroom? {
   Headroom { days, cut: cents.map(count => Usd.units(count)), stalls }
 }
 
-// The search makes dozens of forecasts, and nothing outside a deal's chain can differ in them.
+// Tries each day in turn, since a short delay can hurt where a long one doesn't. It may hold up a
+// household's keys first, and only later the sale that puts them out.
+fn safe_days(forecast: Forecast, id: DealId, expected: Day) -> Int? {
+  held_up = forecast.closings.keys().filter(other => forecast.closing(other).waits_for.has(id))
+  households = purchases_by_household(forecast.board.deals)
+    .values()
+    .filter(purchases => purchases.any(purchase => held_up.has(purchase)))
+  before = days_lost(forecast, held_up, households, none)
+  for days in 1..=min(longest_delay, last_day - expected) {
+    for i, lost in days_lost(forecast, held_up, households, Delay {
+      deal: id,
+      until: expected + days,
+    }) {
+      if lost > before[i] { return days - 1 }
+    }
+  }
+
+  none
+}
+
+// The days by which each deal misses its deadline, and then the nights that each household has no
+// home. A delay can't change who is short of money.
+fn days_lost(
+  forecast: Forecast,
+  deals: [DealId],
+  households: [List<DealId>],
+  delay: Delay?,
+) -> List<Int> {
+  late = deals.map(id => missed_deadline(forecast, id, delay: delay))
+  unhoused =
+    households.map(purchases => find_gap(forecast, purchases, delay: delay).map(lack_of_home))
+  (late + unhoused).map(harm => harm.map(severity) else 0)
+}
+
+// The search for a cut makes dozens of forecasts, and no money leaves a deal's chain.
 fn chain_only(whole: Forecast, id: DealId) -> Forecast {
   members = chain(whole.board.links, id)
   var board = copy whole.board
@@ -51,7 +82,7 @@ fn hurts(forecast: Forecast, id: DealId, twist: Twist) -> Bool {
   troubles.find_all(Forecast(trial, forecast.today)).any(trouble => trend(trouble, before).hurts())
 }
 
-// Searches by halves, since whatever hurts somebody still does when it's larger.
+// Searches by halves, since a cut that hurts somebody still does when it's larger.
 fn last_safe(most: Int, is_harmful: fn(Int) -> Bool) -> Int? {
   if not is_harmful(most) { return none }
   var safe = 0, harmful = most

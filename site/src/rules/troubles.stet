@@ -1,7 +1,7 @@
 // Finds the households that will be short of money, miss a deadline or have nowhere to stay.
 import ./deal { DealId, Usd, is_same_household }
-import ./forecast { Forecast }
-import ./housing { find_gap, purchases_by_household }
+import ./forecast { Delay, Forecast }
+import ./housing { Gap, find_gap, purchases_by_household }
 
 // Where a number of days is none, there's no end in sight.
 pub type Harm = short(Usd) | underwater(Usd) | late(days: Int?) | unhoused(from: Int, nights: Int?)
@@ -22,7 +22,7 @@ pub fn find_all(forecast: Forecast) -> List<Trouble> {
   var gaps = Map<DealId, Harm>()
   for _, purchases in purchases_by_household(forecast.board.deals) {
     gap = find_gap(forecast, purchases) else continue
-    gaps[gap.purchase] = :unhoused(gap.from, gap.nights)
+    gaps[gap.purchase] = lack_of_home(gap)
   }
 
   var found = List<Trouble>()
@@ -50,12 +50,14 @@ fn lack_of_money(forecast: Forecast, id: DealId) -> Harm? {
   if forecast.shortfall(id) > 0 { :short(forecast.shortfall(id)) } else { none }
 }
 
-fn missed_deadline(forecast: Forecast, id: DealId) -> Harm? {
+pub fn missed_deadline(forecast: Forecast, id: DealId, delay: Delay? = none) -> Harm? {
   if not forecast.deal(id).is_pending() { return none }
   deadline = try forecast.deal(id).deadline
-  day = forecast.closing(id).day else return :late(none)
+  day = forecast.closing_day(id, delay) else return :late(none)
   if day > deadline { :late(day - deadline) } else { none }
 }
+
+pub fn lack_of_home(gap: Gap) -> Harm { :unhoused(gap.from, gap.nights) }
 
 pub data Household { key name: Text, troubles: List<Trouble> }
 

@@ -51,7 +51,7 @@ fn is_same_matter(a: Trouble, b: Trouble) -> Bool {
   a.deal == b.deal and (a.harm is :underwater(_)) == (b.harm is :underwater(_))
 }
 
-fn severity(harm: Harm) -> Int {
+pub fn severity(harm: Harm) -> Int {
   match harm {
     :short(amount) | :underwater(amount) => amount.units
     :late(days) | :unhoused(_, days) => days else Int.max_value()
