@@ -95,3 +95,15 @@ test "the home that a household is selling isn't one to move into" {
   board.close(bought, january_8_2026)
   expect findings(open_board(board)) == [three_nights]
 }
+
+test "a purchase that has closed keeps its row for as long as it has a bar" {
+  var board = after_elm_street(Deal { ..oak_road("Ann Lee"), stay_days: 34 })
+  board.close(2, today)
+  tab = open_board(board)
+  expect findings(tab)
+    == ["Nowhere to stay for 4 nights from Mar 31, before moving into 2 Oak Road"]
+  expect tab.texts(css(".gap")) == ["4 nights"] and tab.count(css("#track-2 .gap")) == 1
+  tab.click("1 Elm Street")
+  tab.click("Remove")
+  expect findings(tab) == [] and tab.count(css(".track")) == 0
+}
