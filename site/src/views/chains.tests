@@ -1,4 +1,9 @@
 import test_tabs { css, open_tab }
+import ../rules/forecast { Forecast }
+import ../rules/helpers { today }
+import ../rules/housing_model { random_board }
+import ../rules/troubles { find_all }
+import ./pages { open_board }
 
 with test_tabs
 
@@ -19,4 +24,12 @@ test "the ring goes round every deal of its circle" {
     expect ring.x < marker.x + marker.width / 2.0 < ring.x + ring.width
     expect ring.y < marker.y and marker.y + marker.height < ring.y + ring.height
   }
+}
+
+test "each household with nowhere to stay has one bar, in the row of the purchase that's named" {
+  board = random_board(u64(each(0..60)))
+  gaps = find_all(Forecast(board, today)).filter(trouble => trouble.harm.kind() == :housing)
+  tab = open_board(board)
+  expect tab.count(css(".gap")) == gaps.size
+  expect gaps.all(gap => tab.count(css("#track-{Int(gap.deal)} .gap")) == 1)
 }
