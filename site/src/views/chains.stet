@@ -10,7 +10,8 @@ import ./track { Track, marker_day }
 
 pub view Chains() {
   // The rows keep the saved order during a what-if, so that they don't jump about.
-  live groups = desk.plan.chains().filter(ids => ids.any(id => not desk.plan.deal(id).is_closed()))
+  live chains = desk.plan.chains()
+  live groups = @chains.filter(ids => ids.any(id => needs_watching(id)))
   live unlinked = desk.plan.closings.keys().filter(id => @groups.has([id]))
 
   <div class="stack">
@@ -24,6 +25,13 @@ pub view Chains() {
       <p class="empty">"Every deal has closed. You'll find them under Stages."</p>
     }
   </div>
+}
+
+// The buyer of a deal that has closed may have nowhere to stay until its seller leaves.
+fn needs_watching(id: DealId) -> Bool {
+  not desk.plan.deal(id).is_closed()
+    or desk.plan_problems.any(trouble => trouble.deal == id)
+    or desk.problems.any(trouble => trouble.deal == id)
 }
 
 view Timeline(title: Str, ids: List<DealId>) {
