@@ -1,9 +1,9 @@
+import json
 import test_tabs { css, open_tab }
 import ../rules/forecast { Forecast }
 import ../rules/helpers { today }
 import ../rules/housing_model { random_board }
 import ../rules/troubles { find_all }
-import ./pages { open_board }
 
 with test_tabs
 
@@ -27,9 +27,13 @@ test "the ring goes round every deal of its circle" {
 }
 
 test "each household with nowhere to stay has one bar, in the row of the purchase that's named" {
-  board = random_board(u64(each(0..60)))
-  gaps = find_all(Forecast(board, today)).filter(trouble => trouble.harm.kind() == :housing)
-  tab = open_board(board)
-  expect tab.count(css(".gap")) == gaps.size
-  expect gaps.all(gap => tab.count(css("#track-{Int(gap.deal)} .gap")) == 1)
+  set_time_limit(120s)
+  tab = open_tab("/")
+  for seed in 0..60 {
+    board = random_board(u64(seed))
+    gaps = find_all(Forecast(board, today)).filter(trouble => trouble.harm.kind() == :housing)
+    tab.store(:local, "board", json.encode(board))
+    expect tab.count(css(".gap")) == gaps.size
+    expect gaps.all(gap => tab.count(css("#track-{Int(gap.deal)} .gap")) == 1)
+  }
 }
