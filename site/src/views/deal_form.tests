@@ -86,3 +86,11 @@ test "editing a deal ends the what-if about it" {
   tab.click("Done")
   expect tab.texts(css("#track-2 .marker")) == ["Mar 9"]
 }
+
+test "a sum that stops the save says what's expected" {
+  tab = open_tab("/")
+  fill_in(tab)
+  tab.type("Cash needed to close", "-4")
+  tab.click("Save deal")
+  expect tab.has_text(css("label", showing: "Cash needed to close"), "Enter dollars and cents")
+}
