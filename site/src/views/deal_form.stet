@@ -8,6 +8,7 @@ import ../rules/dollars { Dollars, or_zero }
 import ../rules/entry { Entry }
 import ../rules/what_if { Twist }
 import ../words
+import ./sums { CheckedSum }
 
 pub view DealForm(id: DealId?) {
   live saved = saved_deal(id)
@@ -94,19 +95,23 @@ view Name(label: Str, edit text: Text) {
 }
 
 view Money(label: Str, edit amount: Dollars?, required: Bool = false) {
-  <label>
-    {label}
-    <span class="input">
-      <span>"$"</span>
-      <input
-        aria-label={label}
-        inputmode="decimal"
-        placeholder="0.00"
-        required={required}
-        value={edit @amount}
-      />
-    </span>
-  </label>
+  <div>
+    <CheckedSum>
+      <label>
+        {label}
+        <span class="input">
+          <span>"$"</span>
+          <input
+            aria-label={label}
+            inputmode="decimal"
+            placeholder="0.00"
+            required={required}
+            value={edit @amount}
+          />
+        </span>
+      </label>
+    </CheckedSum>
+  </div>
 }
 
 view DateField(label: Str, edit date: Date?, hint: Str? = none, required: Bool = false) {

@@ -92,5 +92,8 @@ test "a sum that stops the save says what's expected" {
   fill_in(tab)
   tab.type("Cash needed to close", "-4")
   tab.click("Save deal")
-  expect tab.has_text(css("label", showing: "Cash needed to close"), "Enter dollars and cents")
+  expect tab.has_text(
+    css(".checked-sum", showing: "Cash needed to close"),
+    "Enter dollars and cents",
+  )
 }

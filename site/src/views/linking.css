@@ -1,6 +1,6 @@
 .terms { display: flex; flex-wrap: wrap; align-items: center; gap: 2px 14px; padding-left: 10px; border-left: 2px solid var(--money) }
 .terms label { display: flex; align-items: center; gap: 5px; font-size: 0.8rem; font-weight: 400 }
-.terms [inputmode] { width: 7rem; min-height: 0; height: 1.8rem }
+.terms :global([inputmode]) { width: 7rem; min-height: 0; height: 1.8rem }
 
 .suggestion { display: flex; align-items: center; justify-content: space-between; gap: 10px; padding: 8px 12px; border: 1px dashed var(--money); border-radius: 10px }
 .suggestion button { flex: none }

@@ -7,6 +7,7 @@ import ../rules/deal { DealId }
 import ../rules/dollars { Dollars }
 import ../rules/links { Link }
 import ../rules/matching { possible_sales, suggestions }
+import ./sums { CheckedSum, SumInput }
 
 pub view SalePicker(purchase: DealId) {
   var query = ""
@@ -49,16 +50,17 @@ pub view LinkTerms(link: Link) {
       />
       "Lives there"
     </label>
-    <label>
-      "Up to $"
-      <input
-        aria-label="Most to take from {address}"
-        inputmode="decimal"
-        placeholder="all of it"
-        value={link.limit.map(amount => Dollars(amount))}
-        on.change={revise(Link { ..link, limit: value?.amount })}
-      />
-    </label>
+    <CheckedSum>
+      <label>
+        "Up to $"
+        <SumInput
+          aria-label="Most to take from {address}"
+          placeholder="all of it"
+          amount={link.limit.map(amount => Dollars(amount))}
+          on.enter={revise(Link { ..link, limit: value?.amount })}
+        />
+      </label>
+    </CheckedSum>
     <button
       class="ghost small"
       aria-label="Unlink {address}"

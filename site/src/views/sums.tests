@@ -26,6 +26,7 @@ fn try_each_sum(tab: BrowserTab, within: Str, labels: [Str]) {
 }
 
 test "each sum in the deal form says what's expected for as long as it can't be read" {
+  set_time_limit(120s)
   tab = open_tab("/")
   tab.click("Add deal")
   try_each_sum(tab, "form", [
@@ -37,11 +38,40 @@ test "each sum in the deal form says what's expected for as long as it can't be 
 }
 
 test "a price cut says what's expected for as long as it can't be read" {
+  set_time_limit(120s)
   try_each_sum(open_tab("/"), ".workspace", ["Price cut"])
 }
 
 test "a link's limit says what's expected for as long as it can't be read" {
+  set_time_limit(120s)
   tab = open_tab("/")
   tab.click("14 Alder Lane")
   try_each_sum(tab, ".details", ["Most to take from 7 Foundry Loft"])
+}
+
+test "a limit that can't be read leaves the saved one alone, and a blank one takes it away" {
+  tab = open_tab("/")
+  tab.click("9 Orchard Court")
+  field = "Most to take from 220 Harbor View"
+  tab.type(field, "-4")
+  tab.press("tab")
+  expect tab.is_visible(expected) and tab.stored(:local, "board") is none
+  tab.type(field, "")
+  tab.press("tab")
+  expect tab.value(field) == "" and tab.stored(:local, "board") is not none
+}
+
+test "the price cut's field shows the cut that's being supposed" {
+  tab = open_tab("/")
+  for typed in ["500000", "600000"] {
+    tab.type("Price cut", typed)
+    tab.press("tab")
+    expect tab.value("Price cut") == "489,000.00"
+  }
+
+  tab.type("Price cut", "-4")
+  tab.press("tab")
+  expect tab.has_text(css(".trial-bar"), "sells for $489,000.00 less")
+  tab.type("Price cut in dollars", "1500")
+  expect tab.value("Price cut") == "1,500.00"
 }

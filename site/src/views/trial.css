@@ -6,7 +6,7 @@ select { flex: 1; min-width: 0; width: 0; font-weight: 600 }
 .control > :is(small, [type="range"]) { grid-column: 1 / -1; width: 100% }
 .control small { color: var(--muted-foreground) }
 .control .input { width: 8.5rem }
-.control .input input { text-align: end }
+.control .input :global(input) { text-align: end }
 output { font-weight: 600; font-variant-numeric: tabular-nums }
 
 .trial-bar {

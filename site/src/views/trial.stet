@@ -6,6 +6,7 @@ import ../rules/headroom { Headroom, measure }
 import ../rules/troubles { by_household }
 import ../rules/what_if { solved, trend }
 import ../words
+import ./sums { CheckedSum, SumInput }
 
 const longest_slide = 60
 
@@ -74,17 +75,18 @@ view Cut(id: DealId, safe: Usd?) {
 
   <div class="control">
     <label for="cut">"…has its price cut by"</label>
-    <span class="input">
-      <span>"$"</span>
-      <input
-        id="cut"
-        aria-label="Price cut"
-        inputmode="decimal"
-        placeholder="0.00"
-        value={typed}
-        on.change={desk.suppose_cut(id, or_zero(value))}
-      />
-    </span>
+    <CheckedSum>
+      <span class="input">
+        <span>"$"</span>
+        <SumInput
+          id="cut"
+          aria-label="Price cut"
+          placeholder="0.00"
+          amount={typed}
+          on.enter={desk.suppose_cut(id, or_zero(value))}
+        />
+      </span>
+    </CheckedSum>
     <input
       type="range"
       aria-label="Price cut in dollars"
