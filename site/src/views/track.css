@@ -1,7 +1,16 @@
-.track { position: relative; overflow: clip; border-top: 1px solid var(--border); font-size: 0.75rem; white-space: nowrap }
+.track { position: relative; overflow: clip; border-top: 1px solid var(--border); font-size: 0.75rem; white-space: nowrap; container-type: inline-size }
 .track > * { position: absolute }
 
-.place { top: 50%; z-index: 2; translate: -50% -50%; color: var(--tone) }
+/* Each of these stands on its day, and has this much of the track on either side for its words. */
+.place, .deadline, .gap {
+  --room-before: calc(var(--at) * 1cqw);
+  --room-after: calc(100cqw - var(--room-before));
+  left: var(--room-before);
+}
+
+.caption { display: flex; align-items: center; gap: 3px; width: max-content; padding-inline: 3px }
+
+.place { top: 50%; z-index: 2; translate: clamp(-1 * var(--room-before), -50%, var(--room-after) - 100%) -50%; color: var(--tone) }
 .success { --tone: var(--money) }
 .warning { --tone: var(--caution) }
 .danger { --tone: var(--harm) }
@@ -36,32 +45,33 @@
 .deadline {
   inset-block: 3px 50%;
   z-index: 2;
-  display: flex;
-  align-items: start;
-  gap: 3px;
-  padding-left: 3px;
+  width: 0;
   border-left: 1.5px solid;
   color: var(--muted-foreground);
   font-size: 0.7rem;
   line-height: 1.2;
 }
 
-.deadline span { border-radius: 3px; background: var(--sheet) }
+/* The large factor makes this all or nothing: words that don't fit after the pole go before it. */
+.deadline .caption {
+  translate: clamp(-100% - 2px, (var(--room-after) - 100% - 2px) * 1000, 0px);
+  border-radius: 3px;
+  background: var(--sheet);
+}
+
 .deadline.missed { color: var(--harm); font-weight: 600 }
 
 .gap {
   bottom: 2px;
   z-index: 2;
-  display: flex;
-  align-items: center;
-  gap: 3px;
-  padding-left: 3px;
   border-radius: 4px;
   background: color-mix(in srgb, var(--harm) 15%, var(--sheet));
   color: var(--harm);
   font-size: 0.7rem;
   font-weight: 600;
 }
+
+.gap .caption { translate: min(0px, var(--room-after) - 100%) }
 
 .track :global(svg) { flex: none; width: 12px; height: 12px }
 

@@ -27,15 +27,17 @@ pub view Track(id: DealId, span: Span, on.hold: Bool) {
       <span
         class="deadline"
         class.missed={@harms.any(harm => harm is :late(_))}
-        style.left="{span.percent(deadline)}%"
+        style.--at={span.percent(deadline)}
       >
-        <Icon name={icons.flag}/><span>"Deadline {words.date(deadline, desk.today)}"</span>
+        <span class="caption">
+          <Icon name={icons.flag}/>"Deadline {words.date(deadline, desk.today)}"
+        </span>
       </span>
     }
     for i, harm in @harms key i {
       if harm is :unhoused(from, nights) { <Gap from={from} nights={nights} span={span}/> }
     }
-    <div class="place {words.tone(@standing)}" style.left="{span.percent(@day)}%">
+    <div class="place {words.tone(@standing)}" style.--at={span.percent(@day)}>
       <Marker id={id} span={span} on.hold={on.hold(value)}/>
     </div>
     if @standing is not :on_track | :closed {
@@ -62,8 +64,10 @@ view Gap(from: Int, nights: Int?, span: Span) {
   start = span.percent(from)
   end = nights.map(count => span.percent(from + count)) else 100.0
 
-  <div class="gap" style.left="{start}%" style.width="{end - start}%">
-    <Icon name={icons.luggage}/>
-    {nights.map(count => count.with_noun("night", "nights")) else "Nowhere to stay"}
+  <div class="gap" style.--at={start} style.width="{max(end - start, 0.0)}%">
+    <span class="caption">
+      <Icon name={icons.luggage}/>
+      {nights.map(count => count.with_noun("night", "nights")) else "Nowhere to stay"}
+    </span>
   </div>
 }
