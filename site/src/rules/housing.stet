@@ -1,27 +1,66 @@
 // Works out when each household has nowhere to stay, from all of its purchases together.
 import unicode { name_key }
-import ./deal { DealId, Deals }
+import ./deal { Deal, DealId, Deals, is_same_household }
 import ./forecast { Delay, Forecast }
 
 // The purchases that count, under the key of each buyer's name.
 pub fn purchases_by_household(deals: Deals) -> Map<Text, List<DealId>> {
+  claim every id, deal in deals {
+    every name: Text {
+      is_under(result, name, id) == (name == name_key(deal.buyer) and counts(deals, id, deal))
+    }
+  }
+
   sales = deals.map((id, deal) => (id, name_key(deal.seller), name_key(deal.address)))
   var households = Map<Text, List<DealId>>()
   for id, deal in deals {
+    invariant every seen, purchase in deals {
+      every name: Text {
+        is_under(households, name, seen)
+          == (not _rest.has(seen)
+            and name == name_key(purchase.buyer)
+            and counts(deals, seen, purchase))
+      }
+    }
+
     (buyer, address) = (name_key(deal.buyer), name_key(deal.address))
     is_sold_on = deal.is_closed()
       and sales.any(((other, seller, sold)) => other != id and seller == buyer and sold == address)
+    prove is_sold_on != counts(deals, id, deal)
     if not is_sold_on { households.get_or_insert(buyer, []).push(id) }
   }
 
   households
 }
 
+spec fn is_under(households: Map<Text, List<DealId>>, name: Text, id: DealId) -> Bool {
+  households.get(name) is some(purchases) and purchases.has(id)
+}
+
+spec fn counts(deals: Deals, id: DealId, purchase: Deal) -> Bool {
+  not purchase.is_closed() or every other, sale in deals {
+    other == id
+      or not is_same_household(sale.seller, purchase.buyer)
+      or name_key(sale.address) != name_key(purchase.address)
+  }
+}
+
 // `purchase` is the one whose keys come first. If none can close, there's no end to the nights.
 pub data Gap { purchase: DealId, from: Int, nights: Int? }
 
 pub fn find_gap(forecast: Forecast, purchases: [DealId], delay: Delay? = none) -> Gap? {
-  if purchases.any(id => has_moved_in(forecast, id)) { return none }
+  // There are no false alarms, and no night that's still ahead is left out.
+  claim every night: Int {
+    if covers(result, night) { is_homeless(forecast, purchases, delay, night) }
+  }
+
+  claim every night: Int {
+    if night >= forecast.today and is_homeless(forecast, purchases, delay, night) {
+      covers(result, night)
+    }
+  }
+
+  if purchases.any(id => has_moved_in(forecast, id, delay)) { return none }
   from = try purchases.filter_map(id => leaving_day(forecast, id, delay)).max()
   keys = purchases.filter_map(id => handover_day(forecast, id, delay)).min()
   if keys is some(day) and day <= from { return none }
@@ -32,9 +71,23 @@ pub fn find_gap(forecast: Forecast, purchases: [DealId], delay: Delay? = none) -
   Gap { purchase, from, nights: keys.map(day => day - from) }
 }
 
-fn has_moved_in(forecast: Forecast, id: DealId) -> Bool {
-  deal = forecast.deal(id)
-  deal.is_closed() and deal.day + deal.stay_days <= forecast.today
+spec fn covers(found: Gap?, night: Int) -> Bool {
+  gap = found else return false
+  gap.from <= night and if gap.nights is some(count) { night < gap.from + count } else { true }
+}
+
+// Every day that the household has to leave on has come, and it has the keys to nothing.
+spec fn is_homeless(forecast: Forecast, purchases: [DealId], delay: Delay?, night: Int) -> Bool {
+  (any id in purchases { leaving_day(forecast, id, delay) is not none }) and every id in purchases {
+    (if leaving_day(forecast, id, delay) is some(day) { day <= night })
+      and (if handover_day(forecast, id, delay) is some(keys) { night < keys })
+  }
+}
+
+fn has_moved_in(forecast: Forecast, id: DealId, delay: Delay?) -> Bool {
+  forecast.deal(id).is_closed()
+    and handover_day(forecast, id, delay) is some(day)
+    and day <= forecast.today
 }
 
 // The day that a home's seller leaves, and its buyer gets the keys.
