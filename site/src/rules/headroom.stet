@@ -40,10 +40,8 @@ fn safe_days(forecast: Forecast, id: DealId, expected: Day) -> Int? {
     .filter(purchases => purchases.any(purchase => held_up.has(purchase)))
   before = days_lost(forecast, held_up, households, none)
   for days in 1..=min(longest_delay, last_day - expected) {
-    for i, lost in days_lost(forecast, held_up, households, Delay {
-      deal: id,
-      until: expected + days,
-    }) {
+    delay = Delay { deal: id, until: expected + days }
+    for i, lost in days_lost(forecast, held_up, households, delay) {
       if lost > before[i] { return days - 1 }
     }
   }

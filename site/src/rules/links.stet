@@ -48,6 +48,8 @@ pub fn upstream(links: [Link], id: DealId) -> Set<DealId> {
       else return found
     spec before = found
     found.add(next.sale)
+
+    // The loop ends, since each round leaves fewer links whose sale hasn't been found.
     proof counts_fewer(links, link => not found.has(link.sale), link => not before.has(link.sale))
   }
 }
