@@ -14,11 +14,15 @@ pub type Board {
   // The same proceeds are never spent twice.
   // allow(slow-guard): A brokerage has hundreds of deals, and not millions.
   claim spends_once(@deals, @links)
-  // Nobody closed without the money.
+  // No purchase took more than its link allows.
+  claim every link in @links { link.is_within_limit() }
+  // Nobody closed without the money, whether they were buying or selling.
   // allow(slow-guard): As above.
   claim every id, deal in @deals {
     if deal.is_closed() {
-      cents_in(@links, id) == deal.cash_gap().units and not deal.has_collapsed
+      cents_in(@links, id) == deal.cash_gap().units
+        and deal.payoff <= deal.price
+        and not deal.has_collapsed
     }
   }
   // allow(slow-guard): As above.

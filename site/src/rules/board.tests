@@ -36,6 +36,25 @@ test "a file that breaks a rule isn't read" {
   expect json.try_decode<Board>(saved.replace(`"sale":1`, `"sale":7`)) is none
 }
 
+test "a file isn't read if a closed purchase drew a cent more than its link's limit" {
+  var board = board_of([home(), needing(60_000)], [(1, 2)])
+  board.revise_link(Link { sale: 1, purchase: 2, limit: 77_777.77 })
+  board.close(1, today)
+  board.close(2, today)
+  saved = json.encode(board)
+  expect json.try_decode<Board>(saved.replace("77777.77", "60000.00")) is not none
+  expect json.try_decode<Board>(saved.replace("77777.77", "59999.99")) is none
+}
+
+test "a file isn't read if a closed sale's seller owes a cent more than the price" {
+  var board = board_of([Deal { ..home(), payoff: 77_777.77 }], [])
+  expect json.try_decode<Board>(json.encode(board).replace("77777.77", "300000.01")) is not none
+  board.close(1, today)
+  saved = json.encode(board)
+  expect json.try_decode<Board>(saved.replace("77777.77", "300000.00")) is not none
+  expect json.try_decode<Board>(saved.replace("77777.77", "300000.01")) is none
+}
+
 test "a purchase can't close until its sale has, nor on an earlier day" {
   var board = board_of([home(), needing(60_000)], [(1, 2)])
   expect board.close(2, today) fails Refusal.sale_still_open(1)
