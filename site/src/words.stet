@@ -67,6 +67,8 @@ pub fn circumstances(forecast: Forecast, trouble: Trouble) -> Text {
   }
 }
 
+pub const ask_for_closing_day = "Enter today's date or an earlier one."
+
 pub fn refusal(board: Board, reason: Refusal) -> Text {
   match reason {
     :missing => "That's no longer on the board."
@@ -78,6 +80,7 @@ pub fn refusal(board: Board, reason: Refusal) -> Text {
     :not_financed(id) => "{board.deal(id).address} isn't financed yet."
     :sale_still_open(id) => "The sale of {board.deal(id).address} has to close first."
     :before_sale(id) => "That's before the sale of {board.deal(id).address} closed."
+    :after_today => ask_for_closing_day
     :buyer_short(id, amount) => "The buyer of {board.deal(id).address} is {money(amount)} short."
     :seller_short(id, amount) =>
       "The seller of {board.deal(id).address} owes {money(amount)} more than its price."

@@ -56,6 +56,7 @@ pub type Refusal =
   | not_financed(DealId)
   | sale_still_open(DealId)
   | before_sale(DealId)
+  | after_today
   | buyer_short(DealId, Usd)
   | seller_short(DealId, Usd)
   | proceeds_spent(DealId)
@@ -172,11 +173,13 @@ fn links_without(links: [Link], ids: [DealId]) -> List<Link> {
 }
 
 // Fails with the first reason that a deal, and any circle that it's in, can't close on this day.
-pub fn Board.check_closing(self, id: DealId, day: Day) {
+pub fn Board.check_closing(self, id: DealId, day: Day, today: Day) {
   claim succeeds
-    == ((every link in @links { is_sold_by(@deals, link, circle(@links, id), day) })
+    == (day <= today
+      and (every link in @links { is_sold_by(@deals, link, circle(@links, id), day) })
       and (every member in circle(@links, id) { can_pay(@deals, payouts(@deals, @links), member) }))
 
+  if day > today { fail Refusal.after_today }
   group = circle(@links, id)
   paid = payouts(@deals, @links)
   for link in @links {
@@ -216,7 +219,8 @@ fn Board.check_ready(self, id: DealId, paid: [Link]) {
 }
 
 // Closes a deal, with every other in its circle, and records the proceeds that they spend.
-pub fn Board.close(edit self, id: DealId, day: Day) {
+pub fn Board.close(edit self, id: DealId, day: Day, today: Day) {
+  claim if day > today { fails }
   claim if fails { identical(self, old self) }
   claim if succeeds {
     every other, deal in old @deals {
@@ -228,7 +232,7 @@ pub fn Board.close(edit self, id: DealId, day: Day) {
     }
   }
 
-  @check_closing(id, day)
+  @check_closing(id, day, today)
   group = circle(@links, id)
   paid = payouts(@deals, @links)
   mark_closed(edit @deals, group, day)

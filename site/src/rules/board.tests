@@ -39,8 +39,8 @@ test "a file that breaks a rule isn't read" {
 test "a file isn't read if a closed purchase drew a cent more than its link's limit" {
   var board = board_of([home(), needing(60_000)], [(1, 2)])
   board.revise_link(Link { sale: 1, purchase: 2, limit: 77_777.77 })
-  board.close(1, today)
-  board.close(2, today)
+  board.close(1, today, today)
+  board.close(2, today, today)
   saved = json.encode(board)
   expect json.try_decode<Board>(saved.replace("77777.77", "60000.00")) is not none
   expect json.try_decode<Board>(saved.replace("77777.77", "59999.99")) is none
@@ -49,7 +49,7 @@ test "a file isn't read if a closed purchase drew a cent more than its link's li
 test "a file isn't read if a closed sale's seller owes a cent more than the price" {
   var board = board_of([Deal { ..home(), payoff: 77_777.77 }], [])
   expect json.try_decode<Board>(json.encode(board).replace("77777.77", "300000.01")) is not none
-  board.close(1, today)
+  board.close(1, today, today)
   saved = json.encode(board)
   expect json.try_decode<Board>(saved.replace("77777.77", "300000.00")) is not none
   expect json.try_decode<Board>(saved.replace("77777.77", "300000.01")) is none
@@ -57,42 +57,48 @@ test "a file isn't read if a closed sale's seller owes a cent more than the pric
 
 test "a purchase can't close until its sale has, nor on an earlier day" {
   var board = board_of([home(), needing(60_000)], [(1, 2)])
-  expect board.close(2, today) fails Refusal.sale_still_open(1)
-  board.close(1, today)
-  expect board.close(2, today - 1) fails Refusal.before_sale(1)
-  board.close(2, today)
+  expect board.close(2, today, today) fails Refusal.sale_still_open(1)
+  board.close(1, today, today)
+  expect board.close(2, today - 1, today) fails Refusal.before_sale(1)
+  board.close(2, today, today)
   expect board.links == [Link { sale: 1, purchase: 2, amount: 60_000 }]
-  expect board.close(2, today) fails Refusal.already_closed(2)
+  expect board.close(2, today, today) fails Refusal.already_closed(2)
+}
+
+test "a closing can't be recorded for a day after today" {
+  var board = board_of([home()], [])
+  expect board.close(1, today + 1, today) fails Refusal.after_today
+  expect board.close(1, today, today) succeeds
 }
 
 test "nobody closes a cent short" {
   underwater = Deal { ..home(), payoff: 300_000.01 }
   var board = board_of([home(), needing(100_000.01), underwater], [(1, 2)])
-  board.close(1, today)
-  expect board.close(2, today) fails Refusal.buyer_short(2, 0.01)
-  expect board.close(3, today) fails Refusal.seller_short(3, 0.01)
+  board.close(1, today, today)
+  expect board.close(2, today, today) fails Refusal.buyer_short(2, 0.01)
+  expect board.close(3, today, today) fails Refusal.seller_short(3, 0.01)
 }
 
 test "proceeds that were spent stay spent" {
   var board = board_of([home(), needing(40_000), needing(60_000)], [(1, 2), (1, 3)])
-  board.close(1, today)
-  board.close(3, today)
+  board.close(1, today, today)
+  board.close(3, today, today)
   board.revise(2, needing(45_000))
-  expect board.close(2, today) fails Refusal.buyer_short(2, 5_000)
+  expect board.close(2, today, today) fails Refusal.buyer_short(2, 5_000)
   expect board.unlink(1, 3) fails Refusal.already_closed(3)
   expect board.remove([3]) fails Refusal.proceeds_spent(3)
   expect board.reopen(1) fails Refusal.proceeds_spent(3)
   board.reopen(3)
-  board.close(2, today)
-  expect board.close(3, today) fails Refusal.buyer_short(3, 5_000)
+  board.close(2, today, today)
+  expect board.close(3, today, today) fails Refusal.buyer_short(3, 5_000)
 }
 
 test "a circle closes together or not at all, and reopens together" {
   slow = Deal { ..needing(3), stage: :inspected }
   var board = board_of([needing(1), needing(2), slow, home()], [(1, 2), (2, 3), (3, 1), (3, 4)])
-  expect board.close(1, today) fails Refusal.not_financed(3)
+  expect board.close(1, today, today) fails Refusal.not_financed(3)
   board.revise(3, needing(3))
-  board.close(1, today)
+  board.close(1, today, today)
   expect board.deals.values().map(deal => deal.is_closed()) == [true, true, true, false]
   board.reopen(2)
   expect board.deals.all((_, deal) => deal.stage == :financed)
@@ -101,5 +107,5 @@ test "a circle closes together or not at all, and reopens together" {
 
 test "a deal that fell through can't close" {
   var board = board_of([Deal { ..home(), has_collapsed: true }], [])
-  expect board.close(1, today) fails Refusal.collapsed(1)
+  expect board.close(1, today, today) fails Refusal.collapsed(1)
 }

@@ -23,13 +23,13 @@ test "keys on the same day go to the purchase added last, whichever closes first
 test "a purchase that's been sold on gives neither keys nor a day to leave" {
   old_home = Deal { ..anns("Elm", 1), housed_until: march(30) }
   var board = board_of([old_home, sold_by_ann("ELM"), anns("Oak", 12)], [])
-  board.close(1, today)
+  board.close(1, today, today)
   expect anns_gap(board) == Gap { purchase: 3, from: march(10), nights: 2 }
 }
 
 test "a purchase isn't its own sale" {
   var board = board_of([Deal { ..anns("Elm", 1), seller: "Ann" }, anns("Oak", 12)], [])
-  board.close(1, today)
+  board.close(1, today, today)
   expect anns_gap(board) is none
 }
 
@@ -37,7 +37,7 @@ test "keys in hand end a gap, even if a purchase added later is due today too" {
   overdue = Deal { ..anns("Oak", 1), housed_until: today - 3 }
   var board = board_of([overdue, overdue], [])
   expect anns_gap(board) == Gap { purchase: 2, from: today - 3, nights: 3 }
-  board.close(1, today)
+  board.close(1, today, today)
   expect anns_gap(board) is none
 }
 

@@ -40,7 +40,7 @@ pub fn random_board(seed: u64) -> Board {
   }
 
   for _ in 0..dice.below(3) {
-    board.close(DealId(1 + dice.below(size)), today - dice.below(4)) catch _ { continue }
+    board.close(DealId(1 + dice.below(size)), today - dice.below(4), today) catch _ { continue }
   }
 
   board

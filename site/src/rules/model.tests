@@ -40,7 +40,7 @@ fn take_step(edit board: Board, step: Step) {
     :limit(sale, purchase, most) =>
       board.revise_link(Link { sale: DealId(sale), purchase: DealId(purchase), limit: cents(most) })
     :unlink(sale, purchase) => board.unlink(DealId(sale), DealId(purchase))
-    :close(id, ago) => board.close(DealId(id), today - ago)
+    :close(id, ago) => board.close(DealId(id), today - ago, today)
     :reopen(id) => board.reopen(DealId(id))
     :collapse(id) =>
       board.revise(DealId(id), Deal { ..board.deal(DealId(id)), has_collapsed: true })

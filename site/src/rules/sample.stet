@@ -7,18 +7,18 @@ import ./links { Link }
 pub fn board(today: Day) -> Board {
   // Counting from a Monday keeps every closing on a weekday.
   monday: Day = time.Date.from_day_number(today).monday().day_number() + 7
-  build(monday) catch _ { panic("the sample keeps the rules") }
+  build(monday, today) catch _ { panic("the sample keeps the rules") }
 }
 
-fn build(monday: Day) -> Board {
+fn build(monday: Day, today: Day) -> Board {
   var sample = Board()
-  add_long_chain(edit sample, monday)
+  add_long_chain(edit sample, monday, today)
   add_circle(edit sample, monday)
   add_merger(edit sample, monday)
   sample
 }
 
-fn add_long_chain(edit sample: Board, monday: Day) {
+fn add_long_chain(edit sample: Board, monday: Day, today: Day) {
   loft = sample.add(Deal {
     address: "7 Foundry Loft",
     seller: "The Okafors",
@@ -91,7 +91,7 @@ fn add_long_chain(edit sample: Board, monday: Day) {
   sample.link(harbor, quarry)
   sample.revise_link(Link { sale: harbor, purchase: orchard, limit: 206_200 })
   sample.revise_link(Link { sale: harbor, purchase: quarry, limit: 206_200, is_move: false })
-  sample.close(loft, monday - 10)
+  sample.close(loft, monday - 10, today)
 }
 
 fn add_circle(edit sample: Board, monday: Day) {

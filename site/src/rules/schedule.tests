@@ -28,7 +28,7 @@ test "each circle closes on one day, with its members side by side" {
 
 test "an overdue deal is expected today, and a closed one keeps its day" {
   var board = board_of([due_in(-9), due_in(-5)], [(1, 2)])
-  board.close(1, today - 7)
+  board.close(1, today - 7, today)
   expect plan(board) == "1:-7 2:0"
 }
 

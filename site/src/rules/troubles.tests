@@ -59,8 +59,8 @@ test "a buyer who has found another home is housed, but a former partner's home 
 
 test "a gap that's over isn't reported" {
   var board = board_of(with_own_buyers([home(), Deal { ..home(), stay_days: 2 }]), [(1, 2)])
-  board.close(1, today - 5)
-  board.close(2, today - 1)
+  board.close(1, today - 5, today)
+  board.close(2, today - 1, today)
   expect find_all(Forecast(board, today)).size == 1
   expect find_all(Forecast(board, today + 1)) == []
 }

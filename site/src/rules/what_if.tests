@@ -2,7 +2,7 @@ import ./helpers { board_of, home, today }
 
 test "twists change only the open deals that they name" {
   var board = board_of([home(), home(), home()], [])
-  board.close(1, today)
+  board.close(1, today, today)
   twist = Twist { day: today + 3, cut: 300_000.01, collapses: true }
   trial = suppose(board, Map.of([1, 2, 9], id => (DealId(id), twist)))
   expect trial.deals.values()

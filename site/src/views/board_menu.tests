@@ -27,7 +27,7 @@ test "an empty board says what to do, and a backup fills it again" {
 test "a file that isn't a backup, or that spends proceeds twice, is refused" {
   // The Okafors spend $102,300, and the file then says that their sale brought far less.
   var spent = sample.board(today)
-  spent.close(2, today)
+  spent.close(2, today, today)
   overspent = backup.write(spent).replace("198420.18", "298420.18")
   tab = open_tab("/")
   open_file(tab, each(`{}`, overspent).bytes)
@@ -37,7 +37,7 @@ test "a file that isn't a backup, or that spends proceeds twice, is refused" {
 
 test "only finished chains are cleared, and real work isn't replaced without asking" {
   var work = board_of([home(), needing(5), home(), needing(5)], [(1, 2), (3, 4)])
-  for id in 1..=3 { work.close(DealId(id), today) }
+  for id in 1..=3 { work.close(DealId(id), today, today) }
   tab = open_tab("/")
   open_file(tab, backup.write(work).bytes)
   pick(tab, "Clear finished chains")

@@ -30,7 +30,7 @@ fn after_elm_street(next: Deal) -> Board {
 
 test "a buyer whose second try comes in time isn't at risk, before or after it closes" {
   var board = after_elm_street(renting(oak_road("Ann Lee")))
-  if each(false, true) { board.close(2, today) }
+  if each(false, true) { board.close(2, today, today) }
   tab = open_board(board)
   expect findings(tab) == [] and tab.count(css(".gap")) == 0
   expect tab.texts(css(".totals dd"))[2] == "0 households"
@@ -92,13 +92,13 @@ test "the home that a household is selling isn't one to move into" {
   var board = home_and_cabin(3)
   january_8_2026 = today - 417
   bought = board.add(purchase("The Parks", each("3 Fir Lane", "3 FIR lane"), january_8_2026))
-  board.close(bought, january_8_2026)
+  board.close(bought, january_8_2026, today)
   expect findings(open_board(board)) == [three_nights]
 }
 
 test "a purchase that has closed keeps its row for as long as it has a bar" {
   var board = after_elm_street(Deal { ..oak_road("Ann Lee"), stay_days: 34 })
-  board.close(2, today)
+  board.close(2, today, today)
   tab = open_board(board)
   expect findings(tab)
     == ["Nowhere to stay for 4 nights from Mar 31, before moving into 2 Oak Road"]

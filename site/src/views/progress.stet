@@ -33,12 +33,12 @@ pub view StagePicker(id: DealId) {
 
 pub view ClosingDialog(id: DealId) {
   var date: Date? = Date.from_day_number(desk.today)
-  live day = day_so_far(@date)
+  live day = day_of(@date)
   live members = desk.plan.closing(id).joint
   live problem: Text? = if @day is some(day) {
     obstacle(id, day)
   } else {
-    "Enter today's date or an earlier one."
+    words.ask_for_closing_day
   }
 
   live title = if @members.size > 1 { "Record a joint closing" } else { "Record the closing" }
@@ -72,18 +72,18 @@ view Transfers(purchase: DealId) {
   </li>
 }
 
-fn day_so_far(date: Date?) -> Day? {
-  day = try Day.of((try date).day_number())
-  if day <= desk.today { day } else { none }
-}
+fn day_of(date: Date?) -> Day? { Day.of((try date).day_number()) }
 
 fn obstacle(id: DealId, day: Day) -> Text? {
-  desk.board.check_closing(id, day) catch refusal { return words.refusal(desk.board, refusal) }
+  desk.board.check_closing(id, day, desk.today) catch refusal {
+    return words.refusal(desk.board, refusal)
+  }
+
   none
 }
 
 fn close(id: DealId, day: Day) {
-  if desk.change(board => board.close(id, day)) {
+  if desk.change(board => board.close(id, day, desk.today)) {
     panels.stop_closing()
     toasts.show("The closing is recorded.", kind: :success)
   }

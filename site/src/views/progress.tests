@@ -1,4 +1,6 @@
-import test_tabs { BrowserTab, css, open_tab, role }
+import test_tabs { BrowserTab, css, open_tab, role, wait }
+import ../rules/helpers { board_of, home, today }
+import ./pages { open_board }
 
 with test_tabs
 
@@ -29,6 +31,26 @@ test "a closing is dated between its sale and today, and then locks what it spen
   tab.click(css(".details .address", text: "7 Foundry Loft"))
   set_stage(tab, "Financed")
   expect tab.is_visible("14 Alder Lane has closed with linked proceeds. Reopen it first.")
+}
+
+test "tomorrow's closing can be recorded once tomorrow has come" {
+  tab = open_board(board_of([home()], []))
+  tab.click("1 Elm St")
+  set_stage(tab, "Closed")
+  tab.type("Day it closed", "2027-03-02")
+  expect tab.is_disabled("Close the deal")
+  wait(24h)
+  tab.click("Close the deal")
+  expect tab.texts(css(".dates dd"))[0] == "Mar 2"
+}
+
+test "a board from a clock that's a day ahead still opens, and its purchase has to wait" {
+  var board = board_of([home(), home(address: "2 Oak Rd")], [(1, 2)])
+  board.close(1, today + 1, today + 1)
+  tab = open_board(board)
+  tab.click("2 Oak Rd")
+  set_stage(tab, "Closed")
+  expect obstacles(tab) == ["That's before the sale of 1 Elm St closed."]
 }
 
 test "a circle closes together once all of it is financed, and reopens together" {

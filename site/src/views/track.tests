@@ -26,7 +26,7 @@ test "nothing in a track crosses its edges, whatever its day and the screen's wi
   }
 
   var board = board_of(with_own_buyers(deals), [(1, 2)])
-  board.close(1, today - 400)
+  board.close(1, today - 400, today)
   tab = open_board(board)
   for width in [320, 390, 700, 1280] {
     tab.resize(width, 800)
