@@ -31,6 +31,12 @@ pub type Board {
   }
   claim every link in @links { link.sale != link.purchase }
   claim every id, _ in @deals { id < @next_id }
+  // A payment that's been made stays as it is, until its purchase is reopened or removed.
+  claim every method except [reopen] {
+    every link in old @links {
+      if not is_open(old @deals, link.purchase) and @deals.has(link.purchase) { @links.has(link) }
+    }
+  }
 
 pub Board is Json
 
@@ -68,6 +74,14 @@ pub fn Board.deal(self, id: DealId) -> read Deal {
   @deals.get(id) else panic("the deal is on the board")
 }
 
+spec fn is_open(deals: Deals, id: DealId) -> Bool {
+  deals.get(id) is some(deal) and deal.stage != :closed
+}
+
+spec fn are_linked(links: [Link], sale: DealId, purchase: DealId) -> Bool {
+  any link in links { link.sale == sale and link.purchase == purchase }
+}
+
 fn Board.check_open(self, id: DealId) {
   deal = @deals.get(id) else fail Refusal.missing
   if deal.is_closed() { fail Refusal.already_closed(id) }
@@ -81,6 +95,11 @@ pub fn Board.add(edit self, deal: Deal) -> DealId {
   claim fails == deal.is_closed()
   claim if fails { identical(self, old self) } else { @deals.get(result) == deal }
   claim every id, other in old @deals { @deals.get(id) == other }
+  claim if succeeds {
+    not (old @deals).has(result) and @deals.size == old @deals.size + 1
+  }
+
+  claim @links == old @links
 
   if deal.is_closed() { fail Refusal.needs_closing }
   id = @next_id
@@ -93,6 +112,8 @@ pub fn Board.add(edit self, deal: Deal) -> DealId {
 pub fn Board.revise(edit self, id: DealId, deal: Deal) {
   claim succeeds == (old @deals.get(id)?.is_closed() == false and not deal.is_closed())
   claim if fails { identical(self, old self) } else { @deals.get(id) == deal }
+  claim every other: DealId { other == id or @deals.get(other) == (old @deals).get(other) }
+  claim @links == old @links
 
   @check_open(id)
   if deal.is_closed() { fail Refusal.needs_closing }
@@ -104,6 +125,12 @@ pub fn Board.find_link(self, sale: DealId, purchase: DealId) -> Size? {
 }
 
 pub fn Board.link(edit self, sale: DealId, purchase: DealId) {
+  claim succeeds
+    == (sale != purchase
+      and @deals.has(sale)
+      and is_open(@deals, purchase)
+      and not are_linked(old @links, sale, purchase))
+  claim identical(@deals, old @deals)
   claim if fails {
     identical(self, old self)
   } else {
@@ -119,7 +146,14 @@ pub fn Board.link(edit self, sale: DealId, purchase: DealId) {
 
 // Changes a link's terms. It keeps its place in the line for the sale's proceeds.
 pub fn Board.revise_link(edit self, link: Link) {
+  claim succeeds
+    == (is_open(@deals, link.purchase) and are_linked(old @links, link.sale, link.purchase))
   claim if fails { identical(self, old self) }
+  claim identical(@deals, old @deals) and @links.size == old @links.size
+  claim every i, was in old @links {
+    is_revised = succeeds and was.sale == link.sale and was.purchase == link.purchase
+    @links[i] == if is_revised { Link { ..link, amount: 0 } } else { was }
+  }
 
   @check_open(link.purchase)
   at = @find_link(link.sale, link.purchase) else fail Refusal.missing
@@ -127,7 +161,15 @@ pub fn Board.revise_link(edit self, link: Link) {
 }
 
 pub fn Board.unlink(edit self, sale: DealId, purchase: DealId) {
-  claim if fails { identical(self, old self) }
+  claim succeeds == (is_open(@deals, purchase) and are_linked(old @links, sale, purchase))
+  claim identical(@deals, old @deals)
+  claim if fails {
+    identical(self, old self)
+  } else {
+    any i, link in old @links {
+      link.sale == sale and link.purchase == purchase and @links == (old @links).without(i)
+    }
+  }
 
   @check_open(purchase)
   at = @find_link(sale, purchase) else fail Refusal.missing
@@ -137,7 +179,17 @@ pub fn Board.unlink(edit self, sale: DealId, purchase: DealId) {
 // Takes deals off the board, with their links. Two that money has passed between only go together,
 // or a sale would get back proceeds that have been spent.
 pub fn Board.remove(edit self, ids: [DealId]) {
-  claim if fails { identical(self, old self) }
+  claim succeeds == every link in old @links {
+    ids.has(link.sale) == ids.has(link.purchase) or is_open(old @deals, link.purchase)
+  }
+
+  claim if fails {
+    identical(self, old self)
+  } else {
+    @links == (old @links).filter(link => not ids.has(link.sale) and not ids.has(link.purchase))
+  }
+
+  claim every id, _ in @deals { (old @deals).has(id) }
   claim if succeeds {
     every id, deal in old @deals {
       if ids.has(id) { not @deals.has(id) } else { @deals.get(id) == deal }
@@ -174,10 +226,7 @@ fn links_without(links: [Link], ids: [DealId]) -> List<Link> {
 
 // Fails with the first reason that a deal, and any circle that it's in, can't close on this day.
 pub fn Board.check_closing(self, id: DealId, day: Day, today: Day) {
-  claim succeeds
-    == (day <= today
-      and (every link in @links { is_sold_by(@deals, link, circle(@links, id), day) })
-      and (every member in circle(@links, id) { can_pay(@deals, payouts(@deals, @links), member) }))
+  claim succeeds == (day <= today and can_close(@deals, @links, id, day))
 
   if day > today { fail Refusal.after_today }
   group = circle(@links, id)
@@ -190,6 +239,11 @@ pub fn Board.check_closing(self, id: DealId, day: Day, today: Day) {
   }
 
   for member in group { @check_ready(member, paid) }
+}
+
+spec fn can_close(deals: Deals, links: [Link], id: DealId, day: Day) -> Bool {
+  (every link in links { is_sold_by(deals, link, circle(links, id), day) })
+    and (every member in circle(links, id) { can_pay(deals, payouts(deals, links), member) })
 }
 
 // If the link brings money into the group from outside, its sale had closed by this day.
@@ -220,7 +274,7 @@ fn Board.check_ready(self, id: DealId, paid: [Link]) {
 
 // Closes a deal, with every other in its circle, and records the proceeds that they spend.
 pub fn Board.close(edit self, id: DealId, day: Day, today: Day) {
-  claim if day > today { fails }
+  claim if day > today { fails } else { succeeds == can_close(old @deals, old @links, id, day) }
   claim if fails { identical(self, old self) }
   claim if succeeds {
     every other, deal in old @deals {
@@ -230,6 +284,15 @@ pub fn Board.close(edit self, id: DealId, day: Day, today: Day) {
         @deals.get(other) == deal
       }
     }
+  }
+
+  claim every other, _ in @deals { (old @deals).has(other) }
+
+  // The deals that close spend just what was forecast, and no other link changes.
+  claim @links.size == old @links.size
+  claim every i, link in old @links {
+    is_paid_now = succeeds and circle(old @links, id).has(link.purchase)
+    @links[i] == if is_paid_now { payouts(old @deals, old @links)[i] } else { link }
   }
 
   @check_closing(id, day, today)
@@ -253,6 +316,26 @@ fn mark_closed(edit deals: Deals, group: Set<DealId>, day: Day) {
 // Takes back a closing that was recorded by mistake. A circle reopens together.
 pub fn Board.reopen(edit self, id: DealId) {
   claim if fails { identical(self, old self) } else { @deals.get(id)?.is_closed() == false }
+  spec members = circle(old @links, id)
+  claim succeeds
+    == (@deals.has(id) and every link in old @links {
+      if members.has(link.sale) {
+        members.has(link.purchase) or is_open(old @deals, link.purchase)
+      }
+    })
+
+  claim every other, _ in @deals { (old @deals).has(other) }
+  claim every other, deal in old @deals {
+    is_reopened = succeeds and members.has(other) and deal.stage == :closed
+    @deals.get(other) == if is_reopened { Deal { ..deal, stage: :financed } } else { deal }
+  }
+
+  // The deals that reopen give back what they spent, and no other link changes.
+  claim @links.size == old @links.size
+  claim every i, link in old @links {
+    is_repaid = succeeds and members.has(link.purchase)
+    @links[i] == if is_repaid { Link { ..link, amount: 0 } } else { link }
+  }
 
   if not @deals.has(id) { fail Refusal.missing }
   group = circle(@links, id)
