@@ -49,7 +49,11 @@ pub Deal is Json
 pub fn Deal.is_closed(self) -> Bool { @stage == :closed }
 
 // Whether the deal is still heading for a closing.
-pub fn Deal.is_pending(self) -> Bool { not @is_closed() and not @has_collapsed }
+pub fn Deal.is_pending(self) -> Bool {
+  claim result == (@stage is :under_contract | :inspected | :financed and not @has_collapsed)
+
+  not @is_closed() and not @has_collapsed
+}
 
 // What the seller walks away with.
 pub fn Deal.proceeds(self) -> Amount { max(@price - @payoff, 0) }

@@ -43,6 +43,13 @@ pub fn is_stalled(deals: Deals, links: [Link], id: DealId) -> Bool {
 
 // Whether money has yet to go along a link, and still can.
 pub fn is_live(deals: Deals, links: [Link], link: Link) -> Bool {
+  claim result
+    == (deals.get(link.purchase) is some(purchase)
+      and purchase.is_pending()
+      and every id, deal in deals {
+        not (deal.has_collapsed and upstream(links, link.sale).has(id))
+      })
+
   deals.get(link.purchase)?.is_pending() == true and not is_stalled(deals, links, link.sale)
 }
 
@@ -52,6 +59,37 @@ pub spec fn is_used_up(deals: Deals, paid: [Link], link: Link) -> Bool {
   deals.get(link.purchase)?.cash_gap().units == cents_in(paid, link.purchase)
     or deals.get(link.sale)?.proceeds().units == cents_out(paid, link.sale)
     or link.limit == link.amount
+}
+
+// What a sale has left once the first `turns` links have been paid. The others count only for what
+// they've spent already.
+pub spec fn cents_left(deals: Deals, links: [Link], paid: [Link], turns: Int, id: DealId) -> Int {
+  require 0 <= turns <= links.size and paid.size == links.size
+
+  (deals.get(id)?.proceeds().units else 0)
+    - cents_out(paid[..turns], id)
+    - cents_out(links[turns..], id)
+}
+
+// What a purchase still needs at that point.
+pub spec fn cents_wanted(deals: Deals, links: [Link], paid: [Link], turns: Int, id: DealId) -> Int {
+  require 0 <= turns <= links.size and paid.size == links.size
+
+  (deals.get(id)?.cash_gap().units else 0)
+    - cents_in(paid[..turns], id)
+    - cents_in(links[turns..], id)
+}
+
+// When its turn comes, a link carries all that its sale, its buyer's need and its limit allow.
+pub spec fn is_paid_in_turn(deals: Deals, links: [Link], paid: [Link], turn: Int) -> Bool {
+  require 0 <= turn < links.size and paid.size == links.size
+
+  link = links[turn]
+  most = min(
+    cents_left(deals, links, paid, turn, link.sale),
+    cents_wanted(deals, links, paid, turn, link.purchase),
+  )
+  paid[turn].amount.units == min(most, link.limit?.units else most)
 }
 
 // Returns the links with the amount that each will carry. What closed purchases have spent is gone
@@ -74,6 +112,10 @@ pub fn payouts(deals: Deals, links: [Link]) -> List<Link> {
     }
   }
 
+  claim every i, link in links {
+    if is_live(deals, links, link) { is_paid_in_turn(deals, links, result, i) }
+  }
+
   var paid: List<Link> = copy links
   for i, link in links {
     invariant paid.size == links.size and spends_once(deals, paid)
@@ -86,7 +128,20 @@ pub fn payouts(deals: Deals, links: [Link]) -> List<Link> {
       }
     }
 
+    invariant paid[i..] == links[i..]
+    invariant every j in 0..i {
+      if is_live(deals, links, links[j]) { is_paid_in_turn(deals, links, paid, j) }
+    }
+
+    spec before = paid
+    prove paid == paid[..i] + links[i..]
+    prove cents_out(paid, link.sale)
+      == cents_out(paid[..i], link.sale) + cents_out(links[i..], link.sale)
+    prove cents_in(paid, link.purchase)
+      == cents_in(paid[..i], link.purchase) + cents_in(links[i..], link.purchase)
     if is_live(deals, links, link) { pay(edit paid, i, available(deals, paid, link)) }
+    prove every j in 0..=i { paid[..j] == before[..j] }
+    prove if is_live(deals, links, link) { is_paid_in_turn(deals, links, paid, i) }
   }
 
   paid

@@ -92,19 +92,53 @@ fn has_moved_in(forecast: Forecast, id: DealId, delay: Delay?) -> Bool {
 
 // The day that a home's seller leaves, and its buyer gets the keys.
 fn handover_day(forecast: Forecast, id: DealId, delay: Delay?) -> Int? {
+  claim (result is none) == (forecast.closing(id).day is none)
+  claim if result is some(day) {
+    forecast.closing_day(id, delay) is some(closed) and day - closed == forecast.deal(id).stay_days
+  }
+
   (try forecast.closing_day(id, delay)) + forecast.deal(id).stay_days
 }
 
 // The day that a purchase has its buyer leave the last place they have. It's none if nothing makes
 // them leave, as when the sale of their home has stalled.
 fn leaving_day(forecast: Forecast, id: DealId, delay: Delay?) -> Int? {
+  claim every night: Int {
+    (result is some(day) and day <= night) == has_left(forecast, id, delay, night)
+  }
+
   var days = List<Int>()
   if forecast.deal(id).housed_until is some(day) { days.push(day) }
-  for link in forecast.paid {
+  for at, link in forecast.paid {
+    invariant if forecast.deal(id).housed_until is some(end) { days.has(end) }
+    invariant every seen in forecast.paid[..at] {
+      if seen.purchase == id and seen.is_move {
+        handover_day(forecast, seen.sale, delay) is some(day) and days.has(day)
+      }
+    }
+
+    invariant every day in days {
+      forecast.deal(id).housed_until == day or any seen in forecast.paid {
+        seen.purchase == id and seen.is_move and handover_day(forecast, seen.sale, delay) == day
+      }
+    }
+
     if link.purchase == id and link.is_move {
       days.push(try handover_day(forecast, link.sale, delay))
     }
   }
 
   days.max()
+}
+
+// The purchase names a lease or a home that its buyer lives in, and by this night all are gone.
+spec fn has_left(forecast: Forecast, id: DealId, delay: Delay?, night: Int) -> Bool {
+  lease = forecast.deal(id).housed_until
+  (lease is not none or any link in forecast.paid { link.purchase == id and link.is_move })
+    and (if lease is some(end) { end <= night })
+    and every link in forecast.paid {
+      if link.purchase == id and link.is_move {
+        handover_day(forecast, link.sale, delay) is some(day) and day <= night
+      }
+    }
 }

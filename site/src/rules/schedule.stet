@@ -28,6 +28,12 @@ fn Closing.day_or_later(self) -> Int {
 // The first day that a deal could close if it waited for nobody. One that's overdue can't close in
 // the past.
 fn ready_day(deal: Deal, today: Day) -> Int {
+  claim (result > last_day) == deal.has_collapsed
+  claim if deal.stage == :closed and not deal.has_collapsed { result == deal.day }
+  claim every day: Day {
+    if deal.is_pending() { (result <= day) == (deal.day <= day and today <= day) }
+  }
+
   if deal.has_collapsed {
     no_day
   } else if deal.is_closed() {
