@@ -1,9 +1,11 @@
 // What a board leads to: when deals close, where the money goes and what's held up.
 import ./board { Board }
 import ./deal { Day, Deal, DealId, Usd }
-import ./funding { cents_in, paid_out, payouts, received, spends_once }
+import ./funding { cents_in, is_shared_out, paid_out, payouts, received, spends_once }
 import ./links { Link, chain }
-import ./schedule { Closing, closing_order }
+import ./schedule {
+  Closing, closing_order, goes_by_day, is_scheduled, lists_circle, puts_sales_first,
+}
 
 pub type Forecast {
   pub readonly board: Board,
@@ -13,9 +15,19 @@ pub type Forecast {
   pub readonly paid: List<Link>,
 }
   claim spends_once(@board.deals, @paid)
+  claim is_shared_out(@board.deals, @board.links, @paid)
+  // Each deal has one closing, under its own id, with the right day and circle.
+  claim every id, _ in @board.deals { @closings.has(id) }
+  claim every id, closing in @closings {
+    closing.id == id and is_scheduled(@board, @today, closing)
+  }
+  claim every _, closing in @closings { lists_circle(@board.links, closing) }
+  claim puts_sales_first(@board, @closings.values())
+  claim goes_by_day(@closings.values())
 
 pub fn Forecast.new(board: Board, today: Day) -> Forecast {
-  claim result.board == board and result.paid == payouts(board.deals, board.links)
+  claim identical(result.board, board) and result.today == today
+  claim result.paid == payouts(board.deals, board.links)
 
   closings = Map.of(closing_order(board, today), closing => (closing.id, closing))
   Forecast { board, today, closings, paid: payouts(board.deals, board.links) }

@@ -92,6 +92,20 @@ pub spec fn is_paid_in_turn(deals: Deals, links: [Link], paid: [Link], turn: Int
   paid[turn].amount.units == min(most, link.limit?.units else most)
 }
 
+// `paid` has the same links, with money along just those that are live or were paid already.
+pub spec fn is_shared_out(deals: Deals, links: [Link], paid: [Link]) -> Bool {
+  paid.size == links.size and every i, link in links {
+    paid[i] == Link { ..link, amount: paid[i].amount }
+      and if is_live(deals, links, link) {
+        is_paid_in_turn(deals, links, paid, i)
+          and is_used_up(deals, paid, paid[i])
+          and paid[i].is_within_limit()
+      } else {
+        paid[i].amount == link.amount
+      }
+  }
+}
+
 // Returns the links with the amount that each will carry. What closed purchases have spent is gone
 // already, and the rest is paid out in the order that the links were made.
 pub fn payouts(deals: Deals, links: [Link]) -> List<Link> {
@@ -102,19 +116,7 @@ pub fn payouts(deals: Deals, links: [Link]) -> List<Link> {
 
   claim spends_once(deals, result)
   claim every id: DealId { cents_in(result, id) >= cents_in(links, id) }
-  claim result.size == links.size
-  claim every i, link in links { result[i] == Link { ..link, amount: result[i].amount } }
-  claim every i, link in links {
-    if is_live(deals, links, link) {
-      is_used_up(deals, result, result[i]) and result[i].is_within_limit()
-    } else {
-      result[i].amount == link.amount
-    }
-  }
-
-  claim every i, link in links {
-    if is_live(deals, links, link) { is_paid_in_turn(deals, links, result, i) }
-  }
+  claim is_shared_out(deals, links, result)
 
   var paid: List<Link> = copy links
   for i, link in links {

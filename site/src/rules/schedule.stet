@@ -22,6 +22,8 @@ pub fn Closing.is_joint(self) -> Bool { @joint.size > 1 }
 const no_day = last_day + 1
 
 fn Closing.day_or_later(self) -> Int {
+  claim Day.of(result) == @day
+
   if @day is some(day) { day } else { no_day }
 }
 
@@ -44,7 +46,7 @@ fn ready_day(deal: Deal, today: Day) -> Int {
 }
 
 // An open deal waits until every deal behind it is ready, and not a day longer.
-spec fn is_scheduled(board: Board, today: Day, closing: Closing) -> Bool {
+pub spec fn is_scheduled(board: Board, today: Day, closing: Closing) -> Bool {
   deal = board.deals.get(closing.id) else return false
   decider = board.deals.get(closing.decided_by) else return false
   is_upstream(board.links, closing.id, closing.waits_for)
@@ -60,11 +62,19 @@ spec fn is_scheduled(board: Board, today: Day, closing: Closing) -> Bool {
     }
 }
 
+// `joint` has the deal's whole circle and nothing else, each member once and in order of id.
+pub spec fn lists_circle(links: [Link], closing: Closing) -> Bool {
+  (every other: DealId {
+    closing.joint.has(other) == circle(links, closing.id).has(other)
+  })
+    and every j in 0..closing.joint.size {
+      every i in 0..j { closing.joint[i] < closing.joint[j] }
+    }
+}
+
 fn schedule(board: Board, id: DealId, today: Day) -> Closing {
   claim result.id == id and is_scheduled(board, today, result)
-  claim every other: DealId {
-    result.joint.has(other) == circle(board.links, id).has(other)
-  }
+  claim lists_circle(board.links, result)
 
   waits_for = upstream(board.links, id)
   decided_by = if board.deal(id).is_closed() { id } else { slowest(board, id, waits_for, today) }
@@ -108,25 +118,40 @@ spec fn funds(board: Board, sale: Closing, purchase: Closing) -> Bool {
   any link in board.links { link.sale == sale.id and link.purchase == purchase.id }
 }
 
-// Every deal once, in the order to close them. The stalled ones come last.
+// A purchase is never dated before a sale that funds it, and has no date if that sale has none.
+// It comes after the sale even on the same day, unless the sale is waiting for it too.
+pub spec fn puts_sales_first(board: Board, order: [Closing]) -> Bool {
+  every i, sale in order {
+    every j, purchase in order {
+      if funds(board, sale, purchase) {
+        (if purchase.day is some(bought) { sale.day is some(sold) and sold <= bought })
+          and (i < j or sale.waits_for.has(purchase.id))
+      }
+    }
+  }
+}
+
+// The days never go backward, and the deals that have none come last.
+pub spec fn goes_by_day(order: [Closing]) -> Bool {
+  every j in 0..order.size {
+    every i in 0..j {
+      if order[j].day is some(later) { order[i].day is some(earlier) and earlier <= later }
+    }
+  }
+}
+
+// Every deal once, in the order to close them.
 pub fn closing_order(board: Board, today: Day) -> List<Closing> {
   claim result.size == board.deals.size
   claim every id, _ in board.deals {
     any closing in result { closing.id == id }
   }
 
+  claim result.all_distinct(closing => closing.id)
   claim every closing in result { is_scheduled(board, today, closing) }
-
-  // A purchase is never dated before a sale that funds it, and has no date if that sale has none.
-  // It comes after the sale even on the same day, unless the sale is waiting for it too.
-  claim every i, sale in result {
-    every j, purchase in result {
-      if funds(board, sale, purchase) {
-        sale.day_or_later() <= purchase.day_or_later()
-          and (i < j or sale.waits_for.has(purchase.id))
-      }
-    }
-  }
+  claim every closing in result { lists_circle(board.links, closing) }
+  claim puts_sales_first(board, result)
+  claim goes_by_day(result)
 
   var order = board.deals.keys().map(id => schedule(board, id, today))
   order.sort_by(closing => closing.turn())
