@@ -1,11 +1,13 @@
 // What a board leads to: when deals close, where the money goes and what's held up.
 import ./board { Board }
 import ./deal { Day, Deal, DealId, Usd }
-import ./funding { cents_in, is_shared_out, paid_out, payouts, received, spends_once }
-import ./links { Link, chain }
+import ./funding { can_carry, cents_in, is_shared_out, paid_out, payouts, received, spends_once }
+import ./links { Link, chain, depends_on, holds_upstream, wait_for_each_other }
 import ./schedule {
   Closing, closing_order, goes_by_day, is_scheduled, lists_circle, puts_sales_first,
 }
+
+part proofs/forecast
 
 pub type Forecast {
   pub readonly board: Board,
@@ -109,8 +111,62 @@ pub fn Forecast.chains(self) -> List<List<DealId>> {
 
 // The circles that still have to be brought to one table.
 pub fn Forecast.joint_closings(self) -> List<List<DealId>> {
-  @closings.values()
-    .filter(closing => closing.is_joint() and closing.joint.first() == closing.id)
-    .filter(closing => closing.day is not none and not @deal(closing.id).is_closed())
-    .map(closing => closing.joint)
+  // Every deal that needs a joint closing is flagged.
+  claim every id, closing in @closings {
+    if needs_joint_closing(@board, closing) {
+      any group in result { group.has(id) }
+    }
+  }
+
+  // A flag has only such deals, and is the whole circle of each.
+  claim every group in result {
+    group.size > 1 and every id in group {
+      @closings.get(id) is some(closing)
+        and needs_joint_closing(@board, closing)
+        and closing.joint == group
+    }
+  }
+
+  // No circle is flagged twice.
+  claim result.all_distinct(group => group.first())
+
+  leaders = @closings.values().filter(closing => @leads_circle(closing))
+  prove every _, closing in @closings {
+    if needs_joint_closing(@board, closing) {
+      any leader in leaders { leader.joint.has(closing.id) }
+    }
+  } by {
+    circle_has_leader(self, closing)
+  }
+
+  prove every leader in leaders {
+    every id in leader.joint {
+      @closings.get(id) is some(closing)
+        and needs_joint_closing(@board, closing)
+        and closing.joint == leader.joint
+    }
+  } by {
+    member_follows_leader(self, leader, id)
+  }
+
+  prove leaders.all_distinct(leader => leader.id)
+
+  leaders.map(leader => leader.joint)
+}
+
+// Each circle that can still close is listed by its first member.
+fn Forecast.leads_circle(self, closing: Closing) -> Bool {
+  closing.is_joint()
+    and closing.joint.first() == closing.id
+    and closing.day is not none
+    and not @deal(closing.id).is_closed()
+}
+
+// The deal can still close, and waits for some other deal that waits for it.
+spec fn needs_joint_closing(board: Board, closing: Closing) -> Bool {
+  board.deals.get(closing.id)?.is_closed() == false
+    and closing.day is not none
+    and any other: DealId {
+      other != closing.id and wait_for_each_other(board.links, closing.id, other)
+    }
 }

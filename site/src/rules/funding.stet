@@ -1,6 +1,6 @@
 // Shares out the proceeds of each sale among the purchases that count on them.
 import ./deal { Amount, DealId, Deals, Usd }
-import ./links { Link, upstream }
+import ./links { Link, depends_on, upstream }
 
 // The claims count in whole cents, so that their totals can neither round nor overflow.
 pub spec fn cents_out(links: [Link], sale: DealId) -> Int {
@@ -42,13 +42,14 @@ pub fn is_stalled(deals: Deals, links: [Link], id: DealId) -> Bool {
 }
 
 // Whether money has yet to go along a link, and still can.
-pub fn is_live(deals: Deals, links: [Link], link: Link) -> Bool {
-  claim result
-    == (deals.get(link.purchase) is some(purchase)
-      and purchase.is_pending()
-      and every id, deal in deals {
-        not (deal.has_collapsed and upstream(links, link.sale).has(id))
-      })
+pub spec fn can_carry(deals: Deals, links: [Link], link: Link) -> Bool {
+  deals.get(link.purchase) is some(purchase) and purchase.is_pending() and every id, deal in deals {
+    not (deal.has_collapsed and depends_on(links, link.sale, id))
+  }
+}
+
+fn is_live(deals: Deals, links: [Link], link: Link) -> Bool {
+  claim result == can_carry(deals, links, link)
 
   deals.get(link.purchase)?.is_pending() == true and not is_stalled(deals, links, link.sale)
 }
@@ -96,7 +97,7 @@ pub spec fn is_paid_in_turn(deals: Deals, links: [Link], paid: [Link], turn: Int
 pub spec fn is_shared_out(deals: Deals, links: [Link], paid: [Link]) -> Bool {
   paid.size == links.size and every i, link in links {
     paid[i] == Link { ..link, amount: paid[i].amount }
-      and if is_live(deals, links, link) {
+      and if can_carry(deals, links, link) {
         is_paid_in_turn(deals, links, paid, i)
           and is_used_up(deals, paid, paid[i])
           and paid[i].is_within_limit()
@@ -123,7 +124,7 @@ pub fn payouts(deals: Deals, links: [Link]) -> List<Link> {
     invariant paid.size == links.size and spends_once(deals, paid)
     invariant every j, other in links { paid[j] == Link { ..other, amount: paid[j].amount } }
     invariant every j, other in links {
-      if j < i and is_live(deals, links, other) {
+      if j < i and can_carry(deals, links, other) {
         is_used_up(deals, paid, paid[j]) and paid[j].is_within_limit()
       } else {
         paid[j].amount == other.amount
@@ -132,7 +133,7 @@ pub fn payouts(deals: Deals, links: [Link]) -> List<Link> {
 
     invariant paid[i..] == links[i..]
     invariant every j in 0..i {
-      if is_live(deals, links, links[j]) { is_paid_in_turn(deals, links, paid, j) }
+      if can_carry(deals, links, links[j]) { is_paid_in_turn(deals, links, paid, j) }
     }
 
     spec before = paid
@@ -143,7 +144,7 @@ pub fn payouts(deals: Deals, links: [Link]) -> List<Link> {
       == cents_in(paid[..i], link.purchase) + cents_in(links[i..], link.purchase)
     if is_live(deals, links, link) { pay(edit paid, i, available(deals, paid, link)) }
     prove every j in 0..=i { paid[..j] == before[..j] }
-    prove if is_live(deals, links, link) { is_paid_in_turn(deals, links, paid, i) }
+    prove if can_carry(deals, links, link) { is_paid_in_turn(deals, links, paid, i) }
   }
 
   paid

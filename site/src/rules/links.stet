@@ -25,13 +25,18 @@ pub spec fn funds_itself(links: [Link], group: Set<DealId>) -> Bool {
   }
 }
 
+// The other deal is this one, or a sale that funds it, or one that funds that, and so on.
+pub spec fn depends_on(links: [Link], id: DealId, other: DealId) -> Bool {
+  every group: Set<DealId> {
+    if group.has(id) and funds_itself(links, group) { group.has(other) }
+  }
+}
+
 // `found` is the smallest group that has the deal and funds itself.
 pub spec fn is_upstream(links: [Link], id: DealId, found: Set<DealId>) -> Bool {
-  found.has(id) and funds_itself(links, found) and every group: Set<DealId> {
-    if group.has(id) and funds_itself(links, group) {
-      every other in found { group.has(other) }
-    }
-  }
+  found.has(id)
+    and funds_itself(links, found)
+    and every other: DealId { found.has(other) == depends_on(links, id, other) }
 }
 
 // A deal and all those that it waits for: the sales that fund it, those that fund them, and so on.
@@ -42,6 +47,7 @@ pub fn upstream(links: [Link], id: DealId) -> Set<DealId> {
   var found = Set<DealId>()
   found.add(id)
   loop {
+    invariant every other in found { depends_on(links, id, other) }
     decreases links.count(link => not found.has(link.sale))
 
     next = links.first_where(link => found.has(link.purchase) and not found.has(link.sale))
@@ -55,7 +61,7 @@ pub fn upstream(links: [Link], id: DealId) -> Set<DealId> {
 }
 
 pub spec fn wait_for_each_other(links: [Link], a: DealId, b: DealId) -> Bool {
-  upstream(links, a).has(b) and upstream(links, b).has(a)
+  depends_on(links, a, b) and depends_on(links, b, a)
 }
 
 // The deals that have to close at one table with this one. Outside a circle, that's just itself.
@@ -89,4 +95,30 @@ pub proof fn counts_fewer(links: [Link], strict: fn(Link) -> Bool, loose: fn(Lin
   }
 
   if links.size > 0 { counts_fewer(links[..links.size - 1], strict, loose) }
+}
+
+// What's true of a deal, and passes from each purchase to its sales, is true of all it waits for.
+pub proof fn holds_upstream(
+  links: [Link],
+  id: DealId,
+  found: Set<DealId>,
+  holds: fn(DealId) -> Bool,
+) {
+  require is_upstream(links, id, found) and holds(id)
+  require every link in links {
+    if holds(link.purchase) { holds(link.sale) }
+  }
+
+  claim every other in found { holds(other) }
+
+  group = those_that(found, holds)
+  prove every other: DealId { group.has(other) == (found.has(other) and holds(other)) }
+  prove group.has(id) and funds_itself(links, group)
+}
+
+// Unlike `Set.filter`, this is known to return, since the set never grows.
+fn those_that(ids: Set<DealId>, holds: fn(DealId) -> Bool) -> Set<DealId> {
+  var kept = copy ids
+  kept.retain(holds)
+  kept
 }

@@ -107,6 +107,10 @@ test "dates, circles and shortfalls match the slow model" (
       expect forecast.closing(id).day == slow_day(board, id)
       expect forecast.closing(id).joint == board.deals.keys()
         .filter(other => leads_to(board, id, other) and leads_to(board, other, id))
+      is_circular = board.links.any(link => link.sale == id and leads_to(board, link.purchase, id))
+      is_ahead = board.deal(id).stage != :closed and slow_day(board, id) is not none
+      expect forecast.joint_closings().count(group => group.has(id))
+        == Int(is_circular and is_ahead)
     }
   }
 

@@ -1,7 +1,7 @@
 // Works out when each deal can close, and in what order.
 import ./board { Board }
 import ./deal { Day, Deal, DealId, last_day }
-import ./links { Link, circle, counts_fewer, is_upstream, upstream }
+import ./links { Link, circle, counts_fewer, is_upstream, upstream, wait_for_each_other }
 
 pub data Closing {
   id: DealId,
@@ -65,7 +65,7 @@ pub spec fn is_scheduled(board: Board, today: Day, closing: Closing) -> Bool {
 // `joint` has the deal's whole circle and nothing else, each member once and in order of id.
 pub spec fn lists_circle(links: [Link], closing: Closing) -> Bool {
   (every other: DealId {
-    closing.joint.has(other) == circle(links, closing.id).has(other)
+    closing.joint.has(other) == wait_for_each_other(links, closing.id, other)
   })
     and every j in 0..closing.joint.size {
       every i in 0..j { closing.joint[i] < closing.joint[j] }
