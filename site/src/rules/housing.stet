@@ -11,6 +11,10 @@ pub fn purchases_by_household(deals: Deals) -> Map<Text, List<DealId>> {
     }
   }
 
+  claim every name, purchases in result {
+    every id in purchases { deals.get(id) is some(deal) and name == name_key(deal.buyer) }
+  }
+
   sales = deals.map((id, deal) => (id, name_key(deal.seller), name_key(deal.address)))
   var households = Map<Text, List<DealId>>()
   for id, deal in deals {
@@ -60,6 +64,20 @@ pub fn find_gap(forecast: Forecast, purchases: [DealId], delay: Delay? = none) -
     }
   }
 
+  // Nights that have passed are shown too, until the household has moved in.
+  claim if any id in purchases { has_moved_in(forecast, id, delay) } {
+    result is none
+  } else {
+    every night: Int {
+      covers(result, night) == is_homeless(forecast, purchases, delay, night)
+    }
+  }
+
+  claim if result is some(gap) { purchases.has(gap.purchase) }
+  claim if result is some(gap) {
+    covers(gap, gap.from) and names_next_home(forecast, purchases, delay, gap)
+  }
+
   if purchases.any(id => has_moved_in(forecast, id, delay)) { return none }
   from = try purchases.filter_map(id => leaving_day(forecast, id, delay)).max()
   keys = purchases.filter_map(id => handover_day(forecast, id, delay)).min()
@@ -84,7 +102,25 @@ spec fn is_homeless(forecast: Forecast, purchases: [DealId], delay: Delay?, nigh
   }
 }
 
+// The gap ends with the keys to its purchase, and no purchase with the same day was added later.
+spec fn names_next_home(forecast: Forecast, purchases: [DealId], delay: Delay?, gap: Gap) -> Bool {
+  keys = handover_day(forecast, gap.purchase, delay)
+  (if gap.nights is some(count) {
+    keys is some(day) and day == gap.from + count
+  } else {
+    keys is none
+  })
+    and every id in purchases {
+      if handover_day(forecast, id, delay) == keys { id <= gap.purchase }
+    }
+}
+
 fn has_moved_in(forecast: Forecast, id: DealId, delay: Delay?) -> Bool {
+  spec deal = forecast.deal(id)
+  claim if delay is none {
+    result == (deal.stage == :closed and deal.day + deal.stay_days <= forecast.today)
+  }
+
   forecast.deal(id).is_closed()
     and handover_day(forecast, id, delay) is some(day)
     and day <= forecast.today

@@ -1,6 +1,8 @@
 // Finds the households that will be short of money, miss a deadline or have nowhere to stay.
+import unicode { name_key }
 import ./deal { DealId, Usd, is_same_household }
 import ./forecast { Delay, Forecast }
+import ./funding { cents_in }
 import ./housing { Gap, find_gap, purchases_by_household }
 
 // Where a number of days is none, there's no end in sight.
@@ -18,28 +20,98 @@ pub fn Harm.kind(self) -> Kind {
 
 pub data Trouble { deal: DealId, household: Text, harm: Harm }
 
+// The list has each real trouble once, and nothing else.
 pub fn find_all(forecast: Forecast) -> List<Trouble> {
-  var gaps = Map<DealId, Harm>()
-  for _, purchases in purchases_by_household(forecast.board.deals) {
-    gap = find_gap(forecast, purchases) else continue
-    gaps[gap.purchase] = lack_of_home(gap)
-  }
+  claim every trouble: Trouble { result.count_of(trouble) == Int(is_real(forecast, trouble)) }
 
+  gaps = gaps_by_purchase(forecast)
   var found = List<Trouble>()
   for id, _ in forecast.closings {
-    deal = forecast.deal(id)
-    if deal.is_pending() and deal.seller_shortfall() > 0 {
-      found.push(Trouble {
-        deal: id,
-        household: deal.seller,
-        harm: :underwater(deal.seller_shortfall()),
-      })
+    invariant every trouble: Trouble {
+      found.count_of(trouble) == Int(is_real(forecast, trouble) and not _rest.has(trouble.deal))
     }
 
-    for maybe in [lack_of_money(forecast, id), missed_deadline(forecast, id), gaps.get(id)] {
-      if maybe is some(harm) {
-        found.push(Trouble { deal: id, household: deal.buyer, harm })
+    found.append(troubles_at(forecast, id, gaps.get(id)))
+  }
+
+  found
+}
+
+// The trouble has the right household, and the right sum or number of days.
+pub spec fn is_real(forecast: Forecast, trouble: Trouble) -> Bool {
+  deal = forecast.board.deals.get(trouble.deal) else return false
+  closing = forecast.closings.get(trouble.deal) else return false
+  household = if trouble.harm is :underwater(_) { deal.seller } else { deal.buyer }
+  in_hand = deal.own_cash.units + cents_in(forecast.paid, trouble.deal)
+  trouble.household == household and match trouble.harm {
+    :underwater(sum) =>
+      deal.is_pending() and sum > 0 and deal.price.units + sum.units == deal.payoff.units
+    :short(sum) => deal.is_pending() and sum > 0 and in_hand + sum.units == deal.cash_needed.units
+    :late(none) => deal.is_pending() and deal.deadline is not none and closing.day is none
+    :late(some(days)) => deal.is_pending()
+      and days > 0
+      and deal.deadline is some(deadline)
+      and closing.day is some(day)
+      and day == deadline + days
+    :unhoused(from, nights) => is_buyers_gap(forecast, Gap { purchase: trouble.deal, from, nights })
+  }
+}
+
+// This is the gap that's found for the household that buys its purchase.
+pub spec fn is_buyers_gap(forecast: Forecast, gap: Gap) -> Bool {
+  deal = forecast.board.deals.get(gap.purchase) else return false
+  purchases_by_household(forecast.board.deals).get(name_key(deal.buyer)) is some(purchases)
+    and find_gap(forecast, purchases) == gap
+}
+
+fn gaps_by_purchase(forecast: Forecast) -> Map<DealId, Gap> {
+  claim every gap: Gap {
+    (result.get(gap.purchase) == gap) == is_buyers_gap(forecast, gap)
+  }
+
+  claim every id, gap in result { gap.purchase == id }
+
+  households = purchases_by_household(forecast.board.deals)
+  var gaps = Map<DealId, Gap>()
+  for name, purchases in households {
+    invariant every id, gap in gaps { gap.purchase == id and is_buyers_gap(forecast, gap) }
+    invariant every gap: Gap {
+      if is_buyers_gap(forecast, gap)
+          and not _rest.has(name_key(forecast.deal(gap.purchase).buyer)) {
+        gaps.has(gap.purchase)
       }
+    }
+
+    gap = find_gap(forecast, purchases) else continue
+    prove name == name_key(forecast.deal(gap.purchase).buyer)
+    gaps[gap.purchase] = gap
+  }
+
+  gaps
+}
+
+fn troubles_at(forecast: Forecast, id: DealId, gap: Gap?) -> List<Trouble> {
+  proved require every other: Gap {
+    (gap == other) == (other.purchase == id and is_buyers_gap(forecast, other))
+  }
+
+  claim every trouble: Trouble {
+    result.count_of(trouble) == Int(trouble.deal == id and is_real(forecast, trouble))
+  }
+
+  deal = forecast.deal(id)
+  var found = List<Trouble>()
+  if deal.is_pending() and deal.seller_shortfall() > 0 {
+    found.push(Trouble {
+      deal: id,
+      household: deal.seller,
+      harm: :underwater(deal.seller_shortfall()),
+    })
+  }
+
+  for maybe in [lack_of_money(forecast, id), missed_deadline(forecast, id), gap.map(lack_of_home)] {
+    if maybe is some(harm) {
+      found.push(Trouble { deal: id, household: deal.buyer, harm })
     }
   }
 
