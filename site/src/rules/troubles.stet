@@ -24,11 +24,31 @@ pub data Trouble { deal: DealId, household: Text, harm: Harm }
 pub fn find_all(forecast: Forecast) -> List<Trouble> {
   claim every trouble: Trouble { result.count_of(trouble) == Int(is_real(forecast, trouble)) }
 
+  // The list's totals are those of the deals.
+  claim result.sum(cents_short) == forecast.closings.keys().sum(id => cents_missing(forecast, id))
+  claim result.count(trouble => trouble.harm is :late(_))
+    == forecast.closings.keys().count(id => is_late(forecast, id))
+
+  // No household has two gaps.
+  claim every a in result {
+    every b in result {
+      if a.harm is :unhoused(_, _)
+          and b.harm is :unhoused(_, _)
+          and is_same_household(a.household, b.household) {
+        a == b
+      }
+    }
+  }
+
   gaps = gaps_by_purchase(forecast)
+  ids = forecast.closings.keys()
   var found = List<Trouble>()
-  for id, _ in forecast.closings {
+  for done, id in ids {
+    invariant found.sum(cents_short) == ids[..done].sum(seen => cents_missing(forecast, seen))
+    invariant found.count(trouble => trouble.harm is :late(_))
+      == ids[..done].count(seen => is_late(forecast, seen))
     invariant every trouble: Trouble {
-      found.count_of(trouble) == Int(is_real(forecast, trouble) and not _rest.has(trouble.deal))
+      found.count_of(trouble) == Int(is_real(forecast, trouble) and ids[..done].has(trouble.deal))
     }
 
     found.append(troubles_at(forecast, id, gaps.get(id)))
@@ -99,6 +119,9 @@ fn troubles_at(forecast: Forecast, id: DealId, gap: Gap?) -> List<Trouble> {
     result.count_of(trouble) == Int(trouble.deal == id and is_real(forecast, trouble))
   }
 
+  claim result.sum(cents_short) == cents_missing(forecast, id)
+  claim result.count(trouble => trouble.harm is :late(_)) == Int(is_late(forecast, id))
+
   deal = forecast.deal(id)
   var found = List<Trouble>()
   if deal.is_pending() and deal.seller_shortfall() > 0 {
@@ -134,20 +157,87 @@ pub fn lack_of_home(gap: Gap) -> Harm { :unhoused(gap.from, gap.nights) }
 pub data Household { key name: Text, troubles: List<Trouble> }
 
 pub fn by_household(found: [Trouble]) -> List<Household> {
-  var households = List<Household>()
-  for trouble in found {
-    match households.find_where(other => is_same_household(other.name, trouble.household)) {
-      some(at) => households[at].troubles.push(trouble)
-      none => households.push(Household { name: trouble.household, troubles: [trouble] })
+  // Each trouble is listed, and no household is listed twice or for nothing.
+  claim every trouble in found {
+    any household in result { household.troubles.has(trouble) }
+  }
+
+  claim every j in 0..result.size {
+    every i in 0..j { not is_same_household(result[i].name, result[j].name) }
+  }
+
+  claim every household in result { household.troubles.size > 0 }
+
+  // A household has each of its own troubles as often as it was found, and nobody else's.
+  claim every household in result {
+    every trouble: Trouble {
+      is_its_own = found.has(trouble) and is_same_household(household.name, trouble.household)
+      household.troubles.count_of(trouble) == if is_its_own { found.count_of(trouble) } else { 0 }
     }
   }
 
-  households
+  var households = Map<Text, Household>()
+  for done, trouble in found {
+    invariant every seen in found[..done] {
+      households.get(name_key(seen.household)) is some(household) and household.troubles.has(seen)
+    }
+
+    invariant every name, household in households {
+      name == name_key(household.name) and household.troubles.size > 0
+    }
+
+    invariant every name, household in households {
+      every seen: Trouble {
+        is_its_own = found[..done].has(seen) and name == name_key(seen.household)
+        household.troubles.count_of(seen)
+          == if is_its_own { found[..done].count_of(seen) } else { 0 }
+      }
+    }
+
+    newcomer = Household { name: trouble.household, troubles: [] }
+    households.get_or_insert(name_key(trouble.household), newcomer).troubles.push(trouble)
+  }
+
+  households.values()
 }
 
 pub fn total_shortfall(found: [Trouble]) -> Usd {
+  claim result.units == found.sum(cents_short)
+
   found.sum(trouble => match trouble.harm {
     :short(amount) | :underwater(amount) => amount
     else => 0
   })
+}
+
+pub fn count_late(found: [Trouble]) -> Int {
+  claim result == found.count(trouble => trouble.harm is :late(_))
+
+  found.count(trouble => trouble.harm.kind() == :deadline)
+}
+
+// This is a number of households, since `find_all` gives none of them two gaps.
+pub fn count_unhoused(found: [Trouble]) -> Int {
+  claim result == found.count(trouble => trouble.harm is :unhoused(_, _))
+
+  found.count(trouble => trouble.harm.kind() == :housing)
+}
+
+spec fn cents_short(trouble: Trouble) -> Int {
+  if trouble.harm is :short(sum) | :underwater(sum) { sum.units } else { 0 }
+}
+
+// What a deal's buyer and its seller lack, if it's still heading for a closing.
+spec fn cents_missing(forecast: Forecast, id: DealId) -> Int {
+  deal = forecast.board.deals.get(id) else return 0
+  if not deal.is_pending() { return 0 }
+  max(deal.cash_needed.units - deal.own_cash.units - cents_in(forecast.paid, id), 0)
+    + max(deal.payoff.units - deal.price.units, 0)
+}
+
+spec fn is_late(forecast: Forecast, id: DealId) -> Bool {
+  deal = forecast.board.deals.get(id) else return false
+  deadline = deal.deadline else return false
+  deal.is_pending()
+    and if forecast.closings.get(id)?.day is some(day) { day > deadline } else { true }
 }

@@ -64,3 +64,15 @@ test "a gap that's over isn't reported" {
   expect find_all(Forecast(board, today)).size == 1
   expect find_all(Forecast(board, today + 1)) == []
 }
+
+test "a household's troubles go together, however its name is typed, and the totals count each" {
+  deals = [
+    Deal { ..home(), seller: "Éva", payoff: 300_000.01 },
+    Deal { ..needing(0.20), buyer: "Eva", deadline: today, housed_until: today },
+    Deal { ..needing(3), buyer: " ÉVA", deadline: today },
+    Deal { ..home(), buyer: "éva", deadline: today, housed_until: today },
+  ]
+  found = find_all(Forecast(board_of(deals, []), today))
+  expect by_household(found).map(it => "{it.name} {it.troubles.size}") == ["Éva 5", "Eva 3"]
+  expect total_shortfall(found) == 3.21 and count_late(found) == 3 and count_unhoused(found) == 2
+}

@@ -1,15 +1,16 @@
 // Who is in trouble: the totals, and then each household.
 import icons { Icon }
 import ../desk
-import ../rules/troubles { Kind, Trouble, by_household, total_shortfall }
+import ../rules/troubles {
+  Kind, Trouble, by_household, count_late, count_unhoused, total_shortfall,
+}
 import ../rules/what_if { trend }
 import ../words
 
 pub view Totals() {
   live missing = total_shortfall(desk.problems)
-  live late = desk.problems.count(trouble => trouble.harm.kind() == :deadline)
-  live unhoused =
-    by_household(desk.problems.filter(trouble => trouble.harm.kind() == :housing)).size
+  live late = count_late(desk.problems)
+  live unhoused = count_unhoused(desk.problems)
   live circles = desk.outlook.joint_closings().size
 
   <dl class="totals">
