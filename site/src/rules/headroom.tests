@@ -1,3 +1,5 @@
+import random
+import ./board { Board }
 import ./deal { Deal }
 import ./helpers { board_of, home, lost, march, needing, purchase, today, with_own_buyers }
 import ./housing_model { random_board }
@@ -51,15 +53,82 @@ test "a deal can slip until just before the first what-if that hurts anyone on t
 ) {
   for round in 0..5 {
     plan = Forecast(random_board(u64(seed) * 5 + u64(round)), today)
-    before = troubles.find_all(plan)
     for id, closing in plan.closings {
       (some(room), some(day)) = (measure(plan, id), closing.day) else continue
-      first_harmful = (List.filled_by(40, i => i + 1) + [365]).first_where(delay => {
-        trial = suppose(plan.board, Map.of([id], only => (only, Twist { day: day + delay })))
-        troubles.find_all(Forecast(trial, today)).any(trouble => trend(trouble, before).hurts())
-      })
+      first_harmful = (List.filled_by(40, i => i + 1) + [365]).first_where(
+        delay => is_shown_to_hurt(plan, id, Twist { day: day + delay })
+      )
 
       expect room.days == first_harmful.map(delay => delay - 1)
+    }
+  }
+}
+
+// The sums are a few cents, so that every cut can be tried and buyers often compete for a sale.
+fn board_of_cents(seed: u64) -> Board {
+  var dice = random.new(~seed), board = random_board(seed)
+  for id, deal in copy board.deals {
+    if deal.is_closed() { continue }
+    board.revise(id, Deal {
+      ..deal,
+      price: Usd.units(dice.below(20)),
+      payoff: Usd.units(dice.below(4)),
+      cash_needed: Usd.units(dice.below(14)),
+      own_cash: Usd.units(dice.below(3)),
+    })
+  }
+
+  for link in copy board.links {
+    if dice.below(4) > 0 or board.deal(link.purchase).is_closed() { continue }
+    board.revise_link(Link { ..link, limit: Usd.units(dice.below(8)) })
+  }
+
+  for _ in 0..dice.below(4) {
+    board.close(DealId(1 + dice.below(board.deals.size)), today, today) catch _ { continue }
+  }
+
+  board
+}
+
+fn outlook_after(plan: Forecast, id: DealId, twist: Twist) -> Forecast {
+  Forecast(suppose(plan.board, Map.of([id], only => (only, twist))), today)
+}
+
+// Whether the page would mark any line on the list as new or worse.
+fn is_shown_to_hurt(plan: Forecast, id: DealId, twist: Twist) -> Bool {
+  before = troubles.find_all(plan)
+  troubles.find_all(outlook_after(plan, id, twist)).any(trouble => trend(trouble, before).hurts())
+}
+
+test "a deal can lose just the sums whose what-ifs hurt nobody on the board" (seed: u32) {
+  for round in 0..10 {
+    plan = Forecast(board_of_cents(u64(seed) * 10 + u64(round)), today)
+    for id, deal in plan.board.deals {
+      room = measure(plan, id) else continue
+      for cents in 0..=deal.price.units {
+        cut = Usd.units(cents)
+        expect is_shown_to_hurt(plan, id, Twist { cut }) == (room.cut is some(safe) and cut > safe)
+      }
+    }
+  }
+}
+
+// Deal 3 makes up what it loses from deal 2, which then has less for deal 4.
+test "a cut can hurt a buyer who doesn't wait for the deal" {
+  deals = [home(), home(), needing(100_000), needing(99_999.75)]
+  forecast = Forecast(board_of(deals, [(1, 3), (2, 3), (2, 4)]), today)
+  expect measure(forecast, 1)?.cut == 0.25
+}
+
+test "a collapse stalls as many deals as it's said to" (seed: u32) {
+  for round in 0..5 {
+    plan = Forecast(board_of_cents(u64(seed) * 5 + u64(round)), today)
+    for id, _ in plan.board.deals {
+      room = measure(plan, id) else continue
+      outlook = outlook_after(plan, id, Twist { collapses: true })
+      expect room.stalls == plan.closings.count(
+        (other, closing) => other != id and closing.day != outlook.closing(other).day
+      )
     }
   }
 }
