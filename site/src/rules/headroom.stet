@@ -1,10 +1,12 @@
 // How much can go wrong with one deal before anybody is worse off.
 import ./deal { Day, DealId, Usd, last_day }
-import ./forecast { Delay, Forecast }
-import ./housing { find_gap, purchases_by_household }
+import ./forecast { Delay, Forecast, closed_waits_for_closed }
+import ./housing { Gap, find_gap, gap_follows_days, is_gap, purchases_by_household }
 import ./links { chain }
 import ./troubles { lack_of_home, missed_deadline }
-import ./what_if { Twist, severity, suppose, trend }
+import ./what_if { Twist, is_what_if, severity, trend, try_out }
+
+part proofs/delay
 
 pub const longest_delay = 365
 
@@ -76,8 +78,8 @@ fn chain_only(whole: Forecast, id: DealId) -> Forecast {
 
 fn hurts(forecast: Forecast, id: DealId, twist: Twist) -> Bool {
   before = troubles.find_all(forecast)
-  trial = suppose(forecast.board, Map.of([id], only => (only, twist)))
-  troubles.find_all(Forecast(trial, forecast.today)).any(trouble => trend(trouble, before).hurts())
+  outlook = try_out(forecast, Map.of([id], only => (only, twist)))
+  troubles.find_all(outlook).any(trouble => trend(trouble, before).hurts())
 }
 
 // Searches by halves, since a cut that hurts somebody still does when it's larger.

@@ -91,7 +91,7 @@ fn board_of_cents(seed: u64) -> Board {
 }
 
 fn outlook_after(plan: Forecast, id: DealId, twist: Twist) -> Forecast {
-  Forecast(suppose(plan.board, Map.of([id], only => (only, twist))), today)
+  try_out(plan, Map.of([id], only => (only, twist)))
 }
 
 // Whether the page would mark any line on the list as new or worse.

@@ -2,6 +2,9 @@
 import unicode { name_key }
 import ./deal { Deal, DealId, Deals, is_same_household }
 import ./forecast { Delay, Forecast }
+import ./links { Link }
+
+part proofs/housing
 
 // The purchases that count, under the key of each buyer's name.
 pub fn purchases_by_household(deals: Deals) -> Map<Text, List<DealId>> {
@@ -64,22 +67,18 @@ pub fn find_gap(forecast: Forecast, purchases: [DealId], delay: Delay? = none) -
     }
   }
 
-  // Nights that have passed are shown too, until the household has moved in.
-  claim if any id in purchases { has_moved_in(forecast, id, delay) } {
-    result is none
-  } else {
-    every night: Int {
-      covers(result, night) == is_homeless(forecast, purchases, delay, night)
-    }
-  }
-
-  claim if result is some(gap) { purchases.has(gap.purchase) }
-  claim if result is some(gap) {
-    covers(gap, gap.from) and names_next_home(forecast, purchases, delay, gap)
-  }
+  claim is_gap(forecast, purchases, delay, result)
 
   if purchases.any(id => has_moved_in(forecast, id, delay)) { return none }
   from = try purchases.filter_map(id => leaving_day(forecast, id, delay)).max()
+  prove every night: Int {
+    if is_homeless(forecast, purchases, delay, night) { from <= night }
+  } by {
+    prove any id in purchases {
+      leaving_day(forecast, id, delay) == from and has_left(forecast, id, delay, from)
+    }
+  }
+
   keys = purchases.filter_map(id => handover_day(forecast, id, delay)).min()
   if keys is some(day) and day <= from { return none }
 
@@ -89,6 +88,19 @@ pub fn find_gap(forecast: Forecast, purchases: [DealId], delay: Delay? = none) -
   Gap { purchase, from, nights: keys.map(day => day - from) }
 }
 
+// A gap has just the nights with no home, past or ahead, and goes once the household has moved in.
+pub spec fn is_gap(forecast: Forecast, purchases: [DealId], delay: Delay?, found: Gap?) -> Bool {
+  if any id in purchases { has_moved_in(forecast, id, delay) } { return found is none }
+  (every night: Int {
+    covers(found, night) == is_homeless(forecast, purchases, delay, night)
+  })
+    and if found is some(gap) {
+      purchases.has(gap.purchase)
+        and covers(gap, gap.from)
+        and names_next_home(forecast, purchases, delay, gap)
+    }
+}
+
 spec fn covers(found: Gap?, night: Int) -> Bool {
   gap = found else return false
   gap.from <= night and if gap.nights is some(count) { night < gap.from + count } else { true }
@@ -96,8 +108,9 @@ spec fn covers(found: Gap?, night: Int) -> Bool {
 
 // Every day that the household has to leave on has come, and it has the keys to nothing.
 spec fn is_homeless(forecast: Forecast, purchases: [DealId], delay: Delay?, night: Int) -> Bool {
-  (any id in purchases { leaving_day(forecast, id, delay) is not none }) and every id in purchases {
-    (if leaving_day(forecast, id, delay) is some(day) { day <= night })
+  (any id in purchases { has_left(forecast, id, delay, night) }) and every id in purchases {
+    (has_left(forecast, id, delay, night)
+        or every later: Int { not has_left(forecast, id, delay, later) })
       and (if handover_day(forecast, id, delay) is some(keys) { night < keys })
   }
 }

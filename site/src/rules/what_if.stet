@@ -1,6 +1,7 @@
 // Tries changes on a copy of the board, and compares the trouble before and after.
 import ./board { Board }
 import ./deal { Amount, Day, Deal, DealId, is_same_household }
+import ./forecast { Forecast }
 import ./troubles { Harm, Trouble }
 
 // What's supposed about one deal.
@@ -8,7 +9,13 @@ pub data Twist { day: Day? = none, cut: Amount = 0, collapses: Bool = false }
 
 pub type Twists = Map<DealId, Twist>
 
-fn Twist.applied_to(self, deal: Deal) -> Deal {
+pub fn Twist.applied_to(self, deal: Deal) -> Deal {
+  claim result
+    == Deal { ..deal, day: result.day, price: result.price, has_collapsed: result.has_collapsed }
+  claim if @day is some(day) { result.day == day } else { result.day == deal.day }
+  claim result.has_collapsed == (deal.has_collapsed or @collapses)
+  claim result.price.units + min(@cut, deal.price).units == deal.price.units
+
   Deal {
     ..deal,
     day: @day else deal.day,
@@ -19,14 +26,58 @@ fn Twist.applied_to(self, deal: Deal) -> Deal {
 
 // A twist on a deal that has since closed or gone is left out.
 pub fn suppose(board: Board, twists: Twists) -> Board {
+  claim result.links == board.links
+  claim every id, _ in result.deals { board.deals.has(id) }
+  claim every id, deal in board.deals {
+    result.deals.get(id)
+      == if twists.get(id) is some(twist) and not deal.is_closed() {
+        twist.applied_to(deal)
+      } else {
+        deal
+      }
+  }
+
   var trial = copy board
   for id, twist in twists {
+    invariant every other, was in board.deals {
+      trial.deals.get(other)
+        == if twists.get(other) is some(done) and not _rest.has(other) and not was.is_closed() {
+          done.applied_to(was)
+        } else {
+          was
+        }
+    }
+
     deal = board.deals.get(id) else continue
     if deal.is_closed() { continue }
     trial.revise(id, twist.applied_to(deal)) catch _ { panic("an open deal can be revised") }
   }
 
   trial
+}
+
+// `outlook` is the forecast after this one twist, on a deal that's still pending.
+pub spec fn is_what_if(plan: Forecast, id: DealId, twist: Twist, outlook: Forecast) -> Bool {
+  deal = plan.board.deals.get(id) else return false
+  deal.is_pending()
+    and outlook.today == plan.today
+    and outlook.board.links == plan.board.links
+    and outlook.board.deals.get(id) == twist.applied_to(deal)
+    and every other: DealId {
+      other == id or outlook.board.deals.get(other) == plan.board.deals.get(other)
+    }
+}
+
+// The forecast that the page draws during a what-if.
+pub fn try_out(plan: Forecast, twists: Twists) -> Forecast {
+  claim result.today == plan.today and result.board == suppose(plan.board, twists)
+  claim every id, twist in twists {
+    if plan.board.deals.get(id)?.is_pending() == true and every other, _ in twists { other == id } {
+      is_what_if(plan, id, twist, result)
+    }
+  }
+
+  Forecast(suppose(plan.board, twists), plan.today)
 }
 
 pub type Trend = new | worse | same | better

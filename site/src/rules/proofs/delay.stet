@@ -1,0 +1,56 @@
+part of headroom
+
+// The quick way to try a delay gives the day that the what-if does.
+pub proof fn delay_gives_same_day(plan: Forecast, delay: Delay, outlook: Forecast, id: DealId) {
+  require is_delayed(plan, delay, outlook) and plan.board.deals.has(id)
+
+  claim plan.closing_day(id, delay) == outlook.closing(id).day
+
+  (before, after) = (plan.closing(id), outlook.closing(id))
+  closed_waits_for_closed(plan, before)
+  prove every other: DealId { before.waits_for.has(other) == after.waits_for.has(other) }
+}
+
+// `outlook` is the what-if that moves the deal back to the delay's day.
+spec fn is_delayed(plan: Forecast, delay: Delay, outlook: Forecast) -> Bool {
+  is_what_if(plan, delay.deal, Twist { day: delay.until }, outlook)
+    and plan.deal(delay.deal).day <= delay.until
+}
+
+// So it misses the same deadlines.
+pub proof fn delay_misses_same_deadline(
+  plan: Forecast,
+  delay: Delay,
+  outlook: Forecast,
+  id: DealId,
+) {
+  require is_delayed(plan, delay, outlook) and plan.board.deals.has(id)
+
+  claim missed_deadline(plan, id, delay: delay) == missed_deadline(outlook, id)
+
+  delay_gives_same_day(plan, delay, outlook, id)
+}
+
+// And it leaves each household the same gap.
+pub proof fn delay_leaves_same_gap(
+  plan: Forecast,
+  delay: Delay,
+  outlook: Forecast,
+  purchases: [DealId],
+  quick: Gap?,
+  shown: Gap?,
+) {
+  require is_delayed(plan, delay, outlook)
+  require every id in purchases { plan.board.deals.has(id) }
+  require is_gap(plan, purchases, delay, quick) and is_gap(outlook, purchases, none, shown)
+
+  claim quick == shown
+
+  prove every id, _ in plan.board.deals {
+    plan.closing_day(id, delay) == outlook.closing_day(id, none)
+  } by {
+    delay_gives_same_day(plan, delay, outlook, id)
+  }
+
+  gap_follows_days(plan, delay, outlook, none, purchases, quick, shown)
+}
