@@ -2,7 +2,7 @@
 import ./deal { Day, DealId, Usd, last_day }
 import ./forecast { Delay, Forecast, closed_waits_for_closed }
 import ./housing { Gap, find_gap, gap_follows_days, is_gap, purchases_by_household }
-import ./links { chain }
+import ./links { chain, depends_on }
 import ./troubles { lack_of_home, missed_deadline }
 import ./what_if { Twist, is_what_if, severity, trend, try_out }
 
@@ -20,8 +20,20 @@ pub data Headroom {
 
 // This is none for a deal that has closed or stalled.
 pub fn measure(forecast: Forecast, id: DealId) -> Headroom? {
+  claim (result is none) == (not forecast.deal(id).is_pending() or forecast.closing(id).day is none)
+  claim if result is some(room) and forecast.closing(id).day is some(expected) {
+    is_safe_slip(
+      forecast,
+      purchases_by_household(forecast.board.deals).values(),
+      id,
+      expected,
+      room.days,
+    )
+  }
+
   if not forecast.deal(id).is_pending() { return none }
-  days = safe_days(forecast, id, try forecast.closing(id).day)
+  households = purchases_by_household(forecast.board.deals).values()
+  days = safe_days(forecast, households, id, try forecast.closing(id).day)
   linked = chain_only(forecast, id)
   cents = last_safe(forecast.deal(id).price.units, cut => hurts(linked, id, Twist {
     cut: Usd.units(cut),
@@ -35,34 +47,108 @@ pub fn measure(forecast: Forecast, id: DealId) -> Headroom? {
 
 // Tries each day in turn, since a short delay can hurt where a long one doesn't. It may hold up a
 // household's keys first, and only later the sale that puts them out.
-fn safe_days(forecast: Forecast, id: DealId, expected: Day) -> Int? {
+fn safe_days(forecast: Forecast, households: [List<DealId>], id: DealId, expected: Day) -> Int? {
+  claim is_safe_slip(forecast, households, id, expected, result)
+
   held_up = forecast.closings.keys().filter(other => forecast.closing(other).waits_for.has(id))
-  households = purchases_by_household(forecast.board.deals)
-    .values()
-    .filter(purchases => purchases.any(purchase => held_up.has(purchase)))
-  before = days_lost(forecast, held_up, households, none)
-  for days in 1..=min(longest_delay, last_day - expected) {
-    delay = Delay { deal: id, until: expected + days }
-    for i, lost in days_lost(forecast, held_up, households, delay) {
-      if lost > before[i] { return days - 1 }
+  prove every other: DealId {
+    held_up.has(other)
+      == (forecast.closings.get(other) is some(closing) and closing.waits_for.has(id))
+  }
+
+  waiting = households.filter(purchases => waits_for(forecast, purchases, id))
+  nights = waiting.map(purchases => nights_out(forecast, purchases, none))
+  for days in 0..min(longest_delay, last_day - expected) {
+    invariant every until: Day {
+      if expected < until <= expected + days { not delay_hurts(forecast, households, id, until) }
     }
+
+    delay = Delay { deal: id, until: expected + days + 1 }
+    is_hurt = held_up.any(other => gets_later(forecast, other, delay))
+      or any_gap_grows(forecast, waiting, nights, delay)
+    prove is_hurt == delay_hurts(forecast, households, id, delay.until)
+    if is_hurt { return days }
   }
 
   none
 }
 
-// The days by which each deal misses its deadline, and then the nights that each household has no
-// home. A delay can't change who is short of money.
-fn days_lost(
+// No delay of up to `safe` days hurts, and the next one does. If it's none, a whole year is safe.
+spec fn is_safe_slip(
   forecast: Forecast,
-  deals: [DealId],
   households: [List<DealId>],
-  delay: Delay?,
-) -> List<Int> {
-  late = deals.map(id => missed_deadline(forecast, id, delay: delay))
-  unhoused =
-    households.map(purchases => find_gap(forecast, purchases, delay: delay).map(lack_of_home))
-  (late + unhoused).map(harm => harm.map(severity) else 0)
+  id: DealId,
+  expected: Day,
+  safe: Int?,
+) -> Bool {
+  end = expected + (safe else 365)
+  (if safe is not none { expected <= end < last_day }) and every until: Day {
+    (if expected < until <= end { not delay_hurts(forecast, households, id, until) })
+      and if safe is not none and until == end + 1 { delay_hurts(forecast, households, id, until) }
+  }
+}
+
+// A deal is further past its deadline, or a household has more nights with no home. The lemmas show
+// that there's no other harm: nobody's money changes, nor the gap of a household that isn't
+// waiting.
+spec fn delay_hurts(
+  forecast: Forecast,
+  households: [List<DealId>],
+  id: DealId,
+  until: Day,
+) -> Bool {
+  delay = Delay { deal: id, until }
+  (any other, _ in forecast.board.deals { gets_later(forecast, other, delay) })
+    or any purchases in households {
+      waits_for(forecast, purchases, id)
+        and nights_out(forecast, purchases, delay) > nights_out(forecast, purchases, none)
+    }
+}
+
+fn waits_for(forecast: Forecast, purchases: [DealId], sale: DealId) -> Bool {
+  purchases.any(id => forecast.closing(id).waits_for.has(sale))
+}
+
+fn gets_later(forecast: Forecast, id: DealId, delay: Delay) -> Bool {
+  claim result
+    == (forecast.deal(id).is_pending()
+      and forecast.deal(id).deadline is some(deadline)
+      and forecast.closing(id).day is some(before)
+      and forecast.closing_day(id, delay) is some(after)
+      and after > max(before, deadline))
+
+  missed_deadline(forecast, id, delay: delay) is some(harm)
+    and missed_deadline(forecast, id) != harm
+}
+
+fn any_gap_grows(
+  forecast: Forecast,
+  households: [List<DealId>],
+  before: [Int],
+  delay: Delay,
+) -> Bool {
+  require before.size == households.size
+
+  claim result
+    == any i, purchases in households { nights_out(forecast, purchases, delay) > before[i] }
+
+  for i, purchases in households {
+    if nights_out(forecast, purchases, delay) > before[i] { return true }
+  }
+
+  false
+}
+
+// A gap with no end is longer than any other.
+fn nights_out(forecast: Forecast, purchases: [DealId], delay: Delay?) -> Int {
+  claim result
+    == if find_gap(forecast, purchases, delay: delay) is some(gap) {
+      gap.nights else Int.max_value()
+    } else {
+      0
+    }
+
+  find_gap(forecast, purchases, delay: delay).map(gap => severity(lack_of_home(gap))) else 0
 }
 
 // The search for a cut makes dozens of forecasts, and no money leaves a deal's chain.

@@ -54,3 +54,29 @@ pub proof fn delay_leaves_same_gap(
 
   gap_follows_days(plan, delay, outlook, none, purchases, quick, shown)
 }
+
+// A household that doesn't wait for the deal keeps the gap that it had, so it needn't be tried.
+pub proof fn delay_spares_others(
+  plan: Forecast,
+  delay: Delay,
+  purchases: [DealId],
+  before: Gap?,
+  after: Gap?,
+) {
+  require every id in purchases { plan.board.deals.has(id) }
+  require not waits_for(plan, purchases, delay.deal)
+  require is_gap(plan, purchases, none, before) and is_gap(plan, purchases, delay, after)
+
+  claim before == after
+
+  // The sales of its homes don't wait either, since a purchase waits for all that its sale does.
+  prove every link in plan.board.links {
+    if purchases.has(link.purchase) { not plan.closing(link.sale).waits_for.has(delay.deal) }
+  } by {
+    prove depends_on(plan.board.links, link.purchase, link.sale)
+    prove not depends_on(plan.board.links, link.purchase, delay.deal)
+    prove not depends_on(plan.board.links, link.sale, delay.deal)
+  }
+
+  gap_follows_days(plan, none, plan, delay, purchases, before, after)
+}
