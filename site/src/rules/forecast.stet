@@ -1,13 +1,17 @@
 // What a board leads to: when deals close, where the money goes and what's held up.
 import ./board { Board }
 import ./deal { Day, Deal, DealId, Usd }
-import ./funding { can_carry, cents_in, is_shared_out, paid_out, payouts, received, spends_once }
+import ./funding {
+  can_carry, cents_in, cents_left, cents_out, cents_wanted, is_paid_in_turn, is_shared_out,
+  paid_out, payouts, received, spends_once,
+}
 import ./links { Link, chain, depends_on, holds_upstream, wait_for_each_other }
 import ./schedule {
   Closing, closing_order, goes_by_day, is_scheduled, lists_circle, puts_sales_first,
 }
 
 part proofs/forecast
+part proofs/payouts
 
 pub type Forecast {
   pub readonly board: Board,

@@ -1,6 +1,7 @@
 // How much can go wrong with one deal before anybody is worse off.
 import ./deal { Day, DealId, Usd, last_day }
-import ./forecast { Delay, Forecast, closed_waits_for_closed }
+import ./forecast { Delay, Forecast, closed_waits_for_closed, less_never_pays_more }
+import ./funding { cents_in }
 import ./housing { Gap, find_gap, gap_follows_days, is_gap, purchases_by_household }
 import ./links { chain, depends_on }
 import ./troubles { lack_of_home, missed_deadline }

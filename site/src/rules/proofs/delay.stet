@@ -55,6 +55,16 @@ pub proof fn delay_leaves_same_gap(
   gap_follows_days(plan, delay, outlook, none, purchases, quick, shown)
 }
 
+// A delay leaves every buyer with the money that they had.
+pub proof fn delay_moves_no_money(plan: Forecast, delay: Delay, outlook: Forecast) {
+  require is_delayed(plan, delay, outlook)
+
+  claim every id: DealId { cents_in(outlook.paid, id) == cents_in(plan.paid, id) }
+
+  less_never_pays_more(plan, outlook, _ => true)
+  less_never_pays_more(outlook, plan, _ => true)
+}
+
 // A household that doesn't wait for the deal keeps the gap that it had, so it needn't be tried.
 pub proof fn delay_spares_others(
   plan: Forecast,
