@@ -1,12 +1,13 @@
 // How much can go wrong with one deal before anybody is worse off.
-import ./deal { Day, DealId, Usd, last_day }
-import ./forecast { Delay, Forecast, closed_waits_for_closed, less_never_pays_more }
-import ./funding { cents_in }
+import ./deal { Amount, Day, DealId, Usd, last_day }
+import ./forecast { Delay, Forecast, closed_waits_for_closed, less_never_pays_more, links_inside }
+import ./funding { cents_in, received }
 import ./housing { Gap, find_gap, gap_follows_days, is_gap, purchases_by_household }
 import ./links { chain, depends_on }
 import ./troubles { lack_of_home, missed_deadline }
-import ./what_if { Twist, is_what_if, severity, trend, try_out }
+import ./what_if { Twist, is_what_if, severity, try_out }
 
+part proofs/cut
 part proofs/delay
 
 pub const longest_delay = 365
@@ -32,18 +33,15 @@ pub fn measure(forecast: Forecast, id: DealId) -> Headroom? {
     )
   }
 
+  claim if result is some(room) { is_safe_cut(forecast, id, room.cut) }
+
   if not forecast.deal(id).is_pending() { return none }
   households = purchases_by_household(forecast.board.deals).values()
   days = safe_days(forecast, households, id, try forecast.closing(id).day)
-  linked = chain_only(forecast, id)
-  cents = last_safe(forecast.deal(id).price.units, cut => hurts(linked, id, Twist {
-    cut: Usd.units(cut),
-  }))
-
   stalls = forecast.closings.count(
     (other, closing) => other != id and closing.day is not none and closing.waits_for.has(id)
   )
-  Headroom { days, cut: cents.map(count => Usd.units(count)), stalls }
+  Headroom { days, cut: safe_cut(forecast, id), stalls }
 }
 
 // Tries each day in turn, since a short delay can hurt where a long one doesn't. It may hold up a
@@ -152,31 +150,79 @@ fn nights_out(forecast: Forecast, purchases: [DealId], delay: Delay?) -> Int {
   find_gap(forecast, purchases, delay: delay).map(gap => severity(lack_of_home(gap))) else 0
 }
 
+// Searches by halves, since a cut that hurts somebody still does when it's larger.
+fn safe_cut(whole: Forecast, id: DealId) -> Usd? {
+  proved require whole.board.deals.get(id)?.is_pending() == true
+
+  claim is_safe_cut(whole, id, result)
+
+  linked = chain_only(whole, id)
+  var safe: Amount = 0, harmful: Amount = whole.deal(id).price
+  proof no_cut_is_harmless(whole, id)
+  if not cut_hurts(whole, linked, id, harmful) { return none }
+  while harmful - safe > 0.01 {
+    invariant is_harmless_up_to(whole, id, safe) and is_harmful_from(whole, id, harmful)
+
+    middle: Amount = Usd.units((safe.units + harmful.units) / 2)
+    if cut_hurts(whole, linked, id, middle) { harmful = middle } else { safe = middle }
+  }
+
+  safe
+}
+
+// A what-if on the whole board leaves someone shorter just when it cuts more than `safe`.
+spec fn is_safe_cut(plan: Forecast, id: DealId, safe: Usd?) -> Bool {
+  every cut: Amount {
+    every outlook: Forecast {
+      if is_what_if(plan, id, Twist { cut }, outlook) {
+        is_anyone_shorter(plan, outlook) == (safe is some(most) and cut > most)
+      }
+    }
+  }
+}
+
+spec fn is_anyone_shorter(plan: Forecast, outlook: Forecast) -> Bool {
+  any id, _ in plan.board.deals { is_shorter(plan, outlook, id) }
+}
+
+// The deal's buyer gets less from their sales, or its seller has more to find.
+spec fn is_shorter(plan: Forecast, outlook: Forecast, id: DealId) -> Bool {
+  before = plan.board.deals.get(id) else return false
+  after = outlook.board.deals.get(id) else return false
+  cents_in(outlook.paid, id) < cents_in(plan.paid, id)
+    or after.seller_shortfall() > before.seller_shortfall()
+}
+
 // The search for a cut makes dozens of forecasts, and no money leaves a deal's chain.
 fn chain_only(whole: Forecast, id: DealId) -> Forecast {
+  claim result.board.deals.has(id) == whole.board.deals.has(id)
+  claim is_part_of(whole, result)
+
   members = chain(whole.board.links, id)
+  others = whole.board.deals.keys().filter(other => not members.has(other))
+  prove every other: DealId {
+    others.has(other) == (whole.board.deals.has(other) and not members.has(other))
+  }
+
   var board = copy whole.board
-  board.remove(board.deals.keys().filter(other => not members.has(other))) catch _ {
-    panic("no link leaves a chain")
+  board.remove(others) catch _ { panic("no link leaves a chain") }
+  prove every other: DealId {
+    board.deals.has(other) == (whole.board.deals.has(other) and members.has(other))
   }
 
   Forecast(board, whole.today)
 }
 
-fn hurts(forecast: Forecast, id: DealId, twist: Twist) -> Bool {
-  before = troubles.find_all(forecast)
-  outlook = try_out(forecast, Map.of([id], only => (only, twist)))
-  troubles.find_all(outlook).any(trouble => trend(trouble, before).hurts())
-}
+// Tries a cut on the chain alone, which settles it for the whole board.
+fn cut_hurts(whole: Forecast, linked: Forecast, id: DealId, cut: Amount) -> Bool {
+  proved require is_part_of(whole, linked) and linked.board.deals.get(id)?.is_pending() == true
 
-// Searches by halves, since a cut that hurts somebody still does when it's larger.
-fn last_safe(most: Int, is_harmful: fn(Int) -> Bool) -> Int? {
-  if not is_harmful(most) { return none }
-  var safe = 0, harmful = most
-  while harmful - safe > 1 {
-    middle = (safe + harmful) / 2
-    if is_harmful(middle) { harmful = middle } else { safe = middle }
-  }
+  claim if result { is_harmful_from(whole, id, cut) } else { is_harmless_up_to(whole, id, cut) }
 
-  safe
+  trial = try_out(linked, Map.of([id], only => (only, Twist { cut })))
+  proof chain_settles_cut(whole, linked, trial, id, cut)
+  linked.board.deals.any(
+    (other, deal) => received(trial.paid, other) < received(linked.paid, other)
+      or trial.deal(other).seller_shortfall() > deal.seller_shortfall()
+  )
 }

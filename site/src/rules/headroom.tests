@@ -4,6 +4,7 @@ import ./deal { Deal }
 import ./helpers { board_of, home, lost, march, needing, purchase, today, with_own_buyers }
 import ./housing_model { random_board }
 import ./links { Link }
+import ./what_if { trend }
 
 test "headroom is exact, and looks all the way down the chain" {
   deals = [home(), needing(87_654.33), Deal { ..home(), deadline: today + 14 }]

@@ -79,6 +79,9 @@ pub fn circle(links: [Link], id: DealId) -> Set<DealId> {
 
 // Every deal that's joined to this one, whichever way the money goes.
 pub fn chain(links: [Link], id: DealId) -> Set<DealId> {
+  claim result.has(id)
+  claim every link in links { result.has(link.sale) == result.has(link.purchase) }
+
   backward = links.map(link => Link { sale: link.purchase, purchase: link.sale })
   upstream(backward + links, id)
 }
