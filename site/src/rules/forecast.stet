@@ -67,11 +67,25 @@ pub fn Forecast.shortfall(self, id: DealId) -> Usd {
 }
 
 // What a seller keeps, after the purchases that their sale funds.
-pub fn Forecast.left_over(self, id: DealId) -> Usd { @deal(id).proceeds() - paid_out(@paid, id) }
+pub fn Forecast.left_over(self, id: DealId) -> Usd {
+  claim result >= 0 and result.units + cents_out(@paid, id) == @deal(id).proceeds().units
+
+  @deal(id).proceeds() - paid_out(@paid, id)
+}
 
 // What's missing at a deal's closing table, from its buyer and its seller together.
 pub fn Forecast.money_missing(self, id: DealId) -> Usd {
+  claim result.units == cents_missing(self, id)
+
   if @deal(id).is_pending() { @shortfall(id) + @deal(id).seller_shortfall() } else { 0 }
+}
+
+// What a deal's buyer and its seller lack, if it's still heading for a closing.
+pub spec fn cents_missing(forecast: Forecast, id: DealId) -> Int {
+  deal = forecast.board.deals.get(id) else return 0
+  if not deal.is_pending() { return 0 }
+  max(deal.cash_needed.units - deal.own_cash.units - cents_in(forecast.paid, id), 0)
+    + max(deal.payoff.units - deal.price.units, 0)
 }
 
 // The one thing most worth knowing about a deal. An id is that of the deal that's the cause.
@@ -87,6 +101,15 @@ pub type Standing =
   | on_track
 
 pub fn Forecast.standing(self, id: DealId) -> Standing {
+  claim if result is :short(sum) { sum.units == cents_missing(self, id) }
+
+  // A deal is on track just when it keeps its day, and nobody it waits for is short.
+  claim (result is :on_track)
+    == (@deal(id).is_pending()
+      and @closing(id).day == @deal(id).day
+      and (if @deal(id).deadline is some(deadline) { @deal(id).day <= deadline })
+      and every other in @closing(id).waits_for { cents_missing(self, other) == 0 })
+
   (deal, closing) = (@deal(id), @closing(id))
   if deal.is_closed() { return :closed }
   if deal.has_collapsed { return :collapsed }
@@ -103,11 +126,29 @@ pub fn Forecast.standing(self, id: DealId) -> Standing {
 
 // The deals in their chains, each in closing order. A deal with no links is a chain of one.
 pub fn Forecast.chains(self) -> List<List<DealId>> {
+  claim every id, _ in @board.deals {
+    any ids in result { ids.has(id) }
+  }
+
+  claim every ids in result {
+    every link in @board.links { ids.has(link.sale) == ids.has(link.purchase) }
+  }
+
   var found = List<List<DealId>>()
   for id, _ in @board.deals {
+    invariant every seen, _ in @board.deals {
+      _rest.has(seen) or any ids in found { ids.has(seen) }
+    }
+
+    invariant every ids in found {
+      every link in @board.links { ids.has(link.sale) == ids.has(link.purchase) }
+    }
+
     if found.any(ids => ids.has(id)) { continue }
     members = chain(@board.links, id)
-    found.push(@closings.keys().filter(other => members.has(other)))
+    in_order = @closings.keys().filter(other => members.has(other))
+    prove every other, _ in @board.deals { in_order.has(other) == members.has(other) }
+    found.push(in_order)
   }
 
   found

@@ -3,7 +3,7 @@ import ./deal { Amount, Day, DealId, Usd, last_day }
 import ./forecast { Delay, Forecast, closed_waits_for_closed, less_never_pays_more, links_inside }
 import ./funding { cents_in, received }
 import ./housing { Gap, find_gap, gap_follows_days, is_gap, purchases_by_household }
-import ./links { chain, depends_on }
+import ./links { Link, chain }
 import ./troubles { lack_of_home, missed_deadline }
 import ./what_if { Twist, is_what_if, severity, try_out }
 

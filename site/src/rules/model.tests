@@ -55,6 +55,15 @@ fn leads_to(board: Board, from: DealId, to: DealId, hops: Int = 3) -> Bool {
       ))
 }
 
+fn is_joined(board: Board, from: DealId, to: DealId, hops: Int = 3) -> Bool {
+  from == to
+    or (hops > 0
+      and board.links.any(
+        link => (link.sale == from and is_joined(board, link.purchase, to, hops: hops - 1))
+          or (link.purchase == from and is_joined(board, link.sale, to, hops: hops - 1))
+      ))
+}
+
 // Turns the calendar a day at a time, until everything that leads to the deal is ready.
 fn slow_day(board: Board, id: DealId) -> Int? {
   if board.deal(id).stage == :closed { return board.deal(id).day }
@@ -94,7 +103,7 @@ fn slow_shortfalls(board: Board) -> Map<DealId, Usd> {
   wants
 }
 
-test "dates, circles and shortfalls match the slow model" (
+test "dates, chains, circles and shortfalls match the slow model" (
   figures: [Figures; 4],
   steps: List<Step>,
 ) {
@@ -107,6 +116,8 @@ test "dates, circles and shortfalls match the slow model" (
       expect forecast.closing(id).day == slow_day(board, id)
       expect forecast.closing(id).joint == board.deals.keys()
         .filter(other => leads_to(board, id, other) and leads_to(board, other, id))
+      expect forecast.chains().filter(ids => ids.has(id))
+        == [forecast.closings.keys().filter(other => is_joined(board, id, other))]
       is_circular = board.links.any(link => link.sale == id and leads_to(board, link.purchase, id))
       is_ahead = board.deal(id).stage != :closed and slow_day(board, id) is not none
       expect forecast.joint_closings().count(group => group.has(id))

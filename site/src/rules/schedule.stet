@@ -53,6 +53,7 @@ pub spec fn is_scheduled(board: Board, today: Day, closing: Closing) -> Bool {
     and closing.depth == board.links.count(link => closing.waits_for.has(link.purchase))
     and closing.waits_for.has(closing.decided_by)
     and closing.day_or_later() == ready_day(decider, today)
+    and (closing.decided_by == closing.id or ready_day(decider, today) > ready_day(deal, today))
     and if deal.is_closed() {
       closing.decided_by == closing.id
     } else {
@@ -91,6 +92,7 @@ fn schedule(board: Board, id: DealId, today: Day) -> Closing {
 // The last of a group to be ready. In a tie, a deal isn't said to wait for another.
 fn slowest(board: Board, id: DealId, group: Set<DealId>, today: Day) -> DealId {
   claim result == id or group.has(result)
+  claim result == id or ready_day(board.deal(result), today) > ready_day(board.deal(id), today)
   claim every other, deal in board.deals {
     if group.has(other) {
       board.deals.get(result) is some(last) and ready_day(deal, today) <= ready_day(last, today)

@@ -1,7 +1,7 @@
 // Finds the households that will be short of money, miss a deadline or have nowhere to stay.
 import unicode { name_key }
 import ./deal { DealId, Usd, is_same_household }
-import ./forecast { Delay, Forecast }
+import ./forecast { Delay, Forecast, cents_missing }
 import ./funding { cents_in }
 import ./housing { Gap, find_gap, purchases_by_household }
 
@@ -225,14 +225,6 @@ pub fn count_unhoused(found: [Trouble]) -> Int {
 
 spec fn cents_short(trouble: Trouble) -> Int {
   if trouble.harm is :short(sum) | :underwater(sum) { sum.units } else { 0 }
-}
-
-// What a deal's buyer and its seller lack, if it's still heading for a closing.
-spec fn cents_missing(forecast: Forecast, id: DealId) -> Int {
-  deal = forecast.board.deals.get(id) else return 0
-  if not deal.is_pending() { return 0 }
-  max(deal.cash_needed.units - deal.own_cash.units - cents_in(forecast.paid, id), 0)
-    + max(deal.payoff.units - deal.price.units, 0)
 }
 
 spec fn is_late(forecast: Forecast, id: DealId) -> Bool {

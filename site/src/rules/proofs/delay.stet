@@ -83,10 +83,18 @@ pub proof fn delay_spares_others(
   prove every link in plan.board.links {
     if purchases.has(link.purchase) { not plan.closing(link.sale).waits_for.has(delay.deal) }
   } by {
-    prove depends_on(plan.board.links, link.purchase, link.sale)
-    prove not depends_on(plan.board.links, link.purchase, delay.deal)
-    prove not depends_on(plan.board.links, link.sale, delay.deal)
+    waits_with_its_sale(plan, link, delay.deal)
   }
 
   gap_follows_days(plan, none, plan, delay, purchases, before, after)
+}
+
+proof fn waits_with_its_sale(plan: Forecast, link: Link, id: DealId) {
+  require plan.board.links.has(link)
+
+  claim if plan.closing(link.sale).waits_for.has(id) {
+    plan.closing(link.purchase).waits_for.has(id)
+  }
+
+  prove plan.closing(link.purchase).waits_for.has(link.sale)
 }
