@@ -1,4 +1,6 @@
 import test_tabs { css, open_tab }
+import ../rules/helpers { board_of, home }
+import ./pages { open_board }
 
 with test_tabs
 
@@ -14,6 +16,16 @@ test "the order runs across all chains, and a joint closing is one step" {
   conditions = tab.texts(css(".after"))
   expect conditions[0] == "No sale to wait for"
   expect conditions[8..] == ["Joint closing", "After 12 Canal Walk and 86 Birch Terrace"]
+}
+
+test "two circles on one day are two steps, and one may wait for the other" {
+  deals = ["Ash", "Elm", "Fir", "Oak"].map(address => home(address: address))
+  tab = open_board(board_of(deals, [(1, 3), (3, 1), (2, 4), (4, 2), (4, 1)]))
+  expect tab.count(css(".joint-flag")) == 2 and tab.count(css(".ring")) == 2
+  tab.click("Closing order")
+  expect tab.texts(css(".order .address")) == ["Elm", "Oak", "Ash", "Fir"]
+  expect tab.texts(css(".step")) == ["1", "1", "2", "2"]
+  expect tab.texts(css(".after"))[2..] == ["Joint closing, after Oak", "Joint closing"]
 }
 
 test "the order follows a what-if, and stalled deals go to the end" {

@@ -1,5 +1,7 @@
+import json
 import test_tabs { BrowserTab, css, open_tab, role, wait }
-import ../rules/helpers { board_of, home, today }
+import ../rules/deal { Deal }
+import ../rules/helpers { board_of, home, needing, today }
 import ./pages { open_board }
 
 with test_tabs
@@ -77,4 +79,38 @@ test "two tabs can't both close the same deal" {
 
   first.click("Close the deal")
   expect obstacles(second) == ["14 Alder Lane has closed. Reopen it to change it."]
+}
+
+test "proceeds can't be spent again by a tab that hasn't yet heard of another's closing" {
+  deals = [home(), Deal { ..needing(60_000), address: "2 Oak Rd" }, needing(60_000)]
+  var board = board_of(deals, [(1, 2), (1, 3)])
+  board.close(1, today, today)
+  tab = open_board(board)
+  tab.click("2 Oak Rd")
+  set_stage(tab, "Closed")
+
+  // The other tab lets the third deal go first.
+  board.unlink(1, 2)
+  board.close(3, today, today)
+  board.link(1, 2)
+  tab.store(:local, "board", json.encode(board), is_heard: false)
+  expect obstacles(tab) == []
+  tab.click("Close the deal")
+  expect obstacles(tab) == ["The buyer of 2 Oak Rd is $20,000.00 short."]
+  expect tab.stored(:local, "board") == json.encode(board)
+}
+
+test "a statement and a closing show the saved figures during a what-if" {
+  deals = [needing(5), Deal { ..needing(100_000), address: "2 Oak Rd" }]
+  tab = open_board(board_of(deals, [(1, 2), (2, 1)]))
+  tab.type("Price cut in dollars", "1000")
+  expect tab.texts(css(".totals dd"))[0] == "$1,000.00"
+  tab.click("2 Oak Rd")
+  statement: List<Text> = ["$100,000.00", "$0.00", "-$100,000.00", "$0.00"]
+  expect tab.texts(css(".buyer .number")) == statement
+  set_stage(tab, "Closed")
+  expect tab.texts(css(".closing small"))
+    == ["Spends $5.00 from 2 Oak Rd", "Spends $100,000.00 from 1 Elm St"]
+  tab.click("Close 2 deals together")
+  expect tab.texts(css(".buyer .number")) == statement
 }

@@ -28,3 +28,10 @@ test "a card that's dragged changes stage, but can't skip the checks on closing"
   tab.click("Cancel")
   expect counts(tab) == ["2", "3", "5", "1"]
 }
+
+test "just the circle's cards say that they close jointly" {
+  tab = open_tab("/")
+  tab.click("Stages")
+  expect tab.texts(css(".deal:has(.joint) .address")).sorted()
+    == ["3 Millpond Way", "410 Summit Avenue", "58 Juniper Street"]
+}

@@ -54,6 +54,15 @@ test "a collapse strands its buyer, and starves the purchases after it" {
   expect tab.is_visible("3 deals can't close · 3 households worse off")
 }
 
+test "a circle isn't flagged while one of its deals is supposed to fall through" {
+  tab = open_tab("/")
+  tab.type("Deal to try", "3 Millpond Way")
+  tab.click("…falls through")
+  expect tab.count(css(".joint-flag")) == 0 and tab.texts(css(".totals dd"))[3] == "0"
+  tab.click("Discard")
+  expect tab.count(css(".joint-flag")) == 1 and tab.texts(css(".totals dd"))[3] == "1"
+}
+
 test "closing sooner can mend a problem" {
   tab = open_tab("/")
   tab.type("Deal to try", "5 Larkspur Hill")
