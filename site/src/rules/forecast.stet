@@ -2,8 +2,8 @@
 import ./board { Board }
 import ./deal { Day, Deal, DealId, Usd }
 import ./funding {
-  can_carry, cents_in, cents_left, cents_out, cents_wanted, is_paid_in_turn, is_shared_out,
-  paid_out, payouts, received, spends_once,
+  can_carry, cents_in, cents_left, cents_out, cents_wanted, is_shared_out, paid_out, payouts,
+  received, spends_once,
 }
 import ./links { Link, chain, depends_on, holds_upstream, wait_for_each_other }
 import ./schedule {
@@ -136,14 +136,6 @@ pub fn Forecast.chains(self) -> List<List<DealId>> {
 
   var found = List<List<DealId>>()
   for id, _ in @board.deals {
-    invariant every seen, _ in @board.deals {
-      _rest.has(seen) or any ids in found { ids.has(seen) }
-    }
-
-    invariant every ids in found {
-      every link in @board.links { ids.has(link.sale) == ids.has(link.purchase) }
-    }
-
     if found.any(ids => ids.has(id)) { continue }
     members = chain(@board.links, id)
     in_order = @closings.keys().filter(other => members.has(other))

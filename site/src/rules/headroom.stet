@@ -88,8 +88,7 @@ spec fn is_safe_slip(
 }
 
 // A deal is further past its deadline, or a household has more nights with no home. The lemmas show
-// that there's no other harm: nobody's money changes, nor the gap of a household that isn't
-// waiting.
+// that a delay changes nobody's money, nor the gap of a household that isn't waiting.
 spec fn delay_hurts(
   forecast: Forecast,
   households: [List<DealId>],

@@ -2,7 +2,6 @@
 import unicode { name_key }
 import ./deal { Deal, DealId, Deals, is_same_household }
 import ./forecast { Delay, Forecast }
-import ./links { Link }
 
 part proofs/housing
 
@@ -159,7 +158,6 @@ fn leaving_day(forecast: Forecast, id: DealId, delay: Delay?) -> Int? {
   var days = List<Int>()
   if forecast.deal(id).housed_until is some(day) { days.push(day) }
   for at, link in forecast.paid {
-    invariant if forecast.deal(id).housed_until is some(end) { days.has(end) }
     invariant every seen in forecast.paid[..at] {
       if seen.purchase == id and seen.is_move {
         handover_day(forecast, seen.sale, delay) is some(day) and days.has(day)

@@ -116,7 +116,6 @@ pub proof fn holds_upstream(
 
   group = those_that(found, holds)
   prove every other: DealId { group.has(other) == (found.has(other) and holds(other)) }
-  prove group.has(id) and funds_itself(links, group)
 }
 
 // Unlike `Set.filter`, this is known to return, since the set never grows.

@@ -1,3 +1,4 @@
+// Why a search by halves, within one chain, finds what a deal can lose on the whole board.
 part of headroom
 
 // A cut moves no date, so it can only hurt by leaving someone short.

@@ -1,3 +1,4 @@
+// Why a delay can be tried without making a new forecast.
 part of headroom
 
 // The quick way to try a delay gives the day that the what-if does.

@@ -1,3 +1,4 @@
+// What follows from a forecast's claims, about circles, collapses and money.
 part of forecast
 
 // Two deals in a circle agree on who is in it, and close on one day or not at all.
@@ -114,6 +115,4 @@ pub proof fn money_follows_dates(forecast: Forecast, at: Size) {
   board = forecast.board
   prove link == Link { ..board.links[at], amount: link.amount }
   only_a_collapse_stalls(forecast, forecast.closing(link.sale))
-  prove can_carry(board.deals, board.links, board.links[at])
-    == (forecast.deal(link.purchase).is_pending() and forecast.closing(link.sale).day is not none)
 }

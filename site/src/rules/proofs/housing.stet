@@ -1,3 +1,4 @@
+// Compares a household's gap in two forecasts.
 part of housing
 
 // Two forecasts give a purchase the same lease, the same state and the same keys, and have its
@@ -47,10 +48,8 @@ pub proof fn gap_follows_days(
   }
 
   prove every id in purchases { has_moved_in(a, id, a_delay) == has_moved_in(b, id, b_delay) }
-  prove every night: Int {
-    is_homeless(a, purchases, a_delay, night) == is_homeless(b, purchases, b_delay, night)
-  }
 
+  // So both gaps have the same nights.
   prove every night: Int { covers(a_gap, night) == covers(b_gap, night) }
 
   nights_decide_gap(a_gap, b_gap)
@@ -69,12 +68,10 @@ proof fn nights_decide_gap(a: Gap?, b: Gap?) {
   claim a?.from == b?.from and a?.nights == b?.nights
 
   if a is some(gap) {
-    prove covers(b, gap.from)
     if gap.nights is some(count) { prove not covers(b, gap.from + count) }
   }
 
   if b is some(gap) {
-    prove covers(a, gap.from)
     if gap.nights is some(count) { prove not covers(a, gap.from + count) }
   }
 }
@@ -90,10 +87,4 @@ proof fn leaves_alike(
   require a.board.links == b.board.links and has_same_days(a, a_delay, b, b_delay, id)
 
   claim if has_left(a, id, a_delay, night) { has_left(b, id, b_delay, night) }
-
-  prove a.paid.size == b.paid.size
-  prove every i, link in a.board.links {
-    a.paid[i] == Link { ..link, amount: a.paid[i].amount }
-      and b.paid[i] == Link { ..link, amount: b.paid[i].amount }
-  }
 }

@@ -10,14 +10,7 @@ pub proof fn less_never_pays_more(a: Forecast, b: Forecast, inside: fn(DealId) -
   }
 
   sums_inside(a.board.links, inside)
-  sums_inside(b.board.links, inside)
-  prove is_behind(a, 0, b, 0, inside)
   stays_behind(a, 0, b, 0, inside)
-  prove every id: DealId {
-    if inside(id) {
-      wanted_after(b, b.board.links.size, id) >= wanted_after(a, a.board.links.size, id)
-    }
-  }
 }
 
 // Inside, both boards have the same links and deals, except that b's sales may bring less.
@@ -97,6 +90,7 @@ proof fn stays_behind(a: Forecast, i: Int, b: Forecast, j: Int, inside: fn(DealI
   } else if j < b.board.links.size and not inside(b.board.links[j].sale) {
     stays_behind(a, i, b, j + 1, inside)
   } else if i < a.board.links.size {
+    // Both lists have come to the same link.
     prove j < b.board.links.size and a.board.links[i] == b.board.links[j]
     same_link_keeps_behind(a, i, b, j, inside)
     stays_behind(a, i + 1, b, j + 1, inside)
@@ -112,8 +106,6 @@ proof fn splits_off_first(links: [Link], at: Int, inside: fn(DealId) -> Bool) {
   } else {
     rest == links_inside(links[at + 1..], inside)
   }
-
-  prove links[at..] == [links[at]] + links[at + 1..]
 }
 
 // A link's amount comes off what its sale has left and what its buyer wants.
@@ -131,10 +123,6 @@ proof fn takes_turn(forecast: Forecast, turn: Int) {
     wanted_after(forecast, turn + 1, id)
       == wanted_after(forecast, turn, id) - (if id == link.purchase { cents } else { 0 })
   }
-
-  prove forecast.paid[turn] == Link { ..link, amount: forecast.paid[turn].amount }
-  prove forecast.board.links[turn..] == [link] + forecast.board.links[turn + 1..]
-  prove forecast.paid[..turn + 1] == forecast.paid[..turn] + [forecast.paid[turn]]
 }
 
 proof fn same_link_keeps_behind(
