@@ -114,3 +114,16 @@ test "a statement and a closing show the saved figures during a what-if" {
   tab.click("Close 2 deals together")
   expect tab.texts(css(".buyer .number")) == statement
 }
+
+test "a closing that's taken back leaves the deal on the day that was agreed" {
+  tab = open_board(board_of([Deal { ..home(), deadline: today + 5 }], []))
+  tab.click("1 Elm St")
+  set_stage(tab, "Closed")
+  tab.click("Close the deal")
+  tab.reload()
+  tab.click("Stages")
+  tab.click("1 Elm St")
+  set_stage(tab, "Financed")
+  expect tab.texts(css(".dates div")) == ["Agreed for Mar 11", "Deadline Mar 6"]
+  expect tab.texts(css(".details .status")) == ["5 days past its deadline"]
+}
