@@ -127,3 +127,16 @@ test "dates, chains, circles and shortfalls match the slow model" (
 
   expect json.try_decode<Board>(json.encode(board)) == board
 }
+
+test "reopening takes back all that a closing did" (figures: [Figures; 4], steps: List<Step>) {
+  var board = board_of(figures.map(deal_with), [(1, 2), (2, 3), (2, 4)])
+  for step in steps {
+    take_step(edit board, step) catch _ { continue }
+    for id, _ in board.deals {
+      var mistaken = copy board
+      mistaken.close(id, today, today) catch _ { continue }
+      mistaken.reopen(id)
+      expect mistaken == board
+    }
+  }
+}
