@@ -279,7 +279,7 @@ pub fn Board.close(edit self, id: DealId, day: Day, today: Day) {
   claim if succeeds {
     every other, deal in old @deals {
       if circle(old @links, id).has(other) {
-        deal.stage == :financed and @deals.get(other) == Deal { ..deal, stage: :closed, day }
+        deal.stage == :financed and @deals.get(other) == deal.closed_on(day)
       } else {
         @deals.get(other) == deal
       }
@@ -305,11 +305,11 @@ pub fn Board.close(edit self, id: DealId, day: Day, today: Day) {
 fn mark_closed(edit deals: Deals, group: Set<DealId>, day: Day) {
   claim every id: DealId { deals.has(id) == (old deals).has(id) }
   claim every id, deal in old deals {
-    deals.get(id) == if group.has(id) { Deal { ..deal, stage: :closed, day } } else { deal }
+    deals.get(id) == if group.has(id) { deal.closed_on(day) } else { deal }
   }
 
   for id, edit deal in deals {
-    if group.has(id) { deal = Deal { ..deal, stage: :closed, day } }
+    if group.has(id) { deal = deal.closed_on(day) }
   }
 }
 
@@ -327,7 +327,7 @@ pub fn Board.reopen(edit self, id: DealId) {
   claim every other, _ in @deals { (old @deals).has(other) }
   claim every other, deal in old @deals {
     is_reopened = succeeds and members.has(other) and deal.stage == :closed
-    @deals.get(other) == if is_reopened { Deal { ..deal, stage: :financed } } else { deal }
+    @deals.get(other) == if is_reopened { deal.reopened() } else { deal }
   }
 
   // The deals that reopen give back what they spent, and no other link changes.
@@ -344,7 +344,7 @@ pub fn Board.reopen(edit self, id: DealId) {
   }
 
   for other, edit deal in @deals {
-    if group.has(other) and deal.is_closed() { deal.stage = :financed }
+    if group.has(other) and deal.is_closed() { deal = deal.reopened() }
   }
 
   @links = spent_only(@deals, @links)

@@ -105,6 +105,14 @@ test "a circle closes together or not at all, and reopens together" {
   expect board.links.all(link => link.amount == 0)
 }
 
+test "a closed deal that was saved without its agreed day reopens on the day that it closed" {
+  var board = board_of([home()], [])
+  board.close(1, today, today)
+  var older = json.decode<Board>(json.encode(board).replace(`"agreed_day":20888,`, ""))
+  older.reopen(1)
+  expect older.deal(1) == Deal { ..home(), day: today }
+}
+
 test "a deal that fell through can't close" {
   var board = board_of([Deal { ..home(), has_collapsed: true }], [])
   expect board.close(1, today, today) fails Refusal.collapsed(1)

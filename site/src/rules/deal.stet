@@ -32,6 +32,8 @@ pub data Deal {
   has_collapsed: Bool = false,
   // The day agreed for closing or, once the deal has closed, the day that it did.
   day: Day,
+  // The day that had been agreed, which a closed deal keeps in case it's reopened.
+  agreed_day: Day? = none,
   deadline: Day? = none,
   price: Amount,
   // What comes out of the price before the seller sees any: their mortgage and their costs.
@@ -47,6 +49,20 @@ pub data Deal {
 pub Deal is Json
 
 pub fn Deal.is_closed(self) -> Bool { @stage == :closed }
+
+pub fn Deal.closed_on(self, day: Day) -> Deal {
+  claim result == Deal { ..self, stage: :closed, day, agreed_day: result.agreed_day }
+  claim result.reopened() == Deal { ..self, stage: :financed, agreed_day: none }
+
+  Deal { ..self, stage: :closed, day, agreed_day: @day }
+}
+
+// A deal that was saved without its agreed day stays on the day that it closed.
+pub fn Deal.reopened(self) -> Deal {
+  claim result == Deal { ..self, stage: :financed, day: result.day, agreed_day: none }
+
+  Deal { ..self, stage: :financed, day: @agreed_day else @day, agreed_day: none }
+}
 
 // Whether the deal is still heading for a closing.
 pub fn Deal.is_pending(self) -> Bool {

@@ -61,6 +61,7 @@ test "a form that's saved untouched changes no figure" (any_deal: Deal) {
     buyer: "B",
     stage: :under_contract,
     has_collapsed: false,
+    agreed_day: none,
   }
 
   expect Entry.from(deal).to_deal() == deal

@@ -8,16 +8,24 @@ import ../rules/deal { Day, Deal, DealId, Stage }
 import ../words
 
 pub fn move_to_stage(id: DealId, stage: Stage) {
-  current = desk.board.deals.get(id)?.stage else return
-  if stage == current { return }
+  before = copy desk.board.deals.get(id) else return
+  if stage == before.stage { return }
   if stage == :closed { return panels.ask_to_close(id) }
   is_moved = desk.change(board => {
-    if current == :closed { board.reopen(id) }
+    if before.is_closed() { board.reopen(id) }
     board.revise(id, Deal { ..board.deal(id), stage })
   })
 
-  if is_moved and current == :closed and desk.plan.closing(id).is_joint() {
-    toasts.show("It closed jointly, so its whole circle has reopened.")
+  // Whoever has only reopened it to mend a figure will need this day again.
+  if is_moved and before.is_closed() {
+    taken_back = "The closing on {words.date(before.day, desk.today)} was taken back"
+    toasts.show(
+      if desk.plan.closing(id).is_joint() {
+        "{taken_back}, for its whole circle."
+      } else {
+        "{taken_back}."
+      }
+    )
   }
 }
 

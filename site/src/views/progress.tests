@@ -68,6 +68,8 @@ test "a circle closes together once all of it is financed, and reopens together"
   expect tab.count(css(".chain")) == 2 and tab.count(css(".joint-flag")) == 0
   set_stage(tab, "Inspected")
   expect tab.count(css(".joint-flag")) == 1
+  expect tab.is_visible("The closing on Mar 1 was taken back, for its whole circle.")
+  expect tab.texts(css(".chain:nth-of-type(2) .marker")) == ["Mar 23", "Mar 23", "Mar 23"]
 }
 
 test "two tabs can't both close the same deal" {
@@ -126,4 +128,5 @@ test "a closing that's taken back leaves the deal on the day that was agreed" {
   set_stage(tab, "Financed")
   expect tab.texts(css(".dates div")) == ["Agreed for Mar 11", "Deadline Mar 6"]
   expect tab.texts(css(".details .status")) == ["5 days past its deadline"]
+  expect tab.is_visible("The closing on Mar 1 was taken back.")
 }
