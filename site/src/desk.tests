@@ -1,6 +1,6 @@
 import json
 import test_tabs { BrowserTab, css }
-import ./rules/helpers { board_of, home }
+import ./rules/helpers { board_of, home, today }
 import ./views/pages { open_board }
 
 with test_tabs
@@ -18,4 +18,53 @@ test "Undo doesn't erase a deal that was added while this tab was asleep" {
   tab.click("Undo")
   tab.reload()
   expect tab.texts(css(".chain .address")) == ["1 Elm St", "2 Oak Rd"]
+}
+
+// Each is the buttons that lead up to a save, and then the one that makes it.
+const saves: List<List<Text>> = [
+  ["Undo"],
+  ["Undo", "Redo"],
+  ["1 Elm St", "Edit", "Save deal"],
+  ["1 Elm St", "Inspected"],
+  ["1 Elm St", "Closed", "Close the deal"],
+  ["1 Elm St", "It fell through"],
+  ["1 Elm St", "Remove"],
+  ["2 Oak Rd", "Lives at 1 Elm St"],
+  ["2 Oak Rd", "Unlink 1 Elm St"],
+  ["…falls through", "Keep changes"],
+  ["Board", "Clear finished chains"],
+  ["Board", "Start an empty board", "Replace"],
+]
+
+// The closed deal has a household of its own, so that it can be cleared.
+fn board_at(addresses: [Str; 3]) -> Board {
+  deals = addresses.map(address => Deal { ..home(address: address), buyer: "Buyer of {address}" })
+  var made = board_of(deals, [(1, 2)])
+  made.close(3, today, today)
+  made
+}
+
+test "nothing is saved over a board that this tab hasn't shown" {
+  buttons = saves[each(0..saves.size)]
+  tab = open_board(board_at(["1 Elm St", "2 Oak Rd", "3 Fir Ln"]))
+  tab.type("Days of delay", "1")
+  tab.click("Keep changes")
+  for button in buttons[..buttons.size - 1] { tab.click(button) }
+
+  other = board_at(["4 Ash Ct", "5 Yew Way", "6 Bay Row"])
+  save_unheard(tab, other)
+  tab.click(buttons[buttons.size - 1])
+  expect tab.stored(:local, "board") == json.encode(other)
+  expect tab.is_visible("Another tab had changed the board, so that wasn't saved.")
+  expect tab.texts(css(".chain .address")) == ["4 Ash Ct", "5 Yew Way"]
+}
+
+test "a tab that's returned to shows what was saved meanwhile, and can't undo it" {
+  tab = open_board(board_of([home()], []))
+  tab.type("Days of delay", "1")
+  tab.click("Keep changes")
+  tab.hide()
+  save_unheard(tab, board_of([home(address: "2 Oak Rd")], []))
+  tab.show()
+  expect tab.texts(css(".chain .address")) == ["2 Oak Rd"] and tab.is_disabled("Undo")
 }
