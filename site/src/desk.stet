@@ -1,6 +1,7 @@
 // The page's state: the saved board, its history, and the what-if that's being tried on it.
 import locale
 import storage
+import tab
 import extra/undo { History }
 import widgets/toasts
 import ./rules/board { Board, Refusal }
@@ -58,9 +59,26 @@ task follow_calendar {
   }
 }
 
+// A tab that's frozen, or that the Back button returns to, isn't told of what others have saved.
+task catch_up {
+  run while tab.visible
+
+  @saved.read_again()
+}
+
+// Every save asks this first, since it was meant for the board that's on the screen. If that's out
+// of date, this says so and shows the new one.
+fn confirm_up_to_date() -> Bool {
+  shown = copy @board
+  @saved.read_again()
+  if @board == shown { return true }
+  toasts.show("Another tab had changed the board, so that wasn't saved.", kind: :warning)
+  false
+}
+
 // Saves a change as one step that can be undone. If the board refuses it, this says why.
 pub fn change(make_change: fn(edit Board) fails Refusal) -> ignorable Bool {
-  @saved.read_again()
+  if not confirm_up_to_date() { return false }
   var next = copy @board
   @history.change(edit next, make_change) catch refusal {
     toasts.show(words.refusal(@board, refusal), kind: :warning)
@@ -84,12 +102,12 @@ pub fn amend(id: DealId, make_change: fn(edit Deal)) -> ignorable Bool {
 pub fn undo() {
   if @is_supposing { return discard() }
   var earlier = copy @board
-  if @history.undo(edit earlier) { @saved.set(earlier) }
+  if confirm_up_to_date() and @history.undo(edit earlier) { @saved.set(earlier) }
 }
 
 pub fn redo() {
   var later = copy @board
-  if @can_redo and @history.redo(edit later) { @saved.set(later) }
+  if @can_redo and confirm_up_to_date() and @history.redo(edit later) { @saved.set(later) }
 }
 
 // Once another tab has changed the board, Undo would erase its work, and a what-if could be applied

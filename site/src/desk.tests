@@ -5,7 +5,6 @@ import ./views/pages { open_board }
 
 with test_tabs
 
-// A tab that's frozen, or that the Back button returns to, isn't told of what others have saved.
 fn save_unheard(tab: BrowserTab, board: Board) {
   tab.store(:local, "board", json.encode(board), is_heard: false)
 }
