@@ -1,6 +1,7 @@
 import test_tabs { BrowserTab, css, open_blank_tab, open_tab, role }
-import ../rules/helpers { board_of, home, needing, today }
-import ../rules/deal { DealId }
+import ../rules/helpers { board_of, home, lost, march, needing, purchase, today }
+import ../rules/deal { Deal, DealId }
+import ./pages { open_board }
 
 with test_tabs
 
@@ -46,6 +47,24 @@ test "only finished chains are cleared, and real work isn't replaced without ask
   expect tab.is_visible("Replace the 2 deals on this board?")
   tab.click("Cancel")
   expect tab.texts(css(".marker")) == ["Mar 1", "Mar 11"]
+}
+
+test "clearing doesn't hide a buyer who is still waiting for their keys" {
+  waiting = Deal { ..purchase("Ann", "1 Elm St", march(1)), housed_until: march(10), stay_days: 20 }
+  var work = board_of([waiting], [])
+  work.close(1, today, today)
+  tab = open_board(work)
+  pick(tab, "Clear finished chains")
+  expect tab.texts(css(".households strong")) == ["Nowhere to stay for 11 nights"]
+}
+
+test "clearing doesn't put out a buyer who has moved in at their second try" {
+  first_try = lost(Deal { ..purchase("Ann", "1 Elm St", march(1)), housed_until: march(10) })
+  var work = board_of([first_try, purchase("Ann", "2 Oak Rd", march(1))], [])
+  work.close(2, today, today)
+  tab = open_board(work)
+  pick(tab, "Clear finished chains")
+  expect tab.texts(css(".households strong")) == []
 }
 
 test "a damaged save is reported" {
