@@ -9,6 +9,7 @@ import ../desk
 import ../panels
 import ../rules/backup
 import ../rules/board { Board }
+import ../rules/clearing { finished_deals }
 import ../rules/sample
 
 pub view BoardMenu() {
@@ -85,9 +86,7 @@ action replace_board(next: Board) {
 }
 
 fn clear_finished() {
-  finished = desk.plan.chains()
-    .filter(ids => ids.all(id => desk.board.deal(id).is_closed()))
-    .flat_map(ids => ids)
+  finished = finished_deals(desk.plan)
   if finished.is_empty() { return toasts.show("No chain has finished closing yet.") }
   if desk.change(it => it.remove(finished)) {
     toasts.show("Cleared {finished.size.with_noun("closed deal", "closed deals")}.")
