@@ -9,7 +9,7 @@ import ../desk
 import ../panels
 import ../rules/backup
 import ../rules/board { Board }
-import ../rules/clearing { finished_deals }
+import ../rules/clearing { closed_chains, finished_deals }
 import ../rules/sample
 
 pub view BoardMenu() {
@@ -86,9 +86,16 @@ action replace_board(next: Board) {
 }
 
 fn clear_finished() {
+  closed = closed_chains(desk.plan).sum(ids => ids.size)
+  if closed == 0 { return toasts.show("No chain has finished closing yet.") }
   finished = finished_deals(desk.plan)
-  if finished.is_empty() { return toasts.show("No chain has finished closing yet.") }
-  if desk.change(it => it.remove(finished)) {
-    toasts.show("Cleared {finished.size.with_noun("closed deal", "closed deals")}.")
+  if not desk.change(it => it.remove(finished)) { return }
+  if not finished.is_empty() { toasts.show("Cleared {closed_deals(finished.size)}.") }
+  if finished.size < closed {
+    toasts.show(
+      "Kept {closed_deals(closed - finished.size)}, for someone who has nowhere to stay or another purchase on the board."
+    )
   }
 }
+
+fn closed_deals(count: Int) -> Text { count.with_noun("closed deal", "closed deals") }

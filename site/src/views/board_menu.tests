@@ -1,5 +1,5 @@
 import test_tabs { BrowserTab, css, open_blank_tab, open_tab, role }
-import ../rules/helpers { board_of, home, lost, march, needing, purchase, today }
+import ../rules/helpers { board_of, home, lost, march, needing, purchase, today, with_own_buyers }
 import ../rules/deal { Deal, DealId }
 import ./pages { open_board }
 
@@ -37,7 +37,7 @@ test "a file that isn't a backup, or that spends proceeds twice, is refused" {
 }
 
 test "only finished chains are cleared, and real work isn't replaced without asking" {
-  var work = board_of([home(), needing(5), home(), needing(5)], [(1, 2), (3, 4)])
+  var work = board_of(with_own_buyers([home(), needing(5), home(), needing(5)]), [(1, 2), (3, 4)])
   for id in 1..=3 { work.close(DealId(id), today, today) }
   tab = open_tab("/")
   open_file(tab, backup.write(work).bytes)
@@ -56,6 +56,7 @@ test "clearing doesn't hide a buyer who is still waiting for their keys" {
   tab = open_board(work)
   pick(tab, "Clear finished chains")
   expect tab.texts(css(".households strong")) == ["Nowhere to stay for 11 nights"]
+  expect tab.has_text(css("body"), "Kept 1 closed deal, for someone who has nowhere to stay")
 }
 
 test "clearing doesn't put out a buyer who has moved in at their second try" {
