@@ -80,3 +80,11 @@ test "a deal that a what-if has freed can still be moved to its old day" {
   for _ in 0..2 { tab.press_in(css("#track-3 .marker"), "right") }
   expect dates(tab)[2] == "Mar 13"
 }
+
+// 58 Juniper Street is agreed for March 17, and waits for its circle until the 23rd.
+test "asking for a waiting deal to close sooner doesn't make its agreed day later" {
+  tab = open_tab("/")
+  tab.press_in(css("#track-6 .marker"), "left")
+  expect tab.texts(css(".control output")) == ["Mar 23"]
+  expect tab.texts(css(".trial-bar small")) == []
+}
