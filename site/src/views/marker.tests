@@ -1,4 +1,9 @@
+import json
 import test_tabs { BrowserTab, css, open_blank_tab, open_tab }
+import ../rules/board { Board }
+import ../rules/forecast { Forecast }
+import ../rules/helpers { today }
+import ../rules/housing_model { random_board }
 
 with test_tabs
 
@@ -87,4 +92,34 @@ test "asking for a waiting deal to close sooner doesn't make its agreed day late
   tab.press_in(css("#track-6 .marker"), "left")
   expect tab.texts(css(".control output")) == ["Mar 23"]
   expect tab.texts(css(".trial-bar small")) == []
+}
+
+fn agreed_days(tab: BrowserTab) -> List<Int> {
+  saved = tab.stored(:local, "board") else panic("the test saved a board")
+  json.decode<Board>(saved).deals.values().map(deal => deal.day)
+}
+
+// Each marker is tried alone, and then while another deal is supposed to be late.
+test "a move to the left makes no deal later, and the panel has the day that's drawn" {
+  set_time_limit(120s)
+  tab = open_tab("/")
+  for seed in 0..12 {
+    board = random_board(u64(seed))
+    moving = Forecast(board, today).closings
+      .values()
+      .filter(closing => closing.day is not none and board.deal(closing.id).is_pending())
+      .map(closing => Int(closing.id))
+    for id in moving {
+      for delay in ["0", "9"] {
+        tab.store(:local, "board", json.encode(board))
+        (before, marker) = (agreed_days(tab), css("#track-{id} .marker"))
+        tab.click(css("#track-{moving[0]} .marker"))
+        tab.type("Days of delay", delay)
+        for _ in 0..2 { tab.press_in(marker, "left") }
+        expect tab.texts(css(".control output"))[0].cut(',').0 == tab.texts(marker)[0]
+        if tab.count(css(".trial-bar")) > 0 { tab.click("Keep changes") }
+        if delay == "0" or id != moving[0] { expect agreed_days(tab)[id - 1] <= before[id - 1] }
+      }
+    }
+  }
 }
