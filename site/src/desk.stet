@@ -133,10 +133,13 @@ pub fn set_twist(id: DealId, twist: Twist) {
   }
 }
 
-// Bringing a deal back to the day that it's expected anyway supposes nothing.
-pub fn suppose_day(id: DealId, wanted: Int) {
+// Moves a deal from the day that its control showed. One that's waiting for another can't come
+// forward, and trying mustn't make its agreed day later. So a day that it waits through anyway
+// supposes nothing.
+pub fn suppose_day(id: DealId, from: Int, wanted: Int) {
   day: Day = wanted.clamp(@today, last_day)
-  if @plan.closings.get(id)?.day == day {
+  planned = @plan.closings.get(id)?.day else return
+  if @board.deal(id).day <= day <= max(from, planned) {
     set_twist(id, Twist { ..twist_on(id), day: none })
 
     // The rest of the what-if may have freed it to close sooner, and then it needs holding here.

@@ -49,7 +49,7 @@ view Handle(id: DealId, day: Day, span: Span, on.hold: Bool) {
     days = (@drag.pointer.x - start.x) * F64(span.size()) / track.width
     wanted = start.day + days.round().to_int_clamped(-span.size(), span.size())
     furthest = max(span.last - 1, start.day)
-    desk.suppose_day(id, min(wanted, furthest))
+    desk.suppose_day(id, start.day, min(wanted, furthest))
   }
 
   fn put_back() {
@@ -67,7 +67,7 @@ view Handle(id: DealId, day: Day, span: Span, on.hold: Bool) {
 
   fn nudge(days: Int) {
     desk.choose(id)
-    desk.suppose_day(id, day + days)
+    desk.suppose_day(id, day, day + days)
   }
 
   <button

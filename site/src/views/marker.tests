@@ -113,7 +113,7 @@ test "a move to the left makes no deal later, and the panel has the day that's d
       for delay in ["0", "9"] {
         tab.store(:local, "board", json.encode(board))
         (before, marker) = (agreed_days(tab), css("#track-{id} .marker"))
-        tab.click(css("#track-{moving[0]} .marker"))
+        tab.press_in(css("#track-{moving[0]} .marker"), "right")
         tab.type("Days of delay", delay)
         for _ in 0..2 { tab.press_in(marker, "left") }
         expect tab.texts(css(".control output"))[0].cut(',').0 == tab.texts(marker)[0]
@@ -121,5 +121,13 @@ test "a move to the left makes no deal later, and the panel has the day that's d
         if delay == "0" or id != moving[0] { expect agreed_days(tab)[id - 1] <= before[id - 1] }
       }
     }
+  }
+}
+
+test "a circle closes sooner once each deal that holds it up has been moved" {
+  tab = open_tab("/")
+  for (id, day) in [(7, "Mar 23"), (8, "Mar 22")] {
+    tab.press_in(css("#track-{id} .marker"), "left")
+    expect tab.texts(css(".chain:nth-of-type(2) .marker")) == [day, day, day]
   }
 }

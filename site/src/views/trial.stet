@@ -39,15 +39,17 @@ view Controls(id: DealId) {
 }
 
 view Delay(id: DealId, expected: Int, safe: Int?) {
-  day: Int = desk.twist_on(id).day else expected
-  delay = day - expected
+  // The slider has the day that's asked for, but the deal may still have to wait for another.
+  asked: Int = desk.twist_on(id).day else expected
+  delay = asked - expected
+  day = desk.outlook.closing(id).day
 
   <div class="control">
     <label for="delay">"…closes on"</label>
     <output>
-      {words.date(day, desk.today)}
-      if delay != 0 {
-        ", {words.days(delay.abs())} {if delay > 0 { "later" } else { "sooner" }}"
+      {words.closing_date(day, desk.today)}
+      if day is some(moved) and moved != expected {
+        ", {words.days((moved - expected).abs())} {if moved > expected { "later" } else { "sooner" }}"
       }
     </output>
     <input
@@ -57,7 +59,7 @@ view Delay(id: DealId, expected: Int, safe: Int?) {
       min={min(delay, max(desk.today - expected, -longest_slide))}
       max={max(delay, longest_slide)}
       value={delay}
-      on.input={desk.suppose_day(id, expected + value)}
+      on.input={desk.suppose_day(id, expected, expected + value)}
     />
     <small>
       match safe {
