@@ -67,3 +67,12 @@ test "a tab that's returned to shows what was saved meanwhile, and can't undo it
   tab.show()
   expect tab.texts(css(".chain .address")) == ["2 Oak Rd"] and tab.is_disabled("Undo")
 }
+
+test "Undo brings back a deal that was removed during a what-if, and leaves the what-if" {
+  tab = open_board(board_of([home(), home(address: "2 Oak Rd")], []))
+  tab.type("Days of delay", "9")
+  tab.click("2 Oak Rd")
+  tab.click("Remove")
+  tab.click("Undo")
+  expect tab.texts(css(".marker")) == ["Mar 20", "Mar 11"]
+}
