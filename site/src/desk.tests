@@ -76,3 +76,40 @@ test "Undo brings back a deal that was removed during a what-if, and leaves the 
   tab.click("Undo")
   expect tab.texts(css(".marker")) == ["Mar 20", "Mar 11"]
 }
+
+type Move = suppose | edit_deal | remove_deal | undo
+
+fn figures(tab: BrowserTab) -> List<Text> { tab.texts(css(".chain li")) }
+
+// The what-if is about the first deal, and the saved changes are to the last.
+test "Undo takes back whatever was done last" (moves: [Move; 6]) {
+  tab = open_board(board_of(List.filled_by(7, i => home(address: "{i + 1} Elm St")), []))
+  var earlier = List<List<Text>>()
+  for turn, move in moves {
+    if move == :undo {
+      expect tab.is_disabled("Undo") == earlier.is_empty()
+      was = earlier.pop() else continue
+      tab.click("Undo")
+      expect figures(tab) == was
+      continue
+    }
+
+    // A what-if is undone whole, so a second move in it would be no step of its own.
+    if move == :suppose and tab.count(css(".trial-bar")) > 0 { continue }
+    earlier.push(figures(tab))
+    if move == :suppose {
+      tab.type("Days of delay", "9")
+      continue
+    }
+
+    tab.click(css(".chain .address", text: "{tab.count(css(".track"))} Elm St"))
+    if move == :remove_deal {
+      tab.click("Remove")
+    } else {
+      tab.click("Edit")
+      tab.type("Seller", "Seller {turn}")
+      tab.click("Save deal")
+      tab.click("Done")
+    }
+  }
+}
