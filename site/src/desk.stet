@@ -22,6 +22,9 @@ var history = History<Board>.new(max_steps: 200)
 pub var twists: Twists = Map()
 var chosen: DealId? = none
 
+// How many of the history's steps came after the what-if was last touched.
+var steps_since_twist = 0
+
 // The board as it's saved.
 pub live board = @saved.value
 pub live is_untouched = @saved.found is none
@@ -85,6 +88,7 @@ pub fn change(make_change: fn(edit Board) fails Refusal) -> ignorable Bool {
     return false
   }
 
+  if next != @board { @steps_since_twist += 1 }
   @saved.set(next)
   @twists.retain((id, _) => next.deals.get(id)?.is_pending() == true)
   true
@@ -98,11 +102,15 @@ pub fn amend(id: DealId, make_change: fn(edit Deal)) -> ignorable Bool {
   })
 }
 
-// A what-if is the latest thing that was done, so it's the first to go.
+// A what-if goes as a whole, once the changes that were saved after it have been undone.
 pub fn undo() {
-  if @is_supposing { return discard() }
+  has_later_step = @steps_since_twist > 0 and @history.can_undo()
+  if @is_supposing and not has_later_step { return discard() }
   var earlier = copy @board
-  if confirm_up_to_date() and @history.undo(edit earlier) { @saved.set(earlier) }
+  if confirm_up_to_date() and @history.undo(edit earlier) {
+    @steps_since_twist = max(@steps_since_twist - 1, 0)
+    @saved.set(earlier)
+  }
 }
 
 pub fn redo() {
@@ -127,11 +135,14 @@ pub fn twist_on(id: DealId) -> Twist { @twists.get(id) else Twist {} }
 
 pub fn set_twist(id: DealId, twist: Twist) {
   if twist == Twist {} {
-    @twists.retain((other, _) => other != id)
+    drop_twist(id)
   } else if @pending.has(id) {
     @twists[id] = twist
+    @steps_since_twist = 0
   }
 }
+
+pub fn drop_twist(id: DealId) { @twists.retain((other, _) => other != id) }
 
 // Moves a deal from the day that its control showed. One that's waiting for another can't come
 // forward, and trying mustn't make its agreed day later. So a day that it waits through anyway

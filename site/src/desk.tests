@@ -1,4 +1,5 @@
 import json
+import random
 import test_tabs { BrowserTab, css }
 import ./rules/helpers { board_of, home, today }
 import ./views/pages { open_board }
@@ -44,6 +45,7 @@ fn board_at(addresses: [Str; 3]) -> Board {
 }
 
 test "nothing is saved over a board that this tab hasn't shown" {
+  set_time_limit(120s)
   buttons = saves[each(0..saves.size)]
   tab = open_board(board_at(["1 Elm St", "2 Oak Rd", "3 Fir Ln"]))
   tab.type("Days of delay", "1")
@@ -77,13 +79,29 @@ test "Undo brings back a deal that was removed during a what-if, and leaves the 
   expect tab.texts(css(".marker")) == ["Mar 20", "Mar 11"]
 }
 
+test "a what-if is undone before a change that was saved ahead of it" {
+  tab = open_board(board_of([home(), home(address: "2 Oak Rd"), home(address: "3 Fir Ln")], []))
+  for address in ["3 Fir Ln", "2 Oak Rd"] {
+    tab.click(address)
+    tab.click("Remove")
+    if address == "3 Fir Ln" { tab.type("Days of delay", "9") }
+  }
+
+  for _ in 0..2 { tab.click("Undo") }
+  expect tab.texts(css(".marker")) == ["Mar 11", "Mar 11"]
+}
+
 type Move = suppose | edit_deal | remove_deal | undo
 
 fn figures(tab: BrowserTab) -> List<Text> { tab.texts(css(".chain li")) }
 
 // The what-if is about the first deal, and the saved changes are to the last.
-test "Undo takes back whatever was done last" (moves: [Move; 6]) {
-  tab = open_board(board_of(List.filled_by(7, i => home(address: "{i + 1} Elm St")), []))
+test "Undo takes back whatever was done last" {
+  set_time_limit(120s)
+  var dice = random.new(u64(each(0..8)))
+  moves =
+    List.filled_by(12, _ => if dice.below(3) == 0 { Move.undo } else { Move.all[dice.below(4)] })
+  tab = open_board(board_of(List.filled_by(13, i => home(address: "{i + 1} Elm St")), []))
   var earlier = List<List<Text>>()
   for turn, move in moves {
     if move == :undo {

@@ -6,7 +6,6 @@ import ../panels
 import ../rules/deal { Deal, DealId }
 import ../rules/dollars { Dollars, or_zero }
 import ../rules/entry { Entry }
-import ../rules/what_if { Twist }
 import ../words
 import ./sums { CheckedSum }
 
@@ -58,7 +57,7 @@ fn save(id: DealId?, deal: Deal) {
     desk.amend(known, it => it = Deal { ..deal, stage: it.stage, has_collapsed: it.has_collapsed })
   if is_saved {
     // What was supposed about the old figures doesn't carry over to the new ones.
-    desk.set_twist(known, Twist {})
+    desk.drop_twist(known)
     leave(known)
   }
 }
