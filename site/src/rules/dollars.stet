@@ -34,6 +34,7 @@ fn has_commas_in_place(whole: Str) -> Bool {
 
 expect Dollars.read(" $1,250.5 ") == Dollars(1_250.50)
 expect Dollars.read(each("12,50", "1.005", "-5", "$", "1.2,3", "10,000,000,000.01")) is none
+expect Dollars.read("250.000") is none
 
 test "a sum reads back as it's shown" (amount: Amount) {
   expect Dollars.read("{Dollars(amount)}") == Dollars(amount)
