@@ -39,3 +39,13 @@ expect Dollars.read("250.000") is none
 test "a sum reads back as it's shown" (amount: Amount) {
   expect Dollars.read("{Dollars(amount)}") == Dollars(amount)
 }
+
+test "a sum is never taken for another, however it's punctuated" (amount: Amount) {
+  // Most sums that people type are round.
+  unit = each(1, 100, 1_000, 100_000)
+  sum: Amount = Usd.units(amount.units / unit * unit)
+  (thousands, point) = each((",", "."), (".", ","), (" ", ","), ("'", "."), ("", ","), ("", "."))
+  whole = (sum.units / 100).with_commas().replace(",", thousands)
+  cents = if unit == 1 { "{point}{(sum.units % 100).zero_pad(2)}" } else { "" }
+  expect Dollars.read("{whole}{cents}").map(read => read.amount == sum) else true
+}
