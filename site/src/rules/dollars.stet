@@ -20,14 +20,15 @@ pub Dollars is FromText {
   fn read(text: Str) -> Dollars? {
     figure = text.trim().strip_prefix("$") else text.trim()
     (whole, cents) = figure.trim().cut('.')
-    if not has_commas_in_place(whole) { return none }
+
+    // "12,50" was surely not meant as 1,250, nor "250.000" as 250.
+    if not has_commas_in_place(whole) or (cents?.size else 0) > 2 { return none }
     digits = whole.replace(",", "")
     amount = try Usd.read(if cents is some(places) { "{digits}.{places}" } else { digits })
     Dollars(try Amount.of(amount))
   }
 }
 
-// "12,50" was surely not meant as 1,250.
 fn has_commas_in_place(whole: Str) -> Bool {
   whole.split(',').list()[1..].all(group => group.size == 3)
 }
