@@ -107,3 +107,12 @@ test "a purchase that has closed keeps its row for as long as it has a bar" {
   tab.click("Remove")
   expect findings(tab) == [] and tab.count(css(".track")) == 0
 }
+
+test "selling sooner, with no home to go to, leaves a household worse off" {
+  sale = Deal { ..purchase("Bo Lee", "3 Fir Lane", march(25)), seller: "Ann Lee" }
+  tab = open_board(board_of([sale, lost(oak_road("Ann Lee"))], [(1, 2)]))
+  tab.type("Days of delay", "-20")
+  expect findings(tab) == ["Nowhere to stay from Mar 5, since 2 Oak Road can't close"]
+  expect badges(tab) == ["worse"]
+  expect tab.is_visible("1 closing moves · 1 household worse off")
+}
