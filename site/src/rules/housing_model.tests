@@ -102,9 +102,10 @@ fn slow_line(forecast: Forecast, household: Str) -> Trouble? {
   }
 }
 
+// A gap with no end is counted up to a night that's far beyond the end of any other.
 fn slow_nights(forecast: Forecast, household: Str) -> Int {
   match slow_line(forecast, household)?.harm {
-    some(:unhoused(_, nights)) => nights else Int.max_value()
+    some(:unhoused(from, nights)) => nights else last_night + 1_000 - from
     else => 0
   }
 }
