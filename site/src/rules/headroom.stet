@@ -137,11 +137,11 @@ fn any_gap_grows(
   false
 }
 
-// A gap with no end is longer than any other.
+// A gap with no end is longer than any that has one, and the sooner it begins the longer it is.
 fn nights_out(forecast: Forecast, purchases: [DealId], delay: Delay?) -> Int {
   claim result
     == if find_gap(forecast, purchases, delay: delay) is some(gap) {
-      gap.nights else Int.max_value()
+      gap.nights else Int.max_value() - gap.from
     } else {
       0
     }

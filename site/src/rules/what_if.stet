@@ -105,6 +105,7 @@ fn is_same_matter(a: Trouble, b: Trouble) -> Bool {
 pub fn severity(harm: Harm) -> Int {
   match harm {
     :short(amount) | :underwater(amount) => amount.units
-    :late(days) | :unhoused(_, days) => days else Int.max_value()
+    :late(days) => days else Int.max_value()
+    :unhoused(from, nights) => nights else Int.max_value() - from
   }
 }
