@@ -1,4 +1,6 @@
 import test_tabs { BrowserTab, css, open_tab }
+import ../rules/helpers { board_of, home, needing }
+import ./pages { open_board }
 
 with test_tabs
 
@@ -113,4 +115,17 @@ test "the page says all that's being supposed, across several deals" {
     "14 Alder Lane sells for $1,500.00 less",
     "31 Quarry Road falls through.",
   ]
+}
+
+const caveat = "The limits below are for this deal alone, without the rest of your what-if."
+
+// The two sales bring $10,000 more than the purchase needs, and either can lose that, but not both.
+test "a limit says that it leaves out what's supposed about another deal" {
+  deals = [home(address: "Ash"), home(address: "Oak"), needing(190_000)]
+  tab = open_board(board_of(deals, [(1, 3), (2, 3)]))
+  tab.type("Price cut in dollars", "10000")
+  tab.type("Deal to try", "Oak")
+  tab.type("Price cut in dollars", "5000")
+  expect tab.is_visible("1 household worse off")
+  expect tab.is_visible("It can lose $10,000.00 with nobody worse off.") and tab.is_visible(caveat)
 }
