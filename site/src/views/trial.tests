@@ -129,3 +129,17 @@ test "a limit says that it leaves out what's supposed about another deal" {
   expect tab.is_visible("1 household worse off")
   expect tab.is_visible("It can lose $10,000.00 with nobody worse off.") and tab.is_visible(caveat)
 }
+
+test "the limits carry a warning just when something is supposed about another deal" {
+  (control, setting) =
+    each(("Days of delay", "3"), ("Price cut in dollars", "500"), ("…falls through", ""))
+  tab = open_tab("/")
+  if setting == "" { tab.click(control) } else { tab.type(control, setting) }
+  for address in tab.texts(css(".what-if option")) {
+    tab.type("Deal to try", address)
+    expect tab.is_visible(caveat) == (address != "14 Alder Lane")
+  }
+
+  tab.click("Keep changes")
+  expect not tab.is_visible(caveat)
+}
