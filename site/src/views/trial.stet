@@ -30,6 +30,11 @@ view Controls(id: DealId) {
   live room = measure(desk.plan, id)
 
   if @room is some(room) and desk.plan.closing(id).day is some(expected) {
+    if desk.twists.any((other, _) => other != id) {
+      <p class="alert">
+        "The limits below are for this deal alone, without the rest of your what-if."
+      </p>
+    }
     <Delay id={id} expected={expected} safe={room.days}/>
     <Cut id={id} safe={room.cut}/>
     <Collapse id={id} stalls={room.stalls}/>
