@@ -110,7 +110,7 @@ test "a closed deal that was saved without its agreed day reopens on the day tha
   board.close(1, today, today)
   var older = json.decode<Board>(json.encode(board).replace(`"agreed_day":20888,`, ""))
   older.reopen(1)
-  expect older.deal(1) == Deal { ..home(), day: today }
+  expect older.deal(1) == Deal { ..home(), seller: "Seller 1", day: today }
 }
 
 test "a deal that fell through can't close" {

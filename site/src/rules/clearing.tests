@@ -1,19 +1,21 @@
 import random
 import ./board { Board }
-import ./helpers { today }
+import ./helpers { today, with_sellers }
 import ./housing_model { random_board }
 import ./troubles
 
 // Most of its deals have closed, unless they wait for one that hasn't.
 fn mostly_closed(seed: u64) -> Board {
-  var dice = random.new(~seed), board = random_board(seed)
+  drawn = random_board(seed)
+  var dice = random.new(~seed)
+  var board = with_sellers(drawn, drawn.deals.keys().map(id => "Seller {id}"))
   for id in Forecast(board, today).closings.keys() {
     if dice.below(5) > 0 {
       board.close(id, today, today) catch _ { continue }
     }
   }
 
-  board
+  with_sellers(board, drawn.deals.values().map(deal => deal.seller))
 }
 
 test "clearing takes only closed deals, and changes nothing on the list at risk" (seed: u32) {

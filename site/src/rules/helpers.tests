@@ -1,5 +1,7 @@
+import json { Json }
 import ./board { Board }
-import ./deal { Amount, Day, Deal, DealId }
+import ./deal { Amount, Day, Deal, DealId, Deals }
+import ./links { Link }
 
 // This is Monday, March 1, 2027, which is also the day that a page test begins.
 pub const today: Day = 20_878
@@ -20,12 +22,33 @@ pub fn home(address: Str = "1 Elm St") -> Deal {
 // The same, but its buyer needs this much from a sale.
 pub fn needing(cash_needed: Amount) -> Deal { Deal { ..home(), cash_needed } }
 
-// The deals get the ids 1, 2, 3 and so on. Each pair is a sale and the purchase that it funds.
+// The deals get the ids 1, 2, 3 and so on. Each pair is a sale and the purchase that it funds. A
+// deal whose seller wasn't named gets one of its own, so that it's a different sale from the rest.
 pub fn board_of(deals: [Deal], pairs: [(Int, Int)]) -> Board {
   var board = Board()
-  for deal in deals { _ = board.add(deal) }
+  for i, deal in deals {
+    _ = board.add(
+      if deal.seller == home().seller { Deal { ..deal, seller: "Seller {i + 1}" } } else { deal }
+    )
+  }
+
   for (sale, purchase) in pairs { board.link(DealId(sale), DealId(purchase)) }
   board
+}
+
+data Saved { deals: Deals, links: List<Link>, next_id: DealId }
+
+Saved is Json
+
+// Changes the sellers in the board's file, and reads it back. Unlike an edit, that can give a board
+// with one sale on it twice, as an older page could have saved.
+pub fn with_sellers(board: Board, sellers: [Text]) -> Board {
+  var file = json.decode<Saved>(json.encode(board))
+  for i, id in board.deals.keys() {
+    file.deals[id] = Deal { ..board.deal(id), seller: sellers[i] }
+  }
+
+  json.decode<Board>(json.encode(file))
 }
 
 // Gives each deal a buyer of its own, so that no home is somewhere for another's buyer to stay.

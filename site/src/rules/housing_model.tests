@@ -4,7 +4,7 @@ import random
 import ./board { Board }
 import ./deal { Deal, DealId }
 import ./forecast { Forecast }
-import ./helpers { home, today }
+import ./helpers { home, today, with_sellers }
 import ./links { Link }
 import ./troubles { Trouble, find_all }
 import ./what_if { Trend, Twist, solved, suppose, trend }
@@ -12,18 +12,20 @@ import ./what_if { Trend, Twist, solved, suppose, trend }
 const households: List<Text> = ["ann", "bo", "cy"]
 const addresses: List<Text> = ["elm", "oak", "fir"]
 
+// The sellers are named last, so the board may have a sale twice, whether it's open or closed.
 pub fn random_board(seed: u64) -> Board {
-  var dice = random.new(seed), board = Board()
+  var dice = random.new(seed), board = Board(), sellers = List<Text>()
   size = 2 + dice.below(5)
-  for _ in 0..size {
+  for i in 0..size {
     [address, seller, buyer] = [addresses, households, households].map(names => {
       name = names[dice.below(names.size)]
       if dice.below(3) == 0 { name.upper_ascii() } else { name }
     }) else panic("there are three names")
 
+    sellers.push(seller)
     _ = board.add(Deal {
       ..home(address: address),
-      seller,
+      seller: "Seller {i}",
       buyer,
       has_collapsed: dice.below(7) == 0,
       day: today - 2 + dice.below(16),
@@ -43,7 +45,7 @@ pub fn random_board(seed: u64) -> Board {
     board.close(DealId(1 + dice.below(size)), today - dice.below(4), today) catch _ { continue }
   }
 
-  board
+  with_sellers(board, sellers)
 }
 
 // No board has anything happen outside these nights.

@@ -35,7 +35,8 @@ fn deal_with(figures: Figures) -> Deal {
 
 fn take_step(edit board: Board, step: Step) {
   match step {
-    :revise(id, figures) => board.revise(DealId(id), deal_with(figures))
+    :revise(id, figures) =>
+      board.revise(DealId(id), Deal { ..deal_with(figures), seller: "Seller {id}" })
     :link(sale, purchase) => board.link(DealId(sale), DealId(purchase))
     :limit(sale, purchase, most) =>
       board.revise_link(Link { sale: DealId(sale), purchase: DealId(purchase), limit: cents(most) })

@@ -9,7 +9,7 @@ fn harms(deals: [Deal], pairs: [(Int, Int)] = []) -> List<Harm> {
 test "a seller who owes more than the price is short, and so is their purchase" {
   board = board_of([Deal { ..home(), price: 199_999.99 }, needing(25.50)], [(1, 2)])
   expect find_all(Forecast(board, today)) == [
-    Trouble { deal: 1, household: "Seller", harm: :underwater(0.01) },
+    Trouble { deal: 1, household: "Seller 1", harm: :underwater(0.01) },
     Trouble { deal: 2, household: "Buyer", harm: :short(25.50) },
   ]
 }

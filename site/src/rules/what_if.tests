@@ -5,8 +5,11 @@ test "twists change only the open deals that they name" {
   board.close(1, today, today)
   twist = Twist { day: today + 3, cut: 300_000.01, collapses: true }
   trial = suppose(board, Map.of([1, 2, 9], id => (DealId(id), twist)))
-  expect trial.deals.values()
-    == [board.deal(1), Deal { ..home(), day: today + 3, price: 0, has_collapsed: true }, home()]
+  expect trial.deals.values() == [
+    board.deal(1),
+    Deal { ..board.deal(2), day: today + 3, price: 0, has_collapsed: true },
+    board.deal(3),
+  ]
 }
 
 fn about(harm: Harm) -> Trouble { Trouble { deal: 1, household: "Ames", harm } }
