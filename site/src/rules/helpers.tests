@@ -66,3 +66,19 @@ pub fn lost(deal: Deal) -> Deal { Deal { ..deal, has_collapsed: true } }
 
 pub fn march(day: Int) -> Day { today + day - 1 }
 pub fn april(day: Int) -> Day { march(31 + day) }
+
+// Ann Lee's sale leaves her $100,000, and she needs $200,000 for her purchase.
+pub fn anns_sale() -> Deal {
+  Deal {
+    ..purchase("Bob Ray", "1 Elm Street", march(5)),
+    seller: "Ann Lee",
+    price: 400_000,
+    payoff: 300_000,
+  }
+}
+
+pub fn anns_purchase() -> Deal {
+  Deal { ..purchase("Ann Lee", "2 Oak Road", march(5)), seller: "Cy Fox", cash_needed: 200_000 }
+}
+
+pub fn anns_move() -> Board { board_of([anns_sale(), anns_purchase()], [(1, 2)]) }
