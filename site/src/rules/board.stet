@@ -1,5 +1,6 @@
 // The board is all that's saved. Its claims are the brief's rules, so no change can break them.
 import json { Json }
+import unicode { name_key }
 import ./deal { Amount, Day, Deal, DealId, Deals, Usd }
 import ./funding { cents_in, cents_out, payouts, received, spends_once, spent_only }
 import ./links { Link, circle }
@@ -37,6 +38,22 @@ pub type Board {
       if not is_open(old @deals, link.purchase) and @deals.has(link.purchase) { @links.has(link) }
     }
   }
+  // No change puts a sale on the board twice. A board that was saved that way still has to open.
+  claim every method {
+    every a, _ in @deals {
+      every b, _ in @deals {
+        if are_one_sale(@deals, a, b) { are_one_sale(old @deals, a, b) }
+      }
+    }
+  }
+  // No closing spends proceeds from a sale that's on the board more than once.
+  claim every method {
+    every link in @links {
+      if is_open(old @deals, link.purchase) and not is_open(@deals, link.purchase) {
+        not is_repeated(old @deals, link.sale)
+      }
+    }
+  }
 
 pub Board is Json
 
@@ -49,6 +66,25 @@ spec fn closes_in_order(deals: Deals, link: Link) -> Bool {
   } else {
     link.amount == 0
   }
+}
+
+// They have the same seller and address, ignoring case, and neither has fallen through.
+spec fn is_same_sale(a: Deal, b: Deal) -> Bool {
+  name_key(a.seller) == name_key(b.seller)
+    and name_key(a.address) == name_key(b.address)
+    and not a.has_collapsed
+    and not b.has_collapsed
+}
+
+spec fn are_one_sale(deals: Deals, a: DealId, b: DealId) -> Bool {
+  a != b
+    and deals.get(a) is some(first)
+    and deals.get(b) is some(second)
+    and is_same_sale(first, second)
+}
+
+spec fn is_repeated(deals: Deals, id: DealId) -> Bool {
+  any other, _ in deals { are_one_sale(deals, id, other) }
 }
 
 // Why a change wasn't made. An id is that of the deal that's in the way.
