@@ -5,7 +5,7 @@ import tab
 import extra/undo { History }
 import widgets/toasts
 import ./rules/board { Board, Refusal }
-import ./rules/deal { Amount, Day, Deal, DealId, last_day }
+import ./rules/deal { Amount, Day, DealId, last_day }
 import ./rules/forecast { Forecast }
 import ./rules/sample
 import ./rules/troubles { find_all }
@@ -79,27 +79,23 @@ fn confirm_up_to_date() -> Bool {
   false
 }
 
-// Saves a change as one step that can be undone. If the board refuses it, this says why.
-pub fn change(make_change: fn(edit Board) fails Refusal) -> ignorable Bool {
+// Saves a change as one step that can be undone. It returns false if this tab was out of date.
+pub fn attempt(make_change: fn(edit Board) fails Refusal) -> Bool {
   if not confirm_up_to_date() { return false }
   var next = copy @board
-  @history.change(edit next, make_change) catch refusal {
-    toasts.show(words.refusal(@board, refusal), kind: :warning)
-    return false
-  }
-
+  @history.change(edit next, make_change)
   if next != @board { @steps_since_twist += 1 }
   @saved.set(next)
   @twists.retain((id, _) => next.deals.get(id)?.is_pending() == true)
   true
 }
 
-pub fn amend(id: DealId, make_change: fn(edit Deal)) -> ignorable Bool {
-  change(it => {
-    var deal = copy it.deals.get(id) else fail Refusal.missing
-    make_change(edit deal)
-    it.revise(id, deal)
-  })
+// The same, but if the board refuses the change, this says why.
+pub fn change(make_change: fn(edit Board) fails Refusal) -> ignorable Bool {
+  attempt(make_change) catch refusal {
+    toasts.show(words.refusal(@board, refusal), kind: :warning)
+    false
+  }
 }
 
 // A what-if goes as a whole, once the changes that were saved after it have been undone.

@@ -1,6 +1,7 @@
 import json
 import random
 import test_tabs { BrowserTab, css }
+import ./rules/deal { Deal }
 import ./rules/helpers { board_of, home, today }
 import ./views/pages { open_board }
 

@@ -2,7 +2,7 @@
 import locale
 import time
 import ./rules/board { Board, Refusal }
-import ./rules/deal { Day, Usd }
+import ./rules/deal { Day, Deal, Usd }
 import ./rules/forecast { Forecast, Standing }
 import ./rules/troubles { Harm, Trouble }
 
@@ -69,11 +69,17 @@ pub fn circumstances(forecast: Forecast, trouble: Trouble) -> Text {
 
 pub const ask_for_closing_day = "Enter today's date or an earlier one."
 
+fn sale(deal: Deal) -> Text { "The sale of {deal.address} by {deal.seller}" }
+
+pub fn repeated_sale(deal: Deal) -> Text { "{sale(deal)} is on the board more than once." }
+
 pub fn refusal(board: Board, reason: Refusal) -> Text {
   match reason {
     :missing => "That's no longer on the board."
     :already_closed(id) => "{board.deal(id).address} has closed. Reopen it to change it."
     :needs_closing => "A deal is closed by recording its closing."
+    :already_entered(id) => "{sale(board.deal(id))} is already on the board."
+    :repeated(id) => repeated_sale(board.deal(id))
     :funds_itself => "A home's sale can't pay for the same home."
     :already_linked => "Those two deals are linked already."
     :collapsed(id) => "{board.deal(id).address} has fallen through."

@@ -1,7 +1,7 @@
 // The board is all that's saved. Its claims are the brief's rules, so no change can break them.
 import json { Json }
 import unicode { name_key }
-import ./deal { Amount, Day, Deal, DealId, Deals, Usd }
+import ./deal { Amount, Day, Deal, DealId, Deals, SaleKey, Usd }
 import ./funding { cents_in, cents_out, payouts, received, spends_once, spent_only }
 import ./links { Link, circle }
 
@@ -92,6 +92,8 @@ pub type Refusal =
   | missing
   | already_closed(DealId)
   | needs_closing
+  | already_entered(DealId)
+  | repeated(DealId)
   | funds_itself
   | already_linked
   | collapsed(DealId)
@@ -127,8 +129,56 @@ fn Board.check_unspent(self, link: Link) {
   if @deal(link.purchase).is_closed() { fail Refusal.proceeds_spent(link.purchase) }
 }
 
+spec fn is_entered(deals: Deals, deal: Deal) -> Bool {
+  any _, other in deals { is_same_sale(deal, other) }
+}
+
+fn Board.check_not_entered(self, deal: Deal) {
+  claim fails == is_entered(@deals, deal)
+
+  sale = deal.sale_key() else return
+  for id, other in @deals {
+    if other.sale_key() == sale { fail Refusal.already_entered(id) }
+  }
+}
+
+// The first entry of each sale that's on the board more than once.
+pub fn Board.repeated_sales(self) -> Map<SaleKey, DealId> {
+  claim every sale, id in result {
+    is_repeated(@deals, id) and @deals.get(id)?.sale_key() == sale
+  }
+
+  claim every a, deal in @deals {
+    every b, other in @deals {
+      if a != b and deal.sale_key() is some(sale) and other.sale_key() == sale { result.has(sale) }
+    }
+  }
+
+  var firsts = Map<SaleKey, DealId>(), repeated = Map<SaleKey, DealId>()
+  for id, deal in @deals {
+    invariant every sale, first in firsts {
+      @deals.get(first)?.sale_key() == sale and not _rest.has(first)
+    }
+
+    invariant every sale, first in repeated {
+      is_repeated(@deals, first) and @deals.get(first)?.sale_key() == sale
+    }
+
+    invariant every seen, entry in @deals {
+      if not _rest.has(seen) and entry.sale_key() is some(sale) {
+        firsts.get(sale) == seen or (firsts.has(sale) and repeated.has(sale))
+      }
+    }
+
+    sale = deal.sale_key() else continue
+    if firsts.get(sale) is some(first) { repeated[sale] = first } else { firsts[sale] = id }
+  }
+
+  repeated
+}
+
 pub fn Board.add(edit self, deal: Deal) -> DealId {
-  claim fails == deal.is_closed()
+  claim fails == (deal.is_closed() or is_entered(old @deals, deal))
   claim if fails { identical(self, old self) } else { @deals.get(result) == deal }
   claim every id, other in old @deals { @deals.get(id) == other }
   claim if succeeds {
@@ -138,21 +188,28 @@ pub fn Board.add(edit self, deal: Deal) -> DealId {
   claim @links == old @links
 
   if deal.is_closed() { fail Refusal.needs_closing }
+  @check_not_entered(deal)
   id = @next_id
   @deals[id] = deal
   @next_id += 1
   id
 }
 
-// Changes anything about a deal that hasn't closed, short of closing it.
+// Changes anything about a deal that hasn't closed, short of closing it or making it the same sale
+// as another. One that's the same as another already can be changed, if it stays that sale.
 pub fn Board.revise(edit self, id: DealId, deal: Deal) {
-  claim succeeds == (old @deals.get(id)?.is_closed() == false and not deal.is_closed())
+  claim succeeds
+    == ((old @deals).get(id) is some(was)
+      and not was.is_closed()
+      and not deal.is_closed()
+      and (is_same_sale(was, deal) or not is_entered(old @deals, deal)))
   claim if fails { identical(self, old self) } else { @deals.get(id) == deal }
   claim every other: DealId { other == id or @deals.get(other) == (old @deals).get(other) }
   claim @links == old @links
 
   @check_open(id)
   if deal.is_closed() { fail Refusal.needs_closing }
+  if deal.sale_key() != @deal(id).sale_key() { @check_not_entered(deal) }
   @deals[id] = deal
 }
 
@@ -264,8 +321,9 @@ fn links_without(links: [Link], ids: [DealId]) -> List<Link> {
 pub fn Board.check_closing(self, id: DealId, day: Day, today: Day) {
   claim succeeds == (day <= today and can_close(@deals, @links, id, day))
 
-  if day > today { fail Refusal.after_today }
   group = circle(@links, id)
+  @check_no_repeats(group)
+  if day > today { fail Refusal.after_today }
   paid = payouts(@deals, @links)
   for link in @links {
     if group.has(link.purchase) and not group.has(link.sale) {
@@ -278,8 +336,32 @@ pub fn Board.check_closing(self, id: DealId, day: Day, today: Day) {
 }
 
 spec fn can_close(deals: Deals, links: [Link], id: DealId, day: Day) -> Bool {
-  (every link in links { is_sold_by(deals, link, circle(links, id), day) })
+  not rests_on_repeat(deals, links, circle(links, id))
+    and (every link in links { is_sold_by(deals, link, circle(links, id), day) })
     and (every member in circle(links, id) { can_pay(deals, payouts(deals, links), member) })
+}
+
+// One of these deals is on the board more than once, or is linked to a sale that is.
+spec fn rests_on_repeat(deals: Deals, links: [Link], group: Set<DealId>) -> Bool {
+  (any member in group { is_repeated(deals, member) })
+    or any link in links { group.has(link.purchase) and is_repeated(deals, link.sale) }
+}
+
+fn Board.check_no_repeats(self, group: Set<DealId>) {
+  claim fails == rests_on_repeat(@deals, @links, group)
+
+  for member in group { @check_entered_once(member) }
+  for link in @links {
+    if group.has(link.purchase) { @check_entered_once(link.sale) }
+  }
+}
+
+fn Board.check_entered_once(self, id: DealId) {
+  claim fails == is_repeated(@deals, id)
+
+  sale = @deals.get(id)?.sale_key() else return
+  entries = @deals.keys().filter(other => @deal(other).sale_key() == sale)
+  if entries.any(other => other != id) { fail Refusal.repeated(entries[0]) }
 }
 
 // If the link brings money into the group from outside, its sale had closed by this day.

@@ -1,4 +1,4 @@
-import ./helpers { board_of, home, needing, today }
+import ./helpers { board_of, home, lost, needing, today, with_sellers }
 
 test "a link needs two different deals, and is only made once" {
   var board = board_of([home(), home()], [(1, 2)])
@@ -116,4 +116,27 @@ test "a closed deal that was saved without its agreed day reopens on the day tha
 test "a deal that fell through can't close" {
   var board = board_of([Deal { ..home(), has_collapsed: true }], [])
   expect board.close(1, today, today) fails Refusal.collapsed(1)
+}
+
+test "each repeated sale is found once, by its first entry that hasn't fallen through" {
+  deals = [lost(home()), home(), home(), home(), home(), home(), home(address: "2 Oak Rd"), home()]
+  board = with_sellers(board_of(deals, []), ["Éva", "ÉVA", "Bo", "bo", "éva", "Éva", "Bo", "Eva"])
+  expect board.repeated_sales().values().sorted() == [2, 3]
+  expect board.check_closing(6, today, today) fails Refusal.repeated(2)
+  expect board.check_closing(each(7, 8), today, today) succeeds
+}
+
+test "a repeated sale can be edited, but not into another sale that's on the board" {
+  var board = with_sellers(board_of([home(), home(), home()], []), ["Ann", "Ann", "Bo"])
+  expect board.revise(2, Deal { ..home(), seller: "ANN", buyer: "Eve" }) succeeds
+  expect board.revise(2, Deal { ..home(), seller: "Bo" }) fails Refusal.already_entered(3)
+  expect board.revise(2, lost(Deal { ..home(), seller: "Bo" })) succeeds
+}
+
+test "a circle can't close while a repeated sale is in it, or funds any of it" {
+  board = board_of([home(), home(), home(), home()], [(1, 2), (2, 1), (3, 2)])
+  expect with_sellers(board, ["Ann", "Bo", "Cy", "Bo"])
+    .check_closing(1, today, today) fails Refusal.repeated(2)
+  expect with_sellers(board, ["Ann", "Bo", "Cy", "Cy"])
+    .check_closing(1, today, today) fails Refusal.repeated(3)
 }

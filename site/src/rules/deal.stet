@@ -17,6 +17,9 @@ pub type StayDays = Int where 0 <= it <= 365, "Enter from 0 to 365 days."
 pub type DealId = distinct Int
 pub type Deals = Map<DealId, Deal>
 
+// A seller and an address, ignoring case. Deals that have the same key are the same sale.
+pub type SaleKey = (Text, Text)
+
 pub table Stage  | label: Str {
   under_contract | "Under contract"
   inspected      | "Inspected"
@@ -69,6 +72,11 @@ pub fn Deal.is_pending(self) -> Bool {
   claim result == (@stage is :under_contract | :inspected | :financed and not @has_collapsed)
 
   not @is_closed() and not @has_collapsed
+}
+
+// A deal that fell through is no longer a sale.
+pub fn Deal.sale_key(self) -> SaleKey? {
+  if @has_collapsed { none } else { (unicode.name_key(@seller), unicode.name_key(@address)) }
 }
 
 // What the seller walks away with.

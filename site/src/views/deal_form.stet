@@ -14,9 +14,16 @@ pub view DealForm(id: DealId?) {
   var original = saved_deal(id)
   var entry = saved_deal(id).map(deal => Entry.from(deal)) else Entry {}
   live title = if id is none { "Add a deal" } else { "Edit the deal" }
+  var problem: Text? = none
+
+  fn submit() {
+    deal = @entry.to_deal() else return
+    @problem = none
+    save(id, deal) catch refusal { @problem = words.refusal(desk.board, refusal) }
+  }
 
   <dialog.AlertDialog class="deal-form" aria-label={@title} on.close={leave(id)}>
-    <form on.submit={if @entry.to_deal() is some(deal) { save(id, deal) }}>
+    <form on.submit={submit()}>
       <h2>{@title}</h2>
       if @saved != @original {
         <p class="alert warning" role="alert">
@@ -33,6 +40,7 @@ pub view DealForm(id: DealId?) {
         />
       </div>
       <div class="pair"><SellerFields entry={edit @entry}/><BuyerFields entry={edit @entry}/></div>
+      if @problem is some(problem) { <p class="alert warning" role="alert">{problem}</p> }
       <footer>
         <button type="button" on.click={leave(id)}>"Cancel"</button>
         <button class="primary">"Save deal"</button>
@@ -49,12 +57,15 @@ fn leave(id: DealId?) {
 
 fn save(id: DealId?, deal: Deal) {
   known = id else {
-    if desk.change(board => _ = board.add(deal)) { leave(desk.board.deals.keys().last()) }
+    if desk.attempt(board => _ = board.add(deal)) { leave(desk.board.deals.keys().last()) }
     return
   }
 
-  is_saved =
-    desk.amend(known, it => it = Deal { ..deal, stage: it.stage, has_collapsed: it.has_collapsed })
+  is_saved = desk.attempt(board => {
+    was = board.deal(known)
+    board.revise(known, Deal { ..deal, stage: was.stage, has_collapsed: was.has_collapsed })
+  })
+
   if is_saved {
     // What was supposed about the old figures doesn't carry over to the new ones.
     desk.drop_twist(known)

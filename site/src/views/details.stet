@@ -4,7 +4,7 @@ import widgets/dialog
 import widgets/toasts
 import ../desk
 import ../panels
-import ../rules/deal { DealId }
+import ../rules/deal { Deal, DealId }
 import ../words
 import ./linking { Suggestions }
 import ./progress { StagePicker }
@@ -63,12 +63,16 @@ view Actions(id: DealId) {
   <div class="row actions">
     if not deal.is_closed() {
       <button on.click={panels.show(:editing(id))}><Icon name={icons.pencil}/>"Edit"</button>
-      <button on.click={desk.amend(id, it => it.has_collapsed = not deal.has_collapsed)}>
+      <button on.click={set_collapsed(id, not deal.has_collapsed)}>
         if deal.has_collapsed { "It's back on" } else { "It fell through" }
       </button>
     }
     <button class="ghost danger end" on.click={remove(id)}>"Remove"</button>
   </div>
+}
+
+fn set_collapsed(id: DealId, has_collapsed: Bool) {
+  desk.change(board => board.revise(id, Deal { ..board.deal(id), has_collapsed }))
 }
 
 fn remove(id: DealId) {

@@ -15,7 +15,7 @@ fn saved(tab: BrowserTab) -> Board {
   json.decode<Board>(tab.stored(:local, "board") else panic("the test saved a board"))
 }
 
-fn warnings(tab: BrowserTab) -> List<Text> { tab.texts(css(".repeats p")) }
+fn warnings(tab: BrowserTab) -> List<Text> { tab.texts(css(".repeat")) }
 fn open_deal(tab: BrowserTab, id: Int) { tab.click(css("li:has(#track-{id}) .address")) }
 
 fn add_sale_to_eve(tab: BrowserTab, address: Str, seller: Str) {

@@ -1,6 +1,8 @@
 // The board, seen in whichever way is chosen, beside the what-if and its findings.
 import icons { Icon }
 import widgets/tabs
+import ../desk
+import ../words
 import ./chains { Chains }
 import ./households { Households, Totals }
 import ./order { Order }
@@ -18,6 +20,7 @@ var screen = Screen.chains
 pub view Workspace() {
   <div class="workspace">
     <main>
+      <RepeatedSales/>
       <Totals/>
       <div class="switcher">
         <tabs.Tabs
@@ -41,4 +44,12 @@ pub view Workspace() {
     </main>
     <aside><WhatIf/><Households/></aside>
   </div>
+}
+
+view RepeatedSales() {
+  live repeated = desk.board.repeated_sales().values()
+
+  for id in @repeated {
+    <p class="repeat alert warning" role="alert">{words.repeated_sale(desk.board.deal(id))}</p>
+  }
 }
