@@ -1,5 +1,6 @@
 import test_tabs { BrowserTab, css, open_tab }
-import ../rules/helpers { board_of, home, needing }
+import ../rules/deal { Deal }
+import ../rules/helpers { anns_move, anns_purchase, anns_sale, board_of, home, march, needing }
 import ./pages { open_board }
 
 with test_tabs
@@ -142,4 +143,56 @@ test "the limits carry a warning just when something is supposed about another d
 
   tab.click("Keep changes")
   expect not tab.is_visible(caveat)
+}
+
+fn suppose_collapse(tab: BrowserTab, address: Str) {
+  tab.type("Deal to try", address)
+  tab.click("…falls through")
+}
+
+fn verdict(tab: BrowserTab) -> Text { tab.texts(css(".trial-bar strong"))[0] }
+
+test "each buyer whose deal can't close is worse off, until the what-if is kept or discarded" {
+  tab = open_board(anns_move())
+  suppose_collapse(tab, "1 Elm Street")
+  expect verdict(tab) == "2 deals can't close · 2 households worse off"
+  expect tab.texts(css(".households h3")) == ["Bob Ray", "Ann Lee"]
+  expect findings(tab) == [
+    "Can no longer buy 1 Elm Street",
+    "Can no longer buy 2 Oak Road",
+    "$200,000.00 short of the cash to buy 2 Oak Road",
+  ]
+  expect tab.texts(css(".households .badge")) == ["new", "new", "worse"]
+
+  (button, shortfall) = each(("Keep changes", "$200,000.00"), ("Discard", "$100,000.00"))
+  tab.click(button)
+  expect findings(tab) == ["{shortfall} short of the cash to buy 2 Oak Road"]
+}
+
+test "a late purchase that falls through leaves its buyer worse off, and solves nothing" {
+  tab = open_board(
+    board_of([anns_sale(), Deal { ..anns_purchase(), deadline: march(3) }], [(1, 2)])
+  )
+  expect tab.texts(css(".totals dd")) == ["$100,000.00", "1", "0 households", "0"]
+  suppose_collapse(tab, "2 Oak Road")
+  expect verdict(tab) == "1 deal can't close · 1 household worse off"
+  expect tab.texts(css(".households h3")) == ["Ann Lee"]
+  expect findings(tab)
+    == ["Can no longer buy 2 Oak Road", "Nowhere to stay from Mar 5, since 2 Oak Road can't close"]
+  expect tab.texts(css(".households .badge")) == ["new", "new"]
+  expect tab.texts(css(".totals dd")) == ["$0.00", "0", "1 household", "0"]
+}
+
+test "a collapse that frees the money for another purchase solves just that one's shortfall" {
+  cabin = Deal { ..anns_purchase(), address: "5 Lake Trail", cash_needed: 60_000 }
+  tab = open_board(board_of([anns_sale(), anns_purchase(), cabin], [(1, 2), (1, 3)]))
+  suppose_collapse(tab, "2 Oak Road")
+  expect verdict(tab) == "1 deal can't close · 1 household worse off · 1 problem goes away"
+}
+
+test "a collapse doesn't solve what its seller owes" {
+  tab = open_board(board_of([Deal { ..anns_sale(), payoff: 400_000.01 }], []))
+  suppose_collapse(tab, "1 Elm Street")
+  expect verdict(tab) == "1 deal can't close · 1 household worse off"
+  expect tab.texts(css(".households h3")) == ["Bob Ray"]
 }
