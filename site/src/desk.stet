@@ -9,7 +9,7 @@ import ./rules/deal { Amount, Day, DealId, last_day }
 import ./rules/forecast { Forecast }
 import ./rules/sample
 import ./rules/troubles { find_all }
-import ./rules/what_if { Twist, Twists, suppose, try_out }
+import ./rules/what_if { Twist, Twists, suppose, troubles_after, try_out }
 import ./words
 
 pub var today = read_today()
@@ -35,7 +35,7 @@ pub live plan_problems = find_all(@plan)
 // The board as it would be after the what-if.
 pub live is_supposing = not @twists.is_empty()
 pub live outlook = if @is_supposing { try_out(@plan, @twists) } else { @plan }
-pub live problems = find_all(@outlook)
+pub live problems = troubles_after(@plan, @outlook)
 
 // The deals that a what-if can be about, and the one that its controls are for.
 pub live pending = @board.deals.keys().filter(id => @board.deal(id).is_pending())

@@ -66,7 +66,7 @@ test "a deal can slip until just before the first what-if that hurts anyone on t
 }
 
 // The sums are a few cents, so that every cut can be tried and buyers often compete for a sale.
-fn board_of_cents(seed: u64) -> Board {
+pub fn board_of_cents(seed: u64) -> Board {
   var dice = random.new(~seed), board = random_board(seed)
   for id, deal in copy board.deals {
     if deal.is_closed() { continue }

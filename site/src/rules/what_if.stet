@@ -2,7 +2,7 @@
 import ./board { Board }
 import ./deal { Amount, Day, Deal, DealId, is_same_household }
 import ./forecast { Forecast }
-import ./troubles { Harm, Trouble }
+import ./troubles { Harm, Household, Trouble, by_household, find_all }
 
 // What's supposed about one deal.
 pub data Twist { day: Day? = none, cut: Amount = 0, collapses: Bool = false }
@@ -78,6 +78,31 @@ pub fn try_out(plan: Forecast, twists: Twists) -> Forecast {
   }
 
   Forecast(suppose(plan.board, twists), plan.today)
+}
+
+// The list at risk during a what-if.
+pub fn troubles_after(plan: Forecast, outlook: Forecast) -> List<Trouble> { find_all(outlook) }
+
+// The deal has a date on the saved board, and none in the what-if.
+spec fn is_stopped(plan: Forecast, outlook: Forecast, id: DealId) -> Bool {
+  plan.closings.get(id) is some(before)
+    and outlook.closings.get(id) is some(after)
+    and before.day is not none
+    and after.day is none
+}
+
+// The households that the what-if's bar counts.
+pub fn worse_off(before: [Trouble], after: [Trouble]) -> List<Household> {
+  by_household(after.filter(trouble => trend(trouble, before).hurts()))
+}
+
+// A what-if that stops a deal from closing never says that nobody is worse off.
+pub proof fn stopped_buyer_is_worse_off(plan: Forecast, outlook: Forecast, id: DealId) {
+  require is_stopped(plan, outlook, id)
+
+  claim any household in worse_off(find_all(plan), troubles_after(plan, outlook)) {
+    is_same_household(household.name, plan.deal(id).buyer)
+  }
 }
 
 pub type Trend = new | worse | same | better

@@ -3,8 +3,7 @@ import ../desk
 import ../rules/deal { DealId, Usd }
 import ../rules/dollars { Dollars, or_zero }
 import ../rules/headroom { Headroom, measure }
-import ../rules/troubles { by_household }
-import ../rules/what_if { solved, trend }
+import ../rules/what_if { solved, worse_off }
 import ../words
 import ./sums { CheckedSum, SumInput }
 
@@ -168,7 +167,7 @@ fn consequences() -> Text {
   changed = desk.outlook.closings.values()
     .filter(closing => closing.day != desk.plan.closing(closing.id).day)
   lost = changed.count(closing => closing.day is none)
-  hurt = by_household(desk.problems.filter(trouble => trend(trouble, desk.plan_problems).hurts()))
+  hurt = worse_off(desk.plan_problems, desk.problems)
   mended = solved(desk.plan_problems, desk.problems).size
 
   var parts = List<Text>()

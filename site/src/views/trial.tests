@@ -1,6 +1,12 @@
+import json
 import test_tabs { BrowserTab, css, open_tab }
 import ../rules/deal { Deal }
-import ../rules/helpers { anns_move, anns_purchase, anns_sale, board_of, home, march, needing }
+import ../rules/forecast { Forecast }
+import ../rules/headroom { board_of_cents }
+import ../rules/helpers {
+  anns_move, anns_purchase, anns_sale, board_of, home, march, needing, today,
+}
+import ../rules/troubles { Trouble, find_all }
 import ./pages { open_board }
 
 with test_tabs
@@ -195,4 +201,50 @@ test "a collapse doesn't solve what its seller owes" {
   suppose_collapse(tab, "1 Elm Street")
   expect verdict(tab) == "1 deal can't close · 1 household worse off"
   expect tab.texts(css(".households h3")) == ["Bob Ray"]
+}
+
+// What a line is about. A household has one gap, whichever purchase it names.
+fn matter(trouble: Trouble) -> Text {
+  match trouble.harm {
+    :unhoused(_, _) => "home for {trouble.household.lower_ascii()}"
+    :underwater(_) => "payoff of {trouble.deal}"
+    else => "{trouble.harm.kind().name} for {trouble.deal}"
+  }
+}
+
+test "any collapse lists the buyers that it stops, and counts only the problems that it mends" {
+  set_time_limit(120s)
+  tab = open_tab("/")
+  for seed in 0..25 {
+    plan = Forecast(board_of_cents(u64(seed)), today)
+    tab.store(:local, "board", json.encode(plan.board))
+    for id, deal in plan.board.deals {
+      if deal.is_closed() or plan.closing(id).day is none { continue }
+      tab.type("Deal to try", "{id}")
+      tab.click("…falls through")
+
+      var after = copy plan.board
+      after.revise(id, Deal { ..deal, has_collapsed: true })
+      left = find_all(Forecast(after, today)).map(matter)
+      mended = find_all(plan)
+        .filter(trouble => trouble.deal != id or trouble.harm is :unhoused(_, _))
+        .count(trouble => not left.has(matter(trouble)))
+      stopped = plan.closings.values()
+        .filter(closing => closing.day is not none and closing.waits_for.has(id))
+        .map(closing => "Can no longer buy {plan.deal(closing.id).address}")
+
+      expect findings(tab).filter(line => line.starts_with("Can no")).sorted() == stopped.sorted()
+      hurt = tab.count(css(".households article:has(.badge.danger)"))
+      var parts: List<Text> = [
+        "{stopped.size.with_noun("deal", "deals")} can't close",
+        "{hurt.with_noun("household", "households")} worse off",
+      ]
+      if mended > 0 {
+        parts.push(mended.with_noun("problem goes away", "problems go away"))
+      }
+
+      expect verdict(tab) == parts.join(" · ")
+      tab.click("Discard")
+    }
+  }
 }
