@@ -51,6 +51,7 @@ pub fn harm(found: Harm) -> Text {
     :late(none) => "Will miss the deadline"
     :unhoused(_, some(nights)) => "Nowhere to stay for {nights.with_noun("night", "nights")}"
     :unhoused(_, none) => "Nowhere to stay"
+    :stopped => "Can no longer buy"
   }
 }
 
@@ -64,6 +65,7 @@ pub fn circumstances(forecast: Forecast, trouble: Trouble) -> Text {
     :unhoused(from, some(_)) =>
       "from {date(from, forecast.today)}, before moving into {deal.address}"
     :unhoused(from, none) => "from {date(from, forecast.today)}, since {deal.address} can't close"
+    :stopped => deal.address
   }
 }
 

@@ -146,7 +146,7 @@ test "a what-if judges a household by its nights" (seed: u32) {
       }
 
       expect lines_of(after, household).all(line => trend(line, before) == change)
-      expect lines_of(solved(before, after), household).size
+      expect lines_of(solved(before, after, outlook.board), household).size
         == if then > 0 and now == 0 { 1 } else { 0 }
     }
   }

@@ -6,15 +6,22 @@ import ./funding { cents_in }
 import ./housing { Gap, find_gap, purchases_by_household }
 
 // Where a number of days is none, there's no end in sight.
-pub type Harm = short(Usd) | underwater(Usd) | late(days: Int?) | unhoused(from: Int, nights: Int?)
+pub type Harm =
+  | short(Usd)
+  | underwater(Usd)
+  | late(days: Int?)
+  | unhoused(from: Int, nights: Int?)
+  // A what-if stops the purchase from closing. No forecast has this by itself.
+  | stopped
 
-pub type Kind = money | deadline | housing
+pub type Kind = money | deadline | housing | purchase
 
 pub fn Harm.kind(self) -> Kind {
   match self {
     :short(_) | :underwater(_) => :money
     :late(_) => :deadline
     :unhoused(_, _) => :housing
+    :stopped => :purchase
   }
 }
 
@@ -74,6 +81,7 @@ pub spec fn is_real(forecast: Forecast, trouble: Trouble) -> Bool {
       and closing.day is some(day)
       and day == deadline + days
     :unhoused(from, nights) => is_buyers_gap(forecast, Gap { purchase: trouble.deal, from, nights })
+    :stopped => false
   }
 }
 

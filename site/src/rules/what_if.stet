@@ -2,7 +2,7 @@
 import ./board { Board }
 import ./deal { Amount, Day, Deal, DealId, is_same_household }
 import ./forecast { Forecast }
-import ./troubles { Harm, Household, Trouble, by_household, find_all }
+import ./troubles { Harm, Household, Trouble, by_household, find_all, is_real }
 
 // What's supposed about one deal.
 pub data Twist { day: Day? = none, cut: Amount = 0, collapses: Bool = false }
@@ -80,8 +80,40 @@ pub fn try_out(plan: Forecast, twists: Twists) -> Forecast {
   Forecast(suppose(plan.board, twists), plan.today)
 }
 
-// The list at risk during a what-if.
-pub fn troubles_after(plan: Forecast, outlook: Forecast) -> List<Trouble> { find_all(outlook) }
+// The list at risk during a what-if: the purchases that it stops, and then its forecast's troubles.
+pub fn troubles_after(plan: Forecast, outlook: Forecast) -> List<Trouble> {
+  claim every trouble: Trouble {
+    result.count_of(trouble) == Int(is_real(outlook, trouble) or is_loss(plan, outlook, trouble))
+  }
+
+  stopped_purchases(plan, outlook) + find_all(outlook)
+}
+
+fn stopped_purchases(plan: Forecast, outlook: Forecast) -> List<Trouble> {
+  claim every trouble: Trouble {
+    result.count_of(trouble) == Int(is_loss(plan, outlook, trouble))
+  }
+
+  var found = List<Trouble>()
+  for id, closing in plan.closings {
+    invariant every trouble: Trouble {
+      found.count_of(trouble)
+        == Int(is_loss(plan, outlook, trouble) and not _rest.has(trouble.deal))
+    }
+
+    if closing.day is not none and outlook.closing(id).day is none {
+      found.push(Trouble { deal: id, household: plan.deal(id).buyer, harm: :stopped })
+    }
+  }
+
+  found
+}
+
+spec fn is_loss(plan: Forecast, outlook: Forecast, trouble: Trouble) -> Bool {
+  trouble.harm is :stopped
+    and is_stopped(plan, outlook, trouble.deal)
+    and plan.board.deals.get(trouble.deal)?.buyer == trouble.household
+}
 
 // The deal has a date on the saved board, and none in the what-if.
 spec fn is_stopped(plan: Forecast, outlook: Forecast, id: DealId) -> Bool {
@@ -93,16 +125,36 @@ spec fn is_stopped(plan: Forecast, outlook: Forecast, id: DealId) -> Bool {
 
 // The households that the what-if's bar counts.
 pub fn worse_off(before: [Trouble], after: [Trouble]) -> List<Household> {
+  claim every trouble in after {
+    if trouble.harm is :stopped and every other in before { other.harm is not :stopped } {
+      any household in result { household.troubles.has(trouble) }
+    }
+  }
+
   by_household(after.filter(trouble => trend(trouble, before).hurts()))
 }
 
-// A what-if that stops a deal from closing never says that nobody is worse off.
-pub proof fn stopped_buyer_is_worse_off(plan: Forecast, outlook: Forecast, id: DealId) {
+// A what-if that stops a deal from closing never says that nobody is worse off. `by_household`
+// claims that the household which has the line is the buyer's.
+pub proof fn stopped_buyer_is_worse_off(
+  plan: Forecast,
+  outlook: Forecast,
+  id: DealId,
+  before: [Trouble],
+  after: [Trouble],
+  hurt: [Household],
+) {
   require is_stopped(plan, outlook, id)
+  require before == find_all(plan) and after == troubles_after(plan, outlook)
+  require hurt == worse_off(before, after)
 
-  claim any household in worse_off(find_all(plan), troubles_after(plan, outlook)) {
-    is_same_household(household.name, plan.deal(id).buyer)
-  }
+  spec loss = Trouble { deal: id, household: plan.deal(id).buyer, harm: :stopped }
+  claim any household in hurt { household.troubles.has(loss) }
+
+  prove after.count_of(loss) == 1
+  prove after.has(loss)
+  prove every trouble in before { before.count_of(trouble) > 0 }
+  prove every trouble in before { trouble.harm is not :stopped }
 }
 
 pub type Trend = new | worse | same | better
@@ -115,9 +167,20 @@ pub fn trend(trouble: Trouble, before: [Trouble]) -> Trend {
   if now > then { :worse } else if now < then { :better } else { :same }
 }
 
-// The troubles that have gone away altogether.
-pub fn solved(before: [Trouble], after: [Trouble]) -> List<Trouble> {
-  before.filter(trouble => not after.any(other => is_same_matter(trouble, other)))
+// The troubles that have gone away altogether. A deal that falls through on the `trial` board is no
+// longer short or late, but that solves nothing.
+pub fn solved(before: [Trouble], after: [Trouble], trial: Board) -> List<Trouble> {
+  claim every trouble in result {
+    if trouble.harm is :short(_) | :underwater(_) | :late(_) {
+      not trial.deal(trouble.deal).has_collapsed
+    }
+  }
+
+  before
+    .filter(
+      trouble => trouble.harm.kind() == :housing or not trial.deal(trouble.deal).has_collapsed
+    )
+    .filter(trouble => not after.any(other => is_same_matter(trouble, other)))
 }
 
 // A household has one gap in its housing, though the purchase that it names may change.
@@ -132,5 +195,6 @@ pub fn severity(harm: Harm) -> Int {
     :short(amount) | :underwater(amount) => amount.units
     :late(days) => days else Int.max_value()
     :unhoused(from, nights) => nights else Int.max_value() - from
+    :stopped => Int.max_value()
   }
 }

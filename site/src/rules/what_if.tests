@@ -22,5 +22,5 @@ test "a trouble is compared with the same one before" {
   expect trend(about(:late(none)), before) == :worse
   expect trend(about(:underwater(5)), before) == :new
   expect trend(Trouble { ..about(:short(5)), deal: 2 }, before) == :new
-  expect solved(before, [about(:late(1))]) == [about(:short(5))]
+  expect solved(before, [about(:late(1))], board_of([home()], [])) == [about(:short(5))]
 }

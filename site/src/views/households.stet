@@ -70,5 +70,6 @@ view KindIcon(kind: Kind) {
     :money => <Icon name={icons.banknote}/>
     :deadline => <Icon name={icons.flag}/>
     :housing => <Icon name={icons.luggage}/>
+    :purchase => <Icon name={icons.ban}/>
   }
 }

@@ -49,8 +49,9 @@ test "the lease on a purchase that fell through still limits the next one" {
 test "when no purchase can close, the one added last has the line and the bar" {
   tab = open_board(after_elm_street(renting(oak_road("Ann Lee"))))
   tab.click("…falls through")
-  expect findings(tab) == ["Nowhere to stay from Mar 31, since 2 Oak Road can't close"]
-  expect badges(tab) == ["new"]
+  expect findings(tab)
+    == ["Can no longer buy 2 Oak Road", "Nowhere to stay from Mar 31, since 2 Oak Road can't close"]
+  expect badges(tab) == ["new", "new"]
   expect tab.count(css(".gap")) == 1 and tab.texts(css("#track-2 .gap")) == ["Nowhere to stay"]
 }
 
@@ -81,9 +82,11 @@ test "a gap is compared by its nights, even when it moves to another purchase" {
   expect tab.count(css(".gap")) == 1 and tab.texts(css("#track-2 .gap")) == ["3 nights"]
   tab.type("Deal to try", "4 Ash Court")
   tab.click("…falls through")
-  expect findings(tab)
-    == ["Nowhere to stay for 31 nights from Mar 5, before moving into 5 Lake Trail"]
-  expect badges(tab) == ["worse"]
+  expect findings(tab) == [
+    "Can no longer buy 4 Ash Court",
+    "Nowhere to stay for 31 nights from Mar 5, before moving into 5 Lake Trail",
+  ]
+  expect badges(tab) == ["new", "worse"]
   expect tab.is_visible("1 deal can't close · 1 household worse off")
   expect tab.count(css(".gap")) == 1 and tab.texts(css("#track-3 .gap")) == ["31 nights"]
 }

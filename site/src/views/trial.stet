@@ -168,7 +168,7 @@ fn consequences() -> Text {
     .filter(closing => closing.day != desk.plan.closing(closing.id).day)
   lost = changed.count(closing => closing.day is none)
   hurt = worse_off(desk.plan_problems, desk.problems)
-  mended = solved(desk.plan_problems, desk.problems).size
+  mended = solved(desk.plan_problems, desk.problems, desk.outlook.board).size
 
   var parts = List<Text>()
   if changed.size > lost {

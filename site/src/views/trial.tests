@@ -54,10 +54,13 @@ test "a collapse strands its buyer, and starves the purchases after it" {
   tab.type("Deal to try", "220 Harbor View")
   tab.click("…falls through")
   expect dates(tab) == ["Feb 26", "Mar 8", "No date", "No date", "No date"]
-  expect findings(tab)[..4] == [
+  expect findings(tab)[..7] == [
+    "Can no longer buy 220 Harbor View",
     "Nowhere to stay from Mar 11, since 220 Harbor View can't close",
+    "Can no longer buy 9 Orchard Court",
     "$201,500.00 short of the cash to buy 9 Orchard Court",
     "Will miss the deadline to buy 9 Orchard Court",
+    "Can no longer buy 31 Quarry Road",
     "$183,750.00 short of the cash to buy 31 Quarry Road",
   ]
   expect tab.is_visible("3 deals can't close · 3 households worse off")
