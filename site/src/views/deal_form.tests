@@ -1,4 +1,6 @@
 import test_tabs { BrowserTab, css, open_tab, role }
+import ../rules/helpers { anns_move }
+import ./pages { open_board }
 
 with test_tabs
 
@@ -96,4 +98,25 @@ test "a sum that stops the save says what's expected" {
     css(".checked-sum", showing: "Cash needed to close"),
     "Enter dollars and cents",
   )
+}
+
+const question = "Discard what you typed?"
+
+test "Escape asks before it drops what was typed, and closes an unchanged form at once" {
+  tab = open_board(anns_move())
+  before = tab.stored(:local, "board")
+  tab.click("Add deal")
+  tab.type("Address", "9 Yew Close")
+  tab.press("escape")
+  expect tab.is_visible(question)
+  tab.click("Keep editing")
+  expect not tab.is_visible(question) and tab.value("Address") == "9 Yew Close"
+  tab.press("escape")
+  tab.click("Discard")
+  expect tab.count(css("dialog")) == 0 and tab.stored(:local, "board") == before
+
+  tab.click("2 Oak Road")
+  tab.click("Edit")
+  tab.press("escape")
+  expect not tab.is_visible(question) and tab.count(css(".deal-form")) == 0
 }
