@@ -120,3 +120,60 @@ test "Escape asks before it drops what was typed, and closes an unchanged form a
   tab.press("escape")
   expect not tab.is_visible(question) and tab.count(css(".deal-form")) == 0
 }
+
+// Each field, with things to type in it. Some can't be read, and so never reach the deal.
+const changes: List<(Text, List<Text>)> = [
+  ("Address", ["9 Yew Close"]),
+  ("Closing date", ["2027-04-01"]),
+  ("Deadline", ["2027-04-01"]),
+  ("Seller", ["Eve Wu"]),
+  ("Sale price", ["5", "12,50"]),
+  ("Mortgage payoff and costs", ["5", "12,50"]),
+  ("Days the seller stays after closing", ["5", "400"]),
+  ("Buyer", ["Eve Wu"]),
+  ("Cash needed to close", ["5", "12,50"]),
+  ("Buyer's own cash", ["5", "12,50"]),
+  ("Buyer's lease or lodging ends", ["2027-04-01"]),
+]
+
+fn open_form(is_new: Bool) -> BrowserTab {
+  tab = open_board(anns_move())
+  for button in if is_new { ["Add deal"][..] } else { ["2 Oak Road", "Edit"][..] } {
+    tab.click(button)
+  }
+
+  tab
+}
+
+test "Escape asks just while some field differs from how the form opened" {
+  set_time_limit(120s)
+  tab = open_form(each(true, false))
+  expect tab.count(css(".deal-form input")) == changes.size
+  for (field, texts) in changes {
+    was = tab.value(field)
+    for text in texts {
+      tab.type(field, text)
+      tab.press("escape")
+      expect tab.is_visible(question)
+      tab.click("Keep editing")
+      expect tab.value(field) == text
+      tab.type(field, was)
+    }
+  }
+
+  tab.press("escape")
+  expect tab.count(css("dialog.deal-form")) == 0 and not tab.is_visible(question)
+}
+
+test "no number of Escapes drops what was typed, but Cancel does at once" {
+  tab = open_form(each(true, false))
+  tab.type("Address", "9 Yew Close")
+  for presses in 1..=6 {
+    tab.press("escape")
+    expect tab.is_visible(question) == (presses % 2 == 1)
+  }
+
+  expect tab.value("Address") == "9 Yew Close"
+  tab.click("Cancel")
+  expect tab.count(css(".deal-form")) == 0 and not tab.is_visible(question)
+}
