@@ -1,9 +1,11 @@
 // The form that adds a deal, or edits one.
+import browser
 import time { Date }
+import unicode
 import widgets/dialog
 import ../desk
 import ../panels
-import ../rules/deal { Deal, DealId }
+import ../rules/deal { Deal, DealId, StayDays }
 import ../rules/dollars { Dollars, or_zero }
 import ../rules/entry { Entry }
 import ../words
@@ -12,9 +14,10 @@ import ./sums { CheckedSum }
 pub view DealForm(id: DealId?) {
   live saved = saved_deal(id)
   var original = saved_deal(id)
-  var entry = saved_deal(id).map(deal => Entry.from(deal)) else Entry {}
+  var entry = entry_for(saved_deal(id))
   live title = if id is none { "Add a deal" } else { "Edit the deal" }
   var problem: Text? = none
+  var is_asking = false
 
   fn submit() {
     deal = @entry.to_deal() else return
@@ -22,7 +25,20 @@ pub view DealForm(id: DealId?) {
     save(id, deal) catch refusal { @problem = words.refusal(desk.board, refusal) }
   }
 
-  <dialog.AlertDialog class="deal-form" aria-label={@title} on.close={leave(id)}>
+  fn escape() {
+    if @entry != entry_for(@original) or has_unreadable_field() {
+      @is_asking = true
+    } else {
+      leave(id)
+    }
+  }
+
+  <dialog.AlertDialog
+    class="deal-form"
+    aria-label={@title}
+    on.keydown.escape.prevent={escape()}
+    on.close={escape()}
+  >
     <form on.submit={submit()}>
       <h2>{@title}</h2>
       if @saved != @original {
@@ -47,9 +63,39 @@ pub view DealForm(id: DealId?) {
       </footer>
     </form>
   </dialog.AlertDialog>
+  if @is_asking {
+    <DiscardQuestion on.discard={leave(id)} on.decline={@is_asking = false}/>
+  }
+}
+
+// After a few Escapes in a row, the browser sends one to every open dialog. So this and the form
+// take it as a key, which `dialog.confirm` doesn't.
+view DiscardQuestion(on.discard, on.decline) {
+  question = "Discard what you typed?"
+
+  <dialog.AlertDialog
+    aria-label={question}
+    on.keydown.escape.prevent={on.decline()}
+    on.close={on.decline()}
+  >
+    <h2>{question}</h2>
+    <footer>
+      <button type="button" on.click={on.decline()}>"Keep editing"</button>
+      <button type="button" class="danger" on.click={on.discard()}>"Discard"</button>
+    </footer>
+  </dialog.AlertDialog>
 }
 
 fn saved_deal(id: DealId?) -> Deal? { desk.board.deals.get(try id) }
+
+fn entry_for(deal: Deal?) -> Entry { deal.map(known => Entry.from(known)) else Entry {} }
+
+// A half-typed date, or a sum with a mistake in it, stays in its field and never reaches the entry.
+fn has_unreadable_field() -> Bool {
+  document.query_selector_all(".deal-form input")
+    .filter_map(field => field.as<HTMLInputElement>()?.validity)
+    .any(validity => validity.bad_input or validity.custom_error)
+}
 
 fn leave(id: DealId?) {
   if id is some(known) { panels.show(:details(known)) } else { panels.hide() }
@@ -82,11 +128,19 @@ view SellerFields(edit entry: Entry) {
     <Money label="Mortgage payoff and costs" amount={edit @entry.payoff}/>
     <label>
       "Days the seller stays after closing"
-      <input inputmode="numeric" placeholder="0" value={edit @entry.stay_days}/>
+      <Figure
+        inputmode="numeric"
+        placeholder="0"
+        figure={edit @entry.stay_days}
+        read={read_stay}
+        problem="Enter from 0 to 365 days."
+      />
     </label>
     <p>"Sale proceeds" <output>{words.money(proceeds)}</output></p>
   </div>
 }
+
+fn read_stay(text: Str) -> StayDays? { StayDays.of(try text.to_int()) }
 
 view BuyerFields(edit entry: Entry) {
   gap = max(or_zero(@entry.cash_needed) - or_zero(@entry.own_cash), 0)
@@ -111,17 +165,34 @@ view Money(label: Str, edit amount: Dollars?, required: Bool = false) {
         {label}
         <span class="input">
           <span>"$"</span>
-          <input
+          <Figure
+            problem="This {Dollars.misfit}."
             aria-label={label}
             inputmode="decimal"
             placeholder="0.00"
             required={required}
-            value={edit @amount}
+            figure={edit @amount}
+            read={Dollars.read}
           />
         </span>
       </label>
     </CheckedSum>
   </div>
+}
+
+// A sum or a count. It keeps its own text, since a field that's tied to a number would drop a
+// mistake at the click on "Keep editing".
+view Figure<T: Shown + Copy>(edit figure: T?, read: fn(Str) -> T?, problem: Str, ...input) {
+  var text = @figure.map(known => "{known}") else ""
+
+  fn enter(input: Event?) {
+    field = input?.target?.as<HTMLInputElement>() else panic("the event is the field's")
+    typed = unicode.trim(@text)
+    @figure = read(typed)
+    field.set_custom_validity(if typed != "" and @figure is none { problem } else { "" })
+  }
+
+  <input value={edit @text} on.input={enter(browser.event_of(event.handle))} .../>
 }
 
 view DateField(label: Str, edit date: Date?, hint: Str? = none, required: Bool = false) {

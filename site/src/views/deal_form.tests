@@ -177,3 +177,13 @@ test "no number of Escapes drops what was typed, but Cancel does at once" {
   tab.click("Cancel")
   expect tab.count(css(".deal-form")) == 0 and not tab.is_visible(question)
 }
+
+test "Escape asks about a date that's only half typed, which is still there afterward" {
+  tab = open_form(true)
+  tab.press_in(each("Closing date", "Deadline"), "3")
+  for _ in 0..2 {
+    tab.press("escape")
+    expect tab.is_visible(question)
+    tab.click("Keep editing")
+  }
+}
