@@ -22,7 +22,10 @@ pub view DealForm(id: DealId?) {
   fn submit() {
     deal = @entry.to_deal() else return
     @problem = none
-    save(id, deal) catch refusal { @problem = words.refusal(desk.board, refusal) }
+    save(id, deal) catch refusal {
+      @problem = words.refusal(desk.board, refusal)
+      Window.scroll_into_view("deal-refusal")
+    }
   }
 
   fn escape() {
@@ -56,7 +59,7 @@ pub view DealForm(id: DealId?) {
         />
       </div>
       <div class="pair"><SellerFields entry={edit @entry}/><BuyerFields entry={edit @entry}/></div>
-      if @problem is some(problem) { <p class="alert warning" role="alert">{problem}</p> }
+      if @problem is some(problem) { <p id="deal-refusal" class="alert warning" role="alert">{problem}</p> }
       <footer>
         <button type="button" on.click={leave(id)}>"Cancel"</button>
         <button class="primary">"Save deal"</button>

@@ -144,3 +144,15 @@ test "two tabs can't both add the same sale" {
   for tab in [first, second] { tab.click("Save deal") }
   expect saved(first).deals.size == 2 and second.texts(css("form .alert")) == [already_there]
 }
+
+test "a refusal is in sight on a phone, even from the top of the form" {
+  tab = open_board(anns_move())
+  tab.resize(390, 600)
+  open_deal(tab, 2)
+  tab.click("Edit")
+  tab.type("Seller", "Ann Lee")
+  tab.type("Address", "1 Elm Street")
+  tab.press("enter")
+  (form, message) = (tab.bounding_box(css(".deal-form")), tab.bounding_box(css("form .alert")))
+  expect form.y <= message.y and message.y + message.height <= form.y + form.height
+}
