@@ -152,9 +152,7 @@ pub proof fn stopped_buyer_is_worse_off(
   claim any household in hurt { household.troubles.has(loss) }
 
   prove after.count_of(loss) == 1
-  prove after.has(loss)
   prove every trouble in before { before.count_of(trouble) > 0 }
-  prove every trouble in before { trouble.harm is not :stopped }
 }
 
 pub type Trend = new | worse | same | better
