@@ -59,7 +59,9 @@ pub view DealForm(id: DealId?) {
         />
       </div>
       <div class="pair"><SellerFields entry={edit @entry}/><BuyerFields entry={edit @entry}/></div>
-      if @problem is some(problem) { <p id="deal-refusal" class="alert warning" role="alert">{problem}</p> }
+      if @problem is some(problem) {
+        <p id="deal-refusal" class="alert warning" role="alert">{problem}</p>
+      }
       <footer>
         <button type="button" on.click={leave(id)}>"Cancel"</button>
         <button class="primary">"Save deal"</button>
