@@ -1,5 +1,6 @@
 // The stretch of the calendar that a timeline shows.
 import time
+import ./calendar { is_business_day }
 import ./deal { Day, DealId }
 import ./forecast { Forecast }
 
@@ -43,4 +44,11 @@ pub fn Span.each_week(self, weekday: Int) -> List<Int> {
   List
     .filled_by(@size(), i => @first + i)
     .filter(day => time.Date.from_day_number(day).weekday() == weekday)
+}
+
+// The holidays that aren't on a weekend.
+pub fn Span.holidays(self) -> List<Int> {
+  List
+    .filled_by(@size(), i => @first + i)
+    .filter(day => time.Date.from_day_number(day).weekday() <= 5 and not is_business_day(day))
 }

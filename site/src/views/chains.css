@@ -51,12 +51,14 @@ li { display: grid; grid-template-columns: var(--heading) 1fr; height: var(--row
 .calendar * { position: absolute }
 .calendar span { top: 4px; translate: -50%; font-size: 0.75rem; white-space: nowrap; color: var(--muted-foreground) }
 
-.weekend {
+.weekend, .holiday {
   inset-block: var(--axis) 0;
   width: calc(200% / var(--days));
   translate: -25%;
   background: color-mix(in srgb, var(--paper) 65%, transparent);
 }
+
+.holiday { width: calc(100% / var(--days)); translate: -50% }
 
 .today { inset-block: var(--axis) 0; border-left: 1px solid var(--muted-foreground) }
 .today span { top: calc(4px - var(--axis)); font-weight: 600; color: var(--foreground) }

@@ -104,6 +104,9 @@ view Calendar(span: Span) {
     for saturday in span.each_week(6) {
       <div class="weekend" style.left="{span.percent(saturday)}%"></div>
     }
+    for holiday in span.holidays() {
+      <div class="holiday" style.left="{span.percent(holiday)}%"></div>
+    }
     for monday in span.each_week(1) {
       // A label is left out where it would run into "Today" or be cut by an edge.
       if (monday - desk.today).abs() > 5 and span.first + 2 < monday < span.last - 2 {

@@ -1,9 +1,10 @@
 import json
 import test_tabs { css, open_tab }
 import ../rules/forecast { Forecast }
-import ../rules/helpers { today }
+import ../rules/helpers { board_of, due_in, today }
 import ../rules/housing_model { random_board }
 import ../rules/troubles { find_all }
+import ./pages { open_board }
 
 with test_tabs
 
@@ -36,4 +37,14 @@ test "each household with nowhere to stay has one bar, in the row of the purchas
     expect tab.count(css(".gap")) == gaps.size
     expect gaps.all(gap => tab.count(css("#track-{Int(gap.deal)} .gap")) == 1)
   }
+}
+
+// The timeline runs from February 26 to July 13. June 19 is a Saturday, which is shaded already.
+test "a holiday is shaded for its one day" {
+  tab = open_board(board_of([due_in(126)], []))
+  track = tab.bounding_box(css(".track"))
+  day_width = track.width / 138.0
+  expect tab.bounding_boxes(css(".holiday")).map(
+    box => "{((box.x - track.x) / day_width).to_fixed(1)}+{(box.width / day_width).to_fixed(1)}"
+  ) == ["94.0+1.0", "129.0+1.0"]
 }

@@ -1,0 +1,32 @@
+// Business days, which are the ones that a deal is expected on and that a wire takes.
+import time { Date, DayNumber }
+
+// A weekday is from 1 for Monday to 7 for Sunday. A date that falls on a Sunday is kept on the
+// Monday, which is the second row of each pair.
+table is_holiday(month: Int, day: Int, weekday: Int) -> Bool {
+  1     | 1       | _ => true
+  1     | 2       | 1 => true
+  6     | 19      | _ => true
+  6     | 20      | 1 => true
+  7     | 4       | _ => true
+  7     | 5       | 1 => true
+  11    | 11      | _ => true
+  11    | 12      | 1 => true
+  12    | 25      | _ => true
+  12    | 26      | 1 => true
+  // The third Mondays of January and February.
+  1..=2 | 15..=21 | 1 => true
+  // The last Monday of May, the first of September and the second of October.
+  5     | 25..=31 | 1 => true
+  9     | 1..=7   | 1 => true
+  10    | 8..=14  | 1 => true
+  // The fourth Thursday of November.
+  11    | 22..=28 | 4 => true
+  _     | _       | _ => false
+}
+
+pub fn is_business_day(day: DayNumber) -> Bool {
+  date = Date.from_day_number(day)
+  weekday = date.weekday()
+  weekday <= 5 and not is_holiday(date.month, date.day, weekday)
+}
