@@ -5,6 +5,7 @@ import tab
 import extra/undo { History }
 import widgets/toasts
 import ./rules/board { Board, Refusal }
+import ./rules/calendar { business_day_from }
 import ./rules/deal { Amount, Day, DealId, last_day }
 import ./rules/forecast { Forecast }
 import ./rules/sample
@@ -142,9 +143,9 @@ pub fn drop_twist(id: DealId) { @twists.retain((other, _) => other != id) }
 
 // Moves a deal from the day that its control showed. One that's waiting for another can't come
 // forward, and trying mustn't make its agreed day later. So a day that it waits through anyway
-// supposes nothing.
+// supposes nothing. A weekend or a holiday stands for the next business day.
 pub fn suppose_day(id: DealId, from: Int, wanted: Int) {
-  day: Day = wanted.clamp(@today, last_day)
+  day: Day = business_day_from(wanted.clamp(@today, last_day))
   planned = @plan.closings.get(id)?.day else return
   if @board.deal(id).day <= day <= max(from, planned) {
     set_twist(id, Twist { ..twist_on(id), day: none })

@@ -77,7 +77,7 @@ test "Undo brings back a deal that was removed during a what-if, and leaves the 
   tab.click("2 Oak Rd")
   tab.click("Remove")
   tab.click("Undo")
-  expect tab.texts(css(".marker")) == ["Mar 20", "Mar 11"]
+  expect tab.texts(css(".marker")) == ["Mar 22", "Mar 11"]
 }
 
 test "a what-if is undone before a change that was saved ahead of it" {

@@ -30,13 +30,14 @@ pub fn standing(forecast: Forecast, found: Standing) -> Text {
     :held_up(cause) => "At risk: {forecast.deal(cause).address} is short"
     :pushed(cause, count) => "Waits {days(count)} for {forecast.deal(cause).address}"
     :overdue(count) => "{days(count)} overdue"
+    :moved => "Moved to the next business day"
     :on_track => "On schedule"
   }
 }
 
 pub fn tone(found: Standing) -> Literal {
   match found {
-    :closed | :on_track => "success"
+    :closed | :moved | :on_track => "success"
     :collapsed | :stalled(_) | :short(_) | :late(_) => "danger"
     :held_up(_) | :pushed(_, _) | :overdue(_) => "warning"
   }

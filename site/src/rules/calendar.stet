@@ -30,3 +30,25 @@ pub fn is_business_day(day: DayNumber) -> Bool {
   weekday = date.weekday()
   weekday <= 5 and not is_holiday(date.month, date.day, weekday)
 }
+
+// This day if it's a business day, and otherwise the next that is.
+pub fn business_day_from(day: DayNumber) -> DayNumber {
+  claim result >= day and is_business_day(result)
+  claim every other: DayNumber {
+    if other >= day and is_business_day(other) { result <= other }
+  }
+
+  var found = day
+  while not is_business_day(found) { found += 1 }
+  found
+}
+
+pub type Direction = earlier | later
+
+// The nearest other business day in that direction.
+pub fn step_from(day: DayNumber, direction: Direction) -> DayNumber {
+  if direction == :later { return business_day_from(day + 1) }
+  var found: DayNumber = day - 1
+  while not is_business_day(found) { found -= 1 }
+  found
+}

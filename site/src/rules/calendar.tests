@@ -48,3 +48,10 @@ test "in 2027, July 4 is kept on the Monday, and the two on Saturdays aren't mov
       .join(" ")
     == "01-01 01-18 02-15 05-31 07-05 09-06 10-11 11-11 11-25"
 }
+
+test "a step crosses a long weekend either way" {
+  (friday, tuesday) = (day_of(2027, 5, 28), day_of(2027, 6, 1))
+  expect step_from(friday + each(0..4), :later) == tuesday
+  expect step_from(tuesday - each(0..4), :earlier) == friday
+  expect business_day_from(friday) == friday and business_day_from(friday + 1) == tuesday
+}

@@ -1,5 +1,6 @@
 // What a board leads to: when deals close, where the money goes and what's held up.
 import ./board { Board }
+import ./calendar { business_day_from }
 import ./deal { Day, Deal, DealId, Usd }
 import ./funding {
   can_carry, cents_in, cents_left, cents_out, cents_wanted, is_shared_out, paid_out, payouts,
@@ -98,6 +99,7 @@ pub type Standing =
   | held_up(DealId)
   | pushed(DealId, Int)
   | overdue(Int)
+  | moved
   | on_track
 
 pub fn Forecast.standing(self, id: DealId) -> Standing {
@@ -121,7 +123,8 @@ pub fn Forecast.standing(self, id: DealId) -> Standing {
   }
 
   if closing.decided_by != id { return :pushed(closing.decided_by, day - deal.day) }
-  if day > deal.day { :overdue(day - deal.day) } else { :on_track }
+  if day > business_day_from(deal.day) { return :overdue(@today - deal.day) }
+  if day > deal.day { :moved } else { :on_track }
 }
 
 // The deals in their chains, each in closing order. A deal with no links is a chain of one.

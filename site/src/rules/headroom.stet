@@ -1,4 +1,5 @@
 // How much can go wrong with one deal before anybody is worse off.
+import ./calendar { business_day_from }
 import ./deal { Amount, Day, DealId, Usd, last_day }
 import ./forecast { Delay, Forecast, closed_waits_for_closed, less_never_pays_more, links_inside }
 import ./funding { cents_in, received }
@@ -62,10 +63,10 @@ fn safe_days(forecast: Forecast, households: [List<DealId>], id: DealId, expecte
       if expected < until <= expected + days { not delay_hurts(forecast, households, id, until) }
     }
 
-    delay = Delay { deal: id, until: expected + days + 1 }
+    delay = Delay { deal: id, until: business_day_from(expected + days + 1) }
     is_hurt = held_up.any(other => gets_later(forecast, other, delay))
       or any_gap_grows(forecast, waiting, nights, delay)
-    prove is_hurt == delay_hurts(forecast, households, id, delay.until)
+    prove is_hurt == delay_hurts(forecast, households, id, expected + days + 1)
     if is_hurt { return days }
   }
 
@@ -95,7 +96,7 @@ spec fn delay_hurts(
   id: DealId,
   until: Day,
 ) -> Bool {
-  delay = Delay { deal: id, until }
+  delay = Delay { deal: id, until: business_day_from(until) }
   (any other, _ in forecast.board.deals { gets_later(forecast, other, delay) })
     or any purchases in households {
       waits_for(forecast, purchases, id)

@@ -26,12 +26,12 @@ test "a home in another chain makes a delay harmless" {
   expect measure(forecast, 1) is some(room) and room.days is none
 }
 
-// Ann leaves Fir on March 20, and would have the keys to Oak on the 15th. Both wait for Elm. Once
+// Ann leaves Fir on March 19, and would have the keys to Oak on the 15th. Both wait for Elm. Once
 // it has slipped 20 days, she stays at Fir until she has the keys to Yew.
 test "a short delay can hurt when a long one doesn't" {
   deals = [
     purchase("Bo", "Elm", march(5)),
-    purchase("Cy", "Fir", march(20)),
+    purchase("Cy", "Fir", march(19)),
     Deal { ..purchase("Ann", "Oak", march(5)), stay_days: 10 },
     lost(purchase("Ann", "Ash", march(20))),
     purchase("Ann", "Yew", march(25)),
@@ -39,7 +39,7 @@ test "a short delay can hurt when a long one doesn't" {
   var board = board_of(deals, [(1, 2), (1, 3), (2, 4), (5, 4)])
   board.revise_link(Link { sale: 1, purchase: 3, is_move: false })
   board.revise_link(Link { sale: 5, purchase: 4, is_move: false })
-  expect measure(Forecast(board, today), 1)?.days == 5
+  expect measure(Forecast(board, today), 1)?.days == 4
 }
 
 test "a delay is tried up to the last day of a year" {

@@ -44,6 +44,6 @@ test "keys in hand end a gap, even if a purchase added later is due today too" {
 test "a stalled sale takes away only its own purchase's day to leave" {
   var board = board_of([lost(sold_by_ann("Fir")), anns("Elm", 12)], [(1, 2)])
   expect anns_gap(board) is none
-  _ = board.add(anns("Oak", 14))
-  expect anns_gap(board) == Gap { purchase: 3, from: march(10), nights: 4 }
+  _ = board.add(anns("Oak", 15))
+  expect anns_gap(board) == Gap { purchase: 3, from: march(10), nights: 5 }
 }

@@ -1,6 +1,7 @@
 // Works a small board at random, and compares each forecast with a slow and obvious one.
 import json
 import ./board { Board }
+import ./calendar { is_business_day }
 import ./deal { Amount, Deal, DealId, Usd }
 import ./forecast { Forecast }
 import ./helpers { board_of, home, today }
@@ -69,10 +70,11 @@ fn is_joined(board: Board, from: DealId, to: DealId, hops: Int = 3) -> Bool {
 fn slow_day(board: Board, id: DealId) -> Int? {
   if board.deal(id).stage == :closed { return board.deal(id).day }
   for day in today..today + 10 {
-    if board.deals.all(
-      (other, deal) => not leads_to(board, other, id)
-        or (deal.day <= day and not deal.has_collapsed)
-    ) {
+    if is_business_day(day)
+        and board.deals.all(
+          (other, deal) => not leads_to(board, other, id)
+            or (deal.day <= day and not deal.has_collapsed)
+        ) {
       return day
     }
   }

@@ -1,5 +1,6 @@
 // Works out when each deal can close, and in what order.
 import ./board { Board }
+import ./calendar { business_day_from, is_business_day }
 import ./deal { Day, Deal, DealId, last_day }
 import ./links { Link, circle, counts_fewer, is_upstream, upstream, wait_for_each_other }
 
@@ -33,15 +34,19 @@ fn ready_day(deal: Deal, today: Day) -> Int {
   claim (result > last_day) == deal.has_collapsed
   claim if deal.stage == :closed and not deal.has_collapsed { result == deal.day }
   claim every day: Day {
-    if deal.is_pending() { (result <= day) == (deal.day <= day and today <= day) }
+    if deal.is_pending() and is_business_day(day) {
+      (result <= day) == (deal.day <= day and today <= day)
+    }
   }
+
+  claim if deal.is_pending() { is_business_day(result) }
 
   if deal.has_collapsed {
     no_day
   } else if deal.is_closed() {
     deal.day
   } else {
-    max(deal.day, today)
+    business_day_from(max(deal.day, today))
   }
 }
 

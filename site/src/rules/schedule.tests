@@ -8,13 +8,13 @@ fn plan(board: Board) -> Text {
 }
 
 test "a late sale pushes back the purchases after it, and nothing before it" {
-  board = board_of([due_in(2), due_in(9), due_in(4), due_in(12)], [(1, 2), (2, 3), (3, 4)])
-  expect plan(board) == "1:2 2:9 3:9 4:12"
+  board = board_of([due_in(2), due_in(9), due_in(4), due_in(11)], [(1, 2), (2, 3), (3, 4)])
+  expect plan(board) == "1:2 2:9 3:9 4:11"
   expect closing_order(board, today).map(closing => closing.decided_by) == [1, 2, 2, 4]
 }
 
 test "on the same day, the money decides the order" {
-  expect plan(board_of([due_in(5), due_in(5), due_in(5)], [(2, 1), (3, 2)])) == "3:5 2:5 1:5"
+  expect plan(board_of([due_in(4), due_in(4), due_in(4)], [(2, 1), (3, 2)])) == "3:4 2:4 1:4"
 }
 
 test "a purchase with two sales waits for the later" {
@@ -22,8 +22,8 @@ test "a purchase with two sales waits for the later" {
 }
 
 test "each circle closes on one day, with its members side by side" {
-  deals = [due_in(1), due_in(6), due_in(6), due_in(2)]
-  expect plan(board_of(deals, [(1, 3), (3, 1), (2, 4), (4, 2)])) == "1:6 3:6 2:6 4:6"
+  deals = [due_in(1), due_in(7), due_in(7), due_in(2)]
+  expect plan(board_of(deals, [(1, 3), (3, 1), (2, 4), (4, 2)])) == "1:7 3:7 2:7 4:7"
 }
 
 test "an overdue deal is expected today, and a closed one keeps its day" {
@@ -33,8 +33,8 @@ test "an overdue deal is expected today, and a closed one keeps its day" {
 }
 
 test "a collapse stalls only what comes after it" {
-  deals = [due_in(1), Deal { ..due_in(2), has_collapsed: true }, due_in(3), due_in(40)]
-  expect plan(board_of(deals, [(1, 2), (2, 3)])) == "1:1 4:40 2:stalled 3:stalled"
+  deals = [due_in(1), Deal { ..due_in(2), has_collapsed: true }, due_in(3), due_in(42)]
+  expect plan(board_of(deals, [(1, 2), (2, 3)])) == "1:1 4:42 2:stalled 3:stalled"
 }
 
 test "an empty board has an empty order" { expect plan(Board()) == "" }

@@ -15,8 +15,8 @@ test "a seller who owes more than the price is short, and so is their purchase" 
 }
 
 test "closing on the deadline is in time" {
-  expect harms([Deal { ..due_in(5), deadline: today + 5 }]) == []
-  expect harms([Deal { ..due_in(6), deadline: today + 5 }]) == [:late(1)]
+  expect harms([Deal { ..due_in(7), deadline: today + 7 }]) == []
+  expect harms([Deal { ..due_in(8), deadline: today + 7 }]) == [:late(1)]
 }
 
 test "a seller's stay shortens their own gap, and lengthens their buyer's" {

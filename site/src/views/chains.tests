@@ -39,11 +39,11 @@ test "each household with nowhere to stay has one bar, in the row of the purchas
   }
 }
 
-// The timeline runs from February 26 to July 13. June 19 is a Saturday, which is shaded already.
+// The timeline runs from February 26 to July 14. June 19 is a Saturday, which is shaded already.
 test "a holiday is shaded for its one day" {
-  tab = open_board(board_of([due_in(126)], []))
+  tab = open_board(board_of([due_in(127)], []))
   track = tab.bounding_box(css(".track"))
-  day_width = track.width / 138.0
+  day_width = track.width / 139.0
   expect tab.bounding_boxes(css(".holiday")).map(
     box => "{((box.x - track.x) / day_width).to_fixed(1)}+{(box.width / day_width).to_fixed(1)}"
   ) == ["94.0+1.0", "129.0+1.0"]

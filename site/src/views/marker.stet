@@ -3,6 +3,7 @@ import icons { Icon }
 import page
 import extra/sortable/dragging
 import ../desk
+import ../rules/calendar { Direction, step_from }
 import ../rules/deal { Day, DealId }
 import ../rules/span { Span }
 import ../rules/what_if { Twist }
@@ -65,9 +66,9 @@ view Handle(id: DealId, day: Day, span: Span, on.hold: Bool) {
     put_back()
   }
 
-  fn nudge(days: Int) {
+  fn nudge(direction: Direction) {
     desk.choose(id)
-    desk.suppose_day(id, day, day + days)
+    desk.suppose_day(id, day, step_from(day, direction))
   }
 
   <button
@@ -77,8 +78,8 @@ view Handle(id: DealId, day: Day, span: Span, on.hold: Bool) {
     aria-label="{desk.outlook.deal(id).address} closes {words.date(day, desk.today)}. Move it with the arrow keys."
     on.pointerdown={press(event)}
     on.click={desk.choose(id)}
-    on.keydown.left.prevent={nudge(-1)}
-    on.keydown.right.prevent={nudge(1)}
+    on.keydown.left.prevent={nudge(:earlier)}
+    on.keydown.right.prevent={nudge(:later)}
   >
     <Icon name={icons.grip_vertical}/>{words.date(day, desk.today)}
   </button>

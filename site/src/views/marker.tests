@@ -36,7 +36,7 @@ test "the calendar keeps still under a long drag, and dragging back leaves no wh
   tab = open_tab("/")
   hold_and_move(tab, 8, 41)
   tab.point_at(css(track), x_of(tab, 42), 36.0)
-  expect dates(tab)[1] == "Apr 11"
+  expect dates(tab)[1] == "Apr 12"
   tab.point_at(css(track), x_of(tab, 8), 36.0)
   tab.pointer_up()
   expect dates(tab)[1] == "Mar 8" and tab.count(css(".trial-bar")) == 0
@@ -80,10 +80,10 @@ test "a deal that a what-if has freed can still be moved to its old day" {
   tab = open_tab("/")
   tab.type("Days of delay", "5")
   tab.click("Keep changes")
-  tab.type("Days of delay", "-5")
+  tab.type("Days of delay", "-7")
   expect dates(tab)[2] == "Mar 11"
   for _ in 0..2 { tab.press_in(css("#track-3 .marker"), "right") }
-  expect dates(tab)[2] == "Mar 13"
+  expect dates(tab)[2] == "Mar 15"
 }
 
 // 58 Juniper Street is agreed for March 17, and waits for its circle until the 23rd.

@@ -1,5 +1,6 @@
 // The controls of a what-if, and the bar that offers to keep it.
 import ../desk
+import ../rules/calendar { Direction, step_from }
 import ../rules/deal { DealId, Usd }
 import ../rules/dollars { Dollars, or_zero }
 import ../rules/headroom { Headroom, measure }
@@ -44,8 +45,25 @@ view Controls(id: DealId) {
 
 view Delay(id: DealId, expected: Int, safe: Int?) {
   // The slider has the day that's asked for, but the deal may still have to wait for another.
-  asked: Int = desk.twist_on(id).day else expected
-  delay = asked - expected
+  live asked: Int = desk.twist_on(id).day else expected
+  live delay = @asked - expected
+  live least = min(@delay, max(desk.today - expected, -longest_slide))
+  live most = max(@delay, longest_slide)
+
+  // The slider's own step is a calendar day, which would never get back past a weekend.
+  fn nudge(press: KeyEvent) {
+    direction: Direction = match press.key {
+      "ArrowLeft" | "ArrowDown" => :earlier
+      "ArrowRight" | "ArrowUp" => :later
+      else => return
+    }
+
+    press.prevent_default()
+    slide((step_from(@asked, direction) - expected).clamp(@least, @most))
+  }
+
+  fn slide(days: Int) { desk.suppose_day(id, expected, expected + days) }
+
   day = desk.outlook.closing(id).day
 
   <div class="control">
@@ -60,10 +78,11 @@ view Delay(id: DealId, expected: Int, safe: Int?) {
       id="delay"
       type="range"
       aria-label="Days of delay"
-      min={min(delay, max(desk.today - expected, -longest_slide))}
-      max={max(delay, longest_slide)}
-      value={delay}
-      on.input={desk.suppose_day(id, expected, expected + value)}
+      min={@least}
+      max={@most}
+      value={@delay}
+      on.input={slide(value)}
+      on.keydown={nudge(event)}
     />
     <small>
       match safe {

@@ -34,11 +34,11 @@ test "a delay spreads down the chain, and Discard takes it back" {
 test "the headroom that the page promises is right to the day and the cent" {
   tab = open_tab("/")
   expect tab.texts(css(".control small")) == [
-    "It can slip 6 days with nobody worse off.",
+    "It can slip 4 days with nobody worse off.",
     "It can lose $6,269.35 with nobody worse off.",
     "That would stall 3 other deals.",
   ]
-  tab.type("Days of delay", "6")
+  tab.type("Days of delay", "4")
   tab.type("Price cut", "6,269.35")
   tab.press("enter")
   expect tab.is_visible("2 closings move · Nobody is worse off")
@@ -250,4 +250,39 @@ test "any collapse lists the buyers that it stops, and counts only the problems 
       tab.click("Discard")
     }
   }
+}
+
+// 14 Alder Lane is agreed for Monday, March 8.
+test "a slide onto a weekend supposes the Monday, and that's what is kept" {
+  tab = open_tab("/")
+  tab.type("Days of delay", each("5", "6"))
+  expect tab.texts(css(".control output")) == ["Mar 15, 7 days later"]
+  expect tab.value("Days of delay") == "7"
+  tab.click("Keep changes")
+  tab.click("14 Alder Lane")
+  expect tab.texts(css(".dates div"))[0] == "Agreed for Mar 15"
+}
+
+test "the arrow keys step over a long weekend either way, on a date or the slider" {
+  (control, forward, back) = each(
+    (".marker", "right", "left"),
+    ("#delay", "right", "left"),
+    ("#delay", "up", "down"),
+    ("#delay", "shift+right", "shift+left"),
+  )
+  tab = open_board(board_of([Deal { ..home(), day: today + 88 }], []))
+  for (key, day) in [(forward, "Jun 1"), (forward, "Jun 2"), (back, "Jun 1"), (back, "May 28")] {
+    tab.press_in(css(control), key)
+    expect dates(tab) == [day]
+  }
+
+  expect tab.count(css(".trial-bar")) == 0
+}
+
+test "the arrow keys stop at the slider's ends" {
+  (end, key, day) = each(("60", "right", "Jul 27"), ("-60", "left", "Mar 29"))
+  tab = open_board(board_of([Deal { ..home(), day: today + 88 }], []))
+  tab.type("Days of delay", end)
+  tab.press_in("Days of delay", key)
+  expect dates(tab) == [day]
 }
