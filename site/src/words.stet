@@ -2,7 +2,7 @@
 import locale
 import time
 import ./rules/board { Board, Refusal }
-import ./rules/deal { Day, Deal, Usd }
+import ./rules/deal { Deal, Usd }
 import ./rules/forecast { Forecast, Standing }
 import ./rules/troubles { Harm, Trouble }
 
@@ -16,7 +16,7 @@ pub fn date(day: Int, today: Int) -> Text {
   locale.date(time.Date.from_day_number(day), if is_near { :month_and_day } else { :medium })
 }
 
-pub fn closing_date(day: Day?, today: Int) -> Text {
+pub fn closing_date(day: Int?, today: Int) -> Text {
   day.map(known => date(known, today)) else "No date"
 }
 

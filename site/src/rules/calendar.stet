@@ -1,6 +1,8 @@
 // Business days, which are the ones that a deal is expected on and that a wire takes.
 import time { Date, DayNumber }
 
+pub type WireDays = Int where 0 <= it <= 10, "Enter from 0 to 10 days."
+
 // A weekday is from 1 for Monday to 7 for Sunday. A date that falls on a Sunday is kept on the
 // Monday, which is the second row of each pair.
 table is_holiday(month: Int, day: Int, weekday: Int) -> Bool {
@@ -51,4 +53,28 @@ pub fn step_from(day: DayNumber, direction: Direction) -> DayNumber {
   var found: DayNumber = day - 1
   while not is_business_day(found) { found -= 1 }
   found
+}
+
+// The day that a sale's proceeds arrive.
+pub fn arrival(sold: DayNumber, wire_days: WireDays) -> DayNumber {
+  claim every day: DayNumber { (result <= day) == has_arrived(sold, wire_days, day) }
+
+  var day = sold
+  for _ in 0..wire_days { day = business_day_from(day + 1) }
+  day
+}
+
+// By this day the sale has closed, and the wire has had its business days since.
+pub spec fn has_arrived(sold: DayNumber, wire_days: WireDays, day: DayNumber) -> Bool {
+  sold <= day and business_days_after(sold, day) >= wire_days
+}
+
+spec fn business_days_after(start: DayNumber, end: DayNumber) -> Int {
+  claim result >= 0
+
+  if end <= start {
+    0
+  } else {
+    business_days_after(start, end - 1) + Int(is_business_day(end))
+  }
 }

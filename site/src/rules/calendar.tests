@@ -55,3 +55,10 @@ test "a step crosses a long weekend either way" {
   expect step_from(tuesday - each(0..4), :earlier) == friday
   expect business_day_from(friday) == friday and business_day_from(friday + 1) == tuesday
 }
+
+test "a wire counts the business days after its sale, and one with none arrives at once" {
+  (friday, saturday) = (day_of(2027, 5, 28), day_of(2027, 5, 29))
+  expect arrival(saturday, 0) == saturday
+  expect arrival(each(friday, saturday), 1) == day_of(2027, 6, 1)
+  expect arrival(friday, 10) == day_of(2027, 6, 14)
+}

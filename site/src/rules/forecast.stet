@@ -1,4 +1,5 @@
 // What a board leads to: when deals close, where the money goes and what's held up.
+import time { DayNumber }
 import ./board { Board }
 import ./calendar { business_day_from }
 import ./deal { Day, Deal, DealId, Usd }
@@ -8,8 +9,9 @@ import ./funding {
 }
 import ./links { Link, chain, depends_on, holds_upstream, wait_for_each_other }
 import ./schedule {
-  Closing, closing_order, goes_by_day, is_scheduled, lists_circle, puts_sales_first,
+  Closing, closing_order, goes_by_day, is_scheduled, lists_circle, names_cause, puts_sales_first,
 }
+import ./timetable { Timetable, earliest, is_earliest, open_wires, wait_for_wires }
 
 part proofs/forecast
 part proofs/payouts
@@ -20,14 +22,17 @@ pub type Forecast {
   // These are in the proposed order.
   pub readonly closings: Map<DealId, Closing>,
   pub readonly paid: List<Link>,
+  pub readonly days: Timetable,
+  wires: List<Link>,
 }
+  claim is_earliest(@board, @today, @days)
+  claim @wires == open_wires(@board)
   claim spends_once(@board.deals, @paid)
   claim is_shared_out(@board.deals, @board.links, @paid)
   // Each deal has one closing, under its own id, with the right day and circle.
   claim every id, _ in @board.deals { @closings.has(id) }
-  claim every id, closing in @closings {
-    closing.id == id and is_scheduled(@board, @today, closing)
-  }
+  claim every id, closing in @closings { closing.id == id and is_scheduled(@board, @days, closing) }
+  claim every _, closing in @closings { names_cause(@board, @today, @days, closing) }
   claim every _, closing in @closings { lists_circle(@board.links, closing) }
   claim puts_sales_first(@board, @closings.values())
   claim goes_by_day(@closings.values())
@@ -36,8 +41,10 @@ pub fn Forecast.new(board: Board, today: Day) -> Forecast {
   claim identical(result.board, board) and result.today == today
   claim result.paid == payouts(board.deals, board.links)
 
-  closings = Map.of(closing_order(board, today), closing => (closing.id, closing))
-  Forecast { board, today, closings, paid: payouts(board.deals, board.links) }
+  days = earliest(board, today)
+  closings = Map.of(closing_order(board, today, days), closing => (closing.id, closing))
+  paid = payouts(board.deals, board.links)
+  Forecast { board, today, closings, paid, days, wires: open_wires(board) }
 }
 
 pub fn Forecast.deal(self, id: DealId) -> read Deal { @board.deal(id) }
@@ -46,14 +53,22 @@ pub fn Forecast.closing(self, id: DealId) -> read Closing {
   @closings.get(id) else panic("every deal has a closing")
 }
 
-// A deal is kept from closing until this day.
-pub data Delay { deal: DealId, until: Day }
+// A deal is kept from closing until this day, and these are everyone's days as a result.
+pub data Delay { deal: DealId, until: Day, days: Frozen<Timetable> }
 
-// A deal's day after any delay. That's much cheaper than making a new forecast.
-pub fn Forecast.closing_day(self, id: DealId, delay: Delay?) -> Day? {
-  closing = @closing(id)
-  day = try closing.day
-  if delay is some(late) and closing.waits_for.has(late.deal) { max(day, late.until) } else { day }
+// This is much cheaper than making a new forecast.
+pub fn Forecast.delay(self, id: DealId, wanted: Day) -> Delay {
+  until: Day = business_day_from(wanted)
+  var days = copy @days
+  days[id] = max(days[id], until)
+  wait_for_wires(edit days, @wires.filter(wire => @closing(wire.sale).waits_for.has(id)))
+  Delay { deal: id, until, days: Frozen.of(days) }
+}
+
+// A deal's day after any delay.
+pub fn Forecast.closing_day(self, id: DealId, delay: Delay?) -> DayNumber? {
+  day = try @closing(id).day
+  if delay is some(late) { late.days[id] } else { day }
 }
 
 // What a buyer will still lack when all of their sales have paid.

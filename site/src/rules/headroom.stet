@@ -1,5 +1,5 @@
 // How much can go wrong with one deal before anybody is worse off.
-import ./calendar { business_day_from }
+import time { DayNumber }
 import ./deal { Amount, Day, DealId, Usd, last_day }
 import ./forecast { Delay, Forecast, closed_waits_for_closed, less_never_pays_more, links_inside }
 import ./funding { cents_in, received }
@@ -47,7 +47,12 @@ pub fn measure(forecast: Forecast, id: DealId) -> Headroom? {
 
 // Tries each day in turn, since a short delay can hurt where a long one doesn't. It may hold up a
 // household's keys first, and only later the sale that puts them out.
-fn safe_days(forecast: Forecast, households: [List<DealId>], id: DealId, expected: Day) -> Int? {
+fn safe_days(
+  forecast: Forecast,
+  households: [List<DealId>],
+  id: DealId,
+  expected: DayNumber,
+) -> Int? {
   claim is_safe_slip(forecast, households, id, expected, result)
 
   held_up = forecast.closings.keys().filter(other => forecast.closing(other).waits_for.has(id))
@@ -63,7 +68,7 @@ fn safe_days(forecast: Forecast, households: [List<DealId>], id: DealId, expecte
       if expected < until <= expected + days { not delay_hurts(forecast, households, id, until) }
     }
 
-    delay = Delay { deal: id, until: business_day_from(expected + days + 1) }
+    delay = forecast.delay(id, expected + days + 1)
     is_hurt = held_up.any(other => gets_later(forecast, other, delay))
       or any_gap_grows(forecast, waiting, nights, delay)
     prove is_hurt == delay_hurts(forecast, households, id, expected + days + 1)
@@ -78,7 +83,7 @@ spec fn is_safe_slip(
   forecast: Forecast,
   households: [List<DealId>],
   id: DealId,
-  expected: Day,
+  expected: DayNumber,
   safe: Int?,
 ) -> Bool {
   end = expected + (safe else 365)
@@ -96,7 +101,7 @@ spec fn delay_hurts(
   id: DealId,
   until: Day,
 ) -> Bool {
-  delay = Delay { deal: id, until: business_day_from(until) }
+  delay = forecast.delay(id, until)
   (any other, _ in forecast.board.deals { gets_later(forecast, other, delay) })
     or any purchases in households {
       waits_for(forecast, purchases, id)

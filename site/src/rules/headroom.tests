@@ -4,6 +4,7 @@ import ./deal { Deal }
 import ./helpers { board_of, home, lost, march, needing, purchase, today, with_own_buyers }
 import ./housing_model { random_board }
 import ./links { Link }
+import ./timetable { wired_board }
 import ./what_if { trend }
 
 test "headroom is exact, and looks all the way down the chain" {
@@ -62,6 +63,20 @@ test "a deal can slip until just before the first what-if that hurts anyone on t
 
       expect room.days == first_harmful.map(delay => delay - 1)
     }
+  }
+}
+
+// A wire takes more nights over a weekend or a holiday, so here any day of the year may be the
+// first to hurt.
+test "with wires too, a deal can slip until just before the first what-if that hurts" (seed: u32) {
+  (board, now) = wired_board(u64(seed))
+  plan = Forecast(board, now)
+  for id, closing in plan.closings {
+    (some(room), some(day)) = (measure(plan, id), closing.day) else continue
+    first_harmful = List
+      .filled_by(365, i => i + 1)
+      .first_where(delay => is_shown_to_hurt(plan, id, Twist { day: day + delay }))
+    expect room.days == first_harmful.map(delay => delay - 1)
   }
 }
 

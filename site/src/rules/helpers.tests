@@ -36,6 +36,16 @@ pub fn board_of(deals: [Deal], pairs: [(Int, Int)]) -> Board {
   board
 }
 
+// The same, but each link has its days to wire as well.
+pub fn wired(deals: [Deal], wires: [(Int, Int, Int)]) -> Board {
+  var board = board_of(deals, wires.map(((sale, purchase, _)) => (sale, purchase)))
+  for (sale, purchase, wire_days) in wires {
+    board.revise_link(Link { sale: DealId(sale), purchase: DealId(purchase), wire_days })
+  }
+
+  board
+}
+
 data Saved { deals: Deals, links: List<Link>, next_id: DealId }
 
 Saved is Json

@@ -1,5 +1,6 @@
 // Links join deals into chains and circles.
 import json { Json }
+import ./calendar { WireDays }
 import ./deal { Amount, DealId }
 
 // The proceeds of `sale` go toward `purchase`.
@@ -10,6 +11,8 @@ pub data Link {
   limit: Amount? = none,
   // Whether the buyer lives in the home that's being sold.
   is_move: Bool = true,
+  // How many business days the proceeds take to arrive.
+  wire_days: WireDays = 0,
   // The money that goes this way.
   amount: Amount = 0,
 }
@@ -75,6 +78,19 @@ pub fn circle(links: [Link], id: DealId) -> Set<DealId> {
   }
 
   members
+}
+
+pub fn is_in_circle(links: [Link], link: Link) -> Bool {
+  claim result == depends_on(links, link.sale, link.purchase)
+
+  upstream(links, link.sale).has(link.purchase)
+}
+
+// A link inside a circle is paid at the table.
+pub fn wire_days_that_count(links: [Link], link: Link) -> WireDays {
+  claim result == if depends_on(links, link.sale, link.purchase) { 0 } else { link.wire_days }
+
+  if link.wire_days == 0 or is_in_circle(links, link) { 0 } else { link.wire_days }
 }
 
 // Every deal that's joined to this one, whichever way the money goes.

@@ -1,14 +1,17 @@
 // Works out when each deal can close, and in what order.
+import time { DayNumber }
 import ./board { Board }
-import ./calendar { business_day_from, is_business_day }
-import ./deal { Day, Deal, DealId, last_day }
-import ./links { Link, circle, counts_fewer, is_upstream, upstream, wait_for_each_other }
+import ./deal { Day, DealId }
+import ./links {
+  Link, circle, counts_fewer, depends_on, is_upstream, upstream, wait_for_each_other,
+}
+import ./timetable { Timetable, is_earliest, own_day, sets_day }
 
 pub data Closing {
   id: DealId,
   // The day that the deal closed or is expected to, or none if a collapse has stalled it.
-  day: Day?,
-  // The deal that sets that day, which is this one unless it's kept waiting.
+  day: DayNumber?,
+  // The deal whose own date sets that day, which is this one unless it's kept waiting.
   decided_by: DealId,
   waits_for: Set<DealId>,
   // The deals that close at the same table, including this one, in order of id.
@@ -19,53 +22,38 @@ pub data Closing {
 
 pub fn Closing.is_joint(self) -> Bool { @joint.size > 1 }
 
-// A collapse is treated as a delay that goes past the end of the calendar.
-const no_day = last_day + 1
-
+// A collapse is treated as a delay that never ends.
 fn Closing.day_or_later(self) -> Int {
-  claim Day.of(result) == @day
-
-  if @day is some(day) { day } else { no_day }
+  if @day is some(day) { day } else { Int.max_value() }
 }
 
-// The first day that a deal could close if it waited for nobody. One that's overdue can't close in
-// the past.
-fn ready_day(deal: Deal, today: Day) -> Int {
-  claim (result > last_day) == deal.has_collapsed
-  claim if deal.stage == :closed and not deal.has_collapsed { result == deal.day }
-  claim every day: Day {
-    if deal.is_pending() and is_business_day(day) {
-      (result <= day) == (deal.day <= day and today <= day)
-    }
-  }
-
-  claim if deal.is_pending() { is_business_day(result) }
-
-  if deal.has_collapsed {
-    no_day
-  } else if deal.is_closed() {
-    deal.day
-  } else {
-    business_day_from(max(deal.day, today))
-  }
+// A deal has its day from the timetable, unless it waits for one that has fallen through.
+pub spec fn is_scheduled(board: Board, days: Timetable, closing: Closing) -> Bool {
+  is_stalled = any id, deal in board.deals { deal.has_collapsed and closing.waits_for.has(id) }
+  board.deals.has(closing.id)
+    and is_upstream(board.links, closing.id, closing.waits_for)
+    and closing.depth == board.links.count(link => closing.waits_for.has(link.purchase))
+    and closing.day == if is_stalled { none } else { days.get(closing.id) }
 }
 
-// An open deal waits until every deal behind it is ready, and not a day longer.
-pub spec fn is_scheduled(board: Board, today: Day, closing: Closing) -> Bool {
+// A deal names itself if it can. Otherwise it names a collapse that stalls it, or a deal that has
+// its own day, and from which each link on the way sets the next deal's day.
+pub spec fn names_cause(board: Board, today: Day, days: Timetable, closing: Closing) -> Bool {
   deal = board.deals.get(closing.id) else return false
   decider = board.deals.get(closing.decided_by) else return false
-  is_upstream(board.links, closing.id, closing.waits_for)
-    and closing.depth == board.links.count(link => closing.waits_for.has(link.purchase))
-    and closing.waits_for.has(closing.decided_by)
-    and closing.day_or_later() == ready_day(decider, today)
-    and (closing.decided_by == closing.id or ready_day(decider, today) > ready_day(deal, today))
-    and if deal.is_closed() {
-      closing.decided_by == closing.id
-    } else {
-      every id, other in board.deals {
-        if closing.waits_for.has(id) { ready_day(other, today) <= closing.day_or_later() }
-      }
-    }
+  if closing.day is none {
+    decider.has_collapsed
+      and closing.waits_for.has(closing.decided_by)
+      and (closing.decided_by == closing.id) == deal.has_collapsed
+  } else {
+    days.get(closing.decided_by) == own_day(decider, today)
+      and depends_on(deciding_links(board, days), closing.id, closing.decided_by)
+      and (closing.decided_by == closing.id) == (closing.day == own_day(deal, today))
+  }
+}
+
+fn deciding_links(board: Board, days: Timetable) -> List<Link> {
+  board.links.filter(link => sets_day(board, days, link))
 }
 
 // `joint` has the deal's whole circle and nothing else, each member once and in order of id.
@@ -78,15 +66,26 @@ pub spec fn lists_circle(links: [Link], closing: Closing) -> Bool {
     }
 }
 
-fn schedule(board: Board, id: DealId, today: Day) -> Closing {
-  claim result.id == id and is_scheduled(board, today, result)
+fn schedule(board: Board, today: Day, days: Timetable, deciding: [Link], id: DealId) -> Closing {
+  proved require deciding == deciding_links(board, days)
+
+  claim result.id == id and is_scheduled(board, days, result)
+  claim names_cause(board, today, days, result)
   claim lists_circle(board.links, result)
 
   waits_for = upstream(board.links, id)
-  decided_by = if board.deal(id).is_closed() { id } else { slowest(board, id, waits_for, today) }
+  collapse = nearest(id, waits_for, other => board.deal(other).has_collapsed)
+  decided_by = collapse
+    else nearest(
+      id,
+      upstream(deciding, id),
+      other => days[other] == own_day(board.deal(other), today),
+    )
+    else panic("some deal has its own day")
+
   Closing {
     id,
-    day: Day.of(ready_day(board.deal(decided_by), today)),
+    day: if collapse is none { days[id] } else { none },
     decided_by,
     depth: board.links.count(link => waits_for.has(link.purchase)),
     joint: circle(board.links, id).keys().sorted(),
@@ -94,28 +93,9 @@ fn schedule(board: Board, id: DealId, today: Day) -> Closing {
   }
 }
 
-// The last of a group to be ready. In a tie, a deal isn't said to wait for another.
-fn slowest(board: Board, id: DealId, group: Set<DealId>, today: Day) -> DealId {
-  claim result == id or group.has(result)
-  claim result == id or ready_day(board.deal(result), today) > ready_day(board.deal(id), today)
-  claim every other, deal in board.deals {
-    if group.has(other) {
-      board.deals.get(result) is some(last) and ready_day(deal, today) <= ready_day(last, today)
-    }
-  }
-
-  var latest = id
-  for other in group {
-    invariant every seen, deal in board.deals {
-      if group.has(seen) and not _rest.has(seen) {
-        board.deals.get(latest) is some(last) and ready_day(deal, today) <= ready_day(last, today)
-      }
-    }
-
-    if ready_day(board.deal(other), today) > ready_day(board.deal(latest), today) { latest = other }
-  }
-
-  latest
+// The first of a group that's a cause. In a tie, a deal isn't said to wait for another.
+fn nearest(id: DealId, group: Set<DealId>, is_cause: fn(DealId) -> Bool) -> DealId? {
+  if is_cause(id) { id } else { group.keys().first_where(is_cause) }
 }
 
 // Deals go by day, and then by depth. The last part keeps a circle's members next to each other.
@@ -148,26 +128,30 @@ pub spec fn goes_by_day(order: [Closing]) -> Bool {
 }
 
 // Every deal once, in the order to close them.
-pub fn closing_order(board: Board, today: Day) -> List<Closing> {
+pub fn closing_order(board: Board, today: Day, days: Timetable) -> List<Closing> {
+  proved require is_earliest(board, today, days)
+
   claim result.size == board.deals.size
   claim every id, _ in board.deals {
     any closing in result { closing.id == id }
   }
 
   claim result.all_distinct(closing => closing.id)
-  claim every closing in result { is_scheduled(board, today, closing) }
+  claim every closing in result { is_scheduled(board, days, closing) }
+  claim every closing in result { names_cause(board, today, days, closing) }
   claim every closing in result { lists_circle(board.links, closing) }
   claim puts_sales_first(board, result)
   claim goes_by_day(result)
 
-  var order = board.deals.keys().map(id => schedule(board, id, today))
+  deciding = deciding_links(board, days)
+  var order = board.deals.keys().map(id => schedule(board, today, days, deciding, id))
   order.sort_by(closing => closing.turn())
   prove every sale in order {
     every purchase in order {
       if funds(board, sale, purchase) { sorts_first(sale, purchase) }
     }
   } by {
-    sale_sorts_first(board, today, sale, purchase)
+    sale_sorts_first(board, today, days, sale, purchase)
   }
 
   order
@@ -178,8 +162,15 @@ spec fn sorts_first(sale: Closing, purchase: Closing) -> Bool {
     and (sale.depth < purchase.depth or sale.waits_for.has(purchase.id))
 }
 
-proof fn sale_sorts_first(board: Board, today: Day, sale: Closing, purchase: Closing) {
-  require is_scheduled(board, today, sale) and is_scheduled(board, today, purchase)
+proof fn sale_sorts_first(
+  board: Board,
+  today: Day,
+  days: Timetable,
+  sale: Closing,
+  purchase: Closing,
+) {
+  require is_earliest(board, today, days)
+  require is_scheduled(board, days, sale) and is_scheduled(board, days, purchase)
 
   claim if funds(board, sale, purchase) { sorts_first(sale, purchase) }
 

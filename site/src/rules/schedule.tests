@@ -1,8 +1,12 @@
-import ./helpers { board_of, due_in, today }
+import ./deal { Deal }
+import ./helpers { board_of, due_in, today, wired }
+import ./timetable { earliest }
+
+fn order_of(board: Board) -> List<Closing> { closing_order(board, today, earliest(board, today)) }
 
 // Each deal's id, with the days from today until it closes, in the proposed order.
 fn plan(board: Board) -> Text {
-  closing_order(board, today)
+  order_of(board)
     .map(closing => "{closing.id}:{closing.day.map(day => "{day - today}") else "stalled"}")
     .join(" ")
 }
@@ -10,7 +14,7 @@ fn plan(board: Board) -> Text {
 test "a late sale pushes back the purchases after it, and nothing before it" {
   board = board_of([due_in(2), due_in(9), due_in(4), due_in(11)], [(1, 2), (2, 3), (3, 4)])
   expect plan(board) == "1:2 2:9 3:9 4:11"
-  expect closing_order(board, today).map(closing => closing.decided_by) == [1, 2, 2, 4]
+  expect order_of(board).map(closing => closing.decided_by) == [1, 2, 2, 4]
 }
 
 test "on the same day, the money decides the order" {
@@ -38,3 +42,33 @@ test "a collapse stalls only what comes after it" {
 }
 
 test "an empty board has an empty order" { expect plan(Board()) == "" }
+
+test "wires add up along a chain, and the slower of two routes sets the day" {
+  deals = [due_in(3), due_in(0), due_in(0), due_in(0)]
+  board = wired(deals, [(3, 4, 0), (1, 4, 2), (2, 3, 2), (1, 2, 1)])
+  expect plan(board) == "1:3 2:4 3:8 4:8"
+  expect order_of(board).all(closing => closing.decided_by == 1)
+}
+
+test "a wire inside a circle takes no time, and one into it or out of it does" {
+  deals = [due_in(0), due_in(0), due_in(0), due_in(0)]
+  expect plan(wired(deals, [(1, 2, 1), (2, 3, 10), (3, 2, 10), (3, 4, 2)])) == "1:0 2:1 3:1 4:3"
+}
+
+test "a purchase names the sale whose proceeds come last, and not the one that closes last" {
+  board = wired([due_in(2), due_in(1), due_in(0)], [(1, 3, 0), (2, 3, 2)])
+  expect order_of(board)[2].decided_by == 2
+}
+
+test "a deal that keeps its own day is named in place of the sale behind it" {
+  board = wired([due_in(0), due_in(1), due_in(0)], [(1, 3, 0), (1, 2, 1), (2, 3, 1)])
+  expect order_of(board).map(closing => closing.decided_by) == [1, 2, 2]
+}
+
+// Saturday's proceeds can't be spent before Monday, so the next wire begins then.
+test "a sale that closed on a Saturday counts from Monday only once" {
+  (first, second, days) = each((0, 1, "1:5 2:7 3:8"), (1, 0, "1:5 2:7 3:7"), (1, 1, "1:5 2:7 3:8"))
+  var board = wired([due_in(0), due_in(0), due_in(0)], [(1, 2, first), (2, 3, second)])
+  board.close(1, today + 5, today + 5)
+  expect plan(board) == days
+}

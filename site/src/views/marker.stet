@@ -4,7 +4,7 @@ import page
 import extra/sortable/dragging
 import ../desk
 import ../rules/calendar { Direction, step_from }
-import ../rules/deal { Day, DealId }
+import ../rules/deal { DealId }
 import ../rules/span { Span }
 import ../rules/what_if { Twist }
 import ../words
@@ -21,9 +21,9 @@ pub view Marker(id: DealId, span: Span, on.hold: Bool) {
 }
 
 // How things stood when the marker was pressed.
-data Grip { x: F64, day: Day, twist: Twist }
+data Grip { x: F64, day: Int, twist: Twist }
 
-view Handle(id: DealId, day: Day, span: Span, on.hold: Bool) {
+view Handle(id: DealId, day: Int, span: Span, on.hold: Bool) {
   var grip: Grip? = none
   live drag = dragging.drag<DealId>(
     on.lift: lift(),

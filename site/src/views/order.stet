@@ -2,7 +2,7 @@
 import fields
 import extra/data_table
 import ../desk
-import ../rules/deal { Day, DealId, Usd }
+import ../rules/deal { DealId, Usd }
 import ../rules/forecast { Forecast }
 import ../rules/funding { received }
 import ../words
@@ -12,7 +12,7 @@ data Row {
   id: DealId,
   // The deals of a joint closing share a step, and a stalled deal has none.
   step: Int?,
-  day: Day?,
+  day: Int?,
   address: Text,
   parties: Text,
   after: Text,

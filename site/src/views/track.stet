@@ -1,13 +1,13 @@
 // One deal's row of a timeline: its closing, its deadline and any nights without a home.
 import icons { Icon }
 import ../desk
-import ../rules/deal { Day, DealId }
+import ../rules/deal { DealId }
 import ../rules/span { Span }
 import ../words
 import ./marker { Marker }
 
 // A stalled deal has no day of its own, so it's drawn at the one that was agreed.
-pub fn marker_day(id: DealId) -> Day { desk.outlook.closing(id).day else desk.outlook.deal(id).day }
+pub fn marker_day(id: DealId) -> Int { desk.outlook.closing(id).day else desk.outlook.deal(id).day }
 
 pub view Track(id: DealId, span: Span, on.hold: Bool) {
   live deal = desk.outlook.deal(id)

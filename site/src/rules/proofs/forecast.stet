@@ -52,7 +52,7 @@ proof fn member_follows_leader(forecast: Forecast, leader: Closing, id: DealId) 
 }
 
 proof fn waits_within_board(forecast: Forecast, closing: Closing) {
-  require is_scheduled(forecast.board, forecast.today, closing)
+  require is_scheduled(forecast.board, forecast.days, closing)
 
   claim every id in closing.waits_for { forecast.board.deals.has(id) }
 
@@ -61,13 +61,13 @@ proof fn waits_within_board(forecast: Forecast, closing: Closing) {
 }
 
 spec fn is_forecast(forecast: Forecast, closing: Closing) -> Bool {
-  is_scheduled(forecast.board, forecast.today, closing)
+  is_scheduled(forecast.board, forecast.days, closing)
     and lists_circle(forecast.board.links, closing)
 }
 
 // All that a closed deal waited for had closed by its day.
 pub proof fn closed_waits_for_closed(forecast: Forecast, closing: Closing) {
-  require is_scheduled(forecast.board, forecast.today, closing)
+  require is_scheduled(forecast.board, forecast.days, closing)
 
   claim if forecast.deal(closing.id).is_closed() {
     every id in closing.waits_for {
@@ -92,7 +92,7 @@ spec fn is_closed_by(board: Board, id: DealId, day: Day) -> Bool {
 
 // A deal has no date just when it, or one that it waits for, has fallen through.
 pub proof fn only_a_collapse_stalls(forecast: Forecast, closing: Closing) {
-  require is_scheduled(forecast.board, forecast.today, closing)
+  require is_scheduled(forecast.board, forecast.days, closing)
 
   claim (closing.day is none) == any id, deal in forecast.board.deals {
     deal.has_collapsed and depends_on(forecast.board.links, closing.id, id)

@@ -1,0 +1,120 @@
+// Draws boards with wires around the year's holidays, and lives through each a day at a time.
+import random
+import ./deal { last_day }
+import ./forecast { Forecast }
+import ./helpers { home, today, wired }
+
+// Each is a few days before a holiday: Memorial Day, July 4, Thanksgiving and New Year's Day.
+const starts: List<Int> = [today + 82, today + 118, today + 262, today + 666]
+
+pub fn wired_board(seed: u64) -> (Board, Day) {
+  var dice = random.new(seed)
+  (size, now): (Int, Day) = (2 + dice.below(5), starts[dice.below(4)] + dice.below(10))
+  deals = List.filled_by(size, _ => Deal {
+    ..home(),
+    buyer: "Buyer {dice.below(4)}",
+    has_collapsed: dice.below(15) == 0,
+    day: now - 4 + dice.below(12),
+    deadline: if dice.below(5) == 0 { now + dice.below(40) } else { none },
+    stay_days: if dice.below(2) == 0 { dice.below(6) } else { 0 },
+  })
+
+  var board = wired(deals, [])
+  for _ in 0..dice.below(2 * size) {
+    (sale, purchase) = (DealId(1 + dice.below(size)), DealId(1 + dice.below(size)))
+    board.link(sale, purchase) catch _ { continue }
+    wire_days = dice.below(if dice.below(4) == 0 { 11 } else { 3 })
+    board.revise_link(Link { sale, purchase, wire_days, is_move: dice.below(3) > 0 })
+  }
+
+  // A closing may be ahead of today, as it is when it was recorded by a wrong clock.
+  for _ in 0..dice.below(5) {
+    board.close(DealId(1 + dice.below(size)), now - 6 + dice.below(10), now + 3) catch _ {
+      continue
+    }
+  }
+
+  (board, now)
+}
+
+fn leads_to(board: Board, from: DealId, to: DealId, hops: Int = 5) -> Bool {
+  from == to
+    or (hops > 0
+      and board.links.any(
+        link => link.sale == from and leads_to(board, link.purchase, to, hops: hops - 1)
+      ))
+}
+
+fn circle_of(board: Board, id: DealId) -> List<DealId> {
+  board.deals.keys().filter(other => leads_to(board, id, other) and leads_to(board, other, id))
+}
+
+fn links_into(board: Board, table: [DealId]) -> List<Link> {
+  board.links.filter(link => table.has(link.purchase) and not table.has(link.sale))
+}
+
+fn is_in_by(link: Link, sold: Int, day: Int) -> Bool {
+  sold <= day and List.filled_by(day - sold, i => day - i).count(is_business_day) >= link.wire_days
+}
+
+// Each business day, closes every table that has all its proceeds. Those that never close are left
+// out.
+fn lived_through(board: Board, now: Day) -> Map<DealId, Int> {
+  var closed = Map<DealId, Int>()
+  for id, deal in board.deals {
+    if deal.is_closed() { closed[id] = deal.day }
+  }
+
+  tables = board.deals.keys().map(id => circle_of(board, id))
+  for day in now..now + 100 {
+    if not is_business_day(day) { continue }
+    for _ in tables {
+      for table in tables {
+        is_ready = table.all(id => board.deal(id).is_pending() and board.deal(id).day <= day)
+          and not closed.has(table[0])
+          and links_into(board, table)
+            .all(link => closed.get(link.sale) is some(sold) and is_in_by(link, sold, day))
+        if is_ready {
+          for id in table { closed[id] = day }
+        }
+      }
+    }
+  }
+
+  closed
+}
+
+test "each deal is expected on the day that it would close" (seed: u32) {
+  for round in 0..10 {
+    (board, now) = wired_board(u64(seed) * 10 + u64(round))
+    (forecast, closed) = (Forecast(board, now), lived_through(board, now))
+    for id, closing in forecast.closings { expect closing.day == closed.get(id) }
+  }
+}
+
+test "a deal that waits names one that keeps its own day, and whose delay would move it" (
+  seed: u32,
+) {
+  for round in 0..10 {
+    (board, now) = wired_board(u64(seed) * 10 + u64(round))
+    forecast = Forecast(board, now)
+    for id, closing in forecast.closings {
+      (day, cause) = (closing.day else continue, forecast.closing(closing.decided_by))
+      expect (cause.id == id) == (day == own_day(board.deal(id), now))
+      expect cause.decided_by == cause.id and leads_to(board, cause.id, id)
+      if board.deal(cause.id).is_closed() { continue }
+      var later = copy board
+      later.revise(cause.id, Deal { ..board.deal(cause.id), day: forecast.days[cause.id] + 1 })
+      expect Forecast(later, now).days[id] > day
+    }
+  }
+}
+
+test "wires push a day past 2199, where the holidays still hold" {
+  board = wired([Deal { ..home(), day: last_day }, home(), home()], [(1, 2, 1), (2, 3, 10)])
+  expect Forecast(board, today).closings
+      .values()
+      .filter_map(closing => closing.day)
+      .map(day => "{time.Date.from_day_number(day)}")
+    == ["2199-12-31", "2200-01-02", "2200-01-16"]
+}
