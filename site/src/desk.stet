@@ -94,7 +94,7 @@ pub fn attempt(make_change: fn(edit Board) fails Refusal) -> Bool {
 // The same, but if the board refuses the change, this says why.
 pub fn change(make_change: fn(edit Board) fails Refusal) -> ignorable Bool {
   attempt(make_change) catch refusal {
-    toasts.show(words.refusal(@board, refusal), kind: :warning)
+    toasts.show(words.refusal(@board, refusal, @today), kind: :warning)
     false
   }
 }

@@ -76,7 +76,7 @@ fn sale(deal: Deal) -> Text { "The sale of {deal.address} by {deal.seller}" }
 
 pub fn repeated_sale(deal: Deal) -> Text { "{sale(deal)} is on the board more than once." }
 
-pub fn refusal(board: Board, reason: Refusal) -> Text {
+pub fn refusal(board: Board, reason: Refusal, today: Int) -> Text {
   match reason {
     :missing => "That's no longer on the board."
     :already_closed(id) => "{board.deal(id).address} has closed. Reopen it to change it."
@@ -89,6 +89,8 @@ pub fn refusal(board: Board, reason: Refusal) -> Text {
     :not_financed(id) => "{board.deal(id).address} isn't financed yet."
     :sale_still_open(id) => "The sale of {board.deal(id).address} has to close first."
     :before_sale(id) => "That's before the sale of {board.deal(id).address} closed."
+    :not_arrived(id, day) =>
+      "The proceeds of {board.deal(id).address} don't arrive until {date(day, today)}."
     :after_today => ask_for_closing_day
     :buyer_short(id, amount) => "The buyer of {board.deal(id).address} is {money(amount)} short."
     :seller_short(id, amount) =>

@@ -1,9 +1,11 @@
 // The board is all that's saved. Its claims are the brief's rules, so no change can break them.
 import json { Json }
+import time { DayNumber }
 import unicode { name_key }
+import ./calendar { arrival, has_arrived, is_in_by }
 import ./deal { Amount, Day, Deal, DealId, Deals, SaleKey, Usd }
 import ./funding { cents_in, cents_out, payouts, received, spends_once, spent_only }
-import ./links { Link, circle }
+import ./links { Link, circle, is_in_circle }
 
 pub type Board {
   pub readonly deals: Deals = Map(),
@@ -12,6 +14,9 @@ pub type Board {
 }
   // A purchase never closes before a sale that funds it.
   claim every link in @links { closes_in_order(@deals, link) }
+  // Nor before its proceeds arrive.
+  // allow(slow-guard): As below.
+  claim every link in @links { link.wire_days == 0 or waited_for_wire(@deals, @links, link) }
   // The same proceeds are never spent twice.
   // allow(slow-guard): A brokerage has hundreds of deals, and not millions.
   claim spends_once(@deals, @links)
@@ -68,6 +73,15 @@ spec fn closes_in_order(deals: Deals, link: Link) -> Bool {
   }
 }
 
+// A link inside a circle is paid at the table, whatever its days to wire.
+spec fn waited_for_wire(deals: Deals, links: [Link], link: Link) -> Bool {
+  sale = deals.get(link.sale) else return false
+  purchase = deals.get(link.purchase) else return false
+  not purchase.is_closed()
+    or is_in_by(sale.day, link.wire_days, purchase.day)
+    or is_in_circle(links, link)
+}
+
 // They have the same seller and address, ignoring case, and neither has fallen through.
 spec fn is_same_sale(a: Deal, b: Deal) -> Bool {
   name_key(a.seller) == name_key(b.seller)
@@ -100,6 +114,7 @@ pub type Refusal =
   | not_financed(DealId)
   | sale_still_open(DealId)
   | before_sale(DealId)
+  | not_arrived(DealId, DayNumber)
   | after_today
   | buyer_short(DealId, Usd)
   | seller_short(DealId, Usd)
@@ -332,12 +347,28 @@ pub fn Board.check_closing(self, id: DealId, day: Day, today: Day) {
     }
   }
 
+  @check_arrivals(group, day)
   for member in group { @check_ready(member, paid) }
+}
+
+// Names the last proceeds to arrive, or in a tie the first that were linked.
+fn Board.check_arrivals(self, group: Set<DealId>, day: Day) {
+  var last: DealId? = none, latest: DayNumber = day
+  for link in @links {
+    if not group.has(link.purchase) or group.has(link.sale) { continue }
+    arrives = arrival(@deal(link.sale).day, link.wire_days)
+    if arrives > latest {
+      last = link.sale
+      latest = arrives
+    }
+  }
+
+  if last is some(sale) { fail Refusal.not_arrived(sale, latest) }
 }
 
 spec fn can_close(deals: Deals, links: [Link], id: DealId, day: Day) -> Bool {
   not rests_on_repeat(deals, links, circle(links, id))
-    and (every link in links { is_sold_by(deals, link, circle(links, id), day) })
+    and (every link in links { is_paid_by(deals, link, circle(links, id), day) })
     and (every member in circle(links, id) { can_pay(deals, payouts(deals, links), member) })
 }
 
@@ -364,10 +395,13 @@ fn Board.check_entered_once(self, id: DealId) {
   if entries.any(other => other != id) { fail Refusal.repeated(entries[0]) }
 }
 
-// If the link brings money into the group from outside, its sale had closed by this day.
-spec fn is_sold_by(deals: Deals, link: Link, group: Set<DealId>, day: Day) -> Bool {
+// If the link brings money into the group from outside, its sale had closed and its proceeds had
+// arrived by this day.
+spec fn is_paid_by(deals: Deals, link: Link, group: Set<DealId>, day: Day) -> Bool {
   sale = deals.get(link.sale) else return false
-  not group.has(link.purchase) or group.has(link.sale) or (sale.is_closed() and sale.day <= day)
+  not group.has(link.purchase)
+    or group.has(link.sale)
+    or (sale.is_closed() and has_arrived(sale.day, link.wire_days, day))
 }
 
 spec fn can_pay(deals: Deals, paid: [Link], id: DealId) -> Bool {

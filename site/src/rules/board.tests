@@ -1,4 +1,4 @@
-import ./helpers { board_of, home, lost, needing, today, with_sellers }
+import ./helpers { board_of, home, lost, needing, today, wired, with_sellers }
 
 test "a link needs two different deals, and is only made once" {
   var board = board_of([home(), home()], [(1, 2)])
@@ -63,6 +63,38 @@ test "a purchase can't close until its sale has, nor on an earlier day" {
   board.close(2, today, today)
   expect board.links == [Link { sale: 1, purchase: 2, amount: 60_000 }]
   expect board.close(2, today, today) fails Refusal.already_closed(2)
+}
+
+test "a refusal names the last proceeds to arrive, or in a tie the first that were linked" {
+  var board = wired([home(), home(), home(), home()], [(1, 4, 1), (3, 4, 3), (2, 4, 2)])
+  board.close(1, today, today)
+  board.close(3, today, today)
+  expect board.close(4, today, today) fails Refusal.sale_still_open(2)
+  board.close(2, today + 1, today + 9)
+  expect board.close(4, today, today + 9) fails Refusal.before_sale(2)
+  expect board.close(4, today + 2, today + 9) fails Refusal.not_arrived(3, today + 3)
+  board.revise_link(Link { sale: 1, purchase: 4, wire_days: 4 })
+  expect board.close(4, today + 2, today + 9) fails Refusal.not_arrived(1, today + 4)
+  board.close(4, today + 4, today + 9)
+  expect board.revise_link(Link { sale: 1, purchase: 4 }) fails Refusal.already_closed(4)
+}
+
+test "a circle waits for a wire into any of it, and not for its own" {
+  var board = wired([home(), home(), home()], [(1, 2, 1), (2, 3, 10), (3, 2, 10)])
+  board.close(1, today - 3, today)
+  expect board.close(3, today - 1, today) fails Refusal.not_arrived(1, today)
+  board.close(3, today, today)
+  expect json.try_decode<Board>(json.encode(board)) == board
+}
+
+test "a file isn't read if a purchase closed before its wire arrived, or a wire takes 11 days" {
+  var board = wired([home(), home(), home()], [(1, 2, 1), (2, 3, 10)])
+  board.close(1, today - 3, today)
+  board.close(2, today, today)
+  saved = json.encode(board)
+  expect json.try_decode<Board>(saved) == board
+  expect json.try_decode<Board>(saved.replace(`"wire_days":1,`, `"wire_days":2,`)) is none
+  expect json.try_decode<Board>(saved.replace(`"wire_days":10,`, `"wire_days":11,`)) is none
 }
 
 test "a closing can't be recorded for a day after today" {

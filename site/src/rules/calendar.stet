@@ -69,6 +69,19 @@ pub spec fn has_arrived(sold: DayNumber, wire_days: WireDays, day: DayNumber) ->
   sold <= day and business_days_after(sold, day) >= wire_days
 }
 
+// The same, as code that can't panic, which is what a saved board has to be checked by.
+pub fn is_in_by(sold: DayNumber, wire_days: WireDays, day: DayNumber) -> Bool {
+  claim result == has_arrived(sold, wire_days, day)
+
+  var count = 0
+  for eve in sold..day {
+    if count >= wire_days { return true }
+    if is_business_day(eve + 1) { count += 1 }
+  }
+
+  sold <= day and count >= wire_days
+}
+
 spec fn business_days_after(start: DayNumber, end: DayNumber) -> Int {
   claim result >= 0
 

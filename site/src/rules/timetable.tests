@@ -1,4 +1,5 @@
 // Draws boards with wires around the year's holidays, and lives through each a day at a time.
+import json
 import random
 import ./deal { last_day }
 import ./forecast { Forecast }
@@ -106,6 +107,29 @@ test "a deal that waits names one that keeps its own day, and whose delay would 
       var later = copy board
       later.revise(cause.id, Deal { ..board.deal(cause.id), day: forecast.days[cause.id] + 1 })
       expect Forecast(later, now).days[id] > day
+    }
+  }
+}
+
+test "a closing is recorded on just the days when all its proceeds are in" (seed: u32) {
+  for round in 0..5 {
+    (board, now) = wired_board(u64(seed) * 5 + u64(round))
+    expect json.try_decode<Board>(json.encode(board)) == board
+    for id, _ in board.deals {
+      table = circle_of(board, id)
+      for day in now - 7..now + 21 {
+        can_close = table.all(member => board.deal(member).is_pending())
+          and links_into(board, table).all(link => {
+            sale = board.deal(link.sale)
+            sale.is_closed() and is_in_by(link, sale.day, day)
+          })
+
+        if can_close {
+          expect board.check_closing(id, day, now + 21) succeeds
+        } else {
+          expect board.check_closing(id, day, now + 21) fails _
+        }
+      }
     }
   }
 }

@@ -1,9 +1,9 @@
 // Closings on business days, and the wires between them. Today is Monday, March 1, 2027.
-import test_tabs { BrowserTab, css, wait }
+import test_tabs { BrowserTab, css, role, wait }
 import time { Date }
 import ../rules/board { Board }
 import ../rules/deal { Day, Deal }
-import ../rules/helpers { anns_purchase, anns_sale, board_of, march }
+import ../rules/helpers { anns_purchase, anns_sale, board_of, march, today, wired }
 import ./pages { open_board }
 
 with test_tabs
@@ -71,4 +71,39 @@ test "on a Saturday, Friday's deal is a day overdue, and can't be moved to befor
   expect dates(tab) == ["Mar 8"] and tab.texts(css(".note")) == ["1 day overdue"]
   tab.press_in(css(each(".marker", "#delay")), "left")
   expect dates(tab) == ["Mar 8"] and tab.count(css(".trial-bar")) == 0
+}
+
+// 1 Elm Street closed on Friday, February 26.
+fn after_the_sale(wire_days: Int) -> BrowserTab {
+  var board = wired([elm(), Deal { ..oak(), day: today }], [(1, 2, wire_days)])
+  board.close(1, today - 3, today)
+  tab = open_board(board)
+  tab.click("2 Oak Road")
+  tab
+}
+
+test "a purchase waits for the wire from a sale that has closed" {
+  tab = after_the_sale(2)
+  expect dates(tab) == ["Feb 26", "Mar 2"] and status(tab) == "Waits 1 day for 1 Elm Street"
+}
+
+test "a closing is refused until its proceeds arrive" {
+  (wire_days, date, refusal) = each(
+    (2, "2027-03-01", "The proceeds of 1 Elm Street don't arrive until Mar 2."),
+    (2, "2027-02-25", "That's before the sale of 1 Elm Street closed."),
+    (1, "2027-02-27", "The proceeds of 1 Elm Street don't arrive until Mar 1."),
+  )
+  tab = after_the_sale(wire_days)
+  tab.click(role(:button, "Closed"))
+  tab.type("Day it closed", date)
+  expect tab.texts(css(".closing .alert")) == [refusal] and tab.is_disabled("Close the deal")
+}
+
+test "a closing is accepted once its proceeds are in, even on a weekend" {
+  (wire_days, date, shown) = each((1, "2027-03-01", "Mar 1"), (0, "2027-02-27", "Feb 27"))
+  tab = after_the_sale(wire_days)
+  tab.click(role(:button, "Closed"))
+  tab.type("Day it closed", date)
+  tab.click("Close the deal")
+  expect tab.texts(css(".dates div")) == ["Closed on {shown}"] and tab.count(css(".terms")) == 0
 }

@@ -23,7 +23,7 @@ pub view DealForm(id: DealId?) {
     deal = @entry.to_deal() else return
     @problem = none
     save(id, deal) catch refusal {
-      @problem = words.refusal(desk.board, refusal)
+      @problem = words.refusal(desk.board, refusal, desk.today)
       Window.scroll_into_view("deal-refusal")
     }
   }

@@ -84,7 +84,7 @@ fn day_of(date: Date?) -> Day? { Day.of((try date).day_number()) }
 
 fn obstacle(id: DealId, day: Day) -> Text? {
   desk.board.check_closing(id, day, desk.today) catch refusal {
-    return words.refusal(desk.board, refusal)
+    return words.refusal(desk.board, refusal, desk.today)
   }
 
   none
