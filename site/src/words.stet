@@ -3,7 +3,7 @@ import locale
 import time
 import ./rules/board { Board, Refusal }
 import ./rules/deal { Deal, Usd }
-import ./rules/forecast { Forecast, Standing }
+import ./rules/forecast { Forecast, Payment, Standing }
 import ./rules/troubles { Harm, Trouble }
 
 pub fn money(amount: Usd) -> Text { locale.money(amount, "USD") }
@@ -40,6 +40,13 @@ pub fn tone(found: Standing) -> Literal {
     :closed | :moved | :on_track => "success"
     :collapsed | :stalled(_) | :short(_) | :late(_) => "danger"
     :held_up(_) | :pushed(_, _) | :overdue(_) => "warning"
+  }
+}
+
+pub fn payment(found: Payment, today: Int) -> Text {
+  match found {
+    :at_the_table => "Paid at the table"
+    :arrives(day) => "Arrives {date(day, today)}"
   }
 }
 

@@ -1,7 +1,7 @@
 // What a board leads to: when deals close, where the money goes and what's held up.
 import time { DayNumber }
 import ./board { Board }
-import ./calendar { business_day_from }
+import ./calendar { arrival, business_day_from }
 import ./deal { Day, Deal, DealId, Usd }
 import ./funding {
   can_carry, cents_in, cents_left, cents_out, cents_wanted, is_shared_out, paid_out, payouts,
@@ -69,6 +69,16 @@ pub fn Forecast.delay(self, id: DealId, wanted: Day) -> Delay {
 pub fn Forecast.closing_day(self, id: DealId, delay: Delay?) -> DayNumber? {
   day = try @closing(id).day
   if delay is some(late) { late.days[id] } else { day }
+}
+
+pub type Payment = at_the_table | arrives(DayNumber)
+
+// This is none for a link with no days to wire, or whose sale has no date.
+pub fn Forecast.payment(self, link: Link) -> Payment? {
+  if link.wire_days == 0 { return none }
+  sale = @closing(link.sale)
+  sold = try sale.day
+  if sale.joint.has(link.purchase) { :at_the_table } else { :arrives(arrival(sold, link.wire_days)) }
 }
 
 // What a buyer will still lack when all of their sales have paid.

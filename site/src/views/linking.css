@@ -2,5 +2,9 @@
 .terms label { display: flex; align-items: center; gap: 5px; font-size: 0.8rem; font-weight: 400 }
 .terms :global([inputmode]) { width: 7rem; min-height: 0; height: 1.8rem }
 
+.wire { display: flex; flex-basis: 100%; flex-wrap: wrap; align-items: center; gap: 2px 14px }
+.terms .wire input { width: 3.2rem }
+.mistake { color: var(--harm) }
+
 .suggestion { display: flex; align-items: center; justify-content: space-between; gap: 10px; padding: 8px 12px; border: 1px dashed var(--money); border-radius: 10px }
 .suggestion button { flex: none }

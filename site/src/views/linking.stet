@@ -1,12 +1,15 @@
 // The controls that link a purchase to the sales that fund it.
 import icons { Icon }
 import text_search
+import unicode
 import widgets/combobox
 import ../desk
+import ../rules/calendar { WireDays }
 import ../rules/deal { DealId }
 import ../rules/dollars { Dollars }
 import ../rules/links { Link }
 import ../rules/matching { possible_sales, suggestions }
+import ../words
 import ./sums { CheckedSum, SumInput }
 
 pub view SalePicker(purchase: DealId) {
@@ -68,7 +71,54 @@ pub view LinkTerms(link: Link) {
     >
       "Unlink"
     </button>
+    <Wire link={link} address={address}/>
   </div>
+}
+
+// Like a SumInput, this keeps its own text, so that a mistake stays marked.
+view Wire(link: Link, address: Str) {
+  live shown = "{link.wire_days}"
+  var text = @shown
+  live typed = read_wire_days(@text)
+
+  task follow_link {
+    restart on @shown
+
+    @text = @shown
+  }
+
+  fn enter() {
+    wire_days = @typed else return
+    revise(Link { ..link, wire_days })
+
+    // The days may stay as they were, and then the field has to go back to them.
+    @text = @shown
+  }
+
+  <div class="wire">
+    <label>
+      "Days to wire"
+      <input
+        inputmode="numeric"
+        aria-label="Days to wire from {address}"
+        aria-invalid={@typed is none}
+        placeholder="0"
+        value={edit @text}
+        on.change={enter()}
+      />
+    </label>
+    if desk.plan.payment(link) is some(payment) {
+      <small class="payment muted">{words.payment(payment, desk.today)}</small>
+    }
+    if @typed is none {
+      <small class="mistake" role="alert">"Enter from 0 to 10 days."</small>
+    }
+  </div>
+}
+
+fn read_wire_days(text: Str) -> WireDays? {
+  figure = unicode.trim(text)
+  if figure == "" { 0 } else { WireDays.of(try figure.to_int()) }
 }
 
 fn revise(link: Link) { desk.change(board => board.revise_link(link)) }
