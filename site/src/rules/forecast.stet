@@ -23,10 +23,10 @@ pub type Forecast {
   pub readonly closings: Map<DealId, Closing>,
   pub readonly paid: List<Link>,
   pub readonly days: Timetable,
+  // These go down each chain, so that one round settles most delays.
   wires: List<Link>,
 }
   claim is_earliest(@board, @today, @days)
-  claim @wires == open_wires(@board)
   claim spends_once(@board.deals, @paid)
   claim is_shared_out(@board.deals, @board.links, @paid)
   // Each deal has one closing, under its own id, with the right day and circle.
@@ -43,8 +43,8 @@ pub fn Forecast.new(board: Board, today: Day) -> Forecast {
 
   days = earliest(board, today)
   closings = Map.of(closing_order(board, today, days), closing => (closing.id, closing))
-  paid = payouts(board.deals, board.links)
-  Forecast { board, today, closings, paid, days, wires: open_wires(board) }
+  wires = open_wires(board).sorted_by(wire => closings[wire.sale].depth)
+  Forecast { board, today, closings, paid: payouts(board.deals, board.links), days, wires }
 }
 
 pub fn Forecast.deal(self, id: DealId) -> read Deal { @board.deal(id) }
@@ -56,9 +56,8 @@ pub fn Forecast.closing(self, id: DealId) -> read Closing {
 // A deal is kept from closing until this day, and these are everyone's days as a result.
 pub data Delay { deal: DealId, until: Day, days: Frozen<Timetable> }
 
-// This is much cheaper than making a new forecast.
-pub fn Forecast.delay(self, id: DealId, wanted: Day) -> Delay {
-  until: Day = business_day_from(wanted)
+// Delays a deal until a business day. That's much cheaper than making a new forecast.
+pub fn Forecast.delay(self, id: DealId, until: Day) -> Delay {
   var days = copy @days
   days[id] = max(days[id], until)
   wait_for_wires(edit days, @wires.filter(wire => @closing(wire.sale).waits_for.has(id)))
@@ -78,7 +77,11 @@ pub fn Forecast.payment(self, link: Link) -> Payment? {
   if link.wire_days == 0 { return none }
   sale = @closing(link.sale)
   sold = try sale.day
-  if sale.joint.has(link.purchase) { :at_the_table } else { :arrives(arrival(sold, link.wire_days)) }
+  if sale.joint.has(link.purchase) {
+    :at_the_table
+  } else {
+    :arrives(arrival(sold, link.wire_days))
+  }
 }
 
 // What a buyer will still lack when all of their sales have paid.

@@ -1,5 +1,6 @@
 // How much can go wrong with one deal before anybody is worse off.
 import time { DayNumber }
+import ./calendar { business_day_from, is_business_day }
 import ./deal { Amount, Day, DealId, Usd, last_day }
 import ./forecast { Delay, Forecast, closed_waits_for_closed, less_never_pays_more, links_inside }
 import ./funding { cents_in, received }
@@ -68,7 +69,9 @@ fn safe_days(
       if expected < until <= expected + days { not delay_hurts(forecast, households, id, until) }
     }
 
-    delay = forecast.delay(id, expected + days + 1)
+    // A whole weekend stands for one Monday, which needs trying only once.
+    if days > 0 and not is_business_day(expected + days) { continue }
+    delay = forecast.delay(id, business_day_from(expected + days + 1))
     is_hurt = held_up.any(other => gets_later(forecast, other, delay))
       or any_gap_grows(forecast, waiting, nights, delay)
     prove is_hurt == delay_hurts(forecast, households, id, expected + days + 1)
@@ -101,7 +104,7 @@ spec fn delay_hurts(
   id: DealId,
   until: Day,
 ) -> Bool {
-  delay = forecast.delay(id, until)
+  delay = forecast.delay(id, business_day_from(until))
   (any other, _ in forecast.board.deals { gets_later(forecast, other, delay) })
     or any purchases in households {
       waits_for(forecast, purchases, id)

@@ -29,9 +29,10 @@ fn Closing.day_or_later(self) -> Int {
 
 // A deal has its day from the timetable, unless it waits for one that has fallen through.
 pub spec fn is_scheduled(board: Board, days: Timetable, closing: Closing) -> Bool {
-  is_stalled = any id, deal in board.deals { deal.has_collapsed and closing.waits_for.has(id) }
-  board.deals.has(closing.id)
-    and is_upstream(board.links, closing.id, closing.waits_for)
+  deal = board.deals.get(closing.id) else return false
+  is_stalled = not deal.is_closed()
+    and any id, other in board.deals { other.has_collapsed and closing.waits_for.has(id) }
+  is_upstream(board.links, closing.id, closing.waits_for)
     and closing.depth == board.links.count(link => closing.waits_for.has(link.purchase))
     and closing.day == if is_stalled { none } else { days.get(closing.id) }
 }
@@ -74,15 +75,8 @@ fn schedule(board: Board, today: Day, days: Timetable, deciding: [Link], id: Dea
   claim lists_circle(board.links, result)
 
   waits_for = upstream(board.links, id)
-  collapse = nearest(id, waits_for, other => board.deal(other).has_collapsed)
-  decided_by = collapse
-    else nearest(
-      id,
-      upstream(deciding, id),
-      other => days[other] == own_day(board.deal(other), today),
-    )
-    else panic("some deal has its own day")
-
+  collapse = if board.deal(id).is_closed() { none } else { first_collapse(board, id, waits_for) }
+  decided_by = collapse else first_cause(board, today, days, deciding, id)
   Closing {
     id,
     day: if collapse is none { days[id] } else { none },
@@ -93,9 +87,18 @@ fn schedule(board: Board, today: Day, days: Timetable, deciding: [Link], id: Dea
   }
 }
 
-// The first of a group that's a cause. In a tie, a deal isn't said to wait for another.
-fn nearest(id: DealId, group: Set<DealId>, is_cause: fn(DealId) -> Bool) -> DealId? {
-  if is_cause(id) { id } else { group.keys().first_where(is_cause) }
+fn first_collapse(board: Board, id: DealId, group: Set<DealId>) -> DealId? {
+  if board.deal(id).has_collapsed { return id }
+  group.keys().first_where(other => board.deal(other).has_collapsed)
+}
+
+// Follows the links back to a deal that has its own day. In a tie, a deal isn't said to wait.
+fn first_cause(board: Board, today: Day, days: Timetable, deciding: [Link], id: DealId) -> DealId {
+  if days[id] == own_day(board.deal(id), today) { return id }
+  upstream(deciding, id)
+      .keys()
+      .first_where(other => days[other] == own_day(board.deal(other), today))
+    else panic("a deal is put off only by one that has its own day")
 }
 
 // Deals go by day, and then by depth. The last part keeps a circle's members next to each other.

@@ -3,7 +3,7 @@ import time { DayNumber }
 import ./board { Board }
 import ./calendar { arrival, business_day_from, has_arrived, is_business_day }
 import ./deal { Day, Deal, DealId }
-import ./links { Link, depends_on, upstream, wire_days_that_count }
+import ./links { Link, depends_on, wire_days_that_count }
 
 // A day for each deal, as if none had fallen through. Wires can push one past the last `Day`.
 pub type Timetable = Map<DealId, DayNumber>
@@ -47,13 +47,11 @@ pub fn as_it_counts(board: Board, link: Link) -> Link {
   Link { ..link, wire_days: wire_days_that_count(board.links, link) }
 }
 
-// The links that open purchases wait for. They go down each chain, so that few rounds settle it.
+// The links that open purchases wait for.
 pub fn open_wires(board: Board) -> List<Link> {
   board.links
     .filter(link => not board.deal(link.purchase).is_closed())
-    .map(link => (upstream(board.links, link.sale).size, as_it_counts(board, link)))
-    .sorted_by(((depth, _)) => depth)
-    .map(((_, wire)) => wire)
+    .map(link => as_it_counts(board, link))
 }
 
 // The day that a deal would have if it waited for nobody. One that's overdue can't close in the
