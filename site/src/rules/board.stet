@@ -5,7 +5,7 @@ import unicode { name_key }
 import ./calendar { arrival, has_arrived, is_in_by }
 import ./deal { Amount, Day, Deal, DealId, Deals, SaleKey, Usd }
 import ./funding { cents_in, cents_out, payouts, received, spends_once, spent_only }
-import ./links { Link, circle, is_in_circle }
+import ./links { Link, circle, depends_on, is_in_circle, still_depends }
 
 pub type Board {
   pub readonly deals: Deals = Map(),
@@ -14,9 +14,13 @@ pub type Board {
 }
   // A purchase never closes before a sale that funds it.
   claim every link in @links { closes_in_order(@deals, link) }
-  // Nor before its proceeds arrive.
+  // Nor before its proceeds arrive. The second says it again, in a way that a file can be tested
+  // by.
+  claim every link in @links { waited_for_wire(@deals, @links, link) }
   // allow(slow-guard): As below.
-  claim every link in @links { link.wire_days == 0 or waited_for_wire(@deals, @links, link) }
+  claim every link in @links {
+    link.wire_days == 0 or passes_wire_test(@deals, @links, link)
+  }
   // The same proceeds are never spent twice.
   // allow(slow-guard): A brokerage has hundreds of deals, and not millions.
   claim spends_once(@deals, @links)
@@ -78,9 +82,21 @@ spec fn waited_for_wire(deals: Deals, links: [Link], link: Link) -> Bool {
   sale = deals.get(link.sale) else return false
   purchase = deals.get(link.purchase) else return false
   not purchase.is_closed()
-    or is_in_by(sale.day, link.wire_days, purchase.day)
-    or is_in_circle(links, link)
+    or has_arrived(sale.day, link.wire_days, purchase.day)
+    or depends_on(links, link.sale, link.purchase)
 }
+
+spec fn passes_wire_test(deals: Deals, links: [Link], link: Link) -> Bool {
+  sale = deals.get(link.sale) else return false
+  purchase = deals.get(link.purchase) else return false
+  not purchase.is_closed()
+    or is_in_by(sale.day, link.wire_days, purchase.day)
+    or find_circle(links, link) != false
+}
+
+// This is optional because a type's claim has to have an answer even if a call doesn't return
+// (`stet doc PROVE-MORE.grows`). It's never none when it's run.
+fn find_circle(links: [Link], link: Link) -> Bool? { is_in_circle(links, link) }
 
 // They have the same seller and address, ignoring case, and neither has fallen through.
 spec fn is_same_sale(a: Deal, b: Deal) -> Bool {
@@ -250,6 +266,7 @@ pub fn Board.link(edit self, sale: DealId, purchase: DealId) {
   if sale == purchase { fail Refusal.funds_itself }
   if @find_link(sale, purchase) is not none { fail Refusal.already_linked }
   @links.push(Link { sale, purchase })
+  proof still_depends(old @links, @links, _ => true)
 }
 
 // Changes a link's terms. It keeps its place in the line for the sale's proceeds.
@@ -266,6 +283,7 @@ pub fn Board.revise_link(edit self, link: Link) {
   @check_open(link.purchase)
   at = @find_link(link.sale, link.purchase) else fail Refusal.missing
   @links[at] = Link { ..link, amount: 0 }
+  proof still_depends(old @links, @links, _ => true)
 }
 
 pub fn Board.unlink(edit self, sale: DealId, purchase: DealId) {
@@ -282,6 +300,7 @@ pub fn Board.unlink(edit self, sale: DealId, purchase: DealId) {
   @check_open(purchase)
   at = @find_link(sale, purchase) else fail Refusal.missing
   _ = @links.remove(at)
+  proof still_depends(old @links, @links, other => not is_open(@deals, other))
 }
 
 // Takes deals off the board, with their links. Two that money has passed between only go together,
@@ -315,6 +334,7 @@ pub fn Board.remove(edit self, ids: [DealId]) {
     if deal.is_closed() and not ids.has(id) { cents_in(kept, id) == cents_in(@links, id) }
   }
 
+  proof still_depends(@links, kept, id => not is_open(@deals, id) and not ids.has(id))
   @links = kept
   @deals.retain((id, _) => not ids.has(id))
 }
@@ -353,8 +373,14 @@ pub fn Board.check_closing(self, id: DealId, day: Day, today: Day) {
 
 // Names the last proceeds to arrive, or in a tie the first that were linked.
 fn Board.check_arrivals(self, group: Set<DealId>, day: Day) {
+  claim succeeds == every link in @links { is_wired_by(@deals, link, group, day) }
+
   var last: DealId? = none, latest: DayNumber = day
-  for link in @links {
+  for at, link in @links {
+    invariant if last is none { latest == day }
+    invariant latest >= day
+    invariant (last is none) == every seen in @links[..at] { is_wired_by(@deals, seen, group, day) }
+
     if not group.has(link.purchase) or group.has(link.sale) { continue }
     arrives = arrival(@deal(link.sale).day, link.wire_days)
     if arrives > latest {
@@ -368,7 +394,8 @@ fn Board.check_arrivals(self, group: Set<DealId>, day: Day) {
 
 spec fn can_close(deals: Deals, links: [Link], id: DealId, day: Day) -> Bool {
   not rests_on_repeat(deals, links, circle(links, id))
-    and (every link in links { is_paid_by(deals, link, circle(links, id), day) })
+    and (every link in links { is_sold_by(deals, link, circle(links, id), day) })
+    and (every link in links { is_wired_by(deals, link, circle(links, id), day) })
     and (every member in circle(links, id) { can_pay(deals, payouts(deals, links), member) })
 }
 
@@ -395,13 +422,16 @@ fn Board.check_entered_once(self, id: DealId) {
   if entries.any(other => other != id) { fail Refusal.repeated(entries[0]) }
 }
 
-// If the link brings money into the group from outside, its sale had closed and its proceeds had
-// arrived by this day.
-spec fn is_paid_by(deals: Deals, link: Link, group: Set<DealId>, day: Day) -> Bool {
+// If the link brings money into the group from outside, its sale had closed by this day.
+spec fn is_sold_by(deals: Deals, link: Link, group: Set<DealId>, day: Day) -> Bool {
   sale = deals.get(link.sale) else return false
-  not group.has(link.purchase)
-    or group.has(link.sale)
-    or (sale.is_closed() and has_arrived(sale.day, link.wire_days, day))
+  not group.has(link.purchase) or group.has(link.sale) or (sale.is_closed() and sale.day <= day)
+}
+
+// And its proceeds had arrived.
+spec fn is_wired_by(deals: Deals, link: Link, group: Set<DealId>, day: Day) -> Bool {
+  sale = deals.get(link.sale) else return false
+  not group.has(link.purchase) or group.has(link.sale) or has_arrived(sale.day, link.wire_days, day)
 }
 
 spec fn can_pay(deals: Deals, paid: [Link], id: DealId) -> Bool {
@@ -452,6 +482,7 @@ pub fn Board.close(edit self, id: DealId, day: Day, today: Day) {
   paid = payouts(@deals, @links)
   mark_closed(edit @deals, group, day)
   @links = spent_only(@deals, paid)
+  proof still_depends(old @links, @links, _ => true)
 }
 
 fn mark_closed(edit deals: Deals, group: Set<DealId>, day: Day) {
@@ -495,9 +526,18 @@ pub fn Board.reopen(edit self, id: DealId) {
     if group.has(link.sale) and not group.has(link.purchase) { @check_unspent(link) }
   }
 
-  for other, edit deal in @deals {
-    if group.has(other) and deal.is_closed() { deal = deal.reopened() }
+  mark_reopened(edit @deals, group)
+  @links = spent_only(@deals, @links)
+  proof still_depends(old @links, @links, _ => true)
+}
+
+fn mark_reopened(edit deals: Deals, group: Set<DealId>) {
+  claim every id: DealId { deals.has(id) == (old deals).has(id) }
+  claim every id, deal in old deals {
+    deals.get(id) == if group.has(id) and deal.is_closed() { deal.reopened() } else { deal }
   }
 
-  @links = spent_only(@deals, @links)
+  for id, edit deal in deals {
+    if group.has(id) and deal.is_closed() { deal = deal.reopened() }
+  }
 }

@@ -59,8 +59,23 @@ pub fn step_from(day: DayNumber, direction: Direction) -> DayNumber {
 pub fn arrival(sold: DayNumber, wire_days: WireDays) -> DayNumber {
   claim every day: DayNumber { (result <= day) == has_arrived(sold, wire_days, day) }
 
-  var day = sold
-  for _ in 0..wire_days { day = business_day_from(day + 1) }
+  var day = sold, count = 0
+  while count < wire_days {
+    invariant sold <= day and count == business_days_after(sold, day) and count <= wire_days
+    invariant day == sold or business_days_after(sold, day - 1) < wire_days
+
+    day += 1
+    if is_business_day(day) { count += 1 }
+  }
+
+  prove every other: DayNumber { (day <= other) == has_arrived(sold, wire_days, other) } by {
+    if day <= other {
+      wider_has_more(sold, day, sold, other)
+    } else if sold <= other {
+      wider_has_more(sold, other, sold, day - 1)
+    }
+  }
+
   day
 }
 
@@ -75,7 +90,8 @@ pub fn is_in_by(sold: DayNumber, wire_days: WireDays, day: DayNumber) -> Bool {
 
   var count = 0
   for eve in sold..day {
-    if count >= wire_days { return true }
+    invariant count == business_days_after(sold, eve)
+
     if is_business_day(eve + 1) { count += 1 }
   }
 
@@ -83,11 +99,27 @@ pub fn is_in_by(sold: DayNumber, wire_days: WireDays, day: DayNumber) -> Bool {
 }
 
 spec fn business_days_after(start: DayNumber, end: DayNumber) -> Int {
-  claim result >= 0
+  decreases max(end - start, 0)
+
+  claim 0 <= result <= max(end - start, 0)
 
   if end <= start {
     0
   } else {
     business_days_after(start, end - 1) + Int(is_business_day(end))
+  }
+}
+
+// A stretch of days has all the business days of one inside it.
+pub proof fn wider_has_more(start: DayNumber, end: DayNumber, from: DayNumber, to: DayNumber) {
+  require from <= start <= end <= to
+  decreases to - from
+
+  claim business_days_after(start, end) <= business_days_after(from, to)
+
+  if end < to {
+    wider_has_more(start, end, from, to - 1)
+  } else if start < end {
+    wider_has_more(start, end - 1, from, to - 1)
   }
 }

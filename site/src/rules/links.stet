@@ -134,6 +134,37 @@ pub proof fn holds_upstream(
   prove every other: DealId { group.has(other) == (found.has(other) and holds(other)) }
 }
 
+// A deal goes on waiting for another, so long as the links that lead up to it stay.
+pub proof fn still_depends(before: [Link], after: [Link], inside: fn(DealId) -> Bool) {
+  require every link in before {
+    if inside(link.purchase) {
+      inside(link.sale)
+        and any kept in after { kept.sale == link.sale and kept.purchase == link.purchase }
+    }
+  }
+
+  claim every link in before {
+    if inside(link.purchase) and depends_on(before, link.sale, link.purchase) {
+      depends_on(after, link.sale, link.purchase)
+    }
+  }
+
+  prove every group: Set<DealId> {
+    every link in before {
+      if funds_itself(after, group)
+          and inside(link.purchase)
+          and group.has(link.sale)
+          and depends_on(before, link.sale, link.purchase) {
+        group.has(link.purchase)
+      }
+    }
+  } by {
+    part = those_that(group, inside)
+    prove every other: DealId { part.has(other) == (group.has(other) and inside(other)) }
+    prove funds_itself(before, part)
+  }
+}
+
 // Unlike `Set.filter`, this is known to return, since the set never grows.
 fn those_that(ids: Set<DealId>, holds: fn(DealId) -> Bool) -> Set<DealId> {
   var kept = copy ids
