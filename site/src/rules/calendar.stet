@@ -35,14 +35,17 @@ pub fn is_business_day(day: DayNumber) -> Bool {
 
 // This day if it's a business day, and otherwise the next that is.
 pub fn business_day_from(day: DayNumber) -> DayNumber {
-  claim result >= day and is_business_day(result)
-  claim every other: DayNumber {
-    if other >= day and is_business_day(other) { result <= other }
-  }
+  claim is_first_from(day, result)
 
   var found = day
   while not is_business_day(found) { found += 1 }
   found
+}
+
+pub spec fn is_first_from(day: Int, found: DayNumber) -> Bool {
+  found >= day and is_business_day(found) and every other: DayNumber {
+    if other >= day and is_business_day(other) { found <= other }
+  }
 }
 
 pub type Direction = earlier | later

@@ -1,7 +1,7 @@
 // What a board leads to: when deals close, where the money goes and what's held up.
 import time { DayNumber }
 import ./board { Board }
-import ./calendar { arrival, business_day_from }
+import ./calendar { arrival, business_day_from, has_arrived, is_business_day }
 import ./deal { Day, Deal, DealId, Usd }
 import ./funding {
   can_carry, cents_in, cents_left, cents_out, cents_wanted, is_shared_out, paid_out, payouts,
@@ -11,7 +11,11 @@ import ./links { Link, chain, depends_on, holds_upstream, wait_for_each_other }
 import ./schedule {
   Closing, closing_order, goes_by_day, is_scheduled, lists_circle, names_cause, puts_sales_first,
 }
-import ./timetable { Timetable, earliest, is_earliest, open_wires, wait_for_wires }
+import ./timetable {
+  later_is_possible, possible_for_wires, stays_in_time, Timetable, are_open_wires, as_it_counts,
+  is_in_time, is_no_later, is_put_off, is_possible, proceeds_come_first, waits_for_all, earliest,
+  is_earliest, open_wires, wait_for_wires,
+}
 
 part proofs/forecast
 part proofs/payouts
@@ -27,6 +31,7 @@ pub type Forecast {
   wires: List<Link>,
 }
   claim is_earliest(@board, @today, @days)
+  claim are_open_wires(@board, @wires)
   claim spends_once(@board.deals, @paid)
   claim is_shared_out(@board.deals, @board.links, @paid)
   // Each deal has one closing, under its own id, with the right day and circle.
@@ -58,10 +63,40 @@ pub data Delay { deal: DealId, until: Day, days: Frozen<Timetable> }
 
 // Delays a deal until a business day. That's much cheaper than making a new forecast.
 pub fn Forecast.delay(self, id: DealId, until: Day) -> Delay {
+  claim result.deal == id and result.until == until
+  claim if @board.deals.get(id)?.is_closed() == false and is_business_day(until) {
+    is_delay(self, result)
+  }
+
   var days = copy @days
   days[id] = max(days[id], until)
-  wait_for_wires(edit days, @wires.filter(wire => @closing(wire.sale).waits_for.has(id)))
+  held_up = @wires.filter(wire => @closing(wire.sale).waits_for.has(id))
+  spec before = days
+  wait_for_wires(edit days, held_up)
+  proof if @board.deals.get(id)?.is_closed() == false and is_business_day(until) {
+    held_up_is_enough(self, id, until, held_up, before, days)
+  }
+
   Delay { deal: id, until, days: Frozen.of(days) }
+}
+
+pub spec fn is_delay(plan: Forecast, delay: Delay) -> Bool {
+  is_earliest_after(plan, delay.deal, delay.until, delay.days.value)
+}
+
+// These are the earliest days that keep the deal until then. Only those that wait for it move.
+pub spec fn is_earliest_after(plan: Forecast, id: DealId, until: Day, days: Timetable) -> Bool {
+  is_possible(plan.board, plan.today, days)
+    and days.get(id) is some(day)
+    and day >= until
+    and (every other: Timetable {
+      if is_possible(plan.board, plan.today, other) and other.get(id) is some(it) and it >= until {
+        is_no_later(days, other)
+      }
+    })
+    and every other, closing in plan.closings {
+      closing.waits_for.has(id) or days.get(other) == plan.days.get(other)
+    }
 }
 
 // A deal's day after any delay.

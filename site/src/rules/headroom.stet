@@ -1,11 +1,14 @@
 // How much can go wrong with one deal before anybody is worse off.
 import time { DayNumber }
-import ./calendar { business_day_from, is_business_day }
+import ./calendar { business_day_from, is_business_day, is_first_from }
 import ./deal { Amount, Day, DealId, Usd, last_day }
-import ./forecast { Delay, Forecast, closed_waits_for_closed, less_never_pays_more, links_inside }
+import ./forecast {
+  Delay, Forecast, is_delay, less_never_pays_more, links_inside, waits_with_its_sale,
+}
 import ./funding { cents_in, received }
 import ./housing { Gap, find_gap, gap_follows_days, is_gap, purchases_by_household }
 import ./links { Link, chain }
+import ./timetable { is_possible }
 import ./troubles { lack_of_home, missed_deadline }
 import ./what_if { Twist, is_what_if, severity, try_out }
 
@@ -54,6 +57,8 @@ fn safe_days(
   id: DealId,
   expected: DayNumber,
 ) -> Int? {
+  proved require forecast.board.deals.get(id)?.is_pending() == true and expected >= forecast.today
+
   claim is_safe_slip(forecast, households, id, expected, result)
 
   held_up = forecast.closings.keys().filter(other => forecast.closing(other).waits_for.has(id))
@@ -65,16 +70,26 @@ fn safe_days(
   waiting = households.filter(purchases => waits_for(forecast, purchases, id))
   nights = waiting.map(purchases => nights_out(forecast, purchases, none))
   for days in 0..min(longest_delay, last_day - expected) {
-    invariant every until: Day {
-      if expected < until <= expected + days { not delay_hurts(forecast, households, id, until) }
+    invariant every wanted: Day {
+      if expected < wanted <= expected + days { is_tried(forecast, households, id, wanted, false) }
     }
 
     // A whole weekend stands for one Monday, which needs trying only once.
-    if days > 0 and not is_business_day(expected + days) { continue }
+    if days > 0 and not is_business_day(expected + days) {
+      proof weekend_is_one_trial(forecast, households, id, expected + days)
+      continue
+    }
+
     delay = forecast.delay(id, business_day_from(expected + days + 1))
+    prove is_delay(forecast, delay)
+    prove every other, _ in forecast.board.deals {
+      if gets_later(forecast, other, delay) { held_up.has(other) }
+    }
+
     is_hurt = held_up.any(other => gets_later(forecast, other, delay))
       or any_gap_grows(forecast, waiting, nights, delay)
-    prove is_hurt == delay_hurts(forecast, households, id, expected + days + 1)
+    prove is_hurt == delay_hurts(forecast, households, delay)
+    prove is_tried(forecast, households, id, expected + days + 1, is_hurt)
     if is_hurt { return days }
   }
 
@@ -90,24 +105,36 @@ spec fn is_safe_slip(
   safe: Int?,
 ) -> Bool {
   end = expected + (safe else 365)
-  (if safe is not none { expected <= end < last_day }) and every until: Day {
-    (if expected < until <= end { not delay_hurts(forecast, households, id, until) })
-      and if safe is not none and until == end + 1 { delay_hurts(forecast, households, id, until) }
+  (if safe is not none { expected <= end < last_day }) and every wanted: Day {
+    (if expected < wanted <= end { is_tried(forecast, households, id, wanted, false) })
+      and if safe is not none and wanted == end + 1 {
+        is_tried(forecast, households, id, wanted, true)
+      }
+  }
+}
+
+// `hurts` is what comes of delaying the deal until the first business day from `wanted`.
+spec fn is_tried(
+  forecast: Forecast,
+  households: [List<DealId>],
+  id: DealId,
+  wanted: Int,
+  hurts: Bool,
+) -> Bool {
+  any delay: Delay {
+    delay.deal == id
+      and is_first_from(wanted, delay.until)
+      and is_delay(forecast, delay)
+      and delay_hurts(forecast, households, delay) == hurts
   }
 }
 
 // A deal is further past its deadline, or a household has more nights with no home. The lemmas show
 // that a delay changes nobody's money, nor the gap of a household that isn't waiting.
-spec fn delay_hurts(
-  forecast: Forecast,
-  households: [List<DealId>],
-  id: DealId,
-  until: Day,
-) -> Bool {
-  delay = forecast.delay(id, business_day_from(until))
+spec fn delay_hurts(forecast: Forecast, households: [List<DealId>], delay: Delay) -> Bool {
   (any other, _ in forecast.board.deals { gets_later(forecast, other, delay) })
     or any purchases in households {
-      waits_for(forecast, purchases, id)
+      waits_for(forecast, purchases, delay.deal)
         and nights_out(forecast, purchases, delay) > nights_out(forecast, purchases, none)
     }
 }
@@ -117,12 +144,14 @@ fn waits_for(forecast: Forecast, purchases: [DealId], sale: DealId) -> Bool {
 }
 
 fn gets_later(forecast: Forecast, id: DealId, delay: Delay) -> Bool {
-  claim result
-    == (forecast.deal(id).is_pending()
-      and forecast.deal(id).deadline is some(deadline)
-      and forecast.closing(id).day is some(before)
-      and forecast.closing_day(id, delay) is some(after)
-      and after > max(before, deadline))
+  claim if is_delay(forecast, delay) {
+    result
+      == (forecast.deal(id).is_pending()
+        and forecast.deal(id).deadline is some(deadline)
+        and forecast.closing(id).day is some(before)
+        and forecast.closing_day(id, delay) is some(after)
+        and after > max(before, deadline))
+  }
 
   missed_deadline(forecast, id, delay: delay) is some(harm)
     and missed_deadline(forecast, id) != harm

@@ -5,7 +5,7 @@ import ./deal { Day, DealId }
 import ./links {
   Link, circle, counts_fewer, depends_on, is_upstream, upstream, wait_for_each_other,
 }
-import ./timetable { Timetable, is_earliest, own_day, sets_day }
+import ./timetable { Timetable, is_earliest, own_day, proceeds_come_first, sets_day }
 
 pub data Closing {
   id: DealId,
@@ -22,9 +22,13 @@ pub data Closing {
 
 pub fn Closing.is_joint(self) -> Bool { @joint.size > 1 }
 
-// A collapse is treated as a delay that never ends.
+// A collapse is treated as a delay that goes past the end of the calendar, in the year 9999.
+const no_day = 2_932_897
+
 fn Closing.day_or_later(self) -> Int {
-  if @day is some(day) { day } else { Int.max_value() }
+  claim DayNumber.of(result) == @day
+
+  if @day is some(day) { day } else { no_day }
 }
 
 // A deal has its day from the timetable, unless it waits for one that has fallen through.
@@ -68,7 +72,7 @@ pub spec fn lists_circle(links: [Link], closing: Closing) -> Bool {
 }
 
 fn schedule(board: Board, today: Day, days: Timetable, deciding: [Link], id: DealId) -> Closing {
-  proved require deciding == deciding_links(board, days)
+  proved require is_earliest(board, today, days) and deciding == deciding_links(board, days)
 
   claim result.id == id and is_scheduled(board, days, result)
   claim names_cause(board, today, days, result)
@@ -149,6 +153,18 @@ pub fn closing_order(board: Board, today: Day, days: Timetable) -> List<Closing>
   deciding = deciding_links(board, days)
   var order = board.deals.keys().map(id => schedule(board, today, days, deciding, id))
   order.sort_by(closing => closing.turn())
+  prove every j in 0..order.size {
+    every i in 0..j { order[i].turn() <= order[j].turn() }
+  }
+
+  prove every closing in order {
+    closing.turn().0 == closing.day_or_later() and closing.turn().1 == closing.depth
+  }
+
+  prove every j in 0..order.size {
+    every i in 0..j { order[i].day_or_later() <= order[j].day_or_later() }
+  }
+
   prove every sale in order {
     every purchase in order {
       if funds(board, sale, purchase) { sorts_first(sale, purchase) }
@@ -180,6 +196,7 @@ proof fn sale_sorts_first(
   if funds(board, sale, purchase) {
     // A purchase waits for everything that its sale does.
     prove every id in sale.waits_for { purchase.waits_for.has(id) }
+    proceeds_come_first(board, today, days)
     counts_fewer(
       board.links,
       link => sale.waits_for.has(link.purchase),

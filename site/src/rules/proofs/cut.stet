@@ -14,6 +14,8 @@ pub proof fn cut_moves_no_date(
   claim outlook.closing(other).day == plan.closing(other).day
 
   (before, after) = (plan.closing(other), outlook.closing(other))
+  prove is_possible(outlook.board, outlook.today, plan.days)
+  prove is_possible(plan.board, plan.today, outlook.days)
   prove every sale: DealId { before.waits_for.has(sale) == after.waits_for.has(sale) }
 }
 

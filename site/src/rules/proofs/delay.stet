@@ -7,15 +7,40 @@ pub proof fn delay_gives_same_day(plan: Forecast, delay: Delay, outlook: Forecas
 
   claim plan.closing_day(id, delay) == outlook.closing(id).day
 
-  (before, after) = (plan.closing(id), outlook.closing(id))
-  closed_waits_for_closed(plan, before)
-  prove every other: DealId { before.waits_for.has(other) == after.waits_for.has(other) }
+  prove is_possible(outlook.board, outlook.today, delay.days.value)
+  prove is_possible(plan.board, plan.today, outlook.days)
+  prove outlook.days.get(id) == delay.days.get(id)
+
+  stalls_alike(plan, delay.deal, Twist { day: delay.until }, outlook, id)
+}
+
+// Only a collapse changes which deals have a date.
+proof fn stalls_alike(plan: Forecast, id: DealId, twist: Twist, outlook: Forecast, other: DealId) {
+  require is_what_if(plan, id, twist, outlook)
+    and not twist.collapses
+    and plan.board.deals.has(other)
+
+  claim (plan.closing(other).day is none) == (outlook.closing(other).day is none)
+
+  (before, after) = (plan.closing(other), outlook.closing(other))
+  prove every sale: DealId { before.waits_for.has(sale) == after.waits_for.has(sale) }
 }
 
 // `outlook` is the what-if that moves the deal back to the delay's day.
 spec fn is_delayed(plan: Forecast, delay: Delay, outlook: Forecast) -> Bool {
   is_what_if(plan, delay.deal, Twist { day: delay.until }, outlook)
     and plan.deal(delay.deal).day <= delay.until
+    and is_delay(plan, delay)
+}
+
+proof fn weekend_is_one_trial(plan: Forecast, households: [List<DealId>], id: DealId, day: Day) {
+  require not is_business_day(day) and is_tried(plan, households, id, day, false)
+
+  claim is_tried(plan, households, id, day + 1, false)
+
+  prove every until: Day {
+    if is_first_from(day, until) { is_first_from(day + 1, until) }
+  }
 }
 
 // So it misses the same deadlines.
@@ -75,7 +100,7 @@ pub proof fn delay_spares_others(
   after: Gap?,
 ) {
   require every id in purchases { plan.board.deals.has(id) }
-  require not waits_for(plan, purchases, delay.deal)
+  require is_delay(plan, delay) and not waits_for(plan, purchases, delay.deal)
   require is_gap(plan, purchases, none, before) and is_gap(plan, purchases, delay, after)
 
   claim before == after
@@ -88,14 +113,4 @@ pub proof fn delay_spares_others(
   }
 
   gap_follows_days(plan, none, plan, delay, purchases, before, after)
-}
-
-proof fn waits_with_its_sale(plan: Forecast, link: Link, id: DealId) {
-  require plan.board.links.has(link)
-
-  claim if plan.closing(link.sale).waits_for.has(id) {
-    plan.closing(link.purchase).waits_for.has(id)
-  }
-
-  prove plan.closing(link.purchase).waits_for.has(link.sale)
 }

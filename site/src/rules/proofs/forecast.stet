@@ -19,6 +19,133 @@ pub proof fn circle_closes_together(forecast: Forecast, a: Closing, b: Closing) 
   same_members_sorted(a.joint, b.joint, (x, y) => x < y)
   closed_waits_for_closed(forecast, a)
   closed_waits_for_closed(forecast, b)
+  waits_for_no_later(forecast, a)
+  waits_for_no_later(forecast, b)
+}
+
+// No deal comes before one that it waits for.
+proof fn waits_for_no_later(forecast: Forecast, closing: Closing) {
+  require is_scheduled(forecast.board, forecast.days, closing)
+
+  claim every id in closing.waits_for { is_no_later_than(forecast.days, id, closing.id) }
+
+  proceeds_come_first(forecast.board, forecast.today, forecast.days)
+  holds_upstream(
+    forecast.board.links,
+    closing.id,
+    closing.waits_for,
+    id => is_no_later_than(forecast.days, id, closing.id),
+  )
+}
+
+spec fn is_no_later_than(days: Timetable, id: DealId, other: DealId) -> Bool {
+  days.get(id) is some(day) and days.get(other) is some(limit) and day <= limit
+}
+
+// Nobody is told to close on a day when the banks are shut.
+pub proof fn expects_business_day(forecast: Forecast, id: DealId) {
+  require forecast.board.deals.get(id)?.is_closed() == false
+
+  claim if forecast.closing(id).day is some(day) { is_business_day(day) and day >= forecast.today }
+}
+
+// Nor is a purchase shown on a day before its money is there, unless it's paid at the table.
+pub proof fn expects_proceeds_first(forecast: Forecast, link: Link) {
+  require forecast.board.links.has(link)
+
+  claim if forecast.closing(link.purchase).day is some(bought) {
+    forecast.closing(link.sale).day is some(sold)
+      and if forecast.closing(link.sale).joint.has(link.purchase) {
+        sold == bought
+      } else {
+        has_arrived(sold, link.wire_days, bought)
+      }
+  }
+
+  (sale, purchase) = (forecast.closing(link.sale), forecast.closing(link.purchase))
+  proceeds_come_first(forecast.board, forecast.today, forecast.days)
+  prove purchase.waits_for.has(link.sale)
+  prove every id in sale.waits_for { purchase.waits_for.has(id) }
+  if sale.joint.has(link.purchase) { circle_closes_together(forecast, sale, purchase) }
+}
+
+spec fn waits_on(plan: Forecast, id: DealId, other: DealId) -> Bool {
+  plan.closings.get(id) is some(closing) and closing.waits_for.has(other)
+}
+
+// A delay needs only the wires from the deals that wait for it.
+proof fn held_up_is_enough(
+  plan: Forecast,
+  id: DealId,
+  until: Day,
+  held_up: [Link],
+  before: Timetable,
+  days: Timetable,
+) {
+  require plan.board.deals.get(id)?.is_closed() == false and is_business_day(until)
+  require every wire in held_up { plan.wires.has(wire) and waits_on(plan, wire.sale, id) }
+  require every wire in plan.wires {
+    if waits_on(plan, wire.sale, id) { held_up.has(wire) }
+  }
+
+  require plan.days.get(id) is some(day) and before.get(id) == max(day, until)
+  require every other: DealId { other == id or before.get(other) == plan.days.get(other) }
+  require is_put_off(before, held_up, days) and every wire in held_up { is_in_time(days, wire) }
+
+  claim is_earliest_after(plan, id, until, days)
+
+  prove waits_on(plan, id, id)
+  prove every wire in held_up { waits_on(plan, wire.purchase, id) } by {
+    wire_passes_on(plan, wire, id)
+  }
+
+  prove every other: DealId {
+    waits_on(plan, other, id) or days.get(other) == plan.days.get(other)
+  }
+
+  prove is_no_later(plan.days, days)
+
+  possible_for_wires(plan.board, plan.today, plan.wires, plan.days)
+  prove every wire in plan.wires { is_in_time(days, wire) } by {
+    if not waits_on(plan, wire.sale, id) { stays_in_time(plan.days, days, wire) }
+  }
+
+  prove every other, day in days {
+    plan.days.get(other) == day
+      or (is_business_day(day) and plan.board.deals.get(other)?.is_closed() == false)
+  }
+
+  later_is_possible(plan.board, plan.today, plan.wires, plan.days, days)
+  prove every other: Timetable {
+    if is_possible(plan.board, plan.today, other) and other.get(id) is some(it) and it >= until {
+      is_no_later(days, other)
+    }
+  } by {
+    possible_for_wires(plan.board, plan.today, plan.wires, other)
+    prove is_no_later(before, other) and waits_for_all(other, held_up)
+  }
+}
+
+proof fn wire_passes_on(plan: Forecast, wire: Link, id: DealId) {
+  require plan.wires.has(wire) and waits_on(plan, wire.sale, id)
+
+  claim waits_on(plan, wire.purchase, id)
+
+  prove every link in plan.board.links {
+    if link.sale == wire.sale { waits_on(plan, link.purchase, id) }
+  } by {
+    waits_with_its_sale(plan, link, id)
+  }
+}
+
+pub proof fn waits_with_its_sale(plan: Forecast, link: Link, id: DealId) {
+  require plan.board.links.has(link)
+
+  claim if plan.closing(link.sale).waits_for.has(id) {
+    plan.closing(link.purchase).waits_for.has(id)
+  }
+
+  prove plan.closing(link.purchase).waits_for.has(link.sale)
 }
 
 proof fn circle_has_leader(forecast: Forecast, closing: Closing) {
