@@ -1,7 +1,7 @@
 // What a board leads to: when deals close, where the money goes and what's held up.
 import time { DayNumber }
 import ./board { Board }
-import ./calendar { arrival, business_day_from, has_arrived, is_business_day }
+import ./calendar { arrival, business_day_from, has_arrived, is_business_day, is_first_from }
 import ./deal { Day, Deal, DealId, Usd }
 import ./funding {
   can_carry, cents_in, cents_left, cents_out, cents_wanted, is_shared_out, paid_out, payouts,
@@ -167,6 +167,18 @@ pub type Standing =
 
 pub fn Forecast.standing(self, id: DealId) -> Standing {
   claim if result is :short(sum) { sum.units == cents_missing(self, id) }
+
+  claim if result is :pushed(cause, days) {
+    cause != id
+      and cause == @closing(id).decided_by
+      and days > 0
+      and @closing(id).day == @deal(id).day + days
+  }
+
+  // A deal that's on the first business day from its agreed day is never overdue.
+  spec is_first = @closing(id).day is some(day) and is_first_from(@deal(id).day, day)
+  claim if result is :moved { is_first and not is_business_day(@deal(id).day) }
+  claim if result is :overdue(days) { not is_first and days > 0 and @deal(id).day + days == @today }
 
   // A deal is on track just when it keeps its day, and nobody it waits for is short.
   claim (result is :on_track)
