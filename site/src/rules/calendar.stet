@@ -65,18 +65,9 @@ pub fn arrival(sold: DayNumber, wire_days: WireDays) -> DayNumber {
   var day = sold, count = 0
   while count < wire_days {
     invariant sold <= day and count == business_days_after(sold, day) and count <= wire_days
-    invariant day == sold or business_days_after(sold, day - 1) < wire_days
 
     day += 1
     if is_business_day(day) { count += 1 }
-  }
-
-  prove every other: DayNumber { (day <= other) == has_arrived(sold, wire_days, other) } by {
-    if day <= other {
-      wider_has_more(sold, day, sold, other)
-    } else if sold <= other {
-      wider_has_more(sold, other, sold, day - 1)
-    }
   }
 
   day
@@ -93,8 +84,6 @@ pub fn is_in_by(sold: DayNumber, wire_days: WireDays, day: DayNumber) -> Bool {
 
   var count = 0
   for eve in sold..day {
-    invariant count == business_days_after(sold, eve)
-
     if is_business_day(eve + 1) { count += 1 }
   }
 

@@ -89,7 +89,6 @@ fn safe_days(
     is_hurt = held_up.any(other => gets_later(forecast, other, delay))
       or any_gap_grows(forecast, waiting, nights, delay)
     prove is_hurt == delay_hurts(forecast, households, delay)
-    prove is_tried(forecast, households, id, expected + days + 1, is_hurt)
     if is_hurt { return days }
   }
 

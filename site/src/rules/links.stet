@@ -161,7 +161,6 @@ pub proof fn still_depends(before: [Link], after: [Link], inside: fn(DealId) -> 
   } by {
     part = those_that(group, inside)
     prove every other: DealId { part.has(other) == (group.has(other) and inside(other)) }
-    prove funds_itself(before, part)
   }
 }
 

@@ -161,10 +161,6 @@ pub fn closing_order(board: Board, today: Day, days: Timetable) -> List<Closing>
     closing.turn().0 == closing.day_or_later() and closing.turn().1 == closing.depth
   }
 
-  prove every j in 0..order.size {
-    every i in 0..j { order[i].day_or_later() <= order[j].day_or_later() }
-  }
-
   prove every sale in order {
     every purchase in order {
       if funds(board, sale, purchase) { sorts_first(sale, purchase) }

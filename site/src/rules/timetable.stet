@@ -136,8 +136,6 @@ pub fn wait_for_wires(edit days: Timetable, wires: [Link]) {
   claim is_put_off(old days, wires, days)
 
   loop {
-    invariant is_put_off(old days, wires, days)
-
     var is_settled = true
     for at, wire in wires {
       invariant is_put_off(old days, wires, days)
@@ -195,8 +193,6 @@ pub proof fn stays_in_time(before: Timetable, days: Timetable, wire: Link) {
   require days.get(wire.sale) == before.get(wire.sale)
 
   claim is_in_time(days, wire)
-
-  wider_has_more(before[wire.sale], before[wire.purchase], days[wire.sale], days[wire.purchase])
 }
 
 // Open deals can be put off to any business days that leave time for the wires.

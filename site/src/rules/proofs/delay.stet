@@ -37,10 +37,6 @@ proof fn weekend_is_one_trial(plan: Forecast, households: [List<DealId>], id: De
   require not is_business_day(day) and is_tried(plan, households, id, day, false)
 
   claim is_tried(plan, households, id, day + 1, false)
-
-  prove every until: Day {
-    if is_first_from(day, until) { is_first_from(day + 1, until) }
-  }
 }
 
 // So it misses the same deadlines.
