@@ -119,6 +119,12 @@ pub fn Forecast.payment(self, link: Link) -> Payment? {
   }
 }
 
+// Whether a link's sale has yet to close, or its proceeds arrive after today.
+pub fn Forecast.is_awaited(self, link: Link) -> Bool {
+  sale = @deal(link.sale)
+  not sale.is_closed() or arrival(sale.day, link.wire_days) > @today
+}
+
 // What a buyer will still lack when all of their sales have paid.
 pub fn Forecast.shortfall(self, id: DealId) -> Usd {
   spec deal = @deal(id)

@@ -48,7 +48,7 @@ fn condition(forecast: Forecast, id: DealId) -> Text {
   closing = forecast.closing(id)
   sales = forecast.paid
     .filter(link => link.purchase == id and not closing.joint.has(link.sale))
-    .filter(link => not forecast.deal(link.sale).is_closed())
+    .filter(link => forecast.is_awaited(link))
     .map(link => forecast.deal(link.sale).address)
 
   match (closing.is_joint(), sales.is_empty()) {

@@ -1,5 +1,5 @@
-import test_tabs { css, open_tab }
-import ../rules/helpers { board_of, home }
+import test_tabs { css, open_tab, wait }
+import ../rules/helpers { board_of, home, today, wired }
 import ./pages { open_board }
 
 with test_tabs
@@ -43,4 +43,33 @@ test "a search finds both of a household's deals" {
   tab.type("Find a home or a household", "bergstrom")
   tab.press("enter")
   expect tab.texts(css(".order .address")) == ["14 Alder Lane", "220 Harbor View"]
+}
+
+test "a closed sale is listed until the day that its proceeds arrive" {
+  var board = wired([home(), home(address: "2 Oak Rd")], [(1, 2, 2)])
+  board.close(1, today - 3, today)
+  tab = open_board(board)
+  tab.click("Closing order")
+  expect tab.texts(css(".after")) == ["After 1 Elm St"]
+  wait(24h)
+  expect tab.texts(css(".after")) == ["No sale to wait for"]
+}
+
+test "a circle lists the open sales and those still being wired, and not one that has paid" {
+  deals = ["Ash", "Elm", "Fir", "Oak", "Yew"].map(address => home(address: address))
+  var board = wired(deals, [(1, 4, 1), (2, 4, 2), (3, 4, 0), (4, 5, 3), (5, 4, 3)])
+  board.close(1, today - 3, today)
+  board.close(2, today - 3, today)
+  tab = open_board(board)
+  tab.click("Closing order")
+  expect tab.texts(css(".after"))
+    == ["No sale to wait for", "Joint closing, after Elm and Fir", "Joint closing"]
+}
+
+test "a sale that a wrong clock closed tomorrow is listed, even with no days to wire" {
+  var board = board_of([home(), home(address: "2 Oak Rd")], [(1, 2)])
+  board.close(1, today + 1, today + 1)
+  tab = open_board(board)
+  tab.click("Closing order")
+  expect tab.texts(css(".after")) == ["After 1 Elm St"]
 }
