@@ -2,7 +2,10 @@
 .terms label { display: flex; align-items: center; gap: 5px; font-size: 0.8rem; font-weight: 400 }
 .terms :global([inputmode]) { width: 7rem; min-height: 0; height: 1.8rem }
 
-.wire { display: flex; flex-basis: 100%; flex-wrap: wrap; align-items: center; gap: 2px 14px }
+/* Unlink keeps its place beside the days to wire, and it's the notes on them that wrap. */
+.last-line { display: flex; flex-basis: 100%; align-items: start; justify-content: space-between }
+.last-line button { flex: none }
+.wire { display: flex; flex-wrap: wrap; align-items: center; gap: 2px 14px }
 .terms .wire input { width: 3.2rem }
 .mistake { color: var(--harm) }
 

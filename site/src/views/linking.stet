@@ -64,14 +64,16 @@ pub view LinkTerms(link: Link) {
         />
       </label>
     </CheckedSum>
-    <button
-      class="ghost small"
-      aria-label="Unlink {address}"
-      on.click={desk.change(board => board.unlink(link.sale, link.purchase))}
-    >
-      "Unlink"
-    </button>
-    <Wire link={link} address={address}/>
+    <div class="last-line">
+      <Wire link={link} address={address}/>
+      <button
+        class="ghost small"
+        aria-label="Unlink {address}"
+        on.click={desk.change(board => board.unlink(link.sale, link.purchase))}
+      >
+        "Unlink"
+      </button>
+    </div>
   </div>
 }
 

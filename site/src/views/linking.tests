@@ -52,3 +52,19 @@ test "a household that's both selling and buying is offered the link" {
   tab.click(css(".details .address", text: "3 Millpond Way"))
   expect tab.texts(css(".details .status")) == ["On schedule"]
 }
+
+test "on a phone, Unlink comes after the days to wire, and on their line" {
+  set_time_limit(120s)
+  tab = open_tab("/")
+  tab.resize(each(320, 390), 800)
+  tab.click("5 Larkspur Hill")
+  (field, button) = ("Days to wire from 12 Canal Walk", "Unlink 12 Canal Walk")
+  for typed in ["0", "2", "22"] {
+    tab.type(field, typed)
+    tab.press("tab")
+    expect tab.is_focused(button)
+    (days, unlink) = (tab.bounding_box(field), tab.bounding_box(button))
+    expect unlink.x >= days.x + days.width
+    expect days.y < unlink.y + unlink.height / 2.0 < days.y + days.height
+  }
+}
