@@ -2,7 +2,7 @@
 import locale
 import time
 import ./rules/board { Board, Refusal }
-import ./rules/deal { Deal, Usd }
+import ./rules/deal { Deal, DealId, Usd }
 import ./rules/forecast { Forecast, Payment, Standing }
 import ./rules/troubles { Harm, Trouble }
 
@@ -104,5 +104,18 @@ pub fn refusal(board: Board, reason: Refusal, today: Int) -> Text {
       "The seller of {board.deal(id).address} owes {money(amount)} more than its price."
     :proceeds_spent(id) =>
       "{board.deal(id).address} has closed with linked proceeds. Reopen it first."
+    :not_closed(id) => "{board.deal(id).address} is no longer closed."
+    :after_purchase(id) => "That's after {board.deal(id).address} closed with linked proceeds."
+    :arrives_after(id, day) =>
+      "The proceeds wouldn't arrive until {date(day, today)}, after {board.deal(id).address} closed."
+    :payoff_over(id, most) =>
+      "Proceeds were spent on {bought_with(board, id)}, so the payoff can't be over {money(most)}."
   }
+}
+
+fn bought_with(board: Board, sale: DealId) -> Text {
+  board.links
+    .filter(link => link.sale == sale and link.amount > 0)
+    .map(link => board.deal(link.purchase).address)
+    .join(" and ")
 }

@@ -4,7 +4,7 @@ import time { DayNumber }
 import unicode { name_key }
 import ./calendar { arrival, has_arrived, is_in_by }
 import ./deal { Amount, Day, Deal, DealId, Deals, SaleKey, Usd }
-import ./funding { cents_in, cents_out, payouts, received, spends_once, spent_only }
+import ./funding { cents_in, cents_out, paid_out, payouts, received, spends_once, spent_only }
 import ./links { Link, circle, depends_on, is_in_circle, still_depends }
 
 pub type Board {
@@ -135,6 +135,10 @@ pub type Refusal =
   | buyer_short(DealId, Usd)
   | seller_short(DealId, Usd)
   | proceeds_spent(DealId)
+  | not_closed(DealId)
+  | after_purchase(DealId)
+  | arrives_after(DealId, DayNumber)
+  | payoff_over(DealId, Usd)
 
 pub fn Board.new() -> Board { Board {} }
 
@@ -360,15 +364,20 @@ pub fn Board.check_closing(self, id: DealId, day: Day, today: Day) {
   @check_no_repeats(group)
   if day > today { fail Refusal.after_today }
   paid = payouts(@deals, @links)
+  @check_sales(group, day)
+  @check_arrivals(group, day)
+  for member in group { @check_ready(member, paid) }
+}
+
+fn Board.check_sales(self, group: Set<DealId>, day: Day) {
+  claim succeeds == every link in @links { is_sold_by(@deals, link, group, day) }
+
   for link in @links {
     if group.has(link.purchase) and not group.has(link.sale) {
       if not @deal(link.sale).is_closed() { fail Refusal.sale_still_open(link.sale) }
       if @deal(link.sale).day > day { fail Refusal.before_sale(link.sale) }
     }
   }
-
-  @check_arrivals(group, day)
-  for member in group { @check_ready(member, paid) }
 }
 
 // Names the last proceeds to arrive, or in a tie the first that were linked.
@@ -539,5 +548,44 @@ fn mark_reopened(edit deals: Deals, group: Set<DealId>) {
 
   for id, edit deal in deals {
     if group.has(id) and deal.is_closed() { deal = deal.reopened() }
+  }
+}
+
+// Fails with the first reason that a closing can't be given this day and payoff.
+pub fn Board.check_correction(self, id: DealId, day: Day, payoff: Amount, today: Day) {
+  deal = @deals.get(id) else fail Refusal.missing
+  if not deal.is_closed() { fail Refusal.not_closed(id) }
+  if day > today { fail Refusal.after_today }
+  group = circle(@links, id)
+  @check_sales(group, day)
+  @check_arrivals(group, day)
+  @check_purchases(group, day)
+  spent = paid_out(@links, id)
+  if spent > 0 and payoff > deal.price - spent { fail Refusal.payoff_over(id, deal.price - spent) }
+  if payoff > deal.price { fail Refusal.seller_short(id, payoff - deal.price) }
+}
+
+// Names the first closed purchase that the group's proceeds wouldn't have reached from this day.
+fn Board.check_purchases(self, group: Set<DealId>, day: Day) {
+  for link in @links {
+    purchase = @deal(link.purchase)
+    if group.has(link.sale) and not group.has(link.purchase) and purchase.is_closed() {
+      if day > purchase.day { fail Refusal.after_purchase(link.purchase) }
+      arrives = arrival(day, link.wire_days)
+      if arrives > purchase.day { fail Refusal.arrives_after(link.purchase, arrives) }
+    }
+  }
+}
+
+// Mends the day and the payoff of a deal that has closed. Its whole circle gets the day.
+pub fn Board.correct(edit self, id: DealId, day: Day, payoff: Amount, today: Day) {
+  @check_correction(id, day, payoff, today)
+  mark_corrected(edit @deals, circle(@links, id), id, day, payoff)
+}
+
+fn mark_corrected(edit deals: Deals, group: Set<DealId>, id: DealId, day: Day, payoff: Amount) {
+  for other, edit deal in deals {
+    if group.has(other) { deal.day = day }
+    if other == id { deal.payoff = payoff }
   }
 }

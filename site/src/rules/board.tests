@@ -172,3 +172,66 @@ test "a circle can't close while a repeated sale is in it, or funds any of it" {
   expect with_sellers(board, ["Ann", "Bo", "Cy", "Cy"])
     .check_closing(1, today, today) fails Refusal.repeated(3)
 }
+
+test "only a closing can be corrected, and not to a day after today" {
+  var board = board_of([home()], [])
+  expect board.correct(1, today, 5, today) fails Refusal.not_closed(1)
+  expect board.correct(9, today, 5, today) fails Refusal.missing
+  board.close(1, today, today)
+  expect board.correct(1, today + 1, 5, today) fails Refusal.after_today
+}
+
+test "a corrected day stays between the wire that came in and the wire that went out" {
+  var board = wired([home(), home(), home()], [(1, 2, 1), (2, 3, 2)])
+
+  // They close on Monday, Tuesday and the next Monday.
+  board.close(1, today - 7, today)
+  board.close(2, today - 6, today)
+  board.close(3, today, today)
+  expect board.correct(2, today - 8, 0, today) fails Refusal.before_sale(1)
+  expect board.correct(2, today - 7, 0, today) fails Refusal.not_arrived(1, today - 6)
+  expect board.correct(2, today - 3, 0, today) fails Refusal.arrives_after(3, today + 1)
+  expect board.correct(1, today - 5, 0, today) fails Refusal.after_purchase(2)
+  board.correct(2, today - 4, 0, today)
+  expect board.deals.values().map(deal => deal.day - today) == [-7, -4, 0]
+}
+
+test "a corrected payoff leaves every cent that was spent, but not what's only counted on" {
+  deals = [home(), needing(30_000), needing(20_000.01), needing(40_000)]
+  var board = board_of(deals, [(1, 2), (1, 3), (1, 4)])
+  for id in 1..=3 { board.close(DealId(id), today, today) }
+  expect board.correct(1, today, 250_000, today) fails Refusal.payoff_over(1, 249_999.99)
+  board.correct(1, today, 249_999.99, today)
+  expect board.close(4, today, today) fails Refusal.buyer_short(4, 40_000)
+  expect board.correct(2, today, 300_000.01, today) fails Refusal.seller_short(2, 0.01)
+  expect board.correct(2, today, 300_000, today) succeeds
+}
+
+test "a circle's day is corrected together, and waits for the wires into and out of any of it" {
+  deals = [home(), home(), home(), home()]
+  var board = wired(deals, [(1, 2, 1), (2, 3, 10), (3, 2, 10), (2, 4, 1)])
+  board.close(1, today - 7, today)
+  board.close(2, today - 5, today)
+  board.close(4, today - 3, today)
+  expect board.correct(3, today - 7, 5, today) fails Refusal.not_arrived(1, today - 6)
+  expect board.correct(3, today - 3, 5, today) fails Refusal.arrives_after(4, today)
+  board.correct(3, today - 4, 5, today)
+  expect board.deals.values().map(deal => deal.day - today) == [-7, -4, -4, -3]
+  expect board.deals.values().map(deal => deal.payoff) == [200_000, 200_000, 5, 200_000]
+}
+
+test "a closed deal that was saved without its agreed day reopens on its corrected day" {
+  var board = board_of([home()], [])
+  board.close(1, today, today)
+  var older = json.decode<Board>(json.encode(board).replace(`"agreed_day":20888,`, ""))
+  older.correct(1, today - 3, 200_000, today)
+  older.reopen(1)
+  expect older.deal(1) == Deal { ..home(), seller: "Seller 1", day: today - 3 }
+}
+
+test "a closing can be corrected while its sale is on the board twice" {
+  var once = board_of([home(), home()], [])
+  once.close(1, today, today)
+  var board = with_sellers(once, ["Ann", "Ann"])
+  expect board.correct(1, today - 1, 5, today) succeeds
+}

@@ -61,6 +61,11 @@ pub fn with_sellers(board: Board, sellers: [Text]) -> Board {
   json.decode<Board>(json.encode(file))
 }
 
+// The board that's read from a file with these deals in it, or none if that breaks a rule.
+pub fn with_deals(board: Board, deals: Deals) -> Board? {
+  json.try_decode<Board>(json.encode(Saved { ..json.decode<Saved>(json.encode(board)), deals }))
+}
+
 // Gives each deal a buyer of its own, so that no home is somewhere for another's buyer to stay.
 pub fn with_own_buyers(deals: [Deal]) -> List<Deal> {
   List.filled_by(deals.size, i => Deal { ..deals[i], buyer: "Buyer {i + 1}" })

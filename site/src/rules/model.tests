@@ -18,6 +18,7 @@ type Step =
   | limit(Which, Which, Small)
   | unlink(Which, Which)
   | close(Which, Small)
+  | correct(Which, Small, Small)
   | reopen(Which)
   | collapse(Which)
 
@@ -43,6 +44,7 @@ fn take_step(edit board: Board, step: Step) {
       board.revise_link(Link { sale: DealId(sale), purchase: DealId(purchase), limit: cents(most) })
     :unlink(sale, purchase) => board.unlink(DealId(sale), DealId(purchase))
     :close(id, ago) => board.close(DealId(id), today - ago, today)
+    :correct(id, ago, payoff) => board.correct(DealId(id), today - ago, cents(payoff), today)
     :reopen(id) => board.reopen(DealId(id))
     :collapse(id) =>
       board.revise(DealId(id), Deal { ..board.deal(DealId(id)), has_collapsed: true })

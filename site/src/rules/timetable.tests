@@ -3,7 +3,7 @@ import json
 import random
 import ./deal { last_day }
 import ./forecast { Forecast }
-import ./helpers { home, today, wired }
+import ./helpers { home, today, wired, with_deals }
 
 // Each is a few days before a holiday: Memorial Day, July 4, Thanksgiving and New Year's Day.
 const starts: List<Int> = [today + 82, today + 118, today + 262, today + 666]
@@ -129,6 +129,33 @@ test "a closing is recorded on just the days when all its proceeds are in" (seed
         } else {
           expect board.check_closing(id, day, now + 21) fails _
         }
+      }
+    }
+  }
+}
+
+test "a closing is corrected to just the days that a backup could be mended to by hand" (
+  seed: u32,
+) {
+  (drawn, now) = wired_board(u64(seed))
+  var board = copy drawn
+  for day in now..now + 21 by 4 {
+    for id, _ in drawn.deals {
+      board.close(id, day, day) catch _ { continue }
+    }
+  }
+
+  for id, deal in board.deals {
+    if not deal.is_closed() { continue }
+    for day in now - 7..now + 21 {
+      var deals = copy board.deals, corrected = copy board
+      for member in circle_of(board, id) { deals[member] = Deal { ..board.deal(member), day } }
+      if with_deals(board, deals) is some(mended) {
+        corrected.correct(id, day, deal.payoff, now + 21)
+        expect corrected == mended
+      } else {
+        expect corrected.correct(id, day, deal.payoff, now + 21) fails _
+        expect corrected == board
       }
     }
   }
