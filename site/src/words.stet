@@ -79,6 +79,9 @@ pub fn circumstances(forecast: Forecast, trouble: Trouble) -> Text {
 
 pub const ask_for_closing_day = "Enter today's date or an earlier one."
 
+pub const changed_elsewhere =
+  "Another tab has just changed this deal. Saving replaces its figures with these."
+
 fn sale(deal: Deal) -> Text { "The sale of {deal.address} by {deal.seller}" }
 
 pub fn repeated_sale(deal: Deal) -> Text { "{sale(deal)} is on the board more than once." }

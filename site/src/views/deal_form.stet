@@ -45,9 +45,7 @@ pub view DealForm(id: DealId?) {
     <form on.submit={submit()}>
       <h2>{@title}</h2>
       if @saved != @original {
-        <p class="alert warning" role="alert">
-          "Another tab has just changed this deal. Saving replaces its figures with these."
-        </p>
+        <p class="alert warning" role="alert">{words.changed_elsewhere}</p>
       }
       <Name label="Address" text={edit @entry.address}/>
       <div class="pair">
@@ -163,7 +161,7 @@ view Name(label: Str, edit text: Text) {
   <label>{label}<input required pattern={`.*\S.*`} autocomplete="off" value={edit @text}/></label>
 }
 
-view Money(label: Str, edit amount: Dollars?, required: Bool = false) {
+pub view Money(label: Str, edit amount: Dollars?, required: Bool = false) {
   <div>
     <CheckedSum>
       <label>

@@ -6,11 +6,13 @@ import ../desk
 import ../panels
 import ../rules/deal { Deal, DealId }
 import ../words
+import ./correction { CorrectionForm }
 import ./linking { Suggestions }
 import ./progress { StagePicker }
 import ./statement { BuyerStatement, SellerStatement }
 
 pub view Details(id: DealId) {
+  var is_correcting = false
   deal = desk.board.deal(id)
   standing = desk.plan.standing(id)
 
@@ -31,9 +33,12 @@ pub view Details(id: DealId) {
       <Suggestions id={id}/>
       <BuyerStatement id={id}/>
       <SellerStatement id={id}/>
-      <Actions id={id}/>
+      <Actions id={id} on.correct={@is_correcting = true}/>
     </div>
   </dialog.Sheet>
+  if @is_correcting {
+    <CorrectionForm id={id} on.close={@is_correcting = false}/>
+  }
 }
 
 view Dates(id: DealId) {
@@ -57,11 +62,13 @@ view Dated(label: Str, day: Int) {
   <div><dt>{label}</dt><dd>{words.date(day, desk.today)}</dd></div>
 }
 
-view Actions(id: DealId) {
+view Actions(id: DealId, on.correct) {
   deal = desk.board.deal(id)
 
   <div class="row actions">
-    if not deal.is_closed() {
+    if deal.is_closed() {
+      <button on.click={on.correct()}><Icon name={icons.pencil}/>"Correct"</button>
+    } else {
       <button on.click={panels.show(:editing(id))}><Icon name={icons.pencil}/>"Edit"</button>
       <button on.click={set_collapsed(id, not deal.has_collapsed)}>
         if deal.has_collapsed { "It's back on" } else { "It fell through" }

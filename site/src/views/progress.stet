@@ -80,7 +80,7 @@ view Transfers(purchase: DealId) {
   </li>
 }
 
-fn day_of(date: Date?) -> Day? { Day.of((try date).day_number()) }
+pub fn day_of(date: Date?) -> Day? { Day.of((try date).day_number()) }
 
 fn obstacle(id: DealId, day: Day) -> Text? {
   desk.board.check_closing(id, day, desk.today) catch refusal {

@@ -75,3 +75,10 @@ test "the price cut's field shows the cut that's being supposed" {
   tab.type("Price cut in dollars", "1500")
   expect tab.value("Price cut") == "1,500.00"
 }
+
+test "a corrected payoff says what's expected for as long as it can't be read" {
+  set_time_limit(120s)
+  tab = open_tab("/")
+  for button in ["7 Foundry Loft", "Correct"] { tab.click(button) }
+  try_each_sum(tab, ".correction", ["Mortgage payoff and costs"])
+}

@@ -1,0 +1,67 @@
+// The form that mends a closing's day and payoff, without reopening it.
+import time { Date }
+import widgets/dialog
+import widgets/toasts
+import ../desk
+import ../rules/deal { Amount, Day, DealId, first_day }
+import ../rules/dollars { Dollars, or_zero }
+import ../words
+import ./deal_form { Money }
+import ./progress { day_of }
+
+pub view CorrectionForm(id: DealId, on.close) {
+  var original = desk.board.deal(id)
+  var date: Date? = Date.from_day_number(desk.board.deal(id).day)
+  var payoff: Dollars? = Dollars(desk.board.deal(id).payoff)
+  live problem = obstacle(id, @date, or_zero(@payoff))
+  live joint = desk.plan.closing(id).joint.size
+
+  // The browser doesn't submit a form while its payoff can't be read.
+  fn submit() {
+    day = day_of(@date) else return
+    if @problem is not none { return }
+    if desk.change(board => board.correct(id, day, or_zero(@payoff), desk.today)) {
+      on.close()
+      toasts.show("The closing is corrected.", kind: :success)
+    }
+  }
+
+  <dialog.AlertDialog
+    class="correction"
+    aria-label="Correct the closing"
+    on.keydown.escape.prevent={on.close()}
+    on.close={on.close()}
+  >
+    <form on.submit={submit()}>
+      <h2>"Correct the closing"</h2>
+      if desk.board.deal(id) != @original and desk.board.deal(id).is_closed() {
+        <p class="alert warning" role="alert">{words.changed_elsewhere}</p>
+      }
+      <label>"Day it closed" <input type="date" value={edit @date}/></label>
+      if @joint > 1 {
+        <p class="muted">
+          "The {@joint} deals in its circle closed together, so all get this day."
+        </p>
+      }
+      <Money label="Mortgage payoff and costs" amount={edit @payoff}/>
+      if @problem is some(problem) { <p class="alert warning" role="alert">{problem}</p> }
+      <footer>
+        <button type="button" on.click={on.close()}>"Cancel"</button>
+        <button class="primary">"Save correction"</button>
+      </footer>
+    </form>
+  </dialog.AlertDialog>
+}
+
+fn obstacle(id: DealId, date: Date?, payoff: Amount) -> Text? {
+  if date is some(typed) and typed.day_number() < first_day {
+    return "Enter a date in 2000 or later."
+  }
+
+  day = day_of(date) else return words.ask_for_closing_day
+  desk.board.check_correction(id, day, payoff, desk.today) catch refusal {
+    return words.refusal(desk.board, refusal, desk.today)
+  }
+
+  none
+}
