@@ -109,8 +109,7 @@ pub fn refusal(board: Board, reason: Refusal, today: Int) -> Text {
       "{board.deal(id).address} has closed with linked proceeds. Reopen it first."
     :not_closed(id) => "{board.deal(id).address} is no longer closed."
     :after_purchase(id) => "That's after {board.deal(id).address} closed with linked proceeds."
-    :arrives_after(id, day) =>
-      "The proceeds wouldn't arrive until {date(day, today)}, after {board.deal(id).address} closed."
+    :arrives_after(id, day) => "The proceeds wouldn't arrive until {date(day, today)}, after {board.deal(id).address} closed."
     :payoff_over(id, most) =>
       "Proceeds were spent on {bought_with(board, id)}, so the payoff can't be over {money(most)}."
   }

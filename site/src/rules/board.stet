@@ -5,7 +5,10 @@ import unicode { name_key }
 import ./calendar { arrival, has_arrived, is_in_by }
 import ./deal { Amount, Day, Deal, DealId, Deals, SaleKey, Usd }
 import ./funding { cents_in, cents_out, paid_out, payouts, received, spends_once, spent_only }
-import ./links { Link, circle, depends_on, is_in_circle, still_depends }
+import ./links {
+  Link, circle, depends_on, holds_upstream, is_in_circle, is_upstream, still_depends, upstream,
+  wait_for_each_other,
+}
 
 pub type Board {
   pub readonly deals: Deals = Map(),
@@ -553,6 +556,8 @@ fn mark_reopened(edit deals: Deals, group: Set<DealId>) {
 
 // Fails with the first reason that a closing can't be given this day and payoff.
 pub fn Board.check_correction(self, id: DealId, day: Day, payoff: Amount, today: Day) {
+  claim succeeds == (day <= today and can_correct(@deals, @links, id, day, payoff))
+
   deal = @deals.get(id) else fail Refusal.missing
   if not deal.is_closed() { fail Refusal.not_closed(id) }
   if day > today { fail Refusal.after_today }
@@ -565,8 +570,29 @@ pub fn Board.check_correction(self, id: DealId, day: Day, payoff: Amount, today:
   if payoff > deal.price { fail Refusal.seller_short(id, payoff - deal.price) }
 }
 
+// The price covers the payoff and all that's been spent, and the day suits the deals on both sides.
+spec fn can_correct(deals: Deals, links: [Link], id: DealId, day: Day, payoff: Amount) -> Bool {
+  deal = deals.get(id) else return false
+  deal.stage == :closed
+    and payoff.units + cents_out(links, id) <= deal.price.units
+    and (every link in links { is_sold_by(deals, link, circle(links, id), day) })
+    and (every link in links { is_wired_by(deals, link, circle(links, id), day) })
+    and every link in links { is_sent_in_time(deals, link, circle(links, id), day) }
+}
+
+// If the link took money out of the group, it could have left on this day.
+spec fn is_sent_in_time(deals: Deals, link: Link, group: Set<DealId>, day: Day) -> Bool {
+  purchase = deals.get(link.purchase) else return false
+  not group.has(link.sale)
+    or group.has(link.purchase)
+    or purchase.stage != :closed
+    or has_arrived(day, link.wire_days, purchase.day)
+}
+
 // Names the first closed purchase that the group's proceeds wouldn't have reached from this day.
 fn Board.check_purchases(self, group: Set<DealId>, day: Day) {
+  claim succeeds == every link in @links { is_sent_in_time(@deals, link, group, day) }
+
   for link in @links {
     purchase = @deal(link.purchase)
     if group.has(link.sale) and not group.has(link.purchase) and purchase.is_closed() {
@@ -579,13 +605,77 @@ fn Board.check_purchases(self, group: Set<DealId>, day: Day) {
 
 // Mends the day and the payoff of a deal that has closed. Its whole circle gets the day.
 pub fn Board.correct(edit self, id: DealId, day: Day, payoff: Amount, today: Day) {
+  claim succeeds == (day <= today and can_correct(old @deals, old @links, id, day, payoff))
+  claim if fails { identical(self, old self) }
+  claim every other, _ in @deals { (old @deals).has(other) }
+  claim if succeeds {
+    every other, deal in old @deals {
+      @deals.get(other) == Deal {
+        ..deal,
+        day: if circle(old @links, id).has(other) { day } else { deal.day },
+        payoff: if other == id { payoff } else { deal.payoff },
+      }
+    }
+  }
+
+  // No payment changes, nor any open deal, and nothing reopens.
+  claim @links == old @links
+  claim every other, deal in old @deals {
+    if deal.is_closed() { not is_open(@deals, other) } else { @deals.get(other) == deal }
+  }
+
+  // What's recorded already is accepted, and changes nothing.
+  claim if (old @deals).get(id) is some(was) and was.day == day and was.payoff == payoff {
+    succeeds == (was.is_closed() and day <= today)
+      and every other, deal in old @deals { @deals.get(other) == deal }
+  }
+
+  proof if @deals.get(id) is some(deal) and deal.is_closed() {
+    closed_together(self, id, deal.day, upstream(@links, id))
+  }
+
   @check_correction(id, day, payoff, today)
   mark_corrected(edit @deals, circle(@links, id), id, day, payoff)
 }
 
 fn mark_corrected(edit deals: Deals, group: Set<DealId>, id: DealId, day: Day, payoff: Amount) {
+  claim every other: DealId { deals.has(other) == (old deals).has(other) }
+  claim every other, deal in old deals {
+    deals.get(other) == Deal {
+      ..deal,
+      day: if group.has(other) { day } else { deal.day },
+      payoff: if other == id { payoff } else { deal.payoff },
+    }
+  }
+
   for other, edit deal in deals {
-    if group.has(other) { deal.day = day }
-    if other == id { deal.payoff = payoff }
+    deal = Deal {
+      ..deal,
+      day: if group.has(other) { day } else { deal.day },
+      payoff: if other == id { payoff } else { deal.payoff },
+    }
+  }
+}
+
+pub spec fn is_closed_by(board: Board, id: DealId, day: Day) -> Bool {
+  board.deals.get(id) is some(deal) and deal.is_closed() and deal.day <= day
+}
+
+// All that a closed deal waits for had closed by its day, so its whole circle closed on that day.
+proof fn closed_together(board: Board, id: DealId, day: Day, found: Set<DealId>) {
+  require is_upstream(board.links, id, found)
+  require board.deals.get(id) is some(deal) and deal.is_closed() and deal.day == day
+
+  claim every member, other in board.deals {
+    if wait_for_each_other(board.links, id, member) { other.is_closed() and other.day == day }
+  }
+
+  holds_upstream(board.links, id, found, sale => is_closed_by(board, sale, day))
+  prove every member, other in board.deals {
+    if wait_for_each_other(board.links, id, member) { day <= other.day }
+  } by {
+    if wait_for_each_other(board.links, id, member) {
+      holds_upstream(board.links, member, found, sale => is_closed_by(board, sale, other.day))
+    }
   }
 }

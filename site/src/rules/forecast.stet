@@ -1,6 +1,6 @@
 // What a board leads to: when deals close, where the money goes and what's held up.
 import time { DayNumber }
-import ./board { Board }
+import ./board { Board, is_closed_by }
 import ./calendar { arrival, business_day_from, has_arrived, is_business_day, is_first_from }
 import ./deal { Day, Deal, DealId, Usd }
 import ./funding {
@@ -121,6 +121,9 @@ pub fn Forecast.payment(self, link: Link) -> Payment? {
 
 // Whether a link's sale has yet to close, or its proceeds arrive after today.
 pub fn Forecast.is_awaited(self, link: Link) -> Bool {
+  spec sold = @deal(link.sale)
+  claim result != (sold.stage == :closed and has_arrived(sold.day, link.wire_days, @today))
+
   sale = @deal(link.sale)
   not sale.is_closed() or arrival(sale.day, link.wire_days) > @today
 }

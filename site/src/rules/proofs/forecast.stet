@@ -213,10 +213,6 @@ pub proof fn closed_waits_for_closed(forecast: Forecast, closing: Closing) {
   }
 }
 
-spec fn is_closed_by(board: Board, id: DealId, day: Day) -> Bool {
-  board.deals.get(id) is some(deal) and deal.is_closed() and deal.day <= day
-}
-
 // A deal has no date just when it, or one that it waits for, has fallen through.
 pub proof fn only_a_collapse_stalls(forecast: Forecast, closing: Closing) {
   require is_scheduled(forecast.board, forecast.days, closing)
