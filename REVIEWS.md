@@ -85,3 +85,85 @@ Each of these was seen. All but the first two are limits that README.md names.
    off. Are those still wanted?
 9. **A saved board that can't be read is set aside where the page can't open it.** The warning goes
    at the first change to the sample. Should the page offer it as a download?
+
+## January 8, 2027, at 0e868c4
+
+A second look at the same code, so the bugs and questions above are still open, and aren't repeated.
+The built page was driven in Chromium. Below, today is March 1, 2027, unless another day is given.
+
+- About 4,100 random clicks, drags and keys gave no crash. In 84 checks the page matched a fresh
+  load of the saved board, and 62 kept what-ifs left the totals and troubles that they had shown.
+- Also tried: leaving a field without Enter, Redo, double clicks and taps at seven screen sizes, a
+  drag by touch, the sale picker, sorting and searching the order, seven locales, blocked storage,
+  pasted text, and backups with odd names, the largest sums or a byte-order mark.
+- A board of 3,000 deals, 60 of them open, loads or saves in about 2 s. Going back to Chains took
+  under 5 s.
+
+### Bugs, worst first
+
+**1. A price cut that's just been typed is dropped when another deal's date is dragged.**
+
+- *Input:* On the sample, with 14 Alder Lane under "What if", type 30000 as its price cut. Without
+  pressing Enter or Tab, drag 12 Canal Walk's date to March 12.
+- *Right:* Both are supposed, since README.md says "You can combine several". The Bergstroms are
+  $23,730.65 short, and the bar says "1 household worse off". That's what happens after Enter. The
+  cut is also kept if the date that's dragged is 14 Alder Lane's own, or if the next deal is chosen
+  from the list.
+- *Seen:* The bar says "1 closing moves · Nobody is worse off", and the Bergstroms' shortfall isn't
+  listed. The cut's field is empty on going back to it. The only sign is that the bar's small print
+  has no cut. A click or a tap on the other date drops it too.
+
+**2. Redo, straight after undoing a what-if, saves an older change that had been taken back.**
+
+- *Input:* On the sample, remove 5 Larkspur Hill, and press Undo. Later, drag 14 Alder Lane to March
+  15. Press Undo, which drops the what-if, and then Redo.
+- *Right:* Redo brings back the what-if that Undo just took, or else is disabled, as it was while
+  the what-if stood. Undo and then Redo shouldn't change the saved board.
+- *Seen:* The what-if stays gone, and 5 Larkspur Hill and its two links are removed again, with no
+  message. The list then says "Everyone has the money, the time and somewhere to stay". Another Undo
+  is the only way back, and a reload ends that. If what was taken back is a correction of 7 Foundry
+  Loft's payoff to 200,000, that's saved again and the board reads just as before, so Redo seems to
+  have done nothing.
+
+**3. Just after the computer wakes, a closing is offered and saved on the day it went to sleep.**
+
+- *Input:* Leave the sample open on Friday, March 5, and wake on Monday, March 8. Within a minute,
+  press "Closed" on 14 Alder Lane, and then "Close the deal". The sleep was imitated by moving the
+  page's clock on 64 hours without its timers.
+- *Right:* "Day it closed" opens on March 8, and March 8 is accepted.
+- *Seen:* It opens on March 5, and typing March 8 gets "Enter today's date or an earlier one." The
+  page catches up within a minute, but the open form keeps March 5, and the deal is saved as "Closed
+  on Mar 5".
+
+**More of the first review's bug 1.** A sale is also accepted twice if its address is pasted with a
+no-break space, a zero-width space or text-direction marks, none of which can be seen. So a cure for
+doubled spaces alone wouldn't be enough.
+
+### For the owner to decide
+
+Each of these was seen. The last three are limits that README.md names.
+
+1. **Linking someone else's sale can hide a gap.** Ann's lease ends on March 5, and she buys on
+   March 19, so she has 14 nights with nowhere to stay. Link her father's sale of March 19 for the
+   cash, and the line goes, because "Lives there" starts ticked. Should it start unticked when the
+   seller isn't the buyer?
+2. **A card can show one price and close at another.** With a cut of $30,000 supposed, 14 Alder
+   Lane's card in Stages says $459,000.00. Dragging it to Closed records $489,000.00, and the cut
+   and the shortfall that it caused both go. The dialog names no price, and Correct can't change
+   one. Should it say that the what-if is left out, as the details do?
+3. **Saving a deal's form ends the what-if about it, with no message.** Drag 220 Harbor View past
+   its deadline, and then edit the deadline to see if that helps. The delay goes, and Undo doesn't
+   bring it back. It goes even if nothing was changed. A test asks for an edit to end it, but
+   README.md doesn't say so. Should it stay, or the page say that it went?
+4. **Two more ways lose typing without a word.** Escape drops a new "Up to" or "Days to wire" as it
+   closes the details, though Done or a click outside saves it. And an edit form vanishes if another
+   tab removes its deal, and comes back without the edits if that's undone. Should either warn?
+5. **A seller who brings cash to the table can't close.** A sale for $400,000 with a payoff of
+   $405,000 is refused, and there's no field for the seller's own $5,000. It closes only with a
+   false payoff or price. Should there be such a field?
+6. **Any earlier purchase hides a household's gap.** With a lake lot that Ann bought in June 2026 on
+   the board, her 20 nights between two homes aren't listed, and her sale says "A delay would hurt
+   nobody". Should a purchase be able to say that it isn't a home?
+7. **Removing a purchase that fell through takes its buyer off the list.** Ann still sells her home
+   on March 5, but "Nowhere to stay" gives way to "Everyone has the money, the time and somewhere to
+   stay". Should Remove warn of that?
