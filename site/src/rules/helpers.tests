@@ -97,3 +97,11 @@ pub fn anns_purchase() -> Deal {
 }
 
 pub fn anns_move() -> Board { board_of([anns_sale(), anns_purchase()], [(1, 2)]) }
+
+// Both deals are agreed for today. Her sale leaves her $120,000, so she's $80,000 short.
+pub fn anns_deals_today() -> List<Deal> {
+  [
+    Deal { ..anns_sale(), day: today, payoff: 280_000 },
+    Deal { ..anns_purchase(), day: today, price: 500_000 },
+  ]
+}

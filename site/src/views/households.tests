@@ -1,7 +1,7 @@
 import test_tabs { BrowserTab, css, open_tab }
 import ../rules/board { Board }
 import ../rules/deal { Deal, StayDays }
-import ../rules/helpers { april, board_of, lost, march, purchase, today }
+import ../rules/helpers { anns_deals_today, april, board_of, lost, march, purchase, today }
 import ./pages { open_board }
 
 with test_tabs
@@ -118,4 +118,21 @@ test "selling sooner, with no home to go to, leaves a household worse off" {
   expect findings(tab) == ["Nowhere to stay from Mar 5, since 2 Oak Road can't close"]
   expect badges(tab) == ["worse"]
   expect tab.is_visible("1 closing moves · 1 household worse off")
+}
+
+test "a doubled space in a buyer's name doesn't make another household" {
+  [sale, next_home] = anns_deals_today() else panic("Ann has two deals")
+  deals = [Deal { ..sale, day: march(5) }, Deal { ..next_home, day: march(25), own_cash: 100_000 }]
+  tab = open_board(board_of(deals, [(1, 2)]))
+  expect findings(tab)
+    == ["Nowhere to stay for 20 nights from Mar 5, before moving into 2 Oak Road"]
+  tab.click("Add deal")
+  tab.type("Address", "3 Fir Lane")
+  tab.type("Closing date", "2027-03-05")
+  tab.type("Seller", "Di Orr")
+  tab.type("Buyer", "Ann  Lee")
+  tab.type("Sale price", "300,000")
+  tab.click("Save deal")
+  tab.click("Done")
+  expect tab.is_visible("Everyone has the money, the time and somewhere to stay.")
 }

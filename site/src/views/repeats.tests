@@ -3,7 +3,9 @@ import test_tabs { BrowserTab, css, open_tab, role }
 import ../rules/backup
 import ../rules/board { Board }
 import ../rules/deal { Deal, DealId }
-import ../rules/helpers { anns_move, anns_purchase, anns_sale, board_of, today, with_sellers }
+import ../rules/helpers {
+  anns_deals_today, anns_move, anns_purchase, anns_sale, board_of, today, with_sellers,
+}
 import ./pages { open_board }
 
 with test_tabs
@@ -155,4 +157,43 @@ test "a refusal is in sight on a phone, even from the top of the form" {
   tab.press("enter")
   (form, message) = (tab.bounding_box(css(".deal-form")), tab.bounding_box(css("form .alert")))
   expect form.y <= message.y and message.y + message.height <= form.y + form.height
+}
+
+const anns_shortfall = "$80,000.00 short of the cash to buy 2 Oak Road"
+
+test "a sale can't be added again with other spaces, or with characters that draw nothing" {
+  (address, seller) = each(
+    ("1  Elm Street", "Ann Lee"),
+    ("1\u{a0}Elm Street", "Ann Lee"),
+    ("1 Elm\u{200b} Street", "Ann Lee"),
+    ("1 Elm Str\u{ad}eet", "Ann Lee"),
+    ("\u{202a}1 Elm Street\u{202c}", "Ann Lee"),
+    ("1 Elm Street", "Ann  Lee"),
+  )
+  board = board_of(anns_deals_today(), [(1, 2)])
+  tab = open_board(board)
+  add_sale_to_eve(tab, address, seller)
+  expect tab.texts(css("form .alert")) == [already_there] and saved(tab) == board
+  expect tab.texts(css(".households li p")) == [anns_shortfall]
+}
+
+test "a space in another place, or another spelling, makes another sale" {
+  tab = open_board(board_of(anns_deals_today(), [(1, 2)]))
+  for address in ["12 3rd Street", "1 23rd Street", "1 Elm St"] {
+    add_sale_to_eve(tab, address, "Ann Lee")
+    tab.click("Done")
+  }
+
+  expect saved(tab).deals.size == 5 and warnings(tab) == []
+}
+
+test "a board that was saved with a doubled space in a second entry has that sale twice" {
+  again = Deal { ..anns_deals_today()[0], address: "1  Elm Street", seller: "Someone" }
+  board = board_of(anns_deals_today() + [again], [(1, 2), (3, 2)])
+  tab = open_board(with_sellers(board, ["Ann Lee", "Cy Fox", "Ann Lee"]))
+  expect warnings(tab) == [more_than_once]
+  for id in 1..=3 { expect_no_closing(tab, id) }
+  open_deal(tab, 3)
+  tab.click("Remove")
+  expect warnings(tab) == [] and tab.texts(css(".households li p")) == [anns_shortfall]
 }
