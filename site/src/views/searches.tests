@@ -1,0 +1,34 @@
+// A search compares names too, so it finds what reads the same as what was typed.
+import random
+import test_tabs { css }
+import ../rules/deal { Deal }
+import ../rules/helpers { board_of, home }
+import ../rules/spelling { disguised }
+import ./pages { open_board }
+
+with test_tabs
+
+test "a sale is found by its seller or its address, however either side is spaced" {
+  set_time_limit(120s)
+  var dice = random.new(each(0..6))
+  sale = Deal {
+    ..home(address: disguised("1 Elm Street", edit dice)),
+    seller: disguised("Ann Lee", edit dice),
+  }
+
+  tab = open_board(board_of([sale, home(address: "2 Oak Road"), home(address: "3 Fir Lane")], []))
+  searches = ["Ann Lee", "Elm Street"].flat_map(name => [name, disguised(name, edit dice)])
+  tab.click("Closing order")
+  for search in searches {
+    tab.type("Find a home or a household", search)
+    tab.press("enter")
+    expect tab.count(css(".order .address")) == 1
+  }
+
+  tab.click("Chains")
+  tab.click("2 Oak Road")
+  for search in searches {
+    tab.type("Link a sale", search)
+    expect tab.count(css(".details [role=option]")) == 1
+  }
+}
