@@ -1,7 +1,6 @@
 // The board is all that's saved. Its claims are the brief's rules, so no change can break them.
 import json { Json }
 import time { DayNumber }
-import unicode { name_key }
 import ./calendar { arrival, has_arrived, is_in_by }
 import ./deal { Amount, Day, Deal, DealId, Deals, SaleKey, Usd }
 import ./funding { cents_in, cents_out, paid_out, payouts, received, spends_once, spent_only }
@@ -9,6 +8,7 @@ import ./links {
   Link, circle, depends_on, holds_upstream, is_in_circle, is_upstream, still_depends, upstream,
   wait_for_each_other,
 }
+import ./spelling { name_key }
 
 pub type Board {
   pub readonly deals: Deals = Map(),
@@ -101,7 +101,7 @@ spec fn passes_wire_test(deals: Deals, links: [Link], link: Link) -> Bool {
 // (`stet doc PROVE-MORE.grows`). It's never none when it's run.
 fn find_circle(links: [Link], link: Link) -> Bool? { is_in_circle(links, link) }
 
-// They have the same seller and address, ignoring case, and neither has fallen through.
+// They have the same seller and address, as they read, and neither has fallen through.
 spec fn is_same_sale(a: Deal, b: Deal) -> Bool {
   name_key(a.seller) == name_key(b.seller)
     and name_key(a.address) == name_key(b.address)

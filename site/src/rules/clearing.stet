@@ -1,7 +1,7 @@
 // Picks the deals that "Clear finished chains" takes off the board.
-import unicode { name_key }
 import ./deal { Deal, DealId }
 import ./forecast { Forecast }
+import ./spelling { name_key }
 import ./troubles { find_all }
 
 pub fn closed_chains(forecast: Forecast) -> List<List<DealId>> {

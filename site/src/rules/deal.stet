@@ -1,6 +1,6 @@
 // A deal is one home changing hands. It's a sale to one household and a purchase to another.
 import json { Json }
-import unicode
+import ./spelling { name_key }
 
 pub type Usd = Decimal(2)
 
@@ -17,7 +17,7 @@ pub type StayDays = Int where 0 <= it <= 365, "Enter from 0 to 365 days."
 pub type DealId = distinct Int
 pub type Deals = Map<DealId, Deal>
 
-// A seller and an address, ignoring case. Deals that have the same key are the same sale.
+// A seller and an address, as they read. Deals that have the same key are the same sale.
 pub type SaleKey = (Text, Text)
 
 pub table Stage  | label: Str {
@@ -76,7 +76,7 @@ pub fn Deal.is_pending(self) -> Bool {
 
 // A deal that fell through is no longer a sale.
 pub fn Deal.sale_key(self) -> SaleKey? {
-  if @has_collapsed { none } else { (unicode.name_key(@seller), unicode.name_key(@address)) }
+  if @has_collapsed { none } else { (name_key(@seller), name_key(@address)) }
 }
 
 // What the seller walks away with.
@@ -97,4 +97,4 @@ pub fn Deal.cash_gap(self) -> Amount {
   max(@cash_needed - @own_cash, 0)
 }
 
-pub fn is_same_household(a: Str, b: Str) -> Bool { unicode.name_key(a) == unicode.name_key(b) }
+pub fn is_same_household(a: Str, b: Str) -> Bool { name_key(a) == name_key(b) }

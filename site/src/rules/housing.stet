@@ -1,7 +1,7 @@
 // Works out when each household has nowhere to stay, from all of its purchases together.
-import unicode { name_key }
 import ./deal { Deal, DealId, Deals, is_same_household }
 import ./forecast { Delay, Forecast }
+import ./spelling { name_key }
 
 part proofs/housing
 

@@ -1,9 +1,9 @@
 // Finds the households that will be short of money, miss a deadline or have nowhere to stay.
-import unicode { name_key }
 import ./deal { DealId, Usd, is_same_household }
 import ./forecast { Delay, Forecast, cents_missing }
 import ./funding { cents_in }
 import ./housing { Gap, find_gap, purchases_by_household }
+import ./spelling { name_key }
 
 // Where a number of days is none, there's no end in sight.
 pub type Harm =

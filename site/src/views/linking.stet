@@ -9,13 +9,14 @@ import ../rules/deal { DealId }
 import ../rules/dollars { Dollars }
 import ../rules/links { Link }
 import ../rules/matching { possible_sales, suggestions }
+import ../rules/spelling { as_read }
 import ../words
 import ./sums { CheckedSum, SumInput }
 
 pub view SalePicker(purchase: DealId) {
   var query = ""
   live matches = possible_sales(desk.board, purchase)
-    .filter(sale => text_search.contains(describe(sale), @query))
+    .filter(sale => text_search.contains(as_read(describe(sale)), as_read(@query).trim()))
 
   fn pick(sale: DealId) {
     desk.change(board => board.link(sale, purchase))

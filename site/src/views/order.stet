@@ -5,6 +5,7 @@ import ../desk
 import ../rules/deal { DealId, Usd }
 import ../rules/forecast { Forecast }
 import ../rules/funding { received }
+import ../rules/spelling { as_read }
 import ../words
 import ./deal_button { DealButton }
 
@@ -13,8 +14,10 @@ data Row {
   // The deals of a joint closing share a step, and a stalled deal has none.
   step: Int?,
   day: Int?,
-  address: Text,
   parties: Text,
+  // These two are searched and sorted, but not drawn.
+  address: Text,
+  names: Text,
   after: Text,
   proceeds_used: Usd,
   standing: Text,
@@ -28,12 +31,14 @@ fn rows(forecast: Forecast) -> List<Row> {
     deal = forecast.deal(id)
     if deal.is_closed() { continue }
     if not (found.last() is some(previous) and closing.joint.has(previous.id)) { steps += 1 }
+    parties = "{deal.seller} → {deal.buyer}"
     found.push(Row {
       id,
       step: if closing.day is none { none } else { steps },
       day: closing.day,
-      address: deal.address,
-      parties: "{deal.seller} → {deal.buyer}",
+      parties,
+      address: as_read(deal.address),
+      names: as_read(parties),
       after: condition(forecast, id),
       proceeds_used: received(forecast.paid, id),
       standing: words.standing(forecast, forecast.standing(id)),
@@ -63,13 +68,20 @@ pub view Order() {
   live columns = [
     data_table.column("step", "Step", searchable: false),
     data_table.column("day", "Closes", searchable: false),
-    data_table.column("address", "Home", also_shows: ["parties"]),
+    data_table.column("address", "Home", also_shows: ["names"]),
     data_table.column("after", "When", sortable: false),
     data_table.column("proceeds_used", "From sales", numeric: true),
     data_table.column("standing", "Outlook"),
   ]
   live records = rows(desk.outlook)
-  live table = data_table.table(@records, row => "{row.id}", @columns)
+  var query = data_table.Query {}
+  live table = data_table.table(
+    @records,
+    row => "{row.id}",
+    @columns,
+    @query,
+    on.query: @query = data_table.Query { ..value, search: as_read(value.search) },
+  )
 
   <div class="order panel stack">
     <data_table.Search table={@table} label="Find a home or a household"/>
