@@ -1,5 +1,5 @@
 // A price cut that's typed, and left without Enter or Tab.
-import test_tabs { BrowserTab, css, open_blank_tab }
+import test_tabs { BrowserTab, css, open_blank_tab, wait }
 
 with test_tabs
 
@@ -49,4 +49,67 @@ test "a cut that can't be read isn't supposed by a drag" {
   tab = with_cut_typed("30x")
   drag_canal_walk_to_march_12(tab)
   expect supposed(tab) == ["Not saved. Supposing 12 Canal Walk is set for Mar 12."]
+}
+
+type Gesture = click | tap | drag | swipe | drag_called_off
+
+// A drag goes far enough to move a date by some days, or a card to the next column.
+fn perform(tab: BrowserTab, gesture: Gesture, target: Str) {
+  box = tab.bounding_box(target)
+  (x, y) = (box.width / 2.0, box.height / 2.0)
+  match gesture {
+    :click => tab.click(target)
+    :tap => tab.tap(target)
+    :swipe => {
+      tab.finger_down(target, x, y)
+      wait(1s)
+      tab.finger_move(css("html"), box.x + x + 150.0, box.y + y)
+      tab.finger_up()
+    }
+    :drag | :drag_called_off => {
+      tab.point_at(target, x, y)
+      tab.pointer_down()
+      tab.point_at(css("html"), box.x + x + 150.0, box.y + y)
+      if gesture == :drag_called_off { tab.press("escape") }
+      tab.pointer_up()
+    }
+  }
+}
+
+// One of each kind of thing that can be pressed, with the view that it's in.
+fn pressables() -> List<(Text, Text, List<Gesture>)> {
+  [
+    ("Chains", css(canal_marker), Gesture.all),
+    ("Chains", css("#track-2 .marker"), Gesture.all),
+    ("Chains", css("#track-1 .marker"), [:click, :tap]),
+    ("Chains", css(".address", text: "12 Canal Walk"), [:click, :tap]),
+    ("Chains", css("h1"), [:click, :tap, :swipe]),
+    ("Chains", "Days of delay", [:tap, :drag, :swipe]),
+    ("Chains", "…falls through", [:click, :tap]),
+    ("Chains", "Keep changes", [:click, :tap]),
+    ("Chains", "Undo", [:click, :tap]),
+    ("Chains", "Board", [:click, :tap]),
+    ("Chains", "Stages", [:click, :tap]),
+    ("Stages", css(".figures", text: "Mar 18 · $442,000.00"), Gesture.all),
+  ]
+}
+
+test "whatever is pressed next, a typed cut counts just as if Enter had been pressed" {
+  set_time_limit(180s)
+  (screen, target, gestures) = pressables()[each(0..pressables().size)]
+  tab = with_cut_typed("", has_touch: true)
+  for gesture in gestures {
+    outcomes = [true, false].map(presses_enter => {
+      tab.store(:local, "board", none)
+      tab.reload()
+      tab.click(screen)
+      tab.type("Days of delay", "1")
+      tab.type("Price cut", "30000")
+      if presses_enter { tab.press("enter") }
+      perform(tab, gesture, target)
+      (gesture, supposed(tab), tab.value("Deal to try"), tab.stored(:local, "board"))
+    })
+
+    expect outcomes[1] == outcomes[0]
+  }
 }
