@@ -1,4 +1,5 @@
 // The controls of a what-if, and the bar that offers to keep it.
+import browser
 import ../desk
 import ../rules/calendar { Direction, step_from }
 import ../rules/deal { DealId, Usd }
@@ -95,6 +96,12 @@ view Delay(id: DealId, expected: Int, safe: Int?) {
 }
 
 view Cut(id: DealId, safe: Usd?) {
+  // A cut is entered as its field is left, but a drag or a finger doesn't take the focus, and may
+  // swap this deal for another. So the field is left before anything else hears of the press.
+  task leave_at_a_press {
+    document.on_pointerdown(press => leave_cut(press.target), capture: true)
+  }
+
   cut = desk.twist_on(id).cut
   typed: Dollars? = if cut == 0 { none } else { Dollars(cut) }
 
@@ -129,6 +136,11 @@ view Cut(id: DealId, safe: Usd?) {
       }
     </small>
   </div>
+}
+
+fn leave_cut(pressed: EventTarget?) {
+  field = document.active_element?.as<HTMLElement>() else return
+  if field.id == "cut" and pressed?.as<Element>()?.id != "cut" { field.blur() }
 }
 
 view Collapse(id: DealId, stalls: Int) {
