@@ -1,8 +1,11 @@
 // Undo and Redo, with saved changes and a what-if together.
 import json
+import random { Rng }
 import test_tabs { BrowserTab, css, open_tab }
 import ../rules/board { Board }
 import ../rules/deal { Amount }
+import ../rules/helpers { board_of, home }
+import ./pages { open_board }
 
 with test_tabs
 
@@ -70,5 +73,84 @@ test "a change that was saved during a what-if is undone and redone while that s
     expect supposed(tab) == alder_delayed and has_larkspur_hill(tab)
     tab.click("Redo")
     expect supposed(tab) == alder_delayed and not saved(tab).deals.has(11)
+  }
+}
+
+// The board that's saved, and the parts of the what-if.
+data Sight { board: Board, parts: List<Text> }
+
+fn look(tab: BrowserTab) -> Sight {
+  sentence = supposed(tab).replace("Not saved. Supposing ", "")
+  parts = sentence.strip_suffix(".").map(all => all.split_text("; ").list().map(part => "{part}"))
+  Sight { board: saved(tab), parts: (parts else []).sorted() }
+}
+
+type Move = delay | cut | collapse | discard | keep | save_form | edit_deal | remove_deal
+
+// There are few deals and values, so a move often empties a part, or changes nothing.
+fn make_a_move(tab: BrowserTab, edit dice: Rng) {
+  pending = saved(tab).deals.values().filter(deal => deal.is_pending())
+  address = pending[dice.below(2)].address
+  move = Move.all[dice.below(if dice.below(2) == 0 { 3 } else { Move.all.size })]
+  tab.type("Deal to try", address)
+  match move {
+    :delay => tab.type("Days of delay", ["0", "7"][dice.below(2)])
+    :cut => {
+      tab.type("Price cut", ["", "500"][dice.below(2)])
+      tab.press("enter")
+    }
+    :collapse => tab.click("…falls through")
+    :discard => if supposed(tab) != "" { tab.click("Discard") }
+    :keep => if supposed(tab) != "" and pending.size > 3 { tab.click("Keep changes") }
+    :remove_deal => if pending.size > 3 {
+      for button in [address, "Remove"] { tab.click(button) }
+    }
+    :save_form | :edit_deal => {
+      tab.click(pending[dice.below(3)].address)
+      tab.click("Edit")
+      if move == :edit_deal { tab.type("Buyer", "Buyer {dice.below(100)}") }
+      for button in ["Save deal", "Done"] { tab.click(button) }
+    }
+  }
+}
+
+// Something that Undo can take back. A saved change has the board from before it.
+type Done = change(Board) | what_if
+
+// This goes by what each move is seen to change, and not by which control made it.
+test "Undo takes back the latest thing that was done, and Redo just what Undo took" {
+  set_time_limit(120s)
+  var dice = random.new(each(0..16))
+  tab = open_board(board_of(List.filled_by(6, i => home(address: "{i + 1} Elm St")), []))
+  var done = List<Done>(), before_undos = List<(Sight, List<Done>)>()
+  for _ in 0..40 {
+    was = look(tab)
+    expect tab.is_disabled("Undo") == done.is_empty()
+    expect tab.is_disabled("Redo") == before_undos.is_empty()
+    roll = dice.below(10)
+    if roll < 3 and before_undos.pop() is some((sight, then_done)) {
+      tab.click("Redo")
+      expect look(tab) == sight
+      done = then_done
+    } else if 3 <= roll < 6 and not done.is_empty() {
+      before_undos.push((was, done))
+      tab.click("Undo")
+      expect look(tab) == match done.pop() {
+        some(:change(board)) => Sight { ..was, board }
+        else => Sight { ..was, parts: [] }
+      }
+    } else {
+      make_a_move(tab, edit dice)
+      now = look(tab)
+      if now == was { continue }
+      before_undos.clear()
+      is_saved = now.board != was.board
+      if now.parts.is_empty() or not is_saved { done.retain(step => step != :what_if) }
+      if is_saved {
+        done.push(:change(was.board))
+      } else if not now.parts.is_empty() {
+        done.push(:what_if)
+      }
+    }
   }
 }
