@@ -23,8 +23,13 @@ var history = History<Board>.new(max_steps: 200)
 pub var twists: Twists = Map()
 var chosen: DealId? = none
 
-// How many of the history's steps came after the what-if was last touched.
+// How many of the history's steps came after the what-if was last changed.
 var steps_since_twist = 0
+
+// What Undo has taken, with the latest last. The history keeps the board for a saved change.
+type Undone = saved_change | what_if(Twists)
+
+var undone: List<Undone> = []
 
 // The board as it's saved.
 pub live board = @saved.value
@@ -48,7 +53,7 @@ pub live subject: DealId? = if @chosen is some(id) and @pending.has(id) {
 }
 
 pub live can_undo = @is_supposing or @history.can_undo()
-pub live can_redo = not @is_supposing and @history.can_redo()
+pub live can_redo = not @undone.is_empty()
 
 fn read_today() -> Day {
   date = locale.local_date(Clock.now()) else panic("the clock gives a date")
@@ -80,14 +85,23 @@ fn confirm_up_to_date() -> Bool {
   false
 }
 
-// Saves a change as one step that can be undone. It returns false if this tab was out of date.
-pub fn attempt(make_change: fn(edit Board) fails Refusal) -> Bool {
+// Saves a change as one step that can be undone. It returns false if this tab was out of date. The
+// step ends what's supposed about a deal that's no longer pending, or whose figures it `replaces`.
+pub fn attempt(make_change: fn(edit Board) fails Refusal, replaces: DealId? = none) -> Bool {
   if not confirm_up_to_date() { return false }
   var next = copy @board
   @history.change(edit next, make_change)
-  if next != @board { @steps_since_twist += 1 }
+  var left = copy @twists
+  left.retain((id, _) => id != replaces and next.deals.get(id)?.is_pending() == true)
+  if next == @board {
+    change_what_if(() => @twists = left)
+  } else {
+    @twists = left
+    @steps_since_twist += 1
+    @undone.clear()
+  }
+
   @saved.set(next)
-  @twists.retain((id, _) => next.deals.get(id)?.is_pending() == true)
   true
 }
 
@@ -102,23 +116,41 @@ pub fn change(make_change: fn(edit Board) fails Refusal) -> ignorable Bool {
 // A what-if goes as a whole, once the changes that were saved after it have been undone.
 pub fn undo() {
   has_later_step = @steps_since_twist > 0 and @history.can_undo()
-  if @is_supposing and not has_later_step { return discard() }
+  if @is_supposing and not has_later_step {
+    @undone.push(:what_if(@twists))
+    return @twists.clear()
+  }
+
   var earlier = copy @board
   if confirm_up_to_date() and @history.undo(edit earlier) {
     @steps_since_twist = max(@steps_since_twist - 1, 0)
+    @undone.push(:saved_change)
     @saved.set(earlier)
   }
 }
 
 pub fn redo() {
-  var later = copy @board
-  if @can_redo and confirm_up_to_date() and @history.redo(edit later) { @saved.set(later) }
+  if @undone.last() is some(:saved_change) and not confirm_up_to_date() { return }
+  match @undone.pop() {
+    some(:what_if(supposed)) => {
+      @twists = supposed
+      @steps_since_twist = 0
+    }
+    some(:saved_change) => {
+      var later = copy @board
+      @history.redo(edit later)
+      @steps_since_twist += 1
+      @saved.set(later)
+    }
+    none => {}
+  }
 }
 
 // Once another tab has changed the board, Undo would erase its work, and a what-if could be applied
 // to figures that it wasn't meant for.
 fn forget_past() {
   @history.clear()
+  @undone.clear()
   if @is_supposing {
     toasts.show("Another tab changed the board, so the what-if was discarded.")
   }
@@ -130,16 +162,25 @@ pub fn choose(id: DealId) { @chosen = id }
 
 pub fn twist_on(id: DealId) -> Twist { @twists.get(id) else Twist {} }
 
-pub fn set_twist(id: DealId, twist: Twist) {
+// Whatever the person does to the what-if goes through here. If that changes it, it's the latest
+// thing for Undo, and there's nothing to redo.
+fn change_what_if(make_change: fn()) {
+  before = copy @twists
+  make_change()
+  if @twists == before { return }
+  @steps_since_twist = 0
+  @undone.clear()
+}
+
+fn put_twist(id: DealId, twist: Twist) {
   if twist == Twist {} {
-    drop_twist(id)
+    @twists.retain((other, _) => other != id)
   } else if @pending.has(id) {
     @twists[id] = twist
-    @steps_since_twist = 0
   }
 }
 
-pub fn drop_twist(id: DealId) { @twists.retain((other, _) => other != id) }
+pub fn set_twist(id: DealId, twist: Twist) { change_what_if(() => put_twist(id, twist)) }
 
 // Moves a deal from the day that its control showed. One that's waiting for another can't come
 // forward, and trying mustn't make its agreed day later. So a day that it waits through anyway
@@ -147,14 +188,16 @@ pub fn drop_twist(id: DealId) { @twists.retain((other, _) => other != id) }
 pub fn suppose_day(id: DealId, from: Int, wanted: Int) {
   day: Day = business_day_from(wanted.clamp(@today, last_day))
   planned = @plan.closings.get(id)?.day else return
-  if @board.deal(id).day <= day <= max(from, planned) {
-    set_twist(id, Twist { ..twist_on(id), day: none })
+  change_what_if(() => {
+    if @board.deal(id).day <= day <= max(from, planned) {
+      put_twist(id, Twist { ..twist_on(id), day: none })
 
-    // The rest of the what-if may have freed it to close sooner, and then it needs holding here.
-    if @outlook.closing(id).day is some(expected) and expected >= day { return }
-  }
+      // The rest of the what-if may have freed it to close sooner, and then it needs holding here.
+      if @outlook.closing(id).day is some(expected) and expected >= day { return }
+    }
 
-  set_twist(id, Twist { ..twist_on(id), day })
+    put_twist(id, Twist { ..twist_on(id), day })
+  })
 }
 
 pub fn suppose_cut(id: DealId, cut: Amount) {
@@ -165,7 +208,7 @@ pub fn suppose_collapse(id: DealId, collapses: Bool) {
   set_twist(id, Twist { ..twist_on(id), collapses })
 }
 
-pub fn discard() { @twists.clear() }
+pub fn discard() { change_what_if(() => @twists.clear()) }
 
 pub fn keep() {
   kept = copy @twists

@@ -110,16 +110,13 @@ fn save(id: DealId?, deal: Deal) {
     return
   }
 
+  // What was supposed about the old figures doesn't carry over to the new ones.
   is_saved = desk.attempt(board => {
     was = board.deal(known)
     board.revise(known, Deal { ..deal, stage: was.stage, has_collapsed: was.has_collapsed })
-  })
+  }, replaces: known)
 
-  if is_saved {
-    // What was supposed about the old figures doesn't carry over to the new ones.
-    desk.drop_twist(known)
-    leave(known)
-  }
+  if is_saved { leave(known) }
 }
 
 view SellerFields(edit entry: Entry) {

@@ -154,3 +154,12 @@ test "Undo takes back the latest thing that was done, and Redo just what Undo to
     }
   }
 }
+
+test "a what-if that was undone can't be redone on another tab's board" {
+  (first, second) = (open_tab("/"), open_tab("/"))
+  first.type("Days of delay", "7")
+  first.click("Undo")
+  expect first.is_enabled("Redo")
+  remove_larkspur_hill(second)
+  expect first.is_disabled("Redo")
+}
