@@ -187,3 +187,59 @@ test "Escape asks about a date that's only half typed, which is still there afte
     tab.click("Keep editing")
   }
 }
+
+const lease = "Buyer's lease or lodging ends"
+
+fn edit_in_sample(address: Str) -> BrowserTab {
+  tab = open_tab("/")
+  for button in [address, "Edit"] { tab.click(button) }
+  tab
+}
+
+// A date's parts are 0 for the month, 1 for the day and 2 for the year.
+fn press_in_part(tab: BrowserTab, field: Str, part: Int, keys: [Str]) {
+  tab.focus("Address")
+  tab.focus(field)
+  for _ in 0..part { tab.press("right") }
+  for key in keys { tab.press(key) }
+}
+
+fn ask_and_keep_editing(tab: BrowserTab) {
+  tab.press("escape")
+  tab.click("Keep editing")
+}
+
+fn expect_no_save(tab: BrowserTab) {
+  tab.click("Save deal")
+  expect tab.is_visible("Edit the deal") and tab.stored(:local, "board") is none
+}
+
+test "Keep editing leaves a deadline that's half changed, which can then be finished" {
+  tab = edit_in_sample("220 Harbor View")
+  press_in_part(tab, "Deadline", 1, ["backspace"])
+  ask_and_keep_editing(tab)
+  expect_no_save(tab)
+  press_in_part(tab, "Deadline", 1, ["1", "8"])
+  tab.click("Save deal")
+  expect tab.texts(css(".dates div")) == ["Agreed for Mar 11", "Deadline Mar 18"]
+}
+
+test "Keep editing leaves a date that doesn't exist, a short year or half a lease's end" {
+  (address, field, part, keys) = each(
+    ("220 Harbor View", "Deadline", 0, "0 4 3 1"),
+    ("220 Harbor View", "Deadline", 2, "2 7"),
+    ("9 Orchard Court", lease, 0, "backspace"),
+  )
+  tab = edit_in_sample(address)
+  press_in_part(tab, field, part, keys.words().list())
+  ask_and_keep_editing(tab)
+  expect_no_save(tab)
+}
+
+test "a deadline that's emptied of all three parts is removed" {
+  tab = edit_in_sample("220 Harbor View")
+  for part in 0..3 { press_in_part(tab, "Deadline", part, ["backspace"]) }
+  if each(false, true) { ask_and_keep_editing(tab) }
+  tab.click("Save deal")
+  expect tab.texts(css(".dates div")) == ["Agreed for Mar 11"]
+}
