@@ -243,3 +243,40 @@ test "a deadline that's emptied of all three parts is removed" {
   tab.click("Save deal")
   expect tab.texts(css(".dates div")) == ["Agreed for Mar 11"]
 }
+
+// What's typed over a date's month, day and year. An empty part is left alone, and "-" is deleted.
+const mishaps: List<List<Text>> = [
+  ["-", "", ""], ["", "-", ""], ["", "", "-"], ["-", "-", ""], ["-", "", "-"], ["", "-", "-"],
+  ["04", "31", ""], ["02", "29", ""], ["", "", "27"], ["", "", "202"], ["", "", "0"],
+  ["", "", "1999"], ["", "", "2200"],
+]
+
+fn type_parts(tab: BrowserTab, field: Str, parts: [Text]) {
+  for part, text in parts {
+    if text == "-" {
+      press_in_part(tab, field, part, ["backspace"])
+    } else if text != "" {
+      press_in_part(tab, field, part, List.filled_by(text.size, at => text[at..at + 1]))
+    }
+  }
+}
+
+// A test can't read half a date, so this types back just the parts that it changed.
+test "Keep editing changes no field, whatever is wrong with a date, and nothing is saved meanwhile" {
+  set_time_limit(180s)
+  dates: List<Text> = ["Closing date", "Deadline", lease]
+  field = dates[each(0..dates.size)]
+  tab = edit_in_sample("9 Orchard Court")
+  expect tab.count(css(".deal-form [type=date]")) == dates.size
+  tab.type("Buyer", "Eve Wu")
+  before = changes.map(((label, _)) => tab.value(label))
+  date = tab.value(field)
+  sound = [date[5..7], date[8..], date[..4]]
+  for mishap in mishaps {
+    type_parts(tab, field, mishap)
+    ask_and_keep_editing(tab)
+    expect_no_save(tab)
+    type_parts(tab, field, List.filled_by(3, at => if mishap[at] == "" { "" } else { sound[at] }))
+    expect changes.map(((label, _)) => tab.value(label)) == before
+  }
+}
