@@ -198,14 +198,21 @@ view Figure<T: Shown + Copy>(edit figure: T?, read: fn(Str) -> T?, problem: Str,
 view DateField(label: Str, edit date: Date?, hint: Str? = none, required: Bool = false) {
   <label>
     {label}
-    <input
-      type="date"
+    <DateInput
       aria-label={label}
       min="2000-01-01"
       max="2199-12-31"
       required={required}
-      value={edit @date}
+      date={edit @date}
     />
     if hint is some(text) { <small>{text}</small> }
   </label>
+}
+
+// The field is filled in once, and after that it's only read. One that's tied to a var is emptied
+// by a click elsewhere, such as on "Keep editing", while its date is half typed or doesn't exist.
+view DateInput(edit date: Date?, ...input) {
+  fn fill_in(field: HTMLInputElement) { field.value = @date.map(known => "{known}") else "" }
+
+  <input type="date" on.mount={fill_in(element)} on.input={@date = Date.parse(value)} .../>
 }
