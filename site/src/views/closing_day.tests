@@ -36,3 +36,23 @@ test "a year that's keyed in as 27 is too early" {
   for key in "0 2 2 5 2 7".words() { tab.press(key) }
   expect tab.value("Day it closed") == "0027-02-25" and tab.texts(css("form .alert")) == [too_early]
 }
+
+// The years are of every length that the field takes, and on both sides of each limit.
+test "both forms give each day the answer that points toward the days that they accept" {
+  set_time_limit(120s)
+  tab = open_form(Form.all[each(0..2)])
+  for year in [
+    1, 27, 99, 100, 202, 999, 1000, 1969, 1999, 2000, 2026, 2027, 2199, 2200, 9999, 20270,
+  ] {
+    for (month, day) in [(1, 1), (3, 1), (3, 2), (12, 31)] {
+      expect answer_to(tab, "{year.zero_pad(4)}-{month.zero_pad(2)}-{day.zero_pad(2)}")
+        == if year < 2000 {
+          too_early
+        } else if (year, month, day) > (2027, 3, 1) {
+          too_late
+        } else {
+          ""
+        }
+    }
+  }
+}
