@@ -3,11 +3,11 @@ import time { Date }
 import widgets/dialog
 import widgets/toasts
 import ../desk
-import ../rules/deal { Amount, Day, DealId, first_day }
+import ../rules/deal { Amount, Day, DealId }
 import ../rules/dollars { Dollars, or_zero }
 import ../words
-import ./deal_form { Money }
-import ./progress { day_of }
+import ./deal_form { DateInput, Money }
+import ./progress { ask_for_day, day_of }
 
 pub view CorrectionForm(id: DealId, on.close) {
   var original = desk.board.deal(id)
@@ -37,7 +37,7 @@ pub view CorrectionForm(id: DealId, on.close) {
       if desk.board.deal(id) != @original and desk.board.deal(id).is_closed() {
         <p class="alert warning" role="alert">{words.changed_elsewhere}</p>
       }
-      <label>"Day it closed" <input type="date" value={edit @date}/></label>
+      <label>"Day it closed" <DateInput date={edit @date}/></label>
       if @joint > 1 {
         <p class="muted">
           "The {@joint} deals in its circle closed together, so all get this day."
@@ -54,11 +54,7 @@ pub view CorrectionForm(id: DealId, on.close) {
 }
 
 fn obstacle(id: DealId, date: Date?, payoff: Amount) -> Text? {
-  if date is some(typed) and typed.day_number() < first_day {
-    return "Enter a date in 2000 or later."
-  }
-
-  day = day_of(date) else return words.ask_for_closing_day
+  day = day_of(date) else return ask_for_day(date)
   desk.board.check_correction(id, day, payoff, desk.today) catch refusal {
     return words.refusal(desk.board, refusal, desk.today)
   }

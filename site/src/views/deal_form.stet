@@ -211,7 +211,8 @@ view DateField(label: Str, edit date: Date?, hint: Str? = none, required: Bool =
 
 // The field is filled in once, and after that it's only read. One that's tied to a var is emptied
 // by a click elsewhere, such as on "Keep editing", while its date is half typed or doesn't exist.
-view DateInput(edit date: Date?, ...input) {
+// It also gives no date for a year such as 27.
+pub view DateInput(edit date: Date?, ...input) {
   fn fill_in(field: HTMLInputElement) { field.value = @date.map(known => "{known}") else "" }
 
   <input type="date" on.mount={fill_in(element)} on.input={@date = Date.parse(value)} .../>

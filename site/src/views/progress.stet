@@ -4,8 +4,9 @@ import widgets/dialog
 import widgets/toasts
 import ../desk
 import ../panels
-import ../rules/deal { Day, Deal, DealId, Stage }
+import ../rules/deal { Day, Deal, DealId, Stage, first_day }
 import ../words
+import ./deal_form { DateInput }
 
 pub fn move_to_stage(id: DealId, stage: Stage) {
   before = copy desk.board.deals.get(id) else return
@@ -43,11 +44,7 @@ pub view ClosingDialog(id: DealId) {
   var date: Date? = Date.from_day_number(desk.today)
   live day = day_of(@date)
   live members = desk.plan.closing(id).joint
-  live problem: Text? = if @day is some(day) {
-    obstacle(id, day)
-  } else {
-    words.ask_for_closing_day
-  }
+  live problem: Text? = if @day is some(day) { obstacle(id, day) } else { ask_for_day(@date) }
 
   live title = if @members.size > 1 { "Record a joint closing" } else { "Record the closing" }
 
@@ -57,7 +54,7 @@ pub view ClosingDialog(id: DealId) {
       <ul class="list">
         for member in @members { <Transfers purchase={member}/> }
       </ul>
-      <label>"Day it closed" <input type="date" value={edit @date}/></label>
+      <label>"Day it closed" <DateInput date={edit @date}/></label>
       if @problem is some(problem) { <p class="alert warning" role="alert">{problem}</p> }
       <footer>
         <button type="button" on.click={panels.stop_closing()}>"Cancel"</button>
@@ -81,6 +78,12 @@ view Transfers(purchase: DealId) {
 }
 
 pub fn day_of(date: Date?) -> Day? { Day.of((try date).day_number()) }
+
+// What's said of a date that `day_of` turns down.
+pub fn ask_for_day(date: Date?) -> Text {
+  is_too_early = date is some(typed) and typed.day_number() < first_day
+  if is_too_early { "Enter a date in 2000 or later." } else { words.ask_for_closing_day }
+}
 
 fn obstacle(id: DealId, day: Day) -> Text? {
   desk.board.check_closing(id, day, desk.today) catch refusal {
