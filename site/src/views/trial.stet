@@ -164,15 +164,26 @@ view Collapse(id: DealId, stalls: Int) {
 }
 
 pub view TrialBar() {
-  if not desk.is_supposing { return }
+  if desk.is_supposing { <Bar/> }
+}
 
-  <section class="trial-bar" aria-label="Unsaved what-if">
+view Bar() {
+  // A finger clicks whatever is under it as it lifts, and its press may have brought up this bar.
+  var was_pressed = false
+
+  fn is_meant(click: PointerEvent) -> Bool { @was_pressed or not (click.touch or click.pen) }
+
+  <section class="trial-bar" aria-label="Unsaved what-if" on.pointerdown={@was_pressed = true}>
     <div role="status">
       <strong>{consequences()}</strong>
       <small>"Not saved. Supposing {suppositions().join("; ")}."</small>
     </div>
-    <button on.click={desk.discard()}>"Discard"</button>
-    <button class="primary" on.click={desk.keep()}>"Keep changes"</button>
+    <button on.click={if is_meant(event) { desk.discard() }}>
+      "Discard"
+    </button>
+    <button class="primary" on.click={if is_meant(event) { desk.keep() }}>
+      "Keep changes"
+    </button>
   </section>
 }
 

@@ -113,3 +113,18 @@ test "whatever is pressed next, a typed cut counts just as if Enter had been pre
     expect outcomes[1] == outcomes[0]
   }
 }
+
+test "a tap that brings up the what-if's bar doesn't press the button that appears under it" {
+  button = each("Discard", "Keep changes")
+  tab = with_cut_typed("30000", has_touch: true)
+  tab.press("enter")
+  box = tab.bounding_box(button)
+  tab.tap("Discard")
+  tab.type("Price cut", "30000")
+  tab.finger_down(css("html"), box.x + box.width / 2.0, box.y + box.height / 2.0)
+  tab.finger_up()
+  expect supposed(tab) == ["Not saved. Supposing {alder_cut}."]
+  expect tab.stored(:local, "board") is none
+  tab.tap(button)
+  expect supposed(tab) == []
+}
