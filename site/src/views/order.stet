@@ -15,12 +15,12 @@ data Row {
   step: Int?,
   day: Int?,
   parties: Text,
-  // These two are searched and sorted, but not drawn.
-  address: Text,
-  names: Text,
   after: Text,
   proceeds_used: Usd,
   standing: Text,
+  // These are searched and sorted, but not drawn. `names` has the other texts that name anyone.
+  address: Text,
+  names: Text,
 }
 
 Row is fields.Fields
@@ -32,16 +32,17 @@ fn rows(forecast: Forecast) -> List<Row> {
     if deal.is_closed() { continue }
     if not (found.last() is some(previous) and closing.joint.has(previous.id)) { steps += 1 }
     parties = "{deal.seller} → {deal.buyer}"
+    (after, standing) = (condition(forecast, id), words.standing(forecast, forecast.standing(id)))
     found.push(Row {
       id,
       step: if closing.day is none { none } else { steps },
       day: closing.day,
       parties,
-      address: as_read(deal.address),
-      names: as_read(parties),
-      after: condition(forecast, id),
+      after,
       proceeds_used: received(forecast.paid, id),
-      standing: words.standing(forecast, forecast.standing(id)),
+      standing,
+      address: as_read(deal.address),
+      names: as_read("{parties} {after} {standing}"),
     })
   }
 

@@ -32,3 +32,16 @@ test "a sale is found by its seller or its address, however either side is space
     expect tab.count(css(".details [role=option]")) == 1
   }
 }
+
+test "the closing order's search also finds the purchase that waits for an oddly spelled sale" {
+  deals = [
+    home(address: "1 Elm Str\u{ad}\u{200b}\u{202c}eet"),
+    home(address: "2 Oak Road"),
+    home(address: "3 Fir"),
+  ]
+  tab = open_board(board_of(deals, [(1, 2)]))
+  tab.click("Closing order")
+  tab.type("Find a home or a household", "Street")
+  tab.press("enter")
+  expect tab.texts(css(".order .address")) == [deals[0].address, "2 Oak Road"]
+}
