@@ -1,7 +1,7 @@
-import json
-import test_tabs { BoundingBox, css, open_blank_tab, open_tab, wait }
+import test_tabs { BoundingBox, css, open_tab, wait }
 import ./rules/deal { Deal }
 import ./rules/helpers { board_of, needing, today }
+import ./views/pages { first_chain, open_board }
 
 with test_tabs
 
@@ -11,8 +11,7 @@ test "a first visit shows the sample's chains, each in closing order" {
     == ["5 deals, done by Mar 18", "3 deals, done by Mar 23", "3 deals, done by Mar 25"]
   expect tab.texts(css(".chain:first-of-type .address"))
     == ["7 Foundry Loft", "14 Alder Lane", "220 Harbor View", "9 Orchard Court", "31 Quarry Road"]
-  expect tab.texts(css(".chain:first-of-type .marker"))
-    == ["Feb 26", "Mar 8", "Mar 11", "Mar 15", "Mar 18"]
+  expect first_chain(tab) == ["Feb 26", "Mar 8", "Mar 11", "Mar 15", "Mar 18"]
   expect tab.texts(css(".note")) == ["Waits 6 days for 410 Summit Avenue", "$1,849.75 short"]
   expect tab.texts(css(".gap")) == ["6 nights"]
 }
@@ -69,9 +68,7 @@ test "a delay runs to the end of a long chain on a busy board" {
   })
 
   pairs = List.filled_by(199, i => (i + 1, i + 2)).filter(((sale, _)) => sale < 20 or sale % 4 != 0)
-  tab = open_blank_tab()
-  tab.store(:local, "board", json.encode(board_of(deals, pairs)))
-  tab.visit("/")
+  tab = open_board(board_of(deals, pairs))
   for days in 1..=11 { tab.type("Days of delay", "{days}") }
   expect tab.is_visible("20 closings move · 20 households worse off")
 }

@@ -3,13 +3,9 @@ import random
 import test_tabs { BrowserTab, css }
 import ./rules/deal { Deal }
 import ./rules/helpers { board_of, home, today }
-import ./views/pages { open_board }
+import ./views/pages { has_what_if, markers, open_board, save_unheard }
 
 with test_tabs
-
-fn save_unheard(tab: BrowserTab, board: Board) {
-  tab.store(:local, "board", json.encode(board), is_heard: false)
-}
 
 test "Undo doesn't erase a deal that was added while this tab was asleep" {
   tab = open_board(board_of([home()], []))
@@ -77,7 +73,7 @@ test "Undo brings back a deal that was removed during a what-if, and leaves the 
   tab.click("2 Oak Rd")
   tab.click("Remove")
   tab.click("Undo")
-  expect tab.texts(css(".marker")) == ["Mar 22", "Mar 11"]
+  expect markers(tab) == ["Mar 22", "Mar 11"]
 }
 
 test "a what-if is undone before a change that was saved ahead of it" {
@@ -89,7 +85,7 @@ test "a what-if is undone before a change that was saved ahead of it" {
   }
 
   for _ in 0..2 { tab.click("Undo") }
-  expect tab.texts(css(".marker")) == ["Mar 11", "Mar 11"]
+  expect markers(tab) == ["Mar 11", "Mar 11"]
 }
 
 type Move = suppose | edit_deal | remove_deal | undo
@@ -114,7 +110,7 @@ test "Undo takes back whatever was done last" {
     }
 
     // A what-if is undone whole, so a second move in it would be no step of its own.
-    if move == :suppose and tab.count(css(".trial-bar")) > 0 { continue }
+    if move == :suppose and has_what_if(tab) { continue }
     earlier.push(figures(tab))
     if move == :suppose {
       tab.type("Days of delay", "9")

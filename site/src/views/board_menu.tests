@@ -1,27 +1,16 @@
-import test_tabs { BrowserTab, css, open_blank_tab, open_tab, role }
+import test_tabs { css, open_tab, role }
 import ../rules/helpers { board_of, home, lost, march, needing, purchase, today, with_own_buyers }
 import ../rules/deal { Deal, DealId }
-import ./pages { open_board }
+import ./pages { click_each, markers, open_backup, open_board, open_stored }
 
 with test_tabs
 
-fn pick(tab: BrowserTab, item: Str) {
-  tab.click("Board")
-  tab.click(item)
-}
-
-fn open_file(tab: BrowserTab, bytes: [u8]) {
-  pick(tab, "Open a backup")
-  tab.add_file("closings.json", "application/json", bytes)
-  tab.drop_files(css(".drop-zone"), ["closings.json"])
-}
-
 test "an empty board says what to do, and a backup fills it again" {
   tab = open_tab("/")
-  pick(tab, "Download a backup")
+  click_each(tab, ["Board", "Download a backup"])
   tab.click("Start your own")
   expect tab.is_visible("No deals yet")
-  open_file(tab, tab.downloads()[0].body)
+  open_backup(tab, tab.downloads()[0].body)
   expect tab.is_visible("5 deals, done by Mar 18")
 }
 
@@ -31,7 +20,7 @@ test "a file that isn't a backup, or that spends proceeds twice, is refused" {
   spent.close(2, today, today)
   overspent = backup.write(spent).replace("198420.18", "298420.18")
   tab = open_tab("/")
-  open_file(tab, each(`{}`, overspent).bytes)
+  open_backup(tab, each(`{}`, overspent).bytes)
   expect tab.is_visible("That file isn't a sound backup, so nothing has changed.")
   expect tab.stored(:local, "board") is none
 }
@@ -40,13 +29,13 @@ test "only finished chains are cleared, and real work isn't replaced without ask
   var work = board_of(with_own_buyers([home(), needing(5), home(), needing(5)]), [(1, 2), (3, 4)])
   for id in 1..=3 { work.close(DealId(id), today, today) }
   tab = open_tab("/")
-  open_file(tab, backup.write(work).bytes)
-  pick(tab, "Clear finished chains")
+  open_backup(tab, backup.write(work).bytes)
+  click_each(tab, ["Board", "Clear finished chains"])
   expect tab.is_visible("Cleared 2 closed deals.")
-  pick(tab, "Load the sample")
+  click_each(tab, ["Board", "Load the sample"])
   expect tab.is_visible("Replace the 2 deals on this board?")
   tab.click("Cancel")
-  expect tab.texts(css(".marker")) == ["Mar 1", "Mar 11"]
+  expect markers(tab) == ["Mar 1", "Mar 11"]
 }
 
 test "clearing doesn't hide a buyer who is still waiting for their keys" {
@@ -54,7 +43,7 @@ test "clearing doesn't hide a buyer who is still waiting for their keys" {
   var work = board_of([waiting], [])
   work.close(1, today, today)
   tab = open_board(work)
-  pick(tab, "Clear finished chains")
+  click_each(tab, ["Board", "Clear finished chains"])
   expect tab.texts(css(".households strong")) == ["Nowhere to stay for 11 nights"]
   expect tab.has_text(css("body"), "Kept 1 closed deal, for someone who has nowhere to stay")
 }
@@ -64,13 +53,11 @@ test "clearing doesn't put out a buyer who has moved in at their second try" {
   var work = board_of([first_try, purchase("Ann", "2 Oak Rd", march(1))], [])
   work.close(2, today, today)
   tab = open_board(work)
-  pick(tab, "Clear finished chains")
+  click_each(tab, ["Board", "Clear finished chains"])
   expect tab.texts(css(".households strong")) == []
 }
 
 test "a damaged save is reported" {
-  tab = open_blank_tab()
-  tab.store(:local, "board", "not a board")
-  tab.visit("/")
+  tab = open_stored("not a board")
   expect tab.has_text(role(:alert), "can't be read")
 }

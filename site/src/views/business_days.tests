@@ -1,10 +1,13 @@
 // Closings on business days, and the wires between them. Today is Monday, March 1, 2027.
-import test_tabs { BrowserTab, css, open_blank_tab, role, wait }
+import test_tabs { BrowserTab, css, wait }
 import time { Date }
 import ../rules/board { Board }
 import ../rules/deal { Day, Deal }
 import ../rules/helpers { anns_purchase, anns_sale, board_of, lost, march, today, wired }
-import ./pages { open_board }
+import ./pages {
+  badges, click_each, deal_dates, enter, findings, go_through_backup, has_what_if, limits, markers,
+  open_board, open_stored, set_stage, status, verdict,
+}
 
 with test_tabs
 
@@ -20,22 +23,16 @@ fn elm_and_oak(day: Day, deadline: Day? = none) -> Board {
   board_of([Deal { ..elm(), day }, Deal { ..oak(), day, deadline }], [(1, 2)])
 }
 
-fn dates(tab: BrowserTab) -> List<Text> { tab.texts(css(".marker")) }
-fn findings(tab: BrowserTab) -> List<Text> { tab.texts(css(".households li p")) }
-fn status(tab: BrowserTab) -> Text { tab.texts(css(".details .status"))[0] }
-fn slip(tab: BrowserTab) -> Text { tab.texts(css(".control small"))[0] }
-fn verdict(tab: BrowserTab) -> Text { tab.texts(css(".trial-bar strong"))[0] }
-
 test "a Friday sale with a Sunday deadline behind it can't slip at all" {
   tab = open_board(elm_and_oak(march(5), deadline: march(7)))
-  expect slip(tab) == "Any delay leaves someone worse off."
+  expect limits(tab)[0] == "Any delay leaves someone worse off."
   tab.type("Days of delay", "1")
   expect tab.texts(css(".control output")) == ["Mar 8, 3 days later"]
   expect verdict(tab) == "2 closings move · 1 household worse off"
   expect findings(tab) == ["1 day past the deadline to buy 2 Oak Road"]
   tab.click("Keep changes")
   tab.click("1 Elm Street")
-  expect tab.texts(css(".dates div")) == ["Agreed for Mar 8"]
+  expect deal_dates(tab) == ["Agreed for Mar 8"]
   tab.click("Done")
   tab.press_in(css("#track-1 .marker"), "left")
   expect tab.is_visible("Not saved. Supposing 1 Elm Street is set for Mar 5.")
@@ -43,7 +40,7 @@ test "a Friday sale with a Sunday deadline behind it can't slip at all" {
 
 test "a Thursday sale with a Sunday deadline behind it can slip a day" {
   tab = open_board(elm_and_oak(march(4), deadline: march(7)))
-  expect slip(tab) == "It can slip 1 day with nobody worse off."
+  expect limits(tab)[0] == "It can slip 1 day with nobody worse off."
 }
 
 const moved = "Moved to the next business day"
@@ -62,15 +59,15 @@ test "a deal that's agreed for a weekend or a holiday is moved, and keeps its ag
   )
   tab = open_board(board_of([Deal { ..elm(), day: on(agreed) }], []))
   tab.click("1 Elm Street")
-  expect tab.texts(css(".dates div")).join("; ") == shown and status(tab) == standing
+  expect deal_dates(tab).join("; ") == shown and status(tab) == standing
 }
 
 test "on a Saturday, Friday's deal is a day overdue, and can't be moved to before Monday" {
   tab = open_board(board_of([elm()], []))
   wait(120h)
-  expect dates(tab) == ["Mar 8"] and tab.texts(css(".note")) == ["1 day overdue"]
+  expect markers(tab) == ["Mar 8"] and tab.texts(css(".note")) == ["1 day overdue"]
   tab.press_in(css(each(".marker", "#delay")), "left")
-  expect dates(tab) == ["Mar 8"] and tab.count(css(".trial-bar")) == 0
+  expect markers(tab) == ["Mar 8"] and not has_what_if(tab)
 }
 
 // 1 Elm Street closed on Friday, February 26.
@@ -84,7 +81,7 @@ fn after_the_sale(wire_days: Int) -> BrowserTab {
 
 test "a purchase waits for the wire from a sale that has closed" {
   tab = after_the_sale(2)
-  expect dates(tab) == ["Feb 26", "Mar 2"] and status(tab) == "Waits 1 day for 1 Elm Street"
+  expect markers(tab) == ["Feb 26", "Mar 2"] and status(tab) == "Waits 1 day for 1 Elm Street"
 }
 
 test "a closing is refused until its proceeds arrive" {
@@ -94,7 +91,7 @@ test "a closing is refused until its proceeds arrive" {
     (1, "2027-02-27", "The proceeds of 1 Elm Street don't arrive until Mar 1."),
   )
   tab = after_the_sale(wire_days)
-  tab.click(role(:button, "Closed"))
+  set_stage(tab, "Closed")
   tab.type("Day it closed", date)
   expect tab.texts(css(".closing .alert")) == [refusal] and tab.is_disabled("Close the deal")
 }
@@ -102,10 +99,10 @@ test "a closing is refused until its proceeds arrive" {
 test "a closing is accepted once its proceeds are in, even on a weekend" {
   (wire_days, date, shown) = each((1, "2027-03-01", "Mar 1"), (0, "2027-02-27", "Feb 27"))
   tab = after_the_sale(wire_days)
-  tab.click(role(:button, "Closed"))
+  set_stage(tab, "Closed")
   tab.type("Day it closed", date)
   tab.click("Close the deal")
-  expect tab.texts(css(".dates div")) == ["Closed on {shown}"] and tab.count(css(".terms")) == 0
+  expect deal_dates(tab) == ["Closed on {shown}"] and tab.count(css(".terms")) == 0
 }
 
 fn fir() -> Deal {
@@ -120,7 +117,7 @@ fn payments(tab: BrowserTab) -> List<Text> { tab.texts(css(".payment")) }
 
 test "wires add up along a chain" {
   tab = open_board(three_moves())
-  expect dates(tab) == ["Mar 5", "Mar 8", "Mar 10"]
+  expect markers(tab) == ["Mar 5", "Mar 8", "Mar 10"]
   expect tab.texts(css(".note"))
     == ["Waits 3 days for 1 Elm Street", "Waits 5 days for 1 Elm Street"]
   expect tab.texts(css(".households h3")) == ["Ann Lee", "Cy Fox"]
@@ -135,30 +132,25 @@ test "wires add up along a chain" {
 
 test "a delay can shorten one wire's nights, and lengthen another's" {
   tab = open_board(three_moves())
-  expect slip(tab) == "It can slip 4 days with nobody worse off."
+  expect limits(tab)[0] == "It can slip 4 days with nobody worse off."
   tab.type("Days of delay", "3")
-  expect dates(tab) == ["Mar 8", "Mar 9", "Mar 11"]
+  expect markers(tab) == ["Mar 8", "Mar 9", "Mar 11"]
   expect verdict(tab) == "3 closings move · Nobody is worse off"
   expect findings(tab)[0] == "Nowhere to stay for 1 night from Mar 8, before moving into 2 Oak Road"
-  expect tab.texts(css(".households .badge")) == ["better"]
+  expect badges(tab) == ["better"]
 
   tab.type("Days of delay", "5")
-  expect dates(tab) == ["Mar 10", "Mar 11", "Mar 15"]
+  expect markers(tab) == ["Mar 10", "Mar 11", "Mar 15"]
   expect verdict(tab) == "3 closings move · 1 household worse off"
   expect findings(tab) == [
     "3 days past the deadline to buy 3 Fir Lane",
     "Nowhere to stay for 4 nights from Mar 11, before moving into 3 Fir Lane",
     "Nowhere to stay for 1 night from Mar 10, before moving into 2 Oak Road",
   ]
-  expect tab.texts(css(".households .badge")) == ["new", "worse", "better"]
+  expect badges(tab) == ["new", "worse", "better"]
 }
 
 const wire_from_elm = "Days to wire from 1 Elm Street"
-
-fn enter(tab: BrowserTab, field: Str, text: Str) {
-  tab.type(field, text)
-  tab.press("enter")
-}
 
 fn date_of(tab: BrowserTab, id: Int) -> Text { tab.texts(css("#track-{id} .marker"))[0] }
 
@@ -201,21 +193,21 @@ test "days to wire that aren't from 0 to 10 change nothing, and stay marked unti
   saved = tab.stored(:local, "board")
   enter(tab, wire_from_elm, each("11", "-1", "1.5", "two"))
   tab.press("tab")
-  expect tab.is_visible(mistake) and dates(tab) == ["Mar 5", "Mar 5"]
+  expect tab.is_visible(mistake) and markers(tab) == ["Mar 5", "Mar 5"]
   expect tab.stored(:local, "board") == saved
   enter(tab, wire_from_elm, " 2 ")
   expect not tab.is_visible(mistake) and tab.value(wire_from_elm) == "2"
   enter(tab, wire_from_elm, "")
-  expect tab.value(wire_from_elm) == "0" and dates(tab) == ["Mar 5", "Mar 5"]
+  expect tab.value(wire_from_elm) == "0" and markers(tab) == ["Mar 5", "Mar 5"]
 }
 
 test "days to wire can be undone" {
   tab = at_oak()
   enter(tab, wire_from_elm, "10")
-  expect dates(tab) == ["Mar 5", "Mar 19"]
+  expect markers(tab) == ["Mar 5", "Mar 19"]
   tab.click("Done")
   tab.click("Undo")
-  expect dates(tab) == ["Mar 5", "Mar 5"]
+  expect markers(tab) == ["Mar 5", "Mar 5"]
 }
 
 test "days to wire outlast the link's other terms, a reload, a backup and new dates" {
@@ -224,24 +216,18 @@ test "days to wire outlast the link's other terms, a reload, a backup and new da
   tab.click("Lives at 1 Elm Street")
   enter(tab, "Most to take from 1 Elm Street", "0")
   tab.reload()
-  expect dates(tab) == ["Mar 5", "Mar 8"]
+  expect markers(tab) == ["Mar 5", "Mar 8"]
 
-  for button in ["Board", "Download a backup", "Board", "Start an empty board", "Replace"] {
-    tab.click(button)
-  }
-
-  for button in ["Board", "Open a backup"] { tab.click(button) }
-  tab.add_file("closings.json", "application/json", tab.downloads()[0].body)
-  tab.drop_files(css(".drop-zone"), ["closings.json"])
-  expect dates(tab) == ["Mar 5", "Mar 8"]
+  go_through_backup(tab)
+  expect markers(tab) == ["Mar 5", "Mar 8"]
 
   for address in ["1 Elm Street", "2 Oak Road"] {
-    for button in [address, "Edit"] { tab.click(button) }
+    click_each(tab, [address, "Edit"])
     tab.type("Closing date", "2027-05-28")
-    for button in ["Save deal", "Done"] { tab.click(button) }
+    click_each(tab, ["Save deal", "Done"])
   }
 
-  expect dates(tab) == ["May 28", "Jun 1"]
+  expect markers(tab) == ["May 28", "Jun 1"]
 }
 
 // The page wrote this before it had wires. Day 20,877 is Sunday, February 28.
@@ -255,13 +241,11 @@ const older_board = `{"deals":[`
   + `"links":[{"sale":1,"purchase":2,"is_move":true,"amount":100000.00}],"next_id":3}`
 
 test "an older board opens with its Sunday closings, and its link has no days to wire" {
-  tab = open_blank_tab()
-  tab.store(:local, "board", older_board)
-  tab.visit("/")
+  tab = open_stored(older_board)
   tab.click("Stages")
   expect tab.texts(css(".stage-closed .figures"))
     == ["Feb 28 · $400,000.00", "Feb 28 · $500,000.00"]
   tab.click("2 Oak Road")
-  tab.click(role(:button, "Financed"))
+  set_stage(tab, "Financed")
   expect tab.value(wire_from_elm) == "0" and payments(tab) == []
 }

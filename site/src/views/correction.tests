@@ -4,7 +4,9 @@ import test_tabs { BrowserTab, css, role }
 import ../rules/board { Board }
 import ../rules/deal { Deal }
 import ../rules/helpers { anns_purchase, anns_sale, today, wired }
-import ./pages { open_board }
+import ./pages {
+  deal_dates, findings, go_through_backup, open_board, save_unheard, set_stage, status,
+}
 
 with test_tabs
 
@@ -54,10 +56,7 @@ fn save(tab: BrowserTab, day: Str? = none, payoff: Str? = none) {
 fn is_open(tab: BrowserTab) -> Bool { tab.count(css("dialog.correction")) == 1 }
 fn typed(tab: BrowserTab) -> List<Text> { [tab.value(day_field), tab.value(payoff_field)] }
 fn alerts(tab: BrowserTab) -> List<Text> { tab.texts(css(".correction [role=alert]")) }
-fn dates(tab: BrowserTab) -> List<Text> { tab.texts(css(".dates div")) }
-fn status(tab: BrowserTab) -> Text { tab.texts(css(".details .status"))[0] }
 fn proceeds(tab: BrowserTab) -> List<Text> { tab.texts(css(".seller .number")) }
-fn findings(tab: BrowserTab) -> List<Text> { tab.texts(css(".households li p")) }
 
 // Closing order's day, condition and outlook for 2 Oak Road.
 fn next_closing(tab: BrowserTab) -> List<Text> {
@@ -81,7 +80,7 @@ test "a closed deal's form opens as recorded, and saving it so leaves nothing to
 test "an earlier day brings the wire and the purchase forward, and one Undo takes it back" {
   tab = open_form(elm_closed())
   save(tab, day: "2027-02-25")
-  expect tab.is_visible("The closing is corrected.") and dates(tab) == ["Closed on Feb 25"]
+  expect tab.is_visible("The closing is corrected.") and deal_dates(tab) == ["Closed on Feb 25"]
   show(tab, "2 Oak Road")
   expect tab.texts(css(".payment")) == ["Arrives Mar 1"]
   expect next_closing(tab) == ["Mar 1", "No sale to wait for", "On schedule"]
@@ -90,7 +89,7 @@ test "an earlier day brings the wire and the purchase forward, and one Undo take
   tab.click("Undo")
   expect next_closing(tab) == as_it_was and tab.is_disabled("Undo")
   show(tab, "1 Elm Street")
-  expect dates(tab) == ["Closed on Feb 26"]
+  expect deal_dates(tab) == ["Closed on Feb 26"]
 }
 
 test "a later day, even a Saturday, moves the wire and the nights" {
@@ -111,7 +110,7 @@ test "the day for keys follows a correction, even to a holiday" {
   board.close(1, today, today)
   tab = open_form(board)
   save(tab, day: "2027-02-15")
-  expect dates(tab) == ["Closed on Feb 15", "Keys handed over Feb 25"]
+  expect deal_dates(tab) == ["Closed on Feb 15", "Keys handed over Feb 25"]
 }
 
 test "a new payoff changes what's left over and who is short, and moves no date" {
@@ -122,7 +121,7 @@ test "a new payoff changes what's left over and who is short, and moves no date"
   )
   tab = open_form(elm_closed())
   save(tab, payoff: payoff)
-  expect proceeds(tab).last() == left_over and dates(tab) == ["Closed on Feb 26"]
+  expect proceeds(tab).last() == left_over and deal_dates(tab) == ["Closed on Feb 26"]
   expect findings(tab).filter(line => line.contains("short")).join("; ") == short
   expect next_closing(tab)[0] == "Mar 2"
 }
@@ -159,10 +158,10 @@ test "a day that's only half typed counts as empty" {
 
 fn expect_both_corrected(tab: BrowserTab) {
   show(tab, "1 Elm Street")
-  expect dates(tab) == ["Closed on Feb 19"]
+  expect deal_dates(tab) == ["Closed on Feb 19"]
   expect proceeds(tab) == ["$400,000.00", "-$285,500.25", "-$100,000.00", "$14,499.75"]
   show(tab, "2 Oak Road")
-  expect dates(tab) == ["Closed on Feb 26"]
+  expect deal_dates(tab) == ["Closed on Feb 26"]
   expect tab.texts(css(".buyer .number")) == ["$100,000.00", "$0.00", "-$100,000.00", "$0.00"]
   tab.click("Done")
 }
@@ -178,26 +177,20 @@ test "a sale is corrected behind its closed purchase, in one step that lasts" {
   tab.reload()
   expect_both_corrected(tab)
 
-  for button in ["Board", "Download a backup", "Board", "Start an empty board", "Replace"] {
-    tab.click(button)
-  }
-
-  for button in ["Board", "Open a backup"] { tab.click(button) }
-  tab.add_file("closings.json", "application/json", tab.downloads()[0].body)
-  tab.drop_files(css(".drop-zone"), ["closings.json"])
+  go_through_backup(tab)
   expect_both_corrected(tab)
 
   show(tab, "2 Oak Road")
   tab.click("Correct")
   save(tab, day: "2027-02-25")
-  expect dates(tab) == ["Closed on Feb 25"]
+  expect deal_dates(tab) == ["Closed on Feb 25"]
 }
 
 test "a corrected deal reopens on its agreed day, with the new payoff" {
   tab = open_form(elm_closed())
   save(tab, day: "2027-02-25", payoff: "275,000")
-  tab.click(role(:button, "Financed"))
-  expect dates(tab)[0] == "Agreed for Feb 24" and status(tab) == "5 days overdue"
+  set_stage(tab, "Financed")
+  expect deal_dates(tab)[0] == "Agreed for Feb 24" and status(tab) == "5 days overdue"
   expect proceeds(tab)[1] == "-$275,000.00"
 }
 
@@ -250,7 +243,7 @@ test "a payoff can't take back what was spent by a tab that this one hasn't hear
   var board = elm_closed(day: february(22))
   tab = open_form(board)
   board.close(2, today, today)
-  tab.store(:local, "board", json.encode(board), is_heard: false)
+  save_unheard(tab, board)
   save(tab, payoff: "301,250.37")
   expect alerts(tab)
     == ["Proceeds were spent on 2 Oak Road, so the payoff can't be over $300,000.00."]

@@ -1,27 +1,26 @@
 import test_tabs { BrowserTab, css, open_tab, role }
-import ../rules/helpers { anns_move }
-import ./pages { open_board }
+import ../rules/helpers { anns_move, march, purchase }
+import ./pages { click_each, deal_dates, fill_in_deal, findings, open_board, status }
 
 with test_tabs
 
-fn fill_in(tab: BrowserTab) {
+// The sums are typed in each of the ways that people write them.
+fn start_pine_row() -> BrowserTab {
+  tab = open_tab("/")
   tab.click("Add deal")
-  tab.type("Address", " 2 Pine Row ")
-  tab.type("Closing date", "2027-03-30")
-  tab.type("Seller", "Ada")
-  tab.type("Buyer", "Walter Finch")
+  fill_in_deal(tab, Deal { ..purchase("Walter Finch", " 2 Pine Row ", march(30)), seller: "Ada" })
   tab.type("Sale price", "250,000.50")
   tab.type("Mortgage payoff and costs", "100000.75")
   tab.type("Cash needed to close", "$60,000")
   tab.type("Buyer's own cash", "1000.01")
+  tab
 }
 
 test "a new deal is worked out as it's typed, and lasts through a reload" {
-  tab = open_tab("/")
-  fill_in(tab)
+  tab = start_pine_row()
   expect tab.texts(css("form output")) == ["$149,999.75", "$58,999.99"]
   tab.click("Save deal")
-  expect tab.texts(css(".details .status")) == ["$58,999.99 short"]
+  expect status(tab) == "$58,999.99 short"
   tab.reload()
   expect tab.texts(css(".chain:last-of-type .address")) == ["2 Pine Row"]
   expect tab.texts(css(".chain:last-of-type .marker")) == ["Mar 30"]
@@ -37,8 +36,7 @@ test "a form with a mistake stays open, and saves nothing" {
     ("Deadline", "0027-03-01"),
     ("Days the seller stays after closing", "400"),
   ]
-  tab = open_tab("/")
-  fill_in(tab)
+  tab = start_pine_row()
   for (field, mistake) in mistakes {
     correct = tab.value(field)
     tab.type(field, mistake)
@@ -64,8 +62,7 @@ test "an edit keeps the deal's stage, and Cancel keeps everything" {
   expect tab.texts(css(".seller .total span")) == ["Still owed", "$1,250.40"]
   tab.click("Done")
   expect tab.texts(css(".progress span"))[1] == "Financed"
-  expect tab.texts(css(".households li p"))[0]
-    == "$1,250.40 short of what they owe on 14 Alder Lane"
+  expect findings(tab)[0] == "$1,250.40 short of what they owe on 14 Alder Lane"
   expect tab.texts(css(".totals dd"))[0] == "$184,580.40"
 }
 
@@ -90,8 +87,7 @@ test "editing a deal ends the what-if about it" {
 }
 
 test "a sum that stops the save says what's expected" {
-  tab = open_tab("/")
-  fill_in(tab)
+  tab = start_pine_row()
   tab.type("Cash needed to close", "-4")
   tab.click("Save deal")
   expect tab.has_text(
@@ -138,10 +134,7 @@ const changes: List<(Text, List<Text>)> = [
 
 fn open_form(is_new: Bool) -> BrowserTab {
   tab = open_board(anns_move())
-  for button in if is_new { ["Add deal"][..] } else { ["2 Oak Road", "Edit"][..] } {
-    tab.click(button)
-  }
-
+  if is_new { tab.click("Add deal") } else { click_each(tab, ["2 Oak Road", "Edit"]) }
   tab
 }
 
@@ -192,7 +185,7 @@ const lease = "Buyer's lease or lodging ends"
 
 fn edit_in_sample(address: Str) -> BrowserTab {
   tab = open_tab("/")
-  for button in [address, "Edit"] { tab.click(button) }
+  click_each(tab, [address, "Edit"])
   tab
 }
 
@@ -221,7 +214,7 @@ test "Keep editing leaves a deadline that's half changed, which can then be fini
   expect_no_save(tab)
   press_in_part(tab, "Deadline", 1, ["1", "8"])
   tab.click("Save deal")
-  expect tab.texts(css(".dates div")) == ["Agreed for Mar 11", "Deadline Mar 18"]
+  expect deal_dates(tab) == ["Agreed for Mar 11", "Deadline Mar 18"]
 }
 
 test "Keep editing leaves a date that doesn't exist, a short year or half a lease's end" {
@@ -241,7 +234,7 @@ test "a deadline that's emptied of all three parts is removed" {
   for part in 0..3 { press_in_part(tab, "Deadline", part, ["backspace"]) }
   if each(false, true) { ask_and_keep_editing(tab) }
   tab.click("Save deal")
-  expect tab.texts(css(".dates div")) == ["Agreed for Mar 11"]
+  expect deal_dates(tab) == ["Agreed for Mar 11"]
 }
 
 // What's typed over a date's month, day and year. An empty part is left alone, and "-" is deleted.
@@ -264,10 +257,10 @@ fn type_parts(tab: BrowserTab, field: Str, parts: [Text]) {
 // A test can't read half a date, so this types back just the parts that it changed.
 test "Keep editing changes no field, whatever is wrong with a date, and nothing is saved meanwhile" {
   set_time_limit(180s)
-  dates: List<Text> = ["Closing date", "Deadline", lease]
-  field = dates[each(0..dates.size)]
+  date_fields: List<Text> = ["Closing date", "Deadline", lease]
+  field = date_fields[each(0..date_fields.size)]
   tab = edit_in_sample("9 Orchard Court")
-  expect tab.count(css(".deal-form [type=date]")) == dates.size
+  expect tab.count(css(".deal-form [type=date]")) == date_fields.size
   tab.type("Buyer", "Eve Wu")
   before = changes.map(((label, _)) => tab.value(label))
   date = tab.value(field)

@@ -1,4 +1,5 @@
 import test_tabs { css, open_tab }
+import ./pages { has_what_if }
 
 with test_tabs
 
@@ -29,7 +30,7 @@ test "removing a deal splits its chain and ends its what-if, and Undo brings the
   tab.type("Days of delay", "9")
   tab.click("14 Alder Lane")
   tab.click("Remove")
-  expect tab.is_visible("The 220 Harbor View chain") and tab.count(css(".trial-bar")) == 0
+  expect tab.is_visible("The 220 Harbor View chain") and not has_what_if(tab)
   tab.click("Undo")
   expect tab.is_visible("5 deals, done by Mar 18")
 }

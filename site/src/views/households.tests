@@ -1,8 +1,8 @@
-import test_tabs { BrowserTab, css, open_tab }
+import test_tabs { css, open_tab }
 import ../rules/board { Board }
 import ../rules/deal { Deal, StayDays }
 import ../rules/helpers { anns_deals_today, april, board_of, lost, march, purchase, today }
-import ./pages { open_board }
+import ./pages { add_deal, badges, findings, open_board, suppose_collapse }
 
 with test_tabs
 
@@ -12,14 +12,11 @@ test "the sample has one household in trouble" {
   tab = open_tab("/")
   expect tab.texts(css(".totals dd")) == ["$1,849.75", "0", "1 household", "1"]
   expect tab.texts(css(".households h3")) == ["Sam and Jo"]
-  expect tab.texts(css(".households li p")) == [
+  expect findings(tab) == [
     "$1,849.75 short of the cash to buy 5 Larkspur Hill",
     "Nowhere to stay for 6 nights from Mar 19, before moving into 5 Larkspur Hill",
   ]
 }
-
-fn findings(tab: BrowserTab) -> List<Text> { tab.texts(css(".households li p")) }
-fn badges(tab: BrowserTab) -> List<Text> { tab.texts(css(".households .badge")) }
 
 fn renting(deal: Deal) -> Deal { Deal { ..deal, housed_until: march(31) } }
 fn oak_road(buyer: Str) -> Deal { purchase(buyer, "2 Oak Road", march(19)) }
@@ -80,8 +77,7 @@ test "a gap is compared by its nights, even when it moves to another purchase" {
   tab = open_board(home_and_cabin(3))
   expect findings(tab) == [three_nights]
   expect tab.count(css(".gap")) == 1 and tab.texts(css("#track-2 .gap")) == ["3 nights"]
-  tab.type("Deal to try", "4 Ash Court")
-  tab.click("…falls through")
+  suppose_collapse(tab, "4 Ash Court")
   expect findings(tab) == [
     "Can no longer buy 4 Ash Court",
     "Nowhere to stay for 31 nights from Mar 5, before moving into 5 Lake Trail",
@@ -126,13 +122,7 @@ test "a doubled space in a buyer's name doesn't make another household" {
   tab = open_board(board_of(deals, [(1, 2)]))
   expect findings(tab)
     == ["Nowhere to stay for 20 nights from Mar 5, before moving into 2 Oak Road"]
-  tab.click("Add deal")
-  tab.type("Address", "3 Fir Lane")
-  tab.type("Closing date", "2027-03-05")
-  tab.type("Seller", "Di Orr")
-  tab.type("Buyer", "Ann  Lee")
-  tab.type("Sale price", "300,000")
-  tab.click("Save deal")
+  add_deal(tab, Deal { ..purchase("Ann  Lee", "3 Fir Lane", march(5)), seller: "Di Orr" })
   tab.click("Done")
   expect tab.is_visible("Everyone has the money, the time and somewhere to stay.")
 }

@@ -1,18 +1,14 @@
-import test_tabs { BrowserTab, css, open_tab }
+import test_tabs { css, open_tab }
+import ./pages { enter, status }
 
 with test_tabs
-
-fn link_to(tab: BrowserTab, search: Str) {
-  tab.type("Link a sale", search)
-  tab.press("enter")
-}
 
 // The Bergstroms' purchase leaves $6,269.35 of the proceeds of 14 Alder Lane.
 test "a second purchase gets only what the first left" {
   tab = open_tab("/")
   tab.click("5 Larkspur Hill")
   tab.click("Unlink 12 Canal Walk")
-  link_to(tab, "alder")
+  enter(tab, "Link a sale", "alder")
   expect tab.texts(css(".buyer .number"))
     == ["$140,100.00", "-$9,000.00", "-$71,560.75", "-$6,269.35", "$53,269.90"]
 }
@@ -30,7 +26,7 @@ test "a link's limit and whether it's a move both count" {
 test "a link that completes a circle is flagged" {
   tab = open_tab("/")
   tab.click("12 Canal Walk")
-  link_to(tab, "finch")
+  enter(tab, "Link a sale", "finch")
   tab.click("Done")
   expect tab.texts(css(".joint-flag"))[1]
     == "Needs a joint closing. 12 Canal Walk and 5 Larkspur Hill fund each other, so none can go first."
@@ -50,7 +46,7 @@ test "a household that's both selling and buying is offered the link" {
   tab.click("58 Juniper Street")
   tab.click("Link them")
   tab.click(css(".details .address", text: "3 Millpond Way"))
-  expect tab.texts(css(".details .status")) == ["On schedule"]
+  expect status(tab) == "On schedule"
 }
 
 test "on a phone, Unlink comes after the days to wire, and on their line" {

@@ -1,15 +1,13 @@
 import json
 import test_tabs { BrowserTab, css, open_blank_tab, open_tab }
-import ../rules/board { Board }
 import ../rules/forecast { Forecast }
 import ../rules/helpers { today }
 import ../rules/housing_model { random_board }
+import ./pages { first_chain, has_what_if, saved_board }
 
 with test_tabs
 
 const track = "#track-2"
-
-fn dates(tab: BrowserTab) -> List<Text> { tab.texts(css(".chain:first-of-type .marker")) }
 
 // The first chain shows 50 days from February 23, so March 1 is the seventh.
 fn x_of(tab: BrowserTab, day_of_march: Int) -> F64 {
@@ -25,7 +23,7 @@ fn hold_and_move(tab: BrowserTab, from: Int, to: Int) {
 test "the harm shows during a drag, and stays after it" {
   tab = open_tab("/")
   hold_and_move(tab, 8, 22)
-  expect dates(tab) == ["Feb 26", "Mar 22", "Mar 22", "Mar 22", "Mar 22"]
+  expect first_chain(tab) == ["Feb 26", "Mar 22", "Mar 22", "Mar 22", "Mar 22"]
   expect tab.texts(css(".deadline.missed")) == ["Deadline Mar 16", "Deadline Mar 19"]
   expect tab.texts(css(".chain:first-of-type .gap")) == ["8 nights", "2 nights"]
   tab.pointer_up()
@@ -36,19 +34,19 @@ test "the calendar keeps still under a long drag, and dragging back leaves no wh
   tab = open_tab("/")
   hold_and_move(tab, 8, 41)
   tab.point_at(css(track), x_of(tab, 42), 36.0)
-  expect dates(tab)[1] == "Apr 12"
+  expect first_chain(tab)[1] == "Apr 12"
   tab.point_at(css(track), x_of(tab, 8), 36.0)
   tab.pointer_up()
-  expect dates(tab)[1] == "Mar 8" and tab.count(css(".trial-bar")) == 0
+  expect first_chain(tab)[1] == "Mar 8" and not has_what_if(tab)
 }
 
 test "a closing can't be dragged into the past, and Escape puts it back" {
   tab = open_tab("/")
   hold_and_move(tab, 8, -3)
-  expect dates(tab)[1] == "Mar 1"
+  expect first_chain(tab)[1] == "Mar 1"
   tab.press("escape")
   tab.pointer_up()
-  expect dates(tab)[1] == "Mar 8"
+  expect first_chain(tab)[1] == "Mar 8"
 }
 
 test "a finger drags too, and an interrupted touch changes nothing" {
@@ -57,17 +55,17 @@ test "a finger drags too, and an interrupted touch changes nothing" {
   tab.visit("/")
   tab.finger_down(css(track), x_of(tab, 8), 36.0)
   tab.finger_move(css(track), x_of(tab, 12), 36.0)
-  expect dates(tab)[1] == "Mar 12"
+  expect first_chain(tab)[1] == "Mar 12"
   tab.cancel_touch()
-  expect dates(tab)[1] == "Mar 8"
+  expect first_chain(tab)[1] == "Mar 8"
 }
 
 test "the arrow keys move a closing, but never to before its sale" {
   tab = open_tab("/")
   for _ in 0..5 { tab.press_in(css("#track-3 .marker"), "left") }
-  expect dates(tab)[2] == "Mar 8"
+  expect first_chain(tab)[2] == "Mar 8"
   tab.press("right")
-  expect dates(tab)[2] == "Mar 9" and tab.value("Days of delay") == "-2"
+  expect first_chain(tab)[2] == "Mar 9" and tab.value("Days of delay") == "-2"
 }
 
 test "moving one deal of a circle moves them all" {
@@ -81,9 +79,9 @@ test "a deal that a what-if has freed can still be moved to its old day" {
   tab.type("Days of delay", "5")
   tab.click("Keep changes")
   tab.type("Days of delay", "-7")
-  expect dates(tab)[2] == "Mar 11"
+  expect first_chain(tab)[2] == "Mar 11"
   for _ in 0..2 { tab.press_in(css("#track-3 .marker"), "right") }
-  expect dates(tab)[2] == "Mar 15"
+  expect first_chain(tab)[2] == "Mar 15"
 }
 
 // 58 Juniper Street is agreed for March 17, and waits for its circle until the 23rd.
@@ -91,12 +89,11 @@ test "asking for a waiting deal to close sooner doesn't make its agreed day late
   tab = open_tab("/")
   tab.press_in(css("#track-6 .marker"), "left")
   expect tab.texts(css(".control output")) == ["Mar 23"]
-  expect tab.texts(css(".trial-bar small")) == []
+  expect not has_what_if(tab)
 }
 
 fn agreed_days(tab: BrowserTab) -> List<Int> {
-  saved = tab.stored(:local, "board") else panic("the test saved a board")
-  json.decode<Board>(saved).deals.values().map(deal => deal.day)
+  saved_board(tab).deals.values().map(deal => deal.day)
 }
 
 // Each marker is tried alone, and then while another deal is supposed to be late.
@@ -117,7 +114,7 @@ test "a move to the left makes no deal later, and the panel has the day that's d
         tab.type("Days of delay", delay)
         for _ in 0..2 { tab.press_in(marker, "left") }
         expect tab.texts(css(".control output"))[0].cut(',').0 == tab.texts(marker)[0]
-        if tab.count(css(".trial-bar")) > 0 { tab.click("Keep changes") }
+        if has_what_if(tab) { tab.click("Keep changes") }
         if delay == "0" or id != moving[0] { expect agreed_days(tab)[id - 1] <= before[id - 1] }
       }
     }

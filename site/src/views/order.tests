@@ -1,6 +1,6 @@
 import test_tabs { css, open_tab, wait }
 import ../rules/helpers { board_of, home, today, wired }
-import ./pages { open_board }
+import ./pages { enter, open_board }
 
 with test_tabs
 
@@ -40,8 +40,7 @@ test "the order follows a what-if, and stalled deals go to the end" {
 test "a search finds both of a household's deals" {
   tab = open_tab("/")
   tab.click("Closing order")
-  tab.type("Find a home or a household", "bergstrom")
-  tab.press("enter")
+  enter(tab, "Find a home or a household", "bergstrom")
   expect tab.texts(css(".order .address")) == ["14 Alder Lane", "220 Harbor View"]
 }
 

@@ -1,12 +1,11 @@
 import json
-import test_tabs { BrowserTab, css, open_tab, role, wait }
+import test_tabs { BrowserTab, css, open_tab, wait }
 import ../rules/deal { Deal }
 import ../rules/helpers { board_of, home, needing, today }
-import ./pages { open_board }
+import ./pages { deal_dates, open_board, save_unheard, set_stage, status }
 
 with test_tabs
 
-fn set_stage(tab: BrowserTab, stage: Str) { tab.click(role(:button, stage)) }
 fn obstacles(tab: BrowserTab) -> List<Text> { tab.texts(css(".closing .alert")) }
 
 test "a purchase can't be closed ahead of its sale" {
@@ -95,7 +94,7 @@ test "proceeds can't be spent again by a tab that hasn't yet heard of another's 
   board.unlink(1, 2)
   board.close(3, today, today)
   board.link(1, 2)
-  tab.store(:local, "board", json.encode(board), is_heard: false)
+  save_unheard(tab, board)
   expect obstacles(tab) == []
   tab.click("Close the deal")
   expect obstacles(tab) == ["The buyer of 2 Oak Rd is $20,000.00 short."]
@@ -126,7 +125,7 @@ test "a closing that's taken back leaves the deal on the day that was agreed" {
   tab.click("Stages")
   tab.click("1 Elm St")
   set_stage(tab, "Financed")
-  expect tab.texts(css(".dates div")) == ["Agreed for Mar 11", "Deadline Mar 6"]
-  expect tab.texts(css(".details .status")) == ["5 days past its deadline"]
+  expect deal_dates(tab) == ["Agreed for Mar 11", "Deadline Mar 6"]
+  expect status(tab) == "5 days past its deadline"
   expect tab.is_visible("The closing on Mar 1 was taken back.")
 }

@@ -1,53 +1,45 @@
 import json
-import test_tabs { BrowserTab, css, open_tab, role }
+import test_tabs { BrowserTab, css, open_tab }
 import ../rules/backup
 import ../rules/board { Board }
 import ../rules/deal { Deal, DealId }
 import ../rules/helpers {
   anns_deals_today, anns_move, anns_purchase, anns_sale, board_of, today, with_sellers,
 }
-import ./pages { open_board }
+import ./pages {
+  add_deal, enter, fill_in_deal, findings, open_backup, open_board, saved_board, set_stage,
+}
 
 with test_tabs
 
 const already_there = "The sale of 1 Elm Street by Ann Lee is already on the board."
 const more_than_once = "The sale of 1 Elm Street by Ann Lee is on the board more than once."
 
-fn saved(tab: BrowserTab) -> Board {
-  json.decode<Board>(tab.stored(:local, "board") else panic("the test saved a board"))
-}
-
 fn warnings(tab: BrowserTab) -> List<Text> { tab.texts(css(".repeat")) }
 fn open_deal(tab: BrowserTab, id: Int) { tab.click(css("li:has(#track-{id}) .address")) }
 
-fn add_sale_to_eve(tab: BrowserTab, address: Str, seller: Str) {
-  tab.click("Add deal")
-  tab.type("Address", address)
-  tab.type("Closing date", "2027-03-05")
-  tab.type("Seller", seller)
-  tab.type("Buyer", "Eve Wu")
-  tab.type("Sale price", "400,000")
-  tab.click("Save deal")
+fn sale_to_eve(address: Str, seller: Str) -> Deal {
+  Deal { ..anns_sale(), address, seller, buyer: "Eve Wu" }
 }
 
 test "a sale can't be added again, or made by an edit, whether it's open or closed" {
   var board = anns_move()
   if each(false, true) { board.close(1, today, today) }
   tab = open_board(board)
-  add_sale_to_eve(tab, "1 elm street", "ann lee")
-  expect saved(tab) == board
+  add_deal(tab, sale_to_eve("1 elm street", "ann lee"))
+  expect saved_board(tab) == board
   expect tab.texts(css("form .alert")) == [already_there]
   expect ["Address", "Closing date", "Seller", "Buyer"].map(field => tab.value(field))
     == ["1 elm street", "2027-03-05", "ann lee", "Eve Wu"]
 
   tab.type("Seller", "Bob Ray")
   tab.click("Save deal")
-  expect saved(tab).deals.size == 3
+  expect saved_board(tab).deals.size == 3
   tab.click("Edit")
   tab.type("Seller", "ANN LEE")
   tab.click("Save deal")
   expect tab.texts(css("form .alert")) == [already_there] and tab.value("Seller") == "ANN LEE"
-  expect saved(tab).deal(3).seller == "Bob Ray"
+  expect saved_board(tab).deal(3).seller == "Bob Ray"
 }
 
 test "a sale that fell through can be replaced, and isn't back on until the other has gone" {
@@ -55,17 +47,17 @@ test "a sale that fell through can be replaced, and isn't back on until the othe
   open_deal(tab, 1)
   tab.click("It fell through")
   tab.click("Done")
-  add_sale_to_eve(tab, "1 Elm Street", "Ann Lee")
+  add_deal(tab, sale_to_eve("1 Elm Street", "Ann Lee"))
   tab.click("Done")
   open_deal(tab, 1)
   tab.click("It's back on")
-  expect saved(tab).deal(1).has_collapsed and tab.is_visible(already_there)
+  expect saved_board(tab).deal(1).has_collapsed and tab.is_visible(already_there)
   tab.click("Done")
   open_deal(tab, 3)
   tab.click("Remove")
   open_deal(tab, 1)
   tab.click("It's back on")
-  expect saved(tab).deals.values() == [anns_sale(), anns_purchase()]
+  expect saved_board(tab).deals.values() == [anns_sale(), anns_purchase()]
 }
 
 // Deals 1 and 3 are the same sale, and both are linked to deal 2.
@@ -78,7 +70,7 @@ fn entered_twice(closed: [DealId] = []) -> Board {
 
 fn expect_no_closing(tab: BrowserTab, id: Int) {
   open_deal(tab, id)
-  tab.click(role(:button, "Closed"))
+  set_stage(tab, "Closed")
   expect tab.texts(css(".closing .alert")) == [more_than_once] and tab.is_disabled("Close the deal")
   tab.click("Cancel")
   tab.click("Done")
@@ -97,14 +89,14 @@ test "a board that has a sale twice opens with a warning, and waits for one to b
   tab.click("Edit")
   tab.type("Sale price", "390,000")
   tab.click("Save deal")
-  expect saved(tab).deal(3).price == 390_000
+  expect saved_board(tab).deal(3).price == 390_000
   tab.click("Remove")
   expect warnings(tab) == []
-  expect tab.texts(css(".households li p")) == ["$100,000.00 short of the cash to buy 2 Oak Road"]
+  expect findings(tab) == ["$100,000.00 short of the cash to buy 2 Oak Road"]
   open_deal(tab, 1)
-  tab.click(role(:button, "Closed"))
+  set_stage(tab, "Closed")
   tab.click("Close the deal")
-  expect saved(tab).deal(1).is_closed()
+  expect saved_board(tab).deal(1).is_closed()
 }
 
 test "a purchase can't close on a sale that has closed twice" {
@@ -116,11 +108,8 @@ test "a purchase can't close on a sale that has closed twice" {
 test "a backup opens with its warning, even if both entries' proceeds have been spent" {
   board = entered_twice(closed: [1, 3, 2])
   tab = open_tab("/")
-  tab.click("Board")
-  tab.click("Open a backup")
-  tab.add_file("closings.json", "application/json", backup.write(board).bytes)
-  tab.drop_files(css(".drop-zone"), ["closings.json"])
-  expect saved(tab) == board and warnings(tab) == [more_than_once]
+  open_backup(tab, backup.write(board).bytes)
+  expect saved_board(tab) == board and warnings(tab) == [more_than_once]
 }
 
 test "the warning goes when an entry has fallen through, and not when that's only supposed" {
@@ -136,15 +125,11 @@ test "two tabs can't both add the same sale" {
   second = open_tab("/")
   for tab in [first, second] {
     tab.click("Add deal")
-    tab.type("Address", "1 Elm Street")
-    tab.type("Closing date", "2027-03-05")
-    tab.type("Seller", "Ann Lee")
-    tab.type("Buyer", "Bob Ray")
-    tab.type("Sale price", "400,000")
+    fill_in_deal(tab, anns_sale())
   }
 
   for tab in [first, second] { tab.click("Save deal") }
-  expect saved(first).deals.size == 2 and second.texts(css("form .alert")) == [already_there]
+  expect saved_board(first).deals.size == 2 and second.texts(css("form .alert")) == [already_there]
 }
 
 test "a refusal is in sight on a phone, even from the top of the form" {
@@ -153,8 +138,7 @@ test "a refusal is in sight on a phone, even from the top of the form" {
   open_deal(tab, 2)
   tab.click("Edit")
   tab.type("Seller", "Ann Lee")
-  tab.type("Address", "1 Elm Street")
-  tab.press("enter")
+  enter(tab, "Address", "1 Elm Street")
   (form, message) = (tab.bounding_box(css(".deal-form")), tab.bounding_box(css("form .alert")))
   expect form.y <= message.y and message.y + message.height <= form.y + form.height
 }
@@ -172,19 +156,19 @@ test "a sale can't be added again with other spaces, or with characters that dra
   )
   board = board_of(anns_deals_today(), [(1, 2)])
   tab = open_board(board)
-  add_sale_to_eve(tab, address, seller)
-  expect tab.texts(css("form .alert")) == [already_there] and saved(tab) == board
-  expect tab.texts(css(".households li p")) == [anns_shortfall]
+  add_deal(tab, sale_to_eve(address, seller))
+  expect tab.texts(css("form .alert")) == [already_there] and saved_board(tab) == board
+  expect findings(tab) == [anns_shortfall]
 }
 
 test "a space in another place, or another spelling, makes another sale" {
   tab = open_board(board_of(anns_deals_today(), [(1, 2)]))
   for address in ["12 3rd Street", "1 23rd Street", "1 Elm St"] {
-    add_sale_to_eve(tab, address, "Ann Lee")
+    add_deal(tab, sale_to_eve(address, "Ann Lee"))
     tab.click("Done")
   }
 
-  expect saved(tab).deals.size == 5 and warnings(tab) == []
+  expect saved_board(tab).deals.size == 5 and warnings(tab) == []
 }
 
 test "a board that was saved with a doubled space in a second entry has that sale twice" {
@@ -195,5 +179,5 @@ test "a board that was saved with a doubled space in a second entry has that sal
   for id in 1..=3 { expect_no_closing(tab, id) }
   open_deal(tab, 3)
   tab.click("Remove")
-  expect warnings(tab) == [] and tab.texts(css(".households li p")) == [anns_shortfall]
+  expect warnings(tab) == [] and findings(tab) == [anns_shortfall]
 }

@@ -4,7 +4,7 @@ import test_tabs { css }
 import ../rules/deal { Deal }
 import ../rules/helpers { board_of, home }
 import ../rules/spelling { disguised }
-import ./pages { open_board }
+import ./pages { enter, open_board }
 
 with test_tabs
 
@@ -20,8 +20,7 @@ test "a sale is found by its seller or its address, however either side is space
   searches = ["Ann Lee", "Elm Street"].flat_map(name => [name, disguised(name, edit dice)])
   tab.click("Closing order")
   for search in searches {
-    tab.type("Find a home or a household", search)
-    tab.press("enter")
+    enter(tab, "Find a home or a household", search)
     expect tab.count(css(".order .address")) == 1
   }
 
@@ -41,7 +40,6 @@ test "the closing order's search also finds the purchase that waits for an oddly
   ]
   tab = open_board(board_of(deals, [(1, 2)]))
   tab.click("Closing order")
-  tab.type("Find a home or a household", "Street")
-  tab.press("enter")
+  enter(tab, "Find a home or a household", "Street")
   expect tab.texts(css(".order .address")) == [deals[0].address, "2 Oak Road"]
 }

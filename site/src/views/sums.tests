@@ -1,5 +1,6 @@
 // The fields are counted by their keypad, so one that's added to these screens has to be tried too.
 import test_tabs { BrowserTab, css, open_tab }
+import ./pages { click_each }
 
 with test_tabs
 
@@ -79,6 +80,6 @@ test "the price cut's field shows the cut that's being supposed" {
 test "a corrected payoff says what's expected for as long as it can't be read" {
   set_time_limit(120s)
   tab = open_tab("/")
-  for button in ["7 Foundry Loft", "Correct"] { tab.click(button) }
+  click_each(tab, ["7 Foundry Loft", "Correct"])
   try_each_sum(tab, ".correction", ["Mortgage payoff and costs"])
 }

@@ -1,5 +1,5 @@
 import json
-import test_tabs { BrowserTab, css, open_tab }
+import test_tabs { css, open_tab }
 import ../rules/deal { Deal }
 import ../rules/forecast { Forecast }
 import ../rules/headroom { board_of_cents }
@@ -7,43 +7,41 @@ import ../rules/helpers {
   anns_move, anns_purchase, anns_sale, board_of, home, march, needing, today,
 }
 import ../rules/troubles { Trouble, find_all }
-import ./pages { open_board }
+import ./pages {
+  badges, deal_dates, enter, findings, first_chain, has_what_if, limits, open_board, small_print,
+  suppose_collapse, verdict,
+}
 
 with test_tabs
-
-fn dates(tab: BrowserTab) -> List<Text> { tab.texts(css(".chain:first-of-type .marker")) }
-fn findings(tab: BrowserTab) -> List<Text> { tab.texts(css(".households li p")) }
 
 test "a delay spreads down the chain, and Discard takes it back" {
   tab = open_tab("/")
   tab.type("Days of delay", "9")
-  expect dates(tab) == ["Feb 26", "Mar 17", "Mar 17", "Mar 17", "Mar 18"]
+  expect first_chain(tab) == ["Feb 26", "Mar 17", "Mar 17", "Mar 17", "Mar 18"]
   expect tab.texts(css(".households h3")) == ["The Okafors", "The Bergstroms", "Sam and Jo"]
   expect findings(tab)[..2] == [
     "Nowhere to stay for 3 nights from Mar 17, before moving into 14 Alder Lane",
     "1 day past the deadline to buy 220 Harbor View",
   ]
-  expect tab.texts(css(".households .badge")) == ["new", "new"]
+  expect badges(tab) == ["new", "new"]
   expect tab.texts(css(".totals dd")) == ["$1,849.75", "1", "2 households", "1"]
   expect tab.is_visible("3 closings move · 2 households worse off")
   tab.click("Discard")
-  expect dates(tab) == ["Feb 26", "Mar 8", "Mar 11", "Mar 15", "Mar 18"]
+  expect first_chain(tab) == ["Feb 26", "Mar 8", "Mar 11", "Mar 15", "Mar 18"]
 }
 
 // The Bergstroms clear $187,749.60, and need $181,480.25 of it.
 test "the headroom that the page promises is right to the day and the cent" {
   tab = open_tab("/")
-  expect tab.texts(css(".control small")) == [
+  expect limits(tab) == [
     "It can slip 4 days with nobody worse off.",
     "It can lose $6,269.35 with nobody worse off.",
     "That would stall 3 other deals.",
   ]
   tab.type("Days of delay", "4")
-  tab.type("Price cut", "6,269.35")
-  tab.press("enter")
+  enter(tab, "Price cut", "6,269.35")
   expect tab.is_visible("2 closings move · Nobody is worse off")
-  tab.type("Price cut", "6269.36")
-  tab.press("enter")
+  enter(tab, "Price cut", "6269.36")
   expect findings(tab)[0] == "$0.01 short of the cash to buy 220 Harbor View"
   expect tab.texts(css("#track-5 .note")) == ["At risk: 220 Harbor View is short"]
   expect tab.texts(css(".totals dd"))[0] == "$1,849.76"
@@ -51,9 +49,8 @@ test "the headroom that the page promises is right to the day and the cent" {
 
 test "a collapse strands its buyer, and starves the purchases after it" {
   tab = open_tab("/")
-  tab.type("Deal to try", "220 Harbor View")
-  tab.click("…falls through")
-  expect dates(tab) == ["Feb 26", "Mar 8", "No date", "No date", "No date"]
+  suppose_collapse(tab, "220 Harbor View")
+  expect first_chain(tab) == ["Feb 26", "Mar 8", "No date", "No date", "No date"]
   expect findings(tab)[..7] == [
     "Can no longer buy 220 Harbor View",
     "Nowhere to stay from Mar 11, since 220 Harbor View can't close",
@@ -68,8 +65,7 @@ test "a collapse strands its buyer, and starves the purchases after it" {
 
 test "a circle isn't flagged while one of its deals is supposed to fall through" {
   tab = open_tab("/")
-  tab.type("Deal to try", "3 Millpond Way")
-  tab.click("…falls through")
+  suppose_collapse(tab, "3 Millpond Way")
   expect tab.count(css(".joint-flag")) == 0 and tab.texts(css(".totals dd"))[3] == "0"
   tab.click("Discard")
   expect tab.count(css(".joint-flag")) == 1 and tab.texts(css(".totals dd"))[3] == "1"
@@ -79,7 +75,7 @@ test "closing sooner can mend a problem" {
   tab = open_tab("/")
   tab.type("Deal to try", "5 Larkspur Hill")
   tab.type("Days of delay", "-2")
-  expect tab.texts(css(".households .badge")) == ["better"]
+  expect badges(tab) == ["better"]
   tab.type("Days of delay", "-9")
   expect tab.texts(css("#track-11 .marker")) == ["Mar 19"]
   expect tab.is_visible("1 closing moves · Nobody is worse off · 1 problem goes away")
@@ -89,17 +85,17 @@ test "a what-if is saved only if it's kept, and then it can be undone" {
   tab = open_tab("/")
   tab.type("Days of delay", "1")
   tab.reload()
-  expect dates(tab)[1] == "Mar 8"
+  expect first_chain(tab)[1] == "Mar 8"
   tab.type("Days of delay", "2")
   tab.type("Price cut in dollars", "1000")
   tab.click("Keep changes")
   expect tab.is_visible("It can lose $5,269.35 with nobody worse off.")
   expect tab.value("Price cut") == "" and tab.value("Days of delay") == "0"
   tab.press("ctrl+z")
-  expect dates(tab)[1] == "Mar 8"
+  expect first_chain(tab)[1] == "Mar 8"
   tab.click("Redo")
   tab.reload()
-  expect dates(tab)[1] == "Mar 10"
+  expect first_chain(tab)[1] == "Mar 10"
 }
 
 test "a change in one tab reaches another, which can't then undo it" {
@@ -109,7 +105,7 @@ test "a change in one tab reaches another, which can't then undo it" {
   first.type("Days of delay", "20")
   second.type("Days of delay", "1")
   second.click("Keep changes")
-  expect dates(first)[1] == "Mar 10" and first.is_disabled("Undo")
+  expect first_chain(first)[1] == "Mar 10" and first.is_disabled("Undo")
   expect first.is_visible("Another tab changed the board, so the what-if was discarded.")
 }
 
@@ -118,9 +114,8 @@ test "the page says all that's being supposed, across several deals" {
   tab.type("Days of delay", "2")
   tab.type("Price cut in dollars", "1500")
   expect tab.texts(css(".control output")) == ["Mar 10, 2 days later"]
-  tab.type("Deal to try", "31 Quarry Road")
-  tab.click("…falls through")
-  expect tab.texts(css(".trial-bar small"))[0].split_text("; ").list() == [
+  suppose_collapse(tab, "31 Quarry Road")
+  expect small_print(tab).split_text("; ").list() == [
     "Not saved. Supposing 14 Alder Lane is set for Mar 10",
     "14 Alder Lane sells for $1,500.00 less",
     "31 Quarry Road falls through.",
@@ -154,13 +149,6 @@ test "the limits carry a warning just when something is supposed about another d
   expect not tab.is_visible(caveat)
 }
 
-fn suppose_collapse(tab: BrowserTab, address: Str) {
-  tab.type("Deal to try", address)
-  tab.click("…falls through")
-}
-
-fn verdict(tab: BrowserTab) -> Text { tab.texts(css(".trial-bar strong"))[0] }
-
 test "each buyer whose deal can't close is worse off, until the what-if is kept or discarded" {
   tab = open_board(anns_move())
   suppose_collapse(tab, "1 Elm Street")
@@ -171,7 +159,7 @@ test "each buyer whose deal can't close is worse off, until the what-if is kept 
     "Can no longer buy 2 Oak Road",
     "$200,000.00 short of the cash to buy 2 Oak Road",
   ]
-  expect tab.texts(css(".households .badge")) == ["new", "new", "worse"]
+  expect badges(tab) == ["new", "new", "worse"]
 
   (button, shortfall) = each(("Keep changes", "$200,000.00"), ("Discard", "$100,000.00"))
   tab.click(button)
@@ -188,7 +176,7 @@ test "a late purchase that falls through leaves its buyer worse off, and solves 
   expect tab.texts(css(".households h3")) == ["Ann Lee"]
   expect findings(tab)
     == ["Can no longer buy 2 Oak Road", "Nowhere to stay from Mar 5, since 2 Oak Road can't close"]
-  expect tab.texts(css(".households .badge")) == ["new", "new"]
+  expect badges(tab) == ["new", "new"]
   expect tab.texts(css(".totals dd")) == ["$0.00", "0", "1 household", "0"]
 }
 
@@ -223,8 +211,7 @@ test "any collapse lists the buyers that it stops, and counts only the problems 
     tab.store(:local, "board", json.encode(plan.board))
     for id, deal in plan.board.deals {
       if deal.is_closed() or plan.closing(id).day is none { continue }
-      tab.type("Deal to try", "{id}")
-      tab.click("…falls through")
+      suppose_collapse(tab, "{id}")
 
       var after = copy plan.board
       after.revise(id, Deal { ..deal, has_collapsed: true })
@@ -260,7 +247,7 @@ test "a slide onto a weekend supposes the Monday, and that's what is kept" {
   expect tab.value("Days of delay") == "7"
   tab.click("Keep changes")
   tab.click("14 Alder Lane")
-  expect tab.texts(css(".dates div"))[0] == "Agreed for Mar 15"
+  expect deal_dates(tab)[0] == "Agreed for Mar 15"
 }
 
 test "the arrow keys step over a long weekend either way, on a date or the slider" {
@@ -273,10 +260,10 @@ test "the arrow keys step over a long weekend either way, on a date or the slide
   tab = open_board(board_of([Deal { ..home(), day: today + 88 }], []))
   for (key, day) in [(forward, "Jun 1"), (forward, "Jun 2"), (back, "Jun 1"), (back, "May 28")] {
     tab.press_in(css(control), key)
-    expect dates(tab) == [day]
+    expect first_chain(tab) == [day]
   }
 
-  expect tab.count(css(".trial-bar")) == 0
+  expect not has_what_if(tab)
 }
 
 test "the arrow keys stop at the slider's ends" {
@@ -284,5 +271,5 @@ test "the arrow keys stop at the slider's ends" {
   tab = open_board(board_of([Deal { ..home(), day: today + 88 }], []))
   tab.type("Days of delay", end)
   tab.press_in("Days of delay", key)
-  expect dates(tab) == [day]
+  expect first_chain(tab) == [day]
 }

@@ -1,5 +1,6 @@
 // A price cut that's typed, and left without Enter or Tab.
 import test_tabs { BrowserTab, css, open_blank_tab, wait }
+import ./pages { has_what_if, small_print, verdict }
 
 with test_tabs
 
@@ -16,8 +17,6 @@ fn with_cut_typed(text: Str, has_touch: Bool = false) -> BrowserTab {
   tab
 }
 
-fn supposed(tab: BrowserTab) -> List<Text> { tab.texts(css(".trial-bar small")) }
-
 // Its chain shows 47 days from February 26, and it's on March 9.
 fn drag_canal_walk_to_march_12(tab: BrowserTab) {
   day_width = tab.bounding_box(css(canal_track)).width / 47.0
@@ -30,8 +29,8 @@ fn drag_canal_walk_to_march_12(tab: BrowserTab) {
 test "a typed cut is supposed along with a drag of another deal's date" {
   tab = with_cut_typed("30000")
   drag_canal_walk_to_march_12(tab)
-  expect tab.texts(css(".trial-bar strong")) == ["1 closing moves · 1 household worse off"]
-  expect supposed(tab) == ["Not saved. Supposing {alder_cut}; 12 Canal Walk is set for Mar 12."]
+  expect verdict(tab) == "1 closing moves · 1 household worse off"
+  expect small_print(tab) == "Not saved. Supposing {alder_cut}; 12 Canal Walk is set for Mar 12."
   expect tab.texts(css(".households h3"))[0] == "The Bergstroms"
   expect tab.texts(css(".households strong"))[0] == "$23,730.65 short"
   expect tab.value("Price cut") == ""
@@ -41,14 +40,14 @@ test "a click or a tap on another deal's date keeps a typed cut" {
   is_tap = each(false, true)
   tab = with_cut_typed("30000", has_touch: is_tap)
   if is_tap { tab.tap(css(canal_marker)) } else { tab.click(css(canal_marker)) }
-  expect supposed(tab) == ["Not saved. Supposing {alder_cut}."]
+  expect small_print(tab) == "Not saved. Supposing {alder_cut}."
   expect tab.value("Deal to try") == "9" and tab.value("Price cut") == ""
 }
 
 test "a cut that can't be read isn't supposed by a drag" {
   tab = with_cut_typed("30x")
   drag_canal_walk_to_march_12(tab)
-  expect supposed(tab) == ["Not saved. Supposing 12 Canal Walk is set for Mar 12."]
+  expect small_print(tab) == "Not saved. Supposing 12 Canal Walk is set for Mar 12."
 }
 
 type Gesture = click | tap | drag | swipe | drag_called_off
@@ -107,7 +106,7 @@ test "whatever is pressed next, a typed cut counts just as if Enter had been pre
       tab.type("Price cut", "30000")
       if presses_enter { tab.press("enter") }
       perform(tab, gesture, target)
-      (gesture, supposed(tab), tab.value("Deal to try"), tab.stored(:local, "board"))
+      (gesture, small_print(tab), tab.value("Deal to try"), tab.stored(:local, "board"))
     })
 
     expect outcomes[1] == outcomes[0]
@@ -123,8 +122,8 @@ test "a tap that brings up the what-if's bar doesn't press the button that appea
   tab.type("Price cut", "30000")
   tab.finger_down(css("html"), box.x + box.width / 2.0, box.y + box.height / 2.0)
   tab.finger_up()
-  expect supposed(tab) == ["Not saved. Supposing {alder_cut}."]
+  expect small_print(tab) == "Not saved. Supposing {alder_cut}."
   expect tab.stored(:local, "board") is none
   tab.tap(button)
-  expect supposed(tab) == []
+  expect not has_what_if(tab)
 }

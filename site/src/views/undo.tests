@@ -5,16 +5,11 @@ import test_tabs { BrowserTab, css, open_tab }
 import ../rules/board { Board }
 import ../rules/deal { Amount }
 import ../rules/helpers { board_of, home }
-import ./pages { open_board }
+import ./pages { click_each, enter, open_board, saved_board, small_print, suppose_collapse }
 
 with test_tabs
 
-fn saved(tab: BrowserTab) -> Board {
-  json.decode<Board>(tab.stored(:local, "board") else panic("the test saved a board"))
-}
-
-fn supposed(tab: BrowserTab) -> Text { tab.texts(css(".trial-bar small")).join("") }
-fn lofts_payoff(tab: BrowserTab) -> Amount { saved(tab).deal(1).payoff }
+fn lofts_payoff(tab: BrowserTab) -> Amount { saved_board(tab).deal(1).payoff }
 
 fn remove_larkspur_hill(tab: BrowserTab) {
   tab.click("5 Larkspur Hill")
@@ -22,26 +17,25 @@ fn remove_larkspur_hill(tab: BrowserTab) {
 }
 
 fn has_larkspur_hill(tab: BrowserTab) -> Bool {
-  saved(tab).links.count(link => link.purchase == 11) == 2 and tab.is_visible("5 Larkspur Hill")
+  saved_board(tab).links.count(link => link.purchase == 11) == 2
+    and tab.is_visible("5 Larkspur Hill")
 }
 
 test "turning off part of a what-if makes the rest the latest thing, and Redo brings both back" {
   tab = open_tab("/")
-  tab.type("Price cut", "5000")
-  tab.press("enter")
-  tab.type("Deal to try", "12 Canal Walk")
-  tab.click("…falls through")
-  for button in ["7 Foundry Loft", "Correct"] { tab.click(button) }
+  enter(tab, "Price cut", "5000")
+  suppose_collapse(tab, "12 Canal Walk")
+  click_each(tab, ["7 Foundry Loft", "Correct"])
   tab.type("Mortgage payoff and costs", "200,000")
-  for button in ["Save correction", "Done", "…falls through", "Undo"] { tab.click(button) }
-  expect supposed(tab) == "" and lofts_payoff(tab) == 200_000
+  click_each(tab, ["Save correction", "Done", "…falls through", "Undo"])
+  expect small_print(tab) == "" and lofts_payoff(tab) == 200_000
   tab.click("Undo")
-  expect supposed(tab) == "" and lofts_payoff(tab) == 198_420.18
+  expect small_print(tab) == "" and lofts_payoff(tab) == 198_420.18
   tab.click("Redo")
-  expect supposed(tab) == "" and lofts_payoff(tab) == 200_000
+  expect small_print(tab) == "" and lofts_payoff(tab) == 200_000
   tab.click("Redo")
-  expect supposed(tab) == "Not saved. Supposing 14 Alder Lane sells for $5,000.00 less."
-  expect saved(tab).deal(2).price == 489_000 and tab.is_disabled("Redo")
+  expect small_print(tab) == "Not saved. Supposing 14 Alder Lane sells for $5,000.00 less."
+  expect saved_board(tab).deal(2).price == 489_000 and tab.is_disabled("Redo")
 }
 
 const alder_delayed = "Not saved. Supposing 14 Alder Lane is set for Mar 15."
@@ -58,10 +52,10 @@ test "Redo brings back the what-if that was undone, and not an older change" {
   tab.pointer_down()
   tab.point_at(track, 20.5 * day_width, 36.0)
   tab.pointer_up()
-  for button in ["Undo", "Redo"] { tab.click(button) }
-  expect supposed(tab) == alder_delayed and tab.is_disabled("Redo") and has_larkspur_hill(tab)
+  click_each(tab, ["Undo", "Redo"])
+  expect small_print(tab) == alder_delayed and tab.is_disabled("Redo") and has_larkspur_hill(tab)
   tab.reload()
-  expect supposed(tab) == "" and has_larkspur_hill(tab)
+  expect small_print(tab) == "" and has_larkspur_hill(tab)
 }
 
 test "a change that was saved during a what-if is undone and redone while that stands" {
@@ -70,9 +64,9 @@ test "a change that was saved during a what-if is undone and redone while that s
   remove_larkspur_hill(tab)
   for _ in 0..2 {
     tab.click("Undo")
-    expect supposed(tab) == alder_delayed and has_larkspur_hill(tab)
+    expect small_print(tab) == alder_delayed and has_larkspur_hill(tab)
     tab.click("Redo")
-    expect supposed(tab) == alder_delayed and not saved(tab).deals.has(11)
+    expect small_print(tab) == alder_delayed and not saved_board(tab).deals.has(11)
   }
 }
 
@@ -80,36 +74,31 @@ test "a change that was saved during a what-if is undone and redone while that s
 data Sight { board: Board, parts: List<Text> }
 
 fn look(tab: BrowserTab) -> Sight {
-  sentence = supposed(tab).replace("Not saved. Supposing ", "")
+  sentence = small_print(tab).replace("Not saved. Supposing ", "")
   parts = sentence.strip_suffix(".").map(all => all.split_text("; ").list().map(part => "{part}"))
-  Sight { board: saved(tab), parts: (parts else []).sorted() }
+  Sight { board: saved_board(tab), parts: (parts else []).sorted() }
 }
 
 type Move = delay | cut | collapse | discard | keep | save_form | edit_deal | remove_deal
 
 // There are few deals and values, so a move often empties a part, or changes nothing.
 fn make_a_move(tab: BrowserTab, edit dice: Rng) {
-  pending = saved(tab).deals.values().filter(deal => deal.is_pending())
+  pending = saved_board(tab).deals.values().filter(deal => deal.is_pending())
   address = pending[dice.below(2)].address
   move = Move.all[dice.below(if dice.below(2) == 0 { 3 } else { Move.all.size })]
   tab.type("Deal to try", address)
   match move {
     :delay => tab.type("Days of delay", ["0", "7"][dice.below(2)])
-    :cut => {
-      tab.type("Price cut", ["", "500"][dice.below(2)])
-      tab.press("enter")
-    }
+    :cut => { enter(tab, "Price cut", ["", "500"][dice.below(2)]) }
     :collapse => tab.click("…falls through")
-    :discard => if supposed(tab) != "" { tab.click("Discard") }
-    :keep => if supposed(tab) != "" and pending.size > 3 { tab.click("Keep changes") }
-    :remove_deal => if pending.size > 3 {
-      for button in [address, "Remove"] { tab.click(button) }
-    }
+    :discard => if small_print(tab) != "" { tab.click("Discard") }
+    :keep => if small_print(tab) != "" and pending.size > 3 { tab.click("Keep changes") }
+    :remove_deal => if pending.size > 3 { click_each(tab, [address, "Remove"]) }
     :save_form | :edit_deal => {
       tab.click(pending[dice.below(3)].address)
       tab.click("Edit")
       if move == :edit_deal { tab.type("Buyer", "Buyer {dice.below(100)}") }
-      for button in ["Save deal", "Done"] { tab.click(button) }
+      click_each(tab, ["Save deal", "Done"])
     }
   }
 }
