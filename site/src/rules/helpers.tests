@@ -79,29 +79,42 @@ pub fn purchase(buyer: Str, address: Str, day: Day) -> Deal {
 
 pub fn lost(deal: Deal) -> Deal { Deal { ..deal, has_collapsed: true } }
 
+pub fn february(day: Int) -> Day { march(day - 28) }
 pub fn march(day: Int) -> Day { today + day - 1 }
 pub fn april(day: Int) -> Day { march(31 + day) }
 
-// Ann Lee's sale leaves her $100,000, and she needs $200,000 for her purchase.
-pub fn anns_sale() -> Deal {
+// Ann Lee's sale, which leaves her $120,000.
+pub fn elm(day: Day = march(5)) -> Deal {
   Deal {
-    ..purchase("Bob Ray", "1 Elm Street", march(5)),
+    address: "1 Elm Street",
     seller: "Ann Lee",
+    buyer: "Bob Ray",
+    stage: :financed,
+    day,
     price: 400_000,
-    payoff: 300_000,
+    payoff: 280_000,
   }
 }
 
-pub fn anns_purchase() -> Deal {
-  Deal { ..purchase("Ann Lee", "2 Oak Road", march(5)), seller: "Cy Fox", cash_needed: 200_000 }
+// Her purchase, for which she has no cash of her own.
+pub fn oak(day: Day = march(5), cash_needed: Amount = 100_000) -> Deal {
+  Deal {
+    address: "2 Oak Road",
+    seller: "Cy Fox",
+    buyer: "Ann Lee",
+    stage: :financed,
+    day,
+    price: 500_000,
+    cash_needed,
+  }
 }
 
-pub fn anns_move() -> Board { board_of([anns_sale(), anns_purchase()], [(1, 2)]) }
+// Elm is deal 1, and is linked to Oak, which is deal 2.
+pub fn anns_move(day: Day = march(5)) -> Board {
+  board_of([elm(day: day), oak(day: day)], [(1, 2)])
+}
 
-// Both deals are agreed for today. Her sale leaves her $120,000, so she's $80,000 short.
-pub fn anns_deals_today() -> List<Deal> {
-  [
-    Deal { ..anns_sale(), day: today, payoff: 280_000 },
-    Deal { ..anns_purchase(), day: today, price: 500_000 },
-  ]
+// The same, but she needs $200,000, and so is $80,000 short.
+pub fn anns_short_move(day: Day = march(5)) -> Board {
+  board_of([elm(day: day), oak(day: day, cash_needed: 200_000)], [(1, 2)])
 }

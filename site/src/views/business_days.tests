@@ -3,7 +3,7 @@ import test_tabs { BrowserTab, css, wait }
 import time { Date }
 import ../rules/board { Board }
 import ../rules/deal { Day, Deal }
-import ../rules/helpers { anns_purchase, anns_sale, board_of, lost, march, today, wired }
+import ../rules/helpers { anns_move, board_of, elm, lost, march, oak, today, wired }
 import ./pages {
   badges, click_each, deal_dates, enter, findings, go_through_backup, has_what_if, limits, markers,
   open_board, open_stored, set_stage, status, verdict,
@@ -13,18 +13,12 @@ with test_tabs
 
 fn on(date: Str) -> Day { (Date.parse(date) else panic("it's a date")).day_number() }
 
-fn elm() -> Deal { anns_sale() }
-
-fn oak() -> Deal {
-  Deal { ..anns_purchase(), price: 500_000, cash_needed: 100_000 }
-}
-
-fn elm_and_oak(day: Day, deadline: Day? = none) -> Board {
-  board_of([Deal { ..elm(), day }, Deal { ..oak(), day, deadline }], [(1, 2)])
+fn with_sunday_deadline(day: Day) -> Board {
+  board_of([elm(day: day), Deal { ..oak(day: day), deadline: march(7) }], [(1, 2)])
 }
 
 test "a Friday sale with a Sunday deadline behind it can't slip at all" {
-  tab = open_board(elm_and_oak(march(5), deadline: march(7)))
+  tab = open_board(with_sunday_deadline(march(5)))
   expect limits(tab)[0] == "Any delay leaves someone worse off."
   tab.type("Days of delay", "1")
   expect tab.texts(css(".control output")) == ["Mar 8, 3 days later"]
@@ -39,7 +33,7 @@ test "a Friday sale with a Sunday deadline behind it can't slip at all" {
 }
 
 test "a Thursday sale with a Sunday deadline behind it can slip a day" {
-  tab = open_board(elm_and_oak(march(4), deadline: march(7)))
+  tab = open_board(with_sunday_deadline(march(4)))
   expect limits(tab)[0] == "It can slip 1 day with nobody worse off."
 }
 
@@ -57,7 +51,7 @@ test "a deal that's agreed for a weekend or a holiday is moved, and keeps its ag
     ("2027-02-26", "Agreed for Feb 26; Expected Mar 1", "3 days overdue"),
     ("2027-02-21", "Agreed for Feb 21; Expected Mar 1", "8 days overdue"),
   )
-  tab = open_board(board_of([Deal { ..elm(), day: on(agreed) }], []))
+  tab = open_board(board_of([elm(day: on(agreed))], []))
   tab.click("1 Elm Street")
   expect deal_dates(tab).join("; ") == shown and status(tab) == standing
 }
@@ -72,7 +66,7 @@ test "on a Saturday, Friday's deal is a day overdue, and can't be moved to befor
 
 // 1 Elm Street closed on Friday, February 26.
 fn after_the_sale(wire_days: Int) -> BrowserTab {
-  var board = wired([elm(), Deal { ..oak(), day: today }], [(1, 2, wire_days)])
+  var board = wired([elm(), oak(day: today)], [(1, 2, wire_days)])
   board.close(1, today - 3, today)
   tab = open_board(board)
   tab.click("2 Oak Road")
@@ -181,7 +175,7 @@ test "a link says nothing of its wire while its sale has no date" {
 }
 
 fn at_oak() -> BrowserTab {
-  tab = open_board(elm_and_oak(march(5)))
+  tab = open_board(anns_move())
   tab.click("2 Oak Road")
   tab
 }

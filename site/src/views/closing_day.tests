@@ -1,6 +1,6 @@
 // The day that a deal closed, as it's asked for in both forms. Today is March 1, 2027.
 import test_tabs { BrowserTab, css, role }
-import ../rules/helpers { anns_deals_today, board_of, today }
+import ../rules/helpers { anns_move, today }
 import ./pages { open_board }
 
 with test_tabs
@@ -11,7 +11,7 @@ const too_late = "Enter today's date or an earlier one."
 type Form = closing | correction
 
 fn open_form(form: Form) -> BrowserTab {
-  var board = board_of(anns_deals_today(), [(1, 2)])
+  var board = anns_move(day: today)
   if form == :correction { board.close(1, today, today) }
   tab = open_board(board)
   tab.click("1 Elm Street")

@@ -3,7 +3,7 @@ import json
 import test_tabs { BrowserTab, css, role }
 import ../rules/board { Board }
 import ../rules/deal { Deal }
-import ../rules/helpers { anns_purchase, anns_sale, today, wired }
+import ../rules/helpers { elm, february, oak, today, wired }
 import ./pages {
   deal_dates, findings, go_through_backup, open_board, save_unheard, set_stage, status,
 }
@@ -13,16 +13,9 @@ with test_tabs
 const day_field = "Day it closed"
 const payoff_field = "Mortgage payoff and costs"
 
-fn february(day: Int) -> Day { today - 29 + day }
-
-fn elm() -> Deal { Deal { ..anns_sale(), day: february(24), payoff: 280_000 } }
-
-fn oak() -> Deal {
-  Deal { ..anns_purchase(), day: today, price: 500_000, cash_needed: 100_000 }
-}
-
-fn elm_closed(day: Day = today - 3) -> Board {
-  var board = wired([elm(), oak()], [(1, 2, 2)])
+// It had been agreed for February 24, and its proceeds take two days to reach 2 Oak Road.
+fn elm_closed(day: Day = february(26)) -> Board {
+  var board = wired([elm(day: february(24)), oak(day: today)], [(1, 2, 2)])
   board.close(1, day, today)
   board
 }

@@ -1,7 +1,7 @@
 import test_tabs { css, open_tab }
 import ../rules/board { Board }
 import ../rules/deal { Deal, StayDays }
-import ../rules/helpers { anns_deals_today, april, board_of, lost, march, purchase, today }
+import ../rules/helpers { april, board_of, elm, lost, march, oak, purchase, today }
 import ./pages { add_deal, badges, findings, open_board, suppose_collapse }
 
 with test_tabs
@@ -117,9 +117,7 @@ test "selling sooner, with no home to go to, leaves a household worse off" {
 }
 
 test "a doubled space in a buyer's name doesn't make another household" {
-  [sale, next_home] = anns_deals_today() else panic("Ann has two deals")
-  deals = [Deal { ..sale, day: march(5) }, Deal { ..next_home, day: march(25), own_cash: 100_000 }]
-  tab = open_board(board_of(deals, [(1, 2)]))
+  tab = open_board(board_of([elm(), oak(day: march(25))], [(1, 2)]))
   expect findings(tab)
     == ["Nowhere to stay for 20 nights from Mar 5, before moving into 2 Oak Road"]
   add_deal(tab, Deal { ..purchase("Ann  Lee", "3 Fir Lane", march(5)), seller: "Di Orr" })

@@ -3,9 +3,7 @@ import test_tabs { BrowserTab, css, open_tab }
 import ../rules/backup
 import ../rules/board { Board }
 import ../rules/deal { Deal, DealId }
-import ../rules/helpers {
-  anns_deals_today, anns_move, anns_purchase, anns_sale, board_of, today, with_sellers,
-}
+import ../rules/helpers { anns_move, anns_short_move, board_of, elm, oak, today, with_sellers }
 import ./pages {
   add_deal, enter, fill_in_deal, findings, open_backup, open_board, saved_board, set_stage,
 }
@@ -14,12 +12,13 @@ with test_tabs
 
 const already_there = "The sale of 1 Elm Street by Ann Lee is already on the board."
 const more_than_once = "The sale of 1 Elm Street by Ann Lee is on the board more than once."
+const anns_shortfall = "$80,000.00 short of the cash to buy 2 Oak Road"
 
 fn warnings(tab: BrowserTab) -> List<Text> { tab.texts(css(".repeat")) }
 fn open_deal(tab: BrowserTab, id: Int) { tab.click(css("li:has(#track-{id}) .address")) }
 
 fn sale_to_eve(address: Str, seller: Str) -> Deal {
-  Deal { ..anns_sale(), address, seller, buyer: "Eve Wu" }
+  Deal { ..elm(), address, seller, buyer: "Eve Wu" }
 }
 
 test "a sale can't be added again, or made by an edit, whether it's open or closed" {
@@ -57,15 +56,19 @@ test "a sale that fell through can be replaced, and isn't back on until the othe
   tab.click("Remove")
   open_deal(tab, 1)
   tab.click("It's back on")
-  expect saved_board(tab).deals.values() == [anns_sale(), anns_purchase()]
+  expect saved_board(tab).deals.values() == [elm(), oak()]
 }
 
-// Deals 1 and 3 are the same sale, and both are linked to deal 2.
-fn entered_twice(closed: [DealId] = []) -> Board {
-  again = Deal { ..anns_sale(), address: "1 ELM STREET", seller: "Someone" }
-  var board = board_of([anns_sale(), anns_purchase(), again], [(1, 2), (3, 2)])
+// Deals 1 and 3 are the same sale. Both are linked to deal 2, and Ann is short without the second.
+fn entered_twice(
+  address: Str = "1 ELM STREET",
+  seller: Str = "ann lee",
+  closed: [DealId] = [],
+) -> Board {
+  var board = anns_short_move()
+  board.link(board.add(Deal { ..elm(), address, seller: "Someone" }), 2)
   for id in closed { board.close(id, today, today) }
-  with_sellers(board, ["Ann Lee", "Cy Fox", "ann lee"])
+  with_sellers(board, ["Ann Lee", "Cy Fox", seller])
 }
 
 fn expect_no_closing(tab: BrowserTab, id: Int) {
@@ -92,7 +95,7 @@ test "a board that has a sale twice opens with a warning, and waits for one to b
   expect saved_board(tab).deal(3).price == 390_000
   tab.click("Remove")
   expect warnings(tab) == []
-  expect findings(tab) == ["$100,000.00 short of the cash to buy 2 Oak Road"]
+  expect findings(tab) == [anns_shortfall]
   open_deal(tab, 1)
   set_stage(tab, "Closed")
   tab.click("Close the deal")
@@ -121,11 +124,11 @@ test "the warning goes when an entry has fallen through, and not when that's onl
 }
 
 test "two tabs can't both add the same sale" {
-  first = open_board(board_of([anns_purchase()], []))
+  first = open_board(board_of([oak()], []))
   second = open_tab("/")
   for tab in [first, second] {
     tab.click("Add deal")
-    fill_in_deal(tab, anns_sale())
+    fill_in_deal(tab, elm())
   }
 
   for tab in [first, second] { tab.click("Save deal") }
@@ -143,8 +146,6 @@ test "a refusal is in sight on a phone, even from the top of the form" {
   expect form.y <= message.y and message.y + message.height <= form.y + form.height
 }
 
-const anns_shortfall = "$80,000.00 short of the cash to buy 2 Oak Road"
-
 test "a sale can't be added again with other spaces, or with characters that draw nothing" {
   (address, seller) = each(
     ("1  Elm Street", "Ann Lee"),
@@ -154,7 +155,7 @@ test "a sale can't be added again with other spaces, or with characters that dra
     ("\u{202a}1 Elm Street\u{202c}", "Ann Lee"),
     ("1 Elm Street", "Ann  Lee"),
   )
-  board = board_of(anns_deals_today(), [(1, 2)])
+  board = anns_short_move(day: today)
   tab = open_board(board)
   add_deal(tab, sale_to_eve(address, seller))
   expect tab.texts(css("form .alert")) == [already_there] and saved_board(tab) == board
@@ -162,7 +163,7 @@ test "a sale can't be added again with other spaces, or with characters that dra
 }
 
 test "a space in another place, or another spelling, makes another sale" {
-  tab = open_board(board_of(anns_deals_today(), [(1, 2)]))
+  tab = open_board(anns_short_move(day: today))
   for address in ["12 3rd Street", "1 23rd Street", "1 Elm St"] {
     add_deal(tab, sale_to_eve(address, "Ann Lee"))
     tab.click("Done")
@@ -172,9 +173,7 @@ test "a space in another place, or another spelling, makes another sale" {
 }
 
 test "a board that was saved with a doubled space in a second entry has that sale twice" {
-  again = Deal { ..anns_deals_today()[0], address: "1  Elm Street", seller: "Someone" }
-  board = board_of(anns_deals_today() + [again], [(1, 2), (3, 2)])
-  tab = open_board(with_sellers(board, ["Ann Lee", "Cy Fox", "Ann Lee"]))
+  tab = open_board(entered_twice(address: "1  Elm Street", seller: "Ann Lee"))
   expect warnings(tab) == [more_than_once]
   for id in 1..=3 { expect_no_closing(tab, id) }
   open_deal(tab, 3)

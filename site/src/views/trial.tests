@@ -3,9 +3,7 @@ import test_tabs { css, open_tab }
 import ../rules/deal { Deal }
 import ../rules/forecast { Forecast }
 import ../rules/headroom { board_of_cents }
-import ../rules/helpers {
-  anns_move, anns_purchase, anns_sale, board_of, home, march, needing, today,
-}
+import ../rules/helpers { anns_short_move, board_of, elm, home, march, needing, oak, today }
 import ../rules/troubles { Trouble, find_all }
 import ./pages {
   badges, deal_dates, enter, findings, first_chain, has_what_if, limits, open_board, small_print,
@@ -150,7 +148,7 @@ test "the limits carry a warning just when something is supposed about another d
 }
 
 test "each buyer whose deal can't close is worse off, until the what-if is kept or discarded" {
-  tab = open_board(anns_move())
+  tab = open_board(anns_short_move())
   suppose_collapse(tab, "1 Elm Street")
   expect verdict(tab) == "2 deals can't close · 2 households worse off"
   expect tab.texts(css(".households h3")) == ["Bob Ray", "Ann Lee"]
@@ -161,16 +159,15 @@ test "each buyer whose deal can't close is worse off, until the what-if is kept 
   ]
   expect badges(tab) == ["new", "new", "worse"]
 
-  (button, shortfall) = each(("Keep changes", "$200,000.00"), ("Discard", "$100,000.00"))
+  (button, shortfall) = each(("Keep changes", "$200,000.00"), ("Discard", "$80,000.00"))
   tab.click(button)
   expect findings(tab) == ["{shortfall} short of the cash to buy 2 Oak Road"]
 }
 
 test "a late purchase that falls through leaves its buyer worse off, and solves nothing" {
-  tab = open_board(
-    board_of([anns_sale(), Deal { ..anns_purchase(), deadline: march(3) }], [(1, 2)])
-  )
-  expect tab.texts(css(".totals dd")) == ["$100,000.00", "1", "0 households", "0"]
+  late = Deal { ..oak(cash_needed: 200_000), deadline: march(3) }
+  tab = open_board(board_of([elm(), late], [(1, 2)]))
+  expect tab.texts(css(".totals dd")) == ["$80,000.00", "1", "0 households", "0"]
   suppose_collapse(tab, "2 Oak Road")
   expect verdict(tab) == "1 deal can't close · 1 household worse off"
   expect tab.texts(css(".households h3")) == ["Ann Lee"]
@@ -181,14 +178,14 @@ test "a late purchase that falls through leaves its buyer worse off, and solves 
 }
 
 test "a collapse that frees the money for another purchase solves just that one's shortfall" {
-  cabin = Deal { ..anns_purchase(), address: "5 Lake Trail", cash_needed: 60_000 }
-  tab = open_board(board_of([anns_sale(), anns_purchase(), cabin], [(1, 2), (1, 3)]))
+  cabin = Deal { ..oak(cash_needed: 60_000), address: "5 Lake Trail" }
+  tab = open_board(board_of([elm(), oak(cash_needed: 200_000), cabin], [(1, 2), (1, 3)]))
   suppose_collapse(tab, "2 Oak Road")
   expect verdict(tab) == "1 deal can't close · 1 household worse off · 1 problem goes away"
 }
 
 test "a collapse doesn't solve what its seller owes" {
-  tab = open_board(board_of([Deal { ..anns_sale(), payoff: 400_000.01 }], []))
+  tab = open_board(board_of([Deal { ..elm(), payoff: 400_000.01 }], []))
   suppose_collapse(tab, "1 Elm Street")
   expect verdict(tab) == "1 deal can't close · 1 household worse off"
   expect tab.texts(css(".households h3")) == ["Bob Ray"]
