@@ -1,7 +1,7 @@
 import random
 import ./board { Board }
 import ./helpers { today, with_sellers }
-import ./housing_model { random_board }
+import ./random_boards { random_board }
 import ./troubles
 
 // Most of its deals have closed, unless they wait for one that hasn't.

@@ -1,10 +1,7 @@
-import random
-import ./board { Board }
 import ./deal { Deal }
 import ./helpers { board_of, home, lost, march, needing, purchase, today, with_own_buyers }
-import ./housing_model { random_board }
 import ./links { Link }
-import ./timetable { wired_board }
+import ./random_boards { board_of_cents, random_board, wired_board }
 import ./what_if { trend }
 
 test "headroom is exact, and looks all the way down the chain" {
@@ -78,32 +75,6 @@ test "with wires too, a deal can slip until just before the first what-if that h
       .first_where(delay => is_shown_to_hurt(plan, id, Twist { day: day + delay }))
     expect room.days == first_harmful.map(delay => delay - 1)
   }
-}
-
-// The sums are a few cents, so that every cut can be tried and buyers often compete for a sale.
-pub fn board_of_cents(seed: u64) -> Board {
-  var dice = random.new(~seed), board = random_board(seed)
-  for id, deal in copy board.deals {
-    if deal.is_closed() { continue }
-    board.revise(id, Deal {
-      ..deal,
-      price: Usd.units(dice.below(20)),
-      payoff: Usd.units(dice.below(4)),
-      cash_needed: Usd.units(dice.below(14)),
-      own_cash: Usd.units(dice.below(3)),
-    })
-  }
-
-  for link in copy board.links {
-    if dice.below(4) > 0 or board.deal(link.purchase).is_closed() { continue }
-    board.revise_link(Link { ..link, limit: Usd.units(dice.below(8)) })
-  }
-
-  for _ in 0..dice.below(4) {
-    board.close(DealId(1 + dice.below(board.deals.size)), today, today) catch _ { continue }
-  }
-
-  board
 }
 
 fn outlook_after(plan: Forecast, id: DealId, twist: Twist) -> Forecast {

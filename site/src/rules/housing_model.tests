@@ -1,54 +1,13 @@
-// Draws small boards on which a few households buy and sell the same few homes, and works out where
-// each sleeps a night at a time, by the rule as README.md words it.
-import random
+// Works out where each household sleeps a night at a time, by the rule as README.md words it.
 import ./board { Board }
-import ./deal { Deal, DealId }
+import ./deal { DealId }
 import ./forecast { Forecast }
-import ./helpers { home, today, with_sellers }
-import ./links { Link }
+import ./helpers { today }
+import ./random_boards { households, random_board }
 import ./troubles { Trouble, find_all }
 import ./what_if { Trend, Twist, solved, suppose, trend }
 
-const households: List<Text> = ["ann", "bo", "cy"]
-const addresses: List<Text> = ["elm", "oak", "fir"]
-
-// The sellers are named last, so the board may have a sale twice, whether it's open or closed.
-pub fn random_board(seed: u64) -> Board {
-  var dice = random.new(seed), board = Board(), sellers = List<Text>()
-  size = 2 + dice.below(5)
-  for i in 0..size {
-    [address, seller, buyer] = [addresses, households, households].map(names => {
-      name = names[dice.below(names.size)]
-      if dice.below(3) == 0 { name.upper_ascii() } else { name }
-    }) else panic("there are three names")
-
-    sellers.push(seller)
-    _ = board.add(Deal {
-      ..home(address: address),
-      seller: "Seller {i}",
-      buyer,
-      has_collapsed: dice.below(7) == 0,
-      day: today - 2 + dice.below(16),
-      deadline: if dice.below(10) == 0 { today + dice.below(25) } else { none },
-      stay_days: if dice.below(2) == 0 { dice.below(8) } else { 0 },
-      housed_until: if dice.below(3) == 0 { today - 4 + dice.below(20) } else { none },
-    })
-  }
-
-  for _ in 0..dice.below(size + 2) {
-    (sale, purchase) = (DealId(1 + dice.below(size)), DealId(1 + dice.below(size)))
-    board.link(sale, purchase) catch _ { continue }
-    board.revise_link(Link { sale, purchase, is_move: dice.below(3) > 0 })
-  }
-
-  for _ in 0..dice.below(3) {
-    board.close(DealId(1 + dice.below(size)), today - dice.below(4), today) catch _ { continue }
-  }
-
-  with_sellers(board, sellers)
-}
-
-// No board has anything happen outside these nights.
+// No random board has anything happen outside these nights.
 const first_night = today - 10
 const last_night = today + 60
 

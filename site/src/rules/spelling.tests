@@ -5,9 +5,9 @@ import ./clearing { finished_deals }
 import ./deal { Deal, DealId, is_same_household }
 import ./forecast { Forecast }
 import ./helpers { home, today, with_deals }
-import ./housing_model { random_board }
 import ./links { Link }
 import ./matching { suggestions }
+import ./random_boards { random_board }
 import ./troubles { Harm, by_household, find_all }
 import ./what_if { Trend, Twist, solved, suppose, trend }
 

@@ -1,42 +1,9 @@
-// Draws boards with wires around the year's holidays, and lives through each a day at a time.
+// Lives through random boards with wires, a day at a time.
 import json
-import random
 import ./deal { last_day }
 import ./forecast { Forecast }
 import ./helpers { home, today, wired, with_deals }
-
-// Each is a few days before a holiday: Memorial Day, July 4, Thanksgiving and New Year's Day.
-const starts: List<Int> = [today + 82, today + 118, today + 262, today + 666]
-
-pub fn wired_board(seed: u64) -> (Board, Day) {
-  var dice = random.new(seed)
-  (size, now): (Int, Day) = (2 + dice.below(5), starts[dice.below(4)] + dice.below(10))
-  deals = List.filled_by(size, _ => Deal {
-    ..home(),
-    buyer: "Buyer {dice.below(4)}",
-    has_collapsed: dice.below(15) == 0,
-    day: now - 4 + dice.below(12),
-    deadline: if dice.below(5) == 0 { now + dice.below(40) } else { none },
-    stay_days: if dice.below(2) == 0 { dice.below(6) } else { 0 },
-  })
-
-  var board = wired(deals, [])
-  for _ in 0..dice.below(2 * size) {
-    (sale, purchase) = (DealId(1 + dice.below(size)), DealId(1 + dice.below(size)))
-    board.link(sale, purchase) catch _ { continue }
-    wire_days = dice.below(if dice.below(4) == 0 { 11 } else { 3 })
-    board.revise_link(Link { sale, purchase, wire_days, is_move: dice.below(3) > 0 })
-  }
-
-  // A closing may be ahead of today, as it is when it was recorded by a wrong clock.
-  for _ in 0..dice.below(5) {
-    board.close(DealId(1 + dice.below(size)), now - 6 + dice.below(10), now + 3) catch _ {
-      continue
-    }
-  }
-
-  (board, now)
-}
+import ./random_boards { wired_board }
 
 fn leads_to(board: Board, from: DealId, to: DealId, hops: Int = 5) -> Bool {
   from == to

@@ -2,7 +2,7 @@ import json
 import test_tabs { css, open_tab }
 import ../rules/forecast { Forecast }
 import ../rules/helpers { board_of, due_in, today }
-import ../rules/housing_model { random_board }
+import ../rules/random_boards { random_board }
 import ../rules/troubles { find_all }
 import ./pages { open_board }
 

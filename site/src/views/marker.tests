@@ -2,7 +2,7 @@ import json
 import test_tabs { BrowserTab, css, open_blank_tab, open_tab }
 import ../rules/forecast { Forecast }
 import ../rules/helpers { today }
-import ../rules/housing_model { random_board }
+import ../rules/random_boards { random_board }
 import ./pages { first_chain, has_what_if, saved_board }
 
 with test_tabs

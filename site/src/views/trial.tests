@@ -2,8 +2,8 @@ import json
 import test_tabs { css, open_tab }
 import ../rules/deal { Deal }
 import ../rules/forecast { Forecast }
-import ../rules/headroom { board_of_cents }
 import ../rules/helpers { anns_short_move, board_of, elm, home, march, needing, oak, today }
+import ../rules/random_boards { board_of_cents }
 import ../rules/troubles { Trouble, find_all }
 import ./pages {
   badges, deal_dates, enter, findings, first_chain, has_what_if, limits, open_board, small_print,
