@@ -1,7 +1,7 @@
-import test_tabs { css, open_tab, role }
-import ../rules/helpers { board_of, home, lost, march, needing, purchase, today, with_own_buyers }
+import test_tabs { css, open_tab }
 import ../rules/deal { Deal, DealId }
-import ./pages { click_each, markers, open_backup, open_board, open_stored }
+import ../rules/helpers { board_of, home, lost, march, needing, purchase, today, with_own_buyers }
+import ./pages { click_each, markers, open_backup, open_board }
 
 with test_tabs
 
@@ -55,9 +55,4 @@ test "clearing doesn't put out a buyer who has moved in at their second try" {
   tab = open_board(work)
   click_each(tab, ["Board", "Clear finished chains"])
   expect tab.texts(css(".households strong")) == []
-}
-
-test "a damaged save is reported" {
-  tab = open_stored("not a board")
-  expect tab.has_text(role(:alert), "can't be read")
 }

@@ -5,7 +5,7 @@ import ../rules/board { Board }
 import ../rules/deal { Deal }
 import ../rules/helpers { elm, february, oak, today, wired }
 import ./pages {
-  deal_dates, findings, go_through_backup, open_board, save_unheard, set_stage, status,
+  deal_dates, findings, go_through_backup, open_board, payments, save_unheard, set_stage, status,
 }
 
 with test_tabs
@@ -75,7 +75,7 @@ test "an earlier day brings the wire and the purchase forward, and one Undo take
   save(tab, day: "2027-02-25")
   expect tab.is_visible("The closing is corrected.") and deal_dates(tab) == ["Closed on Feb 25"]
   show(tab, "2 Oak Road")
-  expect tab.texts(css(".payment")) == ["Arrives Mar 1"]
+  expect payments(tab) == ["Arrives Mar 1"]
   expect next_closing(tab) == ["Mar 1", "No sale to wait for", "On schedule"]
   expect findings(tab)
     == ["Nowhere to stay for 4 nights from Feb 25, before moving into 2 Oak Road"]
@@ -93,7 +93,7 @@ test "a later day, even a Saturday, moves the wire and the nights" {
   tab = open_form(elm_closed())
   save(tab, day: day)
   show(tab, "2 Oak Road")
-  expect tab.texts(css(".payment")) == ["Arrives {arrives}"]
+  expect payments(tab) == ["Arrives {arrives}"]
   expect status(tab) == "Waits {waits} for 1 Elm Street"
   expect findings(tab) == ["Nowhere to stay for {nights}, before moving into 2 Oak Road"]
 }

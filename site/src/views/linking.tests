@@ -1,5 +1,6 @@
-import test_tabs { css, open_tab }
-import ./pages { enter, status }
+import test_tabs { BrowserTab, css, open_tab }
+import ../rules/helpers { anns_move }
+import ./pages { click_each, enter, go_through_backup, markers, open_board, status }
 
 with test_tabs
 
@@ -63,4 +64,56 @@ test "on a phone, Unlink comes after the days to wire, and on their line" {
     expect unlink.x >= days.x + days.width
     expect days.y < unlink.y + unlink.height / 2.0 < days.y + days.height
   }
+}
+
+const wire_from_elm = "Days to wire from 1 Elm Street"
+
+fn at_oak() -> BrowserTab {
+  tab = open_board(anns_move())
+  tab.click("2 Oak Road")
+  tab
+}
+
+const mistake = "Enter from 0 to 10 days."
+
+test "days to wire that aren't from 0 to 10 change nothing, and stay marked until they're mended" {
+  tab = at_oak()
+  saved = tab.stored(:local, "board")
+  enter(tab, wire_from_elm, each("11", "-1", "1.5", "two"))
+  tab.press("tab")
+  expect tab.is_visible(mistake) and markers(tab) == ["Mar 5", "Mar 5"]
+  expect tab.stored(:local, "board") == saved
+  enter(tab, wire_from_elm, " 2 ")
+  expect not tab.is_visible(mistake) and tab.value(wire_from_elm) == "2"
+  enter(tab, wire_from_elm, "")
+  expect tab.value(wire_from_elm) == "0" and markers(tab) == ["Mar 5", "Mar 5"]
+}
+
+test "days to wire can be undone" {
+  tab = at_oak()
+  enter(tab, wire_from_elm, "10")
+  expect markers(tab) == ["Mar 5", "Mar 19"]
+  tab.click("Done")
+  tab.click("Undo")
+  expect markers(tab) == ["Mar 5", "Mar 5"]
+}
+
+test "days to wire outlast the link's other terms, a reload, a backup and new dates" {
+  tab = at_oak()
+  tab.type(wire_from_elm, "1")
+  tab.click("Lives at 1 Elm Street")
+  enter(tab, "Most to take from 1 Elm Street", "0")
+  tab.reload()
+  expect markers(tab) == ["Mar 5", "Mar 8"]
+
+  go_through_backup(tab)
+  expect markers(tab) == ["Mar 5", "Mar 8"]
+
+  for address in ["1 Elm Street", "2 Oak Road"] {
+    click_each(tab, [address, "Edit"])
+    tab.type("Closing date", "2027-05-28")
+    click_each(tab, ["Save deal", "Done"])
+  }
+
+  expect markers(tab) == ["May 28", "Jun 1"]
 }

@@ -98,3 +98,6 @@ pub fn has_what_if(tab: BrowserTab) -> Bool { tab.count(css(".trial-bar")) > 0 }
 // The top of a deal's details.
 pub fn status(tab: BrowserTab) -> Text { tab.texts(css(".details .status")).join("\n") }
 pub fn deal_dates(tab: BrowserTab) -> List<Text> { tab.texts(css(".dates div")) }
+
+// What each of its links says of its wire.
+pub fn payments(tab: BrowserTab) -> List<Text> { tab.texts(css(".payment")) }

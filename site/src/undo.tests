@@ -1,11 +1,12 @@
 // Undo and Redo, with saved changes and a what-if together.
-import json
 import random { Rng }
 import test_tabs { BrowserTab, css, open_tab }
-import ../rules/board { Board }
-import ../rules/deal { Amount }
-import ../rules/helpers { board_of, home }
-import ./pages { click_each, enter, open_board, saved_board, small_print, suppose_collapse }
+import ./rules/board { Board }
+import ./rules/deal { Amount }
+import ./rules/helpers { board_of, home }
+import ./views/pages {
+  click_each, enter, has_what_if, markers, open_board, saved_board, small_print, suppose_collapse,
+}
 
 with test_tabs
 
@@ -19,6 +20,27 @@ fn remove_larkspur_hill(tab: BrowserTab) {
 fn has_larkspur_hill(tab: BrowserTab) -> Bool {
   saved_board(tab).links.count(link => link.purchase == 11) == 2
     and tab.is_visible("5 Larkspur Hill")
+}
+
+test "Undo brings back a deal that was removed during a what-if, and leaves the what-if" {
+  tab = open_board(board_of([home(), home(address: "2 Oak Rd")], []))
+  tab.type("Days of delay", "9")
+  tab.click("2 Oak Rd")
+  tab.click("Remove")
+  tab.click("Undo")
+  expect markers(tab) == ["Mar 22", "Mar 11"]
+}
+
+test "a what-if is undone before a change that was saved ahead of it" {
+  tab = open_board(board_of([home(), home(address: "2 Oak Rd"), home(address: "3 Fir Ln")], []))
+  for address in ["3 Fir Ln", "2 Oak Rd"] {
+    tab.click(address)
+    tab.click("Remove")
+    if address == "3 Fir Ln" { tab.type("Days of delay", "9") }
+  }
+
+  for _ in 0..2 { tab.click("Undo") }
+  expect markers(tab) == ["Mar 11", "Mar 11"]
 }
 
 test "turning off part of a what-if makes the rest the latest thing, and Redo brings both back" {
@@ -70,6 +92,56 @@ test "a change that was saved during a what-if is undone and redone while that s
   }
 }
 
+test "a what-if that was undone can't be redone on another tab's board" {
+  (first, second) = (open_tab("/"), open_tab("/"))
+  first.type("Days of delay", "7")
+  first.click("Undo")
+  expect first.is_enabled("Redo")
+  remove_larkspur_hill(second)
+  expect first.is_disabled("Redo")
+}
+
+type Move = delay | cut | collapse | discard | keep | save_form | edit_deal | remove_deal
+
+fn open_elm_street(homes: Size) -> BrowserTab {
+  open_board(board_of(List.filled_by(homes, i => home(address: "{i + 1} Elm St")), []))
+}
+
+fn figures(tab: BrowserTab) -> List<Text> { tab.texts(css(".chain li")) }
+
+// The what-if is about the first deal, and the saved changes are to the last. So no move ends the
+// what-if, and each Undo has to draw the timeline just as it was.
+test "Undo takes back whatever was done last" {
+  set_time_limit(120s)
+  var dice = random.new(u64(each(0..8)))
+  tab = open_elm_street(13)
+  var earlier = List<List<Text>>()
+  for turn in 0..12 {
+    roll = if dice.below(3) == 0 { 3 } else { dice.below(4) }
+    move = [Move.delay, Move.edit_deal, Move.remove_deal].get(roll) else {
+      expect tab.is_disabled("Undo") == earlier.is_empty()
+      was = earlier.pop() else continue
+      tab.click("Undo")
+      expect figures(tab) == was
+      continue
+    }
+
+    // A what-if is undone whole, so a second move in it would be no step of its own.
+    if move == :delay and has_what_if(tab) { continue }
+    earlier.push(figures(tab))
+    last = css(".chain .address", text: "{tab.count(css(".track"))} Elm St")
+    if move == :delay {
+      tab.type("Days of delay", "9")
+    } else if move == :remove_deal {
+      click_each(tab, [last, "Remove"])
+    } else {
+      click_each(tab, [last, "Edit"])
+      tab.type("Seller", "Seller {turn}")
+      click_each(tab, ["Save deal", "Done"])
+    }
+  }
+}
+
 // The board that's saved, and the parts of the what-if.
 data Sight { board: Board, parts: List<Text> }
 
@@ -78,8 +150,6 @@ fn look(tab: BrowserTab) -> Sight {
   parts = sentence.strip_suffix(".").map(all => all.split_text("; ").list().map(part => "{part}"))
   Sight { board: saved_board(tab), parts: (parts else []).sorted() }
 }
-
-type Move = delay | cut | collapse | discard | keep | save_form | edit_deal | remove_deal
 
 // There are few deals and values, so a move often empties a part, or changes nothing.
 fn make_a_move(tab: BrowserTab, edit dice: Rng) {
@@ -91,8 +161,8 @@ fn make_a_move(tab: BrowserTab, edit dice: Rng) {
     :delay => tab.type("Days of delay", ["0", "7"][dice.below(2)])
     :cut => { enter(tab, "Price cut", ["", "500"][dice.below(2)]) }
     :collapse => tab.click("…falls through")
-    :discard => if small_print(tab) != "" { tab.click("Discard") }
-    :keep => if small_print(tab) != "" and pending.size > 3 { tab.click("Keep changes") }
+    :discard => if has_what_if(tab) { tab.click("Discard") }
+    :keep => if has_what_if(tab) and pending.size > 3 { tab.click("Keep changes") }
     :remove_deal => if pending.size > 3 { click_each(tab, [address, "Remove"]) }
     :save_form | :edit_deal => {
       tab.click(pending[dice.below(3)].address)
@@ -110,7 +180,7 @@ type Done = change(Board) | what_if
 test "Undo takes back the latest thing that was done, and Redo just what Undo took" {
   set_time_limit(120s)
   var dice = random.new(each(0..16))
-  tab = open_board(board_of(List.filled_by(6, i => home(address: "{i + 1} Elm St")), []))
+  tab = open_elm_street(6)
   var done = List<Done>(), before_undos = List<(Sight, List<Done>)>()
   for _ in 0..40 {
     was = look(tab)
@@ -142,13 +212,4 @@ test "Undo takes back the latest thing that was done, and Redo just what Undo to
       }
     }
   }
-}
-
-test "a what-if that was undone can't be redone on another tab's board" {
-  (first, second) = (open_tab("/"), open_tab("/"))
-  first.type("Days of delay", "7")
-  first.click("Undo")
-  expect first.is_enabled("Redo")
-  remove_larkspur_hill(second)
-  expect first.is_disabled("Redo")
 }

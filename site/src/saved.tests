@@ -1,9 +1,10 @@
+// Saving the board, opening it again, and sharing it with other tabs.
 import json
-import random
-import test_tabs { BrowserTab, css }
+import test_tabs { css, role }
+import ./rules/board { Board }
 import ./rules/deal { Deal }
 import ./rules/helpers { board_of, home, today }
-import ./views/pages { has_what_if, markers, open_board, save_unheard }
+import ./views/pages { open_board, open_stored, payments, save_unheard, set_stage }
 
 with test_tabs
 
@@ -67,64 +68,27 @@ test "a tab that's returned to shows what was saved meanwhile, and can't undo it
   expect tab.texts(css(".chain .address")) == ["2 Oak Rd"] and tab.is_disabled("Undo")
 }
 
-test "Undo brings back a deal that was removed during a what-if, and leaves the what-if" {
-  tab = open_board(board_of([home(), home(address: "2 Oak Rd")], []))
-  tab.type("Days of delay", "9")
-  tab.click("2 Oak Rd")
-  tab.click("Remove")
-  tab.click("Undo")
-  expect markers(tab) == ["Mar 22", "Mar 11"]
+test "a damaged save is reported" {
+  tab = open_stored("not a board")
+  expect tab.has_text(role(:alert), "can't be read")
 }
 
-test "a what-if is undone before a change that was saved ahead of it" {
-  tab = open_board(board_of([home(), home(address: "2 Oak Rd"), home(address: "3 Fir Ln")], []))
-  for address in ["3 Fir Ln", "2 Oak Rd"] {
-    tab.click(address)
-    tab.click("Remove")
-    if address == "3 Fir Ln" { tab.type("Days of delay", "9") }
-  }
+// The page wrote this before it had wires. Day 20,877 is Sunday, February 28.
+const older_board = `{"deals":[`
+  + `[1,{"address":"1 Elm Street","seller":"Ann Lee","buyer":"Bob Ray","stage":"closed",`
+  + `"has_collapsed":false,"day":20877,"agreed_day":20882,"price":400000.00,"payoff":300000.00,`
+  + `"stay_days":0,"cash_needed":0.00,"own_cash":0.00}],`
+  + `[2,{"address":"2 Oak Road","seller":"Cy Fox","buyer":"Ann Lee","stage":"closed",`
+  + `"has_collapsed":false,"day":20877,"agreed_day":20882,"price":500000.00,"payoff":200000.00,`
+  + `"stay_days":0,"cash_needed":100000.00,"own_cash":0.00}]],`
+  + `"links":[{"sale":1,"purchase":2,"is_move":true,"amount":100000.00}],"next_id":3}`
 
-  for _ in 0..2 { tab.click("Undo") }
-  expect markers(tab) == ["Mar 11", "Mar 11"]
-}
-
-type Move = suppose | edit_deal | remove_deal | undo
-
-fn figures(tab: BrowserTab) -> List<Text> { tab.texts(css(".chain li")) }
-
-// The what-if is about the first deal, and the saved changes are to the last.
-test "Undo takes back whatever was done last" {
-  set_time_limit(120s)
-  var dice = random.new(u64(each(0..8)))
-  moves =
-    List.filled_by(12, _ => if dice.below(3) == 0 { Move.undo } else { Move.all[dice.below(4)] })
-  tab = open_board(board_of(List.filled_by(13, i => home(address: "{i + 1} Elm St")), []))
-  var earlier = List<List<Text>>()
-  for turn, move in moves {
-    if move == :undo {
-      expect tab.is_disabled("Undo") == earlier.is_empty()
-      was = earlier.pop() else continue
-      tab.click("Undo")
-      expect figures(tab) == was
-      continue
-    }
-
-    // A what-if is undone whole, so a second move in it would be no step of its own.
-    if move == :suppose and has_what_if(tab) { continue }
-    earlier.push(figures(tab))
-    if move == :suppose {
-      tab.type("Days of delay", "9")
-      continue
-    }
-
-    tab.click(css(".chain .address", text: "{tab.count(css(".track"))} Elm St"))
-    if move == :remove_deal {
-      tab.click("Remove")
-    } else {
-      tab.click("Edit")
-      tab.type("Seller", "Seller {turn}")
-      tab.click("Save deal")
-      tab.click("Done")
-    }
-  }
+test "an older board opens with its Sunday closings, and its link has no days to wire" {
+  tab = open_stored(older_board)
+  tab.click("Stages")
+  expect tab.texts(css(".stage-closed .figures"))
+    == ["Feb 28 · $400,000.00", "Feb 28 · $500,000.00"]
+  tab.click("2 Oak Road")
+  set_stage(tab, "Financed")
+  expect tab.value("Days to wire from 1 Elm Street") == "0" and payments(tab) == []
 }
