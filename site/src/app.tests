@@ -1,7 +1,9 @@
 import test_tabs { BoundingBox, css, open_tab, wait }
 import ./rules/deal { Deal }
-import ./rules/helpers { board_of, needing, today }
-import ./views/pages { first_chain, open_board }
+import ./rules/helpers { board_of, elm, march, needing, oak, today }
+import ./views/pages {
+  add_deal, click_each, enter, fill_in_deal, findings, first_chain, limits, open_board,
+}
 
 with test_tabs
 
@@ -14,6 +16,33 @@ test "a first visit shows the sample's chains, each in closing order" {
   expect first_chain(tab) == ["Feb 26", "Mar 8", "Mar 11", "Mar 15", "Mar 18"]
   expect tab.texts(css(".note")) == ["Waits 6 days for 410 Summit Avenue", "$1,849.75 short"]
   expect tab.texts(css(".gap")) == ["6 nights"]
+}
+
+test "a first visitor can enter a sale and a purchase, link them and try a cut" {
+  tab = open_tab("/")
+  click_each(tab, ["Start your own", "Add the first deal"])
+  fill_in_deal(tab, elm())
+  click_each(tab, ["Save deal", "Done"])
+  add_deal(tab, Deal { ..oak(), deadline: march(10) })
+  expect tab.texts(css(".chain h2")) == ["Not linked to anything"]
+  expect findings(tab) == ["$100,000.00 short of the cash to buy 2 Oak Road"]
+  click_each(tab, ["Link them", "Done"])
+  expect tab.texts(css(".chain h2")) == ["The 1 Elm Street chain"] and findings(tab) == []
+  expect limits(tab) == [
+    "It can slip 5 days with nobody worse off.",
+    "It can lose $20,000.00 with nobody worse off.",
+    "That would stall 1 other deal.",
+  ]
+  tab.type("Deal to try", "2 Oak Road")
+  expect limits(tab) == [
+    "Any delay leaves someone worse off.",
+    "A cut would leave nobody short.",
+    "No other deal depends on it.",
+  ]
+  tab.type("Deal to try", "1 Elm Street")
+  enter(tab, "Price cut", "20,000.01")
+  expect findings(tab) == ["$0.01 short of the cash to buy 2 Oak Road"]
+  expect tab.texts(css(".households h3")) == ["Ann Lee"]
 }
 
 test "the circle is flagged, and nothing else is" {

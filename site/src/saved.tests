@@ -3,8 +3,9 @@ import json
 import test_tabs { css, role }
 import ./rules/board { Board }
 import ./rules/deal { Deal }
-import ./rules/helpers { board_of, home, today }
-import ./views/pages { open_board, open_stored, payments, save_unheard, set_stage }
+import ./rules/helpers { anns_move, board_of, home, today }
+import ./rules/sample
+import ./views/pages { open_board, open_stored, payments, save_unheard, saved_board, set_stage }
 
 with test_tabs
 
@@ -71,6 +72,31 @@ test "a tab that's returned to shows what was saved meanwhile, and can't undo it
 test "a damaged save is reported" {
   tab = open_stored("not a board")
   expect tab.has_text(role(:alert), "can't be read")
+}
+
+test "a save that can't be read is left alone until the next one, and is then set aside" {
+  warning = "The board that was saved in this browser can't be read, so this is the sample."
+  tab = open_stored("nonsense")
+  expect tab.is_visible(warning) and tab.stored(:local, "board") == "nonsense"
+  tab.click("14 Alder Lane")
+  set_stage(tab, "Inspected")
+  var changed = sample.board(today)
+  changed.revise(2, Deal { ..changed.deal(2), stage: :inspected })
+  expect not tab.is_visible(warning) and saved_board(tab) == changed
+  expect tab.stored(:local, "board.unread") == "nonsense"
+}
+
+test "with storage full, a change shows with a warning, and is gone after a reload" {
+  stage = css(".details [aria-pressed=true]")
+  tab = open_board(anns_move())
+  tab.set_storage_full(true)
+  tab.click("2 Oak Road")
+  set_stage(tab, "Inspected")
+  expect tab.texts(stage) == ["Inspected"]
+  expect tab.is_visible("Your changes couldn't be saved on this device.")
+  tab.reload()
+  tab.click("2 Oak Road")
+  expect tab.texts(stage) == ["Financed"]
 }
 
 // The page wrote this before it had wires. Day 20,877 is Sunday, February 28.

@@ -3,7 +3,7 @@ import random { Rng }
 import test_tabs { BrowserTab, css, open_tab }
 import ./rules/board { Board }
 import ./rules/deal { Amount }
-import ./rules/helpers { board_of, home }
+import ./rules/helpers { anns_move, board_of, home }
 import ./views/pages {
   click_each, enter, has_what_if, markers, open_board, saved_board, small_print, suppose_collapse,
 }
@@ -90,6 +90,20 @@ test "a change that was saved during a what-if is undone and redone while that s
     tab.click("Redo")
     expect small_print(tab) == alder_delayed and not saved_board(tab).deals.has(11)
   }
+}
+
+test "the last 200 saved changes can be undone" {
+  set_time_limit(120s)
+  tab = open_board(anns_move())
+  tab.click("2 Oak Road")
+  for limit in 1..=201 { enter(tab, "Most to take from 1 Elm Street", "{limit}") }
+  tab.click("Done")
+  for _ in 0..200 {
+    expect tab.is_enabled("Undo")
+    tab.click("Undo")
+  }
+
+  expect tab.is_disabled("Undo") and saved_board(tab).links[0].limit == 1
 }
 
 test "a what-if that was undone can't be redone on another tab's board" {

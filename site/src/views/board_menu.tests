@@ -1,7 +1,9 @@
 import test_tabs { css, open_tab }
 import ../rules/deal { Deal, DealId }
-import ../rules/helpers { board_of, home, lost, march, needing, purchase, today, with_own_buyers }
-import ./pages { click_each, markers, open_backup, open_board }
+import ../rules/helpers {
+  board_of, elm, home, lost, march, needing, purchase, today, with_own_buyers,
+}
+import ./pages { click_each, markers, open_backup, open_board, saved_board, set_stage }
 
 with test_tabs
 
@@ -36,6 +38,26 @@ test "only finished chains are cleared, and real work isn't replaced without ask
   expect tab.is_visible("Replace the 2 deals on this board?")
   tab.click("Cancel")
   expect markers(tab) == ["Mar 1", "Mar 11"]
+}
+
+test "a lone deal is cleared once it has closed, and the keys undo and redo that" {
+  tab = open_board(board_of([elm()], []))
+  click_each(tab, ["Board", "Clear finished chains"])
+  expect tab.is_visible("No chain has finished closing yet.") and tab.is_visible("What if")
+  tab.click("1 Elm Street")
+  set_stage(tab, "Closed")
+  click_each(tab, ["Close the deal", "Done"])
+  expect tab.is_visible("Every deal has closed. You'll find them under Stages.")
+  tab.click("Closing order")
+  expect tab.is_visible("Nothing is waiting to close.") and not tab.is_visible("What if")
+  closed = saved_board(tab)
+
+  click_each(tab, ["Board", "Clear finished chains"])
+  expect tab.is_visible("Cleared 1 closed deal.") and tab.is_visible("No deals yet")
+  tab.press("ctrl+z")
+  expect saved_board(tab) == closed and not tab.is_visible("No deals yet")
+  tab.press("ctrl+shift+z")
+  expect saved_board(tab).deals.is_empty() and tab.is_visible("No deals yet")
 }
 
 test "clearing doesn't hide a buyer who is still waiting for their keys" {

@@ -1,6 +1,6 @@
 import test_tabs { BrowserTab, css, open_tab, role }
-import ../rules/helpers { anns_move, march, purchase }
-import ./pages { click_each, deal_dates, fill_in_deal, findings, open_board, status }
+import ../rules/helpers { anns_move, march, purchase, today }
+import ./pages { click_each, deal_dates, fill_in_deal, findings, open_board, saved_board, status }
 
 with test_tabs
 
@@ -47,6 +47,25 @@ test "a form with a mistake stays open, and saves nothing" {
 
   tab.click("Save deal")
   expect tab.stored(:local, "board") is not none
+}
+
+test "a seller's stay is a whole number of days up to 365, or is left blank" {
+  stay = "Days the seller stays after closing"
+  tab = open_board(anns_move(day: today))
+  click_each(tab, ["1 Elm Street", "Edit"])
+  for mistake in ["366", "-1", "1.5"] {
+    tab.type(stay, mistake)
+    tab.click("Save deal")
+    expect tab.is_visible("Edit the deal") and saved_board(tab) == anns_move(day: today)
+  }
+
+  tab.type(stay, " 365 ")
+  tab.click("Save deal")
+  expect deal_dates(tab) == ["Agreed for Mar 1", "Keys handed over Feb 29, 2028"]
+  tab.click("Edit")
+  tab.type(stay, "")
+  tab.click("Save deal")
+  expect deal_dates(tab) == ["Agreed for Mar 1"]
 }
 
 test "an edit keeps the deal's stage, and Cancel keeps everything" {

@@ -1,6 +1,8 @@
 import test_tabs { BrowserTab, css, open_tab }
-import ../rules/helpers { anns_move }
-import ./pages { click_each, enter, go_through_backup, markers, open_board, status }
+import ../rules/deal { Deal }
+import ../rules/helpers { anns_move, board_of, elm, lost, oak }
+import ../rules/links { Link }
+import ./pages { click_each, enter, findings, go_through_backup, markers, open_board, status }
 
 with test_tabs
 
@@ -12,6 +14,24 @@ test "a second purchase gets only what the first left" {
   enter(tab, "Link a sale", "alder")
   expect tab.texts(css(".buyer .number"))
     == ["$140,100.00", "-$9,000.00", "-$71,560.75", "-$6,269.35", "$53,269.90"]
+}
+
+test "a stalled purchase keeps its share of a sale until it's unlinked" {
+  fir = lost(Deal { ..elm(), address: "3 Fir Lane", seller: "Di Orr", buyer: "Eve Wu" })
+  lake = Deal { ..oak(cash_needed: 50_000), address: "5 Lake Trail", seller: "Gus Hart" }
+  var board = board_of([elm(), oak(), fir, lake], [(1, 2), (3, 2), (1, 4)])
+  board.revise_link(Link { sale: 3, purchase: 2, is_move: false })
+  board.revise_link(Link { sale: 1, purchase: 4, is_move: false })
+  tab = open_board(board)
+  expect findings(tab) == ["$30,000.00 short of the cash to buy 5 Lake Trail"]
+  expect tab.texts(css(".chain > header p")) == ["4 deals, 2 can't close"]
+  tab.type("Deal to try", "2 Oak Road")
+  expect tab.is_visible("This deal is stalled already, by a sale that fell through.")
+  tab.click("2 Oak Road")
+  expect status(tab) == "Stalled by 3 Fir Lane"
+  expect tab.is_visible("Nothing is paid unless this closes")
+  tab.click("Unlink 1 Elm Street")
+  expect findings(tab) == ["$100,000.00 short of the cash to buy 2 Oak Road"]
 }
 
 test "a link's limit and whether it's a move both count" {

@@ -1,8 +1,8 @@
 // A search compares names too, so it finds what reads the same as what was typed.
 import random
-import test_tabs { css }
+import test_tabs { css, role }
 import ../rules/deal { Deal }
-import ../rules/helpers { board_of, home }
+import ../rules/helpers { board_of, elm, home, oak }
 import ../rules/spelling { disguised }
 import ./pages { enter, open_board }
 
@@ -42,4 +42,21 @@ test "the closing order's search also finds the purchase that waits for an oddly
   tab.click("Closing order")
   enter(tab, "Find a home or a household", "Street")
   expect tab.texts(css(".order .address")) == [deals[0].address, "2 Oak Road"]
+}
+
+test "a search ignores accents, and a sort ignores a doubled space" {
+  deals = [Deal { ..elm(), seller: "René Roy" }, oak(), home(address: "1  Fir Lane")]
+  tab = open_board(board_of(deals, []))
+  tab.click("Closing order")
+  enter(tab, "Find a home or a household", "rene")
+  expect tab.texts(css(".order .address")) == ["1 Elm Street"]
+  enter(tab, "Find a home or a household", "")
+  tab.click(role(:button, "Home"))
+  expect tab.texts(css(".order .address")) == ["1 Elm Street", "1 Fir Lane", "2 Oak Road"]
+
+  tab.click("2 Oak Road")
+  tab.type("Link a sale", "rene")
+  expect tab.texts(css(".details [role=option]")) == ["1 Elm Street, sold by René Roy"]
+  tab.type("Link a sale", "zzz")
+  expect tab.is_visible("No other sale matches.")
 }
