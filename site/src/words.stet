@@ -93,7 +93,7 @@ pub fn refusal(board: Board, reason: Refusal, today: Int) -> Text {
     :needs_closing => "A deal is closed by recording its closing."
     :already_entered(id) => "{sale(board.deal(id))} is already on the board."
     :repeated(id) => repeated_sale(board.deal(id))
-    :funds_itself => "A home's sale can't pay for the same home."
+    :linked_to_itself => "A home's sale can't pay for the same home."
     :already_linked => "Those two deals are linked already."
     :collapsed(id) => "{board.deal(id).address} has fallen through."
     :not_financed(id) => "{board.deal(id).address} isn't financed yet."

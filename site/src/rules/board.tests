@@ -3,7 +3,7 @@ import ./helpers { board_of, home, lost, needing, today, wired, with_sellers }
 test "a link needs two different deals, and is only made once" {
   var board = board_of([home(), home()], [(1, 2)])
   expect board.link(1, 2) fails Refusal.already_linked
-  expect board.link(1, 1) fails Refusal.funds_itself
+  expect board.link(1, 1) fails Refusal.linked_to_itself
   expect board.link(9, 1) fails Refusal.missing
   board.link(2, 1)
   board.unlink(1, 2)
