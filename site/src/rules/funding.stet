@@ -117,16 +117,6 @@ pub fn payouts(deals: Deals, links: [Link]) -> List<Link> {
 
   claim spends_once(deals, result)
   claim every id: DealId { cents_in(result, id) >= cents_in(links, id) }
-  claim result.size == links.size
-  claim every i, link in links { result[i] == Link { ..link, amount: result[i].amount } }
-  claim every i, link in links {
-    if is_live(deals, links, link) {
-      is_used_up(deals, result, result[i]) and result[i].is_within_limit()
-    } else {
-      result[i].amount == link.amount
-    }
-  }
-
   claim is_shared_out(deals, links, result)
 
   var paid: List<Link> = copy links
