@@ -10,7 +10,7 @@ import ./rules/deal { Amount, Day, DealId, last_day }
 import ./rules/forecast { Forecast }
 import ./rules/sample
 import ./rules/troubles { find_all }
-import ./rules/what_if { Twist, Twists, suppose, troubles_after, try_out }
+import ./rules/what_if { Supposition, WhatIf, suppose, troubles_after, try_out }
 import ./words
 
 pub var today = read_today()
@@ -20,14 +20,14 @@ var first_board = sample.board(read_today())
 live saved = storage.slot("board", @first_board, on.outside_change: forget_past())
 var history = History<Board>.new(max_steps: 200)
 
-pub var twists: Twists = Map()
+pub var what_if: WhatIf = Map()
 var chosen: DealId? = none
 
 // How many of the history's steps came after the what-if was last changed.
-var steps_since_twist = 0
+var steps_since_what_if = 0
 
 // What Undo has taken, with the latest last. The history keeps the board for a saved change.
-type Undone = saved_change | what_if(Twists)
+type Undone = saved_change | what_if(WhatIf)
 
 var undone: List<Undone> = []
 
@@ -36,12 +36,12 @@ pub live board = @saved.value
 pub live is_untouched = @saved.found is none
 pub live is_unreadable = @saved.is_unreadable
 pub live plan = Forecast(@board, @today)
-pub live plan_problems = find_all(@plan)
+pub live plan_troubles = find_all(@plan)
 
 // The board as it would be after the what-if.
-pub live is_supposing = not @twists.is_empty()
-pub live outlook = if @is_supposing { try_out(@plan, @twists) } else { @plan }
-pub live problems = troubles_after(@plan, @outlook)
+pub live is_supposing = not @what_if.is_empty()
+pub live outlook = if @is_supposing { try_out(@plan, @what_if) } else { @plan }
+pub live troubles = troubles_after(@plan, @outlook)
 
 // The deals that a what-if can be about, and the one that its controls are for.
 pub live pending = @board.deals.keys().filter(id => @board.deal(id).is_pending())
@@ -91,13 +91,13 @@ pub fn attempt(make_change: fn(edit Board) fails Refusal, replaces: DealId? = no
   if not confirm_up_to_date() { return false }
   var next = copy @board
   @history.change(edit next, make_change)
-  var left = copy @twists
+  var left = copy @what_if
   left.retain((id, _) => id != replaces and next.deals.get(id)?.is_pending() == true)
   if next == @board {
-    change_what_if(() => @twists = left)
+    change_what_if(() => @what_if = left)
   } else {
-    @twists = left
-    @steps_since_twist += 1
+    @what_if = left
+    @steps_since_what_if += 1
     @undone.clear()
   }
 
@@ -115,15 +115,15 @@ pub fn change(make_change: fn(edit Board) fails Refusal) -> ignorable Bool {
 
 // A what-if goes as a whole, once the changes that were saved after it have been undone.
 pub fn undo() {
-  has_later_step = @steps_since_twist > 0 and @history.can_undo()
+  has_later_step = @steps_since_what_if > 0 and @history.can_undo()
   if @is_supposing and not has_later_step {
-    @undone.push(:what_if(@twists))
-    return @twists.clear()
+    @undone.push(:what_if(@what_if))
+    return @what_if.clear()
   }
 
   var earlier = copy @board
   if confirm_up_to_date() and @history.undo(edit earlier) {
-    @steps_since_twist = max(@steps_since_twist - 1, 0)
+    @steps_since_what_if = max(@steps_since_what_if - 1, 0)
     @undone.push(:saved_change)
     @saved.set(earlier)
   }
@@ -133,13 +133,13 @@ pub fn redo() {
   if @undone.last() is some(:saved_change) and not confirm_up_to_date() { return }
   match @undone.pop() {
     some(:what_if(supposed)) => {
-      @twists = supposed
-      @steps_since_twist = 0
+      @what_if = supposed
+      @steps_since_what_if = 0
     }
     some(:saved_change) => {
       var later = copy @board
       @history.redo(edit later)
-      @steps_since_twist += 1
+      @steps_since_what_if += 1
       @saved.set(later)
     }
     none => {}
@@ -160,27 +160,29 @@ fn forget_past() {
 
 pub fn choose(id: DealId) { @chosen = id }
 
-pub fn twist_on(id: DealId) -> Twist { @twists.get(id) else Twist {} }
+pub fn supposition_about(id: DealId) -> Supposition { @what_if.get(id) else Supposition {} }
 
 // Whatever the person does to the what-if goes through here. If that changes it, it's the latest
 // thing for Undo, and there's nothing to redo.
 fn change_what_if(make_change: fn()) {
-  before = copy @twists
+  before = copy @what_if
   make_change()
-  if @twists == before { return }
-  @steps_since_twist = 0
+  if @what_if == before { return }
+  @steps_since_what_if = 0
   @undone.clear()
 }
 
-fn put_twist(id: DealId, twist: Twist) {
-  if twist == Twist {} {
-    @twists.retain((other, _) => other != id)
+fn put_supposition(id: DealId, supposition: Supposition) {
+  if supposition == Supposition {} {
+    @what_if.retain((other, _) => other != id)
   } else if @pending.has(id) {
-    @twists[id] = twist
+    @what_if[id] = supposition
   }
 }
 
-pub fn set_twist(id: DealId, twist: Twist) { change_what_if(() => put_twist(id, twist)) }
+pub fn set_supposition(id: DealId, supposition: Supposition) {
+  change_what_if(() => put_supposition(id, supposition))
+}
 
 // Moves a deal from the day that its control showed. One that's waiting for another can't come
 // forward, and trying mustn't make its agreed day later. So a day that it waits through anyway
@@ -190,28 +192,28 @@ pub fn suppose_day(id: DealId, from: Int, wanted: Int) {
   planned = @plan.closings.get(id)?.day else return
   change_what_if(() => {
     if @board.deal(id).day <= day <= max(from, planned) {
-      put_twist(id, Twist { ..twist_on(id), day: none })
+      put_supposition(id, Supposition { ..supposition_about(id), day: none })
 
       // The rest of the what-if may have freed it to close sooner, and then it needs holding here.
       if @outlook.closing(id).day is some(expected) and expected >= day { return }
     }
 
-    put_twist(id, Twist { ..twist_on(id), day })
+    put_supposition(id, Supposition { ..supposition_about(id), day })
   })
 }
 
 pub fn suppose_cut(id: DealId, cut: Amount) {
-  set_twist(id, Twist { ..twist_on(id), cut: min(cut, @board.deal(id).price) })
+  set_supposition(id, Supposition { ..supposition_about(id), cut: min(cut, @board.deal(id).price) })
 }
 
 pub fn suppose_collapse(id: DealId, collapses: Bool) {
-  set_twist(id, Twist { ..twist_on(id), collapses })
+  set_supposition(id, Supposition { ..supposition_about(id), collapses })
 }
 
-pub fn discard() { change_what_if(() => @twists.clear()) }
+pub fn discard() { change_what_if(() => @what_if.clear()) }
 
 pub fn keep() {
-  kept = copy @twists
+  kept = copy @what_if
   discard()
   change(it => it = suppose(it, kept))
 }

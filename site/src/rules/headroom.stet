@@ -10,7 +10,7 @@ import ./housing { Gap, find_gap, gap_follows_days, is_gap, purchases_by_househo
 import ./links { Link, chain }
 import ./timetable { is_possible }
 import ./troubles { lack_of_home, missed_deadline }
-import ./what_if { Twist, is_what_if, severity, try_out }
+import ./what_if { Supposition, is_what_if, severity, try_out }
 
 part proofs/cut
 part proofs/delay
@@ -76,7 +76,7 @@ fn safe_days(
 
     // A whole weekend stands for one Monday, which needs trying only once.
     if days > 0 and not is_business_day(expected + days) {
-      proof weekend_is_one_trial(forecast, households, id, expected + days)
+      proof weekend_is_tried_once(forecast, households, id, expected + days)
       continue
     }
 
@@ -210,7 +210,7 @@ fn safe_cut(whole: Forecast, id: DealId) -> Usd? {
 spec fn is_safe_cut(plan: Forecast, id: DealId, safe: Usd?) -> Bool {
   every cut: Amount {
     every outlook: Forecast {
-      if is_what_if(plan, id, Twist { cut }, outlook) {
+      if is_what_if(plan, id, Supposition { cut }, outlook) {
         is_anyone_shorter(plan, outlook) == (safe is some(most) and cut > most)
       }
     }
@@ -255,10 +255,10 @@ fn cut_hurts(whole: Forecast, linked: Forecast, id: DealId, cut: Amount) -> Bool
 
   claim if result { is_harmful_from(whole, id, cut) } else { is_harmless_up_to(whole, id, cut) }
 
-  trial = try_out(linked, Map.of([id], only => (only, Twist { cut })))
-  proof chain_settles_cut(whole, linked, trial, id, cut)
+  after_cut = try_out(linked, Map.of([id], only => (only, Supposition { cut })))
+  proof chain_settles_cut(whole, linked, after_cut, id, cut)
   linked.board.deals.any(
-    (other, deal) => received(trial.paid, other) < received(linked.paid, other)
-      or trial.deal(other).seller_shortfall() > deal.seller_shortfall()
+    (other, deal) => received(after_cut.paid, other) < received(linked.paid, other)
+      or after_cut.deal(other).seller_shortfall() > deal.seller_shortfall()
   )
 }

@@ -55,7 +55,7 @@ test "a deal can slip until just before the first what-if that hurts anyone on t
     for id, closing in plan.closings {
       (some(room), some(day)) = (measure(plan, id), closing.day) else continue
       first_harmful = (List.filled_by(40, i => i + 1) + [365]).first_where(
-        delay => is_shown_to_hurt(plan, id, Twist { day: day + delay })
+        delay => is_shown_to_hurt(plan, id, Supposition { day: day + delay })
       )
 
       expect room.days == first_harmful.map(delay => delay - 1)
@@ -72,19 +72,20 @@ test "with wires too, a deal can slip until just before the first what-if that h
     (some(room), some(day)) = (measure(plan, id), closing.day) else continue
     first_harmful = List
       .filled_by(365, i => i + 1)
-      .first_where(delay => is_shown_to_hurt(plan, id, Twist { day: day + delay }))
+      .first_where(delay => is_shown_to_hurt(plan, id, Supposition { day: day + delay }))
     expect room.days == first_harmful.map(delay => delay - 1)
   }
 }
 
-fn outlook_after(plan: Forecast, id: DealId, twist: Twist) -> Forecast {
-  try_out(plan, Map.of([id], only => (only, twist)))
+fn outlook_after(plan: Forecast, id: DealId, supposition: Supposition) -> Forecast {
+  try_out(plan, Map.of([id], only => (only, supposition)))
 }
 
 // Whether the page would mark any line on the list as new or worse.
-fn is_shown_to_hurt(plan: Forecast, id: DealId, twist: Twist) -> Bool {
+fn is_shown_to_hurt(plan: Forecast, id: DealId, supposition: Supposition) -> Bool {
   before = troubles.find_all(plan)
-  troubles.find_all(outlook_after(plan, id, twist)).any(trouble => trend(trouble, before).hurts())
+  troubles.find_all(outlook_after(plan, id, supposition))
+    .any(trouble => trend(trouble, before).hurts())
 }
 
 test "a deal can lose just the sums whose what-ifs hurt nobody on the board" (seed: u32) {
@@ -94,7 +95,8 @@ test "a deal can lose just the sums whose what-ifs hurt nobody on the board" (se
       room = measure(plan, id) else continue
       for cents in 0..=deal.price.units {
         cut = Usd.units(cents)
-        expect is_shown_to_hurt(plan, id, Twist { cut }) == (room.cut is some(safe) and cut > safe)
+        expect is_shown_to_hurt(plan, id, Supposition { cut })
+          == (room.cut is some(safe) and cut > safe)
       }
     }
   }
@@ -112,7 +114,7 @@ test "a collapse stalls as many deals as it's said to" (seed: u32) {
     plan = Forecast(board_of_cents(u64(seed) * 5 + u64(round)), today)
     for id, _ in plan.board.deals {
       room = measure(plan, id) else continue
-      outlook = outlook_after(plan, id, Twist { collapses: true })
+      outlook = outlook_after(plan, id, Supposition { collapses: true })
       expect room.stalls == plan.closings.count(
         (other, closing) => other != id and closing.day != outlook.closing(other).day
       )

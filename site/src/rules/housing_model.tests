@@ -5,7 +5,7 @@ import ./forecast { Forecast }
 import ./helpers { today }
 import ./random_boards { households, random_board }
 import ./troubles { Trouble, find_all }
-import ./what_if { Trend, Twist, solved, suppose, trend }
+import ./what_if { Trend, Supposition, solved, suppose, trend }
 
 // No random board has anything happen outside these nights.
 const first_night = today - 10
@@ -89,8 +89,13 @@ test "a household is listed once, for just the nights that it has no home" (seed
 test "a what-if judges a household by its nights" (seed: u32) {
   for round in 0..20 {
     plan = Forecast(random_board(u64(seed) * 20 + u64(round)), today)
-    twist = if round % 4 == 0 { Twist { collapses: true } } else { Twist { day: today + round } }
-    outlook = Forecast(suppose(plan.board, Map.of([DealId(1)], id => (id, twist))), today)
+    supposition = if round % 4 == 0 {
+      Supposition { collapses: true }
+    } else {
+      Supposition { day: today + round }
+    }
+
+    outlook = Forecast(suppose(plan.board, Map.of([DealId(1)], id => (id, supposition))), today)
     (before, after) = (find_all(plan), find_all(outlook))
     for household in households {
       (then, now) = (slow_nights(plan, household), slow_nights(outlook, household))

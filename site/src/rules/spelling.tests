@@ -9,7 +9,7 @@ import ./links { Link }
 import ./matching { suggestions }
 import ./random_boards { random_board }
 import ./troubles { Harm, by_household, find_all }
-import ./what_if { Trend, Twist, solved, suppose, trend }
+import ./what_if { Trend, Supposition, solved, suppose, trend }
 
 // Unicode's White_Space, and Braille's blank.
 const every_space = chars_in([
@@ -99,10 +99,10 @@ data Findings {
   solved: List<DealId>,
 }
 
-fn findings(board: Board, twist: Twist) -> Findings {
+fn findings(board: Board, supposition: Supposition) -> Findings {
   plan = Forecast(board, today)
-  trial = suppose(board, Map.of([DealId(1)], id => (id, twist)))
-  (before, after) = (find_all(plan), find_all(Forecast(trial, today)))
+  supposed = suppose(board, Map.of([DealId(1)], id => (id, supposition)))
+  (before, after) = (find_all(plan), find_all(Forecast(supposed, today)))
   Findings {
     repeated: board.repeated_sales().values(),
     closable: board.deals.keys().filter(id => {
@@ -113,7 +113,7 @@ fn findings(board: Board, twist: Twist) -> Findings {
     suggested: board.deals.keys().flat_map(id => suggestions(board, id)),
     cleared: finished_deals(plan),
     trends: after.map(trouble => trend(trouble, before)),
-    solved: solved(before, after, trial).map(trouble => trouble.deal),
+    solved: solved(before, after, supposed).map(trouble => trouble.deal),
   }
 }
 
@@ -121,8 +121,8 @@ test "spacing and unseen characters change nothing that's found on a board" (see
   var dice = random.new(seed)
   for round in 0..10 {
     board = random_board(u64(seed) * 10 + u64(round))
-    twist = Twist { day: today + 2 * round, collapses: round % 4 == 0 }
-    expect findings(respelled(board, name => disguised(name, edit dice)), twist)
-      == findings(respelled(board, name => name), twist)
+    supposition = Supposition { day: today + 2 * round, collapses: round % 4 == 0 }
+    expect findings(respelled(board, name => disguised(name, edit dice)), supposition)
+      == findings(respelled(board, name => name), supposition)
   }
 }

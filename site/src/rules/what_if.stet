@@ -5,11 +5,12 @@ import ./forecast { Forecast }
 import ./troubles { Harm, Household, Trouble, by_household, find_all, is_real }
 
 // What's supposed about one deal.
-pub data Twist { day: Day? = none, cut: Amount = 0, collapses: Bool = false }
+pub data Supposition { day: Day? = none, cut: Amount = 0, collapses: Bool = false }
 
-pub type Twists = Map<DealId, Twist>
+// All that's supposed, in the order that the deals were first touched.
+pub type WhatIf = Map<DealId, Supposition>
 
-pub fn Twist.applied_to(self, deal: Deal) -> Deal {
+pub fn Supposition.applied_to(self, deal: Deal) -> Deal {
   claim result
     == Deal { ..deal, day: result.day, price: result.price, has_collapsed: result.has_collapsed }
   claim if @day is some(day) { result.day == day } else { result.day == deal.day }
@@ -24,24 +25,24 @@ pub fn Twist.applied_to(self, deal: Deal) -> Deal {
   }
 }
 
-// A twist on a deal that has since closed or gone is left out.
-pub fn suppose(board: Board, twists: Twists) -> Board {
+// What's supposed about a deal that has since closed or gone is left out.
+pub fn suppose(board: Board, what_if: WhatIf) -> Board {
   claim result.links == board.links
   claim every id, _ in result.deals { board.deals.has(id) }
   claim every id, deal in board.deals {
     result.deals.get(id)
-      == if twists.get(id) is some(twist) and not deal.is_closed() {
-        twist.applied_to(deal)
+      == if what_if.get(id) is some(supposition) and not deal.is_closed() {
+        supposition.applied_to(deal)
       } else {
         deal
       }
   }
 
-  var trial = copy board
-  for id, twist in twists {
+  var supposed = copy board
+  for id, supposition in what_if {
     invariant every other, was in board.deals {
-      trial.deals.get(other)
-        == if twists.get(other) is some(done) and not _rest.has(other) and not was.is_closed() {
+      supposed.deals.get(other)
+        == if what_if.get(other) is some(done) and not _rest.has(other) and not was.is_closed() {
           done.applied_to(was)
         } else {
           was
@@ -50,34 +51,42 @@ pub fn suppose(board: Board, twists: Twists) -> Board {
 
     deal = board.deals.get(id) else continue
     if deal.is_closed() { continue }
-    trial.revise(id, twist.applied_to(deal)) catch _ { panic("an open deal can be revised") }
+    supposed.revise(id, supposition.applied_to(deal)) catch _ {
+      panic("an open deal can be revised")
+    }
   }
 
-  trial
+  supposed
 }
 
-// `outlook` is the forecast after this one twist, on a deal that's still pending.
-pub spec fn is_what_if(plan: Forecast, id: DealId, twist: Twist, outlook: Forecast) -> Bool {
+// `outlook` is the forecast after this one supposition, about a deal that's still pending.
+pub spec fn is_what_if(
+  plan: Forecast,
+  id: DealId,
+  supposition: Supposition,
+  outlook: Forecast,
+) -> Bool {
   deal = plan.board.deals.get(id) else return false
   deal.is_pending()
     and outlook.today == plan.today
     and outlook.board.links == plan.board.links
-    and outlook.board.deals.get(id) == twist.applied_to(deal)
+    and outlook.board.deals.get(id) == supposition.applied_to(deal)
     and every other: DealId {
       other == id or outlook.board.deals.get(other) == plan.board.deals.get(other)
     }
 }
 
 // The forecast that the page draws during a what-if.
-pub fn try_out(plan: Forecast, twists: Twists) -> Forecast {
-  claim result.today == plan.today and result.board == suppose(plan.board, twists)
-  claim every id, twist in twists {
-    if plan.board.deals.get(id)?.is_pending() == true and every other, _ in twists { other == id } {
-      is_what_if(plan, id, twist, result)
+pub fn try_out(plan: Forecast, what_if: WhatIf) -> Forecast {
+  claim result.today == plan.today and result.board == suppose(plan.board, what_if)
+  claim every id, supposition in what_if {
+    if plan.board.deals.get(id)?.is_pending() == true
+        and every other, _ in what_if { other == id } {
+      is_what_if(plan, id, supposition, result)
     }
   }
 
-  Forecast(suppose(plan.board, twists), plan.today)
+  Forecast(suppose(plan.board, what_if), plan.today)
 }
 
 // The list at risk during a what-if: the purchases that it stops, and then its forecast's troubles.
@@ -165,18 +174,18 @@ pub fn trend(trouble: Trouble, before: [Trouble]) -> Trend {
   if now > then { :worse } else if now < then { :better } else { :same }
 }
 
-// The troubles that have gone away altogether. A deal that falls through on the `trial` board is no
-// longer short or late, but that solves nothing.
-pub fn solved(before: [Trouble], after: [Trouble], trial: Board) -> List<Trouble> {
+// The troubles that have gone away altogether. A deal that falls through on the `supposed` board is
+// no longer short or late, but that solves nothing.
+pub fn solved(before: [Trouble], after: [Trouble], supposed: Board) -> List<Trouble> {
   claim every trouble in result {
     if trouble.harm is :short(_) | :underwater(_) | :late(_) {
-      not trial.deal(trouble.deal).has_collapsed
+      not supposed.deal(trouble.deal).has_collapsed
     }
   }
 
   before
     .filter(
-      trouble => trouble.harm.kind() == :housing or not trial.deal(trouble.deal).has_collapsed
+      trouble => trouble.harm.kind() == :housing or not supposed.deal(trouble.deal).has_collapsed
     )
     .filter(trouble => not after.any(other => is_same_matter(trouble, other)))
 }

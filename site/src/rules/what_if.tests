@@ -1,11 +1,11 @@
 import ./helpers { board_of, home, today }
 
-test "twists change only the open deals that they name" {
+test "a what-if changes only the open deals that it names" {
   var board = board_of([home(), home(), home()], [])
   board.close(1, today, today)
-  twist = Twist { day: today + 3, cut: 300_000.01, collapses: true }
-  trial = suppose(board, Map.of([1, 2, 9], id => (DealId(id), twist)))
-  expect trial.deals.values() == [
+  supposition = Supposition { day: today + 3, cut: 300_000.01, collapses: true }
+  supposed = suppose(board, Map.of([1, 2, 9], id => (DealId(id), supposition)))
+  expect supposed.deals.values() == [
     board.deal(1),
     Deal { ..board.deal(2), day: today + 3, price: 0, has_collapsed: true },
     board.deal(3),

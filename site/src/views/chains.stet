@@ -30,8 +30,8 @@ pub view Chains() {
 // The buyer of a deal that has closed may have nowhere to stay until its seller leaves.
 fn needs_watching(id: DealId) -> Bool {
   not desk.plan.deal(id).is_closed()
-    or desk.plan_problems.any(trouble => trouble.deal == id)
-    or desk.problems.any(trouble => trouble.deal == id)
+    or desk.plan_troubles.any(trouble => trouble.deal == id)
+    or desk.troubles.any(trouble => trouble.deal == id)
 }
 
 view Timeline(title: Str, ids: List<DealId>) {

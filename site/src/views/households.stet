@@ -8,9 +8,9 @@ import ../rules/what_if { trend }
 import ../words
 
 pub view Totals() {
-  live missing = total_shortfall(desk.problems)
-  live late = count_late(desk.problems)
-  live unhoused = count_unhoused(desk.problems)
+  live missing = total_shortfall(desk.troubles)
+  live late = count_late(desk.troubles)
+  live unhoused = count_unhoused(desk.troubles)
   live circles = desk.outlook.joint_closings().size
 
   <dl class="totals">
@@ -31,11 +31,11 @@ pub view Totals() {
 
 pub view Households() {
   // Those that the what-if hurts come first.
-  live ranked = desk.problems.sorted_by(trouble => not trend(trouble, desk.plan_problems).hurts())
+  live ranked = desk.troubles.sorted_by(trouble => not trend(trouble, desk.plan_troubles).hurts())
 
   <section class="households panel" aria-label="Households at risk">
     <h2>"Households at risk"</h2>
-    if desk.problems.is_empty() {
+    if desk.troubles.is_empty() {
       <p class="muted">"Everyone has the money, the time and somewhere to stay."</p>
     }
     for household in by_household(@ranked) {
@@ -50,7 +50,7 @@ pub view Households() {
 }
 
 view Finding(trouble: Trouble) {
-  change = trend(trouble, desk.plan_problems)
+  change = trend(trouble, desk.plan_troubles)
 
   <li>
     <KindIcon kind={trouble.harm.kind()}/>

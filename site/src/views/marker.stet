@@ -6,7 +6,7 @@ import ../desk
 import ../rules/calendar { Direction, step_from }
 import ../rules/deal { DealId }
 import ../rules/span { Span }
-import ../rules/what_if { Twist }
+import ../rules/what_if { Supposition }
 import ../words
 
 // `on.hold` says when a drag begins and ends, so that the calendar can keep still meanwhile.
@@ -21,7 +21,7 @@ pub view Marker(id: DealId, span: Span, on.hold: Bool) {
 }
 
 // How things stood when the marker was pressed.
-data Grip { x: F64, day: Int, twist: Twist }
+data Grip { x: F64, day: Int, supposition: Supposition }
 
 view Handle(id: DealId, day: Int, span: Span, on.hold: Bool) {
   var grip: Grip? = none
@@ -35,7 +35,7 @@ view Handle(id: DealId, day: Int, span: Span, on.hold: Bool) {
   fn press(pointer: PointerEvent) {
     if @drag.begin(id, pointer.handle, on_handle: true) {
       desk.choose(id)
-      @grip = Grip { x: pointer.client_x, day, twist: desk.twist_on(id) }
+      @grip = Grip { x: pointer.client_x, day, supposition: desk.supposition_about(id) }
     }
   }
 
@@ -54,7 +54,7 @@ view Handle(id: DealId, day: Int, span: Span, on.hold: Bool) {
   }
 
   fn put_back() {
-    if @grip is some(start) { desk.set_twist(id, start.twist) }
+    if @grip is some(start) { desk.set_supposition(id, start.supposition) }
     on.hold(false)
   }
 

@@ -19,7 +19,7 @@ pub view Track(id: DealId, span: Span, on.hold: Bool) {
   }
 
   live standing = desk.outlook.standing(id)
-  live harms = desk.problems.filter(trouble => trouble.deal == id).map(trouble => trouble.harm)
+  live harms = desk.troubles.filter(trouble => trouble.deal == id).map(trouble => trouble.harm)
 
   <div class="track" id="track-{Int(id)}">
     if @origin != @day { <Slip from={@origin} to={@day} span={span}/> }

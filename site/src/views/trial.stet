@@ -11,7 +11,7 @@ import ./sums { CheckedSum, SumInput }
 
 const longest_slide = 60
 
-pub view WhatIf() {
+pub view WhatIfPanel() {
   id = desk.subject else return
 
   <section class="what-if panel" aria-label="What if">
@@ -31,7 +31,7 @@ view Controls(id: DealId) {
   live room = measure(desk.plan, id)
 
   if @room is some(room) and desk.plan.closing(id).day is some(expected) {
-    if desk.twists.any((other, _) => other != id) {
+    if desk.what_if.any((other, _) => other != id) {
       <p class="alert">
         "The limits below are for this deal alone, without the rest of your what-if."
       </p>
@@ -46,7 +46,7 @@ view Controls(id: DealId) {
 
 view Delay(id: DealId, expected: Int, safe: Int?) {
   // The slider has the day that's asked for, but the deal may still have to wait for another.
-  live asked: Int = desk.twist_on(id).day else expected
+  live asked: Int = desk.supposition_about(id).day else expected
   live delay = @asked - expected
   live least = min(@delay, max(desk.today - expected, -longest_slide))
   live most = max(@delay, longest_slide)
@@ -102,7 +102,7 @@ view Cut(id: DealId, safe: Usd?) {
     document.on_pointerdown(press => leave_cut(press.target), capture: true)
   }
 
-  cut = desk.twist_on(id).cut
+  cut = desk.supposition_about(id).cut
   typed: Dollars? = if cut == 0 { none } else { Dollars(cut) }
 
   <div class="control">
@@ -150,7 +150,7 @@ view Collapse(id: DealId, stalls: Int) {
       id="collapse"
       type="checkbox"
       role="switch"
-      checked={desk.twist_on(id).collapses}
+      checked={desk.supposition_about(id).collapses}
       on.change={desk.suppose_collapse(id, checked)}
     />
     <small>
@@ -189,17 +189,17 @@ view Bar() {
 
 fn suppositions() -> List<Text> {
   var parts = List<Text>()
-  for id, twist in desk.twists {
+  for id, supposition in desk.what_if {
     address = desk.board.deals.get(id)?.address else continue
-    if twist.day is some(day) {
+    if supposition.day is some(day) {
       parts.push("{address} is set for {words.date(day, desk.today)}")
     }
 
-    if twist.cut > 0 {
-      parts.push("{address} sells for {words.money(twist.cut)} less")
+    if supposition.cut > 0 {
+      parts.push("{address} sells for {words.money(supposition.cut)} less")
     }
 
-    if twist.collapses { parts.push("{address} falls through") }
+    if supposition.collapses { parts.push("{address} falls through") }
   }
 
   parts
@@ -209,8 +209,8 @@ fn consequences() -> Text {
   changed = desk.outlook.closings.values()
     .filter(closing => closing.day != desk.plan.closing(closing.id).day)
   lost = changed.count(closing => closing.day is none)
-  hurt = worse_off(desk.plan_problems, desk.problems)
-  mended = solved(desk.plan_problems, desk.problems, desk.outlook.board).size
+  hurt = worse_off(desk.plan_troubles, desk.troubles)
+  mended = solved(desk.plan_troubles, desk.troubles, desk.outlook.board).size
 
   var parts = List<Text>()
   if changed.size > lost {

@@ -7,7 +7,7 @@ import ./chains { Chains }
 import ./households { Households, Totals }
 import ./order { Order }
 import ./stages { Stages }
-import ./trial { WhatIf }
+import ./trial { WhatIfPanel }
 
 table Screen | label: Str      | hint: Str {
   chains     | "Chains"        | "Drag a date to the right, and see who is affected."
@@ -42,7 +42,7 @@ pub view Workspace() {
         }
       </tabs.Panel>
     </main>
-    <aside><WhatIf/><Households/></aside>
+    <aside><WhatIfPanel/><Households/></aside>
   </div>
 }
 

@@ -9,7 +9,7 @@ pub proof fn cut_moves_no_date(
   outlook: Forecast,
   other: DealId,
 ) {
-  require is_what_if(plan, id, Twist { cut }, outlook) and plan.board.deals.has(other)
+  require is_what_if(plan, id, Supposition { cut }, outlook) and plan.board.deals.has(other)
 
   claim outlook.closing(other).day == plan.closing(other).day
 
@@ -23,7 +23,8 @@ pub proof fn cut_moves_no_date(
 spec fn is_harmless_up_to(plan: Forecast, id: DealId, most: Amount) -> Bool {
   every cut: Amount {
     every outlook: Forecast {
-      if is_what_if(plan, id, Twist { cut }, outlook) and min(cut, plan.deal(id).price) <= most {
+      if is_what_if(plan, id, Supposition { cut }, outlook)
+          and min(cut, plan.deal(id).price) <= most {
         not is_anyone_shorter(plan, outlook)
       }
     }
@@ -33,7 +34,7 @@ spec fn is_harmless_up_to(plan: Forecast, id: DealId, most: Amount) -> Bool {
 spec fn is_harmful_from(plan: Forecast, id: DealId, least: Amount) -> Bool {
   every cut: Amount {
     every outlook: Forecast {
-      if is_what_if(plan, id, Twist { cut }, outlook) and cut >= least {
+      if is_what_if(plan, id, Supposition { cut }, outlook) and cut >= least {
         is_anyone_shorter(plan, outlook)
       }
     }
@@ -53,7 +54,7 @@ proof fn no_cut_is_harmless(plan: Forecast, id: DealId) {
 
   prove every cut: Amount {
     every outlook: Forecast {
-      if is_what_if(plan, id, Twist { cut }, outlook) and min(cut, plan.deal(id).price) <= 0 {
+      if is_what_if(plan, id, Supposition { cut }, outlook) and min(cut, plan.deal(id).price) <= 0 {
         not is_anyone_shorter(plan, outlook)
       }
     }
@@ -65,13 +66,14 @@ proof fn no_cut_is_harmless(plan: Forecast, id: DealId) {
 proof fn chain_settles_cut(
   whole: Forecast,
   linked: Forecast,
-  trial: Forecast,
+  after_cut: Forecast,
   id: DealId,
   tried: Amount,
 ) {
-  require is_part_of(whole, linked) and is_what_if(linked, id, Twist { cut: tried }, trial)
+  require is_part_of(whole, linked)
+    and is_what_if(linked, id, Supposition { cut: tried }, after_cut)
 
-  claim if is_anyone_shorter(linked, trial) {
+  claim if is_anyone_shorter(linked, after_cut) {
     is_harmful_from(whole, id, tried)
   } else {
     is_harmless_up_to(whole, id, tried)
@@ -86,33 +88,33 @@ proof fn chain_settles_cut(
   // A larger cut leaves nobody in the chain with more than this one did.
   prove every cut: Amount {
     every outlook: Forecast {
-      if is_what_if(whole, id, Twist { cut }, outlook)
+      if is_what_if(whole, id, Supposition { cut }, outlook)
           and cut >= tried
-          and is_anyone_shorter(linked, trial) {
+          and is_anyone_shorter(linked, after_cut) {
         is_anyone_shorter(whole, outlook)
       }
     }
   } by {
-    less_never_pays_more(trial, outlook, other => deals.has(other))
+    less_never_pays_more(after_cut, outlook, other => deals.has(other))
     prove every other, _ in deals {
-      if is_shorter(linked, trial, other) { is_shorter(whole, outlook, other) }
+      if is_shorter(linked, after_cut, other) { is_shorter(whole, outlook, other) }
     }
   }
 
   // A smaller one leaves nobody in it with less, and takes nothing from the other chains.
   prove every cut: Amount {
     every outlook: Forecast {
-      if is_what_if(whole, id, Twist { cut }, outlook)
+      if is_what_if(whole, id, Supposition { cut }, outlook)
           and min(cut, whole.deal(id).price) <= tried
           and is_anyone_shorter(whole, outlook) {
-        is_anyone_shorter(linked, trial)
+        is_anyone_shorter(linked, after_cut)
       }
     }
   } by {
-    less_never_pays_more(outlook, trial, other => deals.has(other))
+    less_never_pays_more(outlook, after_cut, other => deals.has(other))
     less_never_pays_more(outlook, whole, other => not deals.has(other))
     prove every other, _ in whole.board.deals {
-      if is_shorter(whole, outlook, other) { is_shorter(linked, trial, other) }
+      if is_shorter(whole, outlook, other) { is_shorter(linked, after_cut, other) }
     }
   }
 }

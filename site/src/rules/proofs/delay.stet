@@ -11,13 +11,19 @@ pub proof fn delay_gives_same_day(plan: Forecast, delay: Delay, outlook: Forecas
   prove is_possible(plan.board, plan.today, outlook.days)
   prove outlook.days.get(id) == delay.days.get(id)
 
-  stalls_alike(plan, delay.deal, Twist { day: delay.until }, outlook, id)
+  stalls_alike(plan, delay.deal, Supposition { day: delay.until }, outlook, id)
 }
 
 // Only a collapse changes which deals have a date.
-proof fn stalls_alike(plan: Forecast, id: DealId, twist: Twist, outlook: Forecast, other: DealId) {
-  require is_what_if(plan, id, twist, outlook)
-    and not twist.collapses
+proof fn stalls_alike(
+  plan: Forecast,
+  id: DealId,
+  supposition: Supposition,
+  outlook: Forecast,
+  other: DealId,
+) {
+  require is_what_if(plan, id, supposition, outlook)
+    and not supposition.collapses
     and plan.board.deals.has(other)
 
   claim (plan.closing(other).day is none) == (outlook.closing(other).day is none)
@@ -28,12 +34,12 @@ proof fn stalls_alike(plan: Forecast, id: DealId, twist: Twist, outlook: Forecas
 
 // `outlook` is the what-if that moves the deal back to the delay's day.
 spec fn is_delayed(plan: Forecast, delay: Delay, outlook: Forecast) -> Bool {
-  is_what_if(plan, delay.deal, Twist { day: delay.until }, outlook)
+  is_what_if(plan, delay.deal, Supposition { day: delay.until }, outlook)
     and plan.deal(delay.deal).day <= delay.until
     and is_delay(plan, delay)
 }
 
-proof fn weekend_is_one_trial(plan: Forecast, households: [List<DealId>], id: DealId, day: Day) {
+proof fn weekend_is_tried_once(plan: Forecast, households: [List<DealId>], id: DealId, day: Day) {
   require not is_business_day(day) and is_tried(plan, households, id, day, false)
 
   claim is_tried(plan, households, id, day + 1, false)
