@@ -5,10 +5,10 @@ import widgets/tooltips
 import ./desk
 import ./panels
 import ./views/board_menu { SampleNotice }
-import ./views/toolbar { Toolbar }
-import ./views/trial { TrialBar }
-import ./views/workspace { Workspace }
 import ./views/dialogs { Dialogs }
+import ./views/toolbar { Toolbar }
+import ./views/what_if_bar { WhatIfBar }
+import ./views/workspace { Workspace }
 
 type Command = undo | redo
 
@@ -39,7 +39,7 @@ view Page() {
       <Toolbar/>
     </header>
     if desk.board.deals.is_empty() { <Welcome/> } else { <Workspace/> }
-    <TrialBar/>
+    if desk.is_supposing { <WhatIfBar/> }
     <Dialogs/>
     <dialog.ConfirmDialog/>
     <toasts.ToastList/>

@@ -5,6 +5,7 @@ import ./rules/board { Board, Refusal }
 import ./rules/deal { Deal, DealId, Usd }
 import ./rules/forecast { Forecast, Payment, Standing }
 import ./rules/troubles { Harm, Trouble }
+import ./rules/what_if { Consequences, WhatIf }
 
 pub fn money(amount: Usd) -> Text { locale.money(amount, "USD") }
 
@@ -75,6 +76,40 @@ pub fn circumstances(forecast: Forecast, trouble: Trouble) -> Text {
     :unhoused(from, none) => "from {date(from, forecast.today)}, since {deal.address} can't close"
     :stopped => deal.address
   }
+}
+
+pub fn suppositions(plan: Forecast, what_if: WhatIf) -> Text {
+  var parts = List<Text>()
+  for id, supposition in what_if {
+    address = plan.board.deals.get(id)?.address else continue
+    if supposition.day is some(day) { parts.push("{address} is set for {date(day, plan.today)}") }
+    if supposition.cut > 0 {
+      parts.push("{address} sells for {money(supposition.cut)} less")
+    }
+
+    if supposition.collapses { parts.push("{address} falls through") }
+  }
+
+  parts.join("; ")
+}
+
+pub fn consequences(found: Consequences) -> Text {
+  var parts = List<Text>()
+  if found.closings_moved > 0 {
+    parts.push(found.closings_moved.with_noun("closing moves", "closings move"))
+  }
+
+  if found.deals_stopped > 0 {
+    parts.push("{found.deals_stopped.with_noun("deal", "deals")} can't close")
+  }
+
+  hurt = found.households_hurt
+  parts.push(if hurt == 0 { "Nobody is worse off" } else { "{households(hurt)} worse off" })
+  if found.troubles_solved > 0 {
+    parts.push(found.troubles_solved.with_noun("problem goes away", "problems go away"))
+  }
+
+  parts.join(" · ")
 }
 
 pub const ask_for_closing_day = "Enter today's date or an earlier one."

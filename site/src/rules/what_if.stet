@@ -132,7 +132,31 @@ spec fn is_stopped(plan: Forecast, outlook: Forecast, id: DealId) -> Bool {
     and after.day is none
 }
 
-// The households that the what-if's bar counts.
+// What a what-if comes to, as its bar counts it.
+pub data Consequences {
+  closings_moved: Int,
+  deals_stopped: Int,
+  households_hurt: Int,
+  troubles_solved: Int,
+}
+
+// `before` and `after` are the two forecasts' lists at risk.
+pub fn consequences(
+  plan: Forecast,
+  before: [Trouble],
+  outlook: Forecast,
+  after: [Trouble],
+) -> Consequences {
+  Consequences {
+    closings_moved: outlook.closings.count(
+      (id, closing) => closing.day is not none and closing.day != plan.closing(id).day
+    ),
+    deals_stopped: after.count(trouble => trouble.harm is :stopped),
+    households_hurt: worse_off(before, after).size,
+    troubles_solved: solved(before, after, outlook.board).size,
+  }
+}
+
 pub fn worse_off(before: [Trouble], after: [Trouble]) -> List<Household> {
   claim every trouble in after {
     if trouble.harm is :stopped and every other in before { other.harm is not :stopped } {

@@ -91,9 +91,9 @@ pub fn badges(tab: BrowserTab) -> List<Text> { tab.texts(css(".households .badge
 pub fn limits(tab: BrowserTab) -> List<Text> { tab.texts(css(".control small")) }
 
 // The two lines of the what-if's bar. Each is empty while there's no bar.
-pub fn verdict(tab: BrowserTab) -> Text { tab.texts(css(".trial-bar strong")).join("\n") }
-pub fn small_print(tab: BrowserTab) -> Text { tab.texts(css(".trial-bar small")).join("\n") }
-pub fn has_what_if(tab: BrowserTab) -> Bool { tab.count(css(".trial-bar")) > 0 }
+pub fn verdict(tab: BrowserTab) -> Text { tab.texts(css(".what-if-bar strong")).join("\n") }
+pub fn small_print(tab: BrowserTab) -> Text { tab.texts(css(".what-if-bar small")).join("\n") }
+pub fn has_what_if(tab: BrowserTab) -> Bool { tab.count(css(".what-if-bar")) > 0 }
 
 // The top of a deal's details.
 pub fn status(tab: BrowserTab) -> Text { tab.texts(css(".details .status")).join("\n") }

@@ -72,7 +72,7 @@ test "the price cut's field shows the cut that's being supposed" {
 
   tab.type("Price cut", "-4")
   tab.press("tab")
-  expect tab.has_text(css(".trial-bar"), "sells for $489,000.00 less")
+  expect tab.has_text(css(".what-if-bar"), "sells for $489,000.00 less")
   tab.type("Price cut in dollars", "1500")
   expect tab.value("Price cut") == "1,500.00"
 }

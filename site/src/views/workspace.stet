@@ -7,7 +7,7 @@ import ./chains { Chains }
 import ./households { Households, Totals }
 import ./order { Order }
 import ./stages { Stages }
-import ./trial { WhatIfPanel }
+import ./what_if_panel { WhatIfPanel }
 
 table Screen | label: Str      | hint: Str {
   chains     | "Chains"        | "Drag a date to the right, and see who is affected."

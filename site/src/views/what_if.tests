@@ -1,3 +1,4 @@
+// Trying a delay, a cut or a collapse, and what the page then says.
 import json
 import test_tabs { css, open_tab }
 import ../rules/deal { Deal }

@@ -1,13 +1,12 @@
-// The controls of a what-if, and the bar that offers to keep it.
-import browser
+// The controls that suppose a delay, a price cut or a collapse, and say how far each can go.
 import ../desk
 import ../rules/calendar { Direction, step_from }
 import ../rules/deal { DealId, Usd }
 import ../rules/dollars { Dollars, or_zero }
-import ../rules/headroom { Headroom, measure }
-import ../rules/what_if { solved, worse_off }
+import ../rules/headroom { measure }
 import ../words
 import ./sums { CheckedSum, SumInput }
+import ./typed_cut { cut_field, enter_cut_at_a_press }
 
 const longest_slide = 60
 
@@ -96,22 +95,18 @@ view Delay(id: DealId, expected: Int, safe: Int?) {
 }
 
 view Cut(id: DealId, safe: Usd?) {
-  // A cut is entered as its field is left, but a drag or a finger doesn't take the focus, and may
-  // swap this deal for another. So the field is left before anything else hears of the press.
-  task leave_at_a_press {
-    document.on_pointerdown(press => leave_cut(press.target), capture: true)
-  }
+  live early_entry = enter_cut_at_a_press()
 
   cut = desk.supposition_about(id).cut
   typed: Dollars? = if cut == 0 { none } else { Dollars(cut) }
 
   <div class="control">
-    <label for="cut">"…has its price cut by"</label>
+    <label for={cut_field}>"…has its price cut by"</label>
     <CheckedSum>
       <span class="input">
         <span>"$"</span>
         <SumInput
-          id="cut"
+          id={cut_field}
           aria-label="Price cut"
           placeholder="0.00"
           amount={typed}
@@ -138,11 +133,6 @@ view Cut(id: DealId, safe: Usd?) {
   </div>
 }
 
-fn leave_cut(pressed: EventTarget?) {
-  field = document.active_element?.as<HTMLElement>() else return
-  if field.id == "cut" and pressed?.as<Element>()?.id != "cut" { field.blur() }
-}
-
 view Collapse(id: DealId, stalls: Int) {
   <div class="control">
     <label for="collapse">"…falls through"</label>
@@ -161,69 +151,4 @@ view Collapse(id: DealId, stalls: Int) {
       }
     </small>
   </div>
-}
-
-pub view TrialBar() {
-  if desk.is_supposing { <Bar/> }
-}
-
-view Bar() {
-  // A finger clicks whatever is under it as it lifts, and its press may have brought up this bar.
-  var was_pressed = false
-
-  fn is_meant(click: PointerEvent) -> Bool { @was_pressed or not (click.touch or click.pen) }
-
-  <section class="trial-bar" aria-label="Unsaved what-if" on.pointerdown={@was_pressed = true}>
-    <div role="status">
-      <strong>{consequences()}</strong>
-      <small>"Not saved. Supposing {suppositions().join("; ")}."</small>
-    </div>
-    <button on.click={if is_meant(event) { desk.discard() }}>
-      "Discard"
-    </button>
-    <button class="primary" on.click={if is_meant(event) { desk.keep() }}>
-      "Keep changes"
-    </button>
-  </section>
-}
-
-fn suppositions() -> List<Text> {
-  var parts = List<Text>()
-  for id, supposition in desk.what_if {
-    address = desk.board.deals.get(id)?.address else continue
-    if supposition.day is some(day) {
-      parts.push("{address} is set for {words.date(day, desk.today)}")
-    }
-
-    if supposition.cut > 0 {
-      parts.push("{address} sells for {words.money(supposition.cut)} less")
-    }
-
-    if supposition.collapses { parts.push("{address} falls through") }
-  }
-
-  parts
-}
-
-fn consequences() -> Text {
-  changed = desk.outlook.closings.values()
-    .filter(closing => closing.day != desk.plan.closing(closing.id).day)
-  lost = changed.count(closing => closing.day is none)
-  hurt = worse_off(desk.plan_troubles, desk.troubles)
-  mended = solved(desk.plan_troubles, desk.troubles, desk.outlook.board).size
-
-  var parts = List<Text>()
-  if changed.size > lost {
-    parts.push((changed.size - lost).with_noun("closing moves", "closings move"))
-  }
-
-  if lost > 0 { parts.push("{lost.with_noun("deal", "deals")} can't close") }
-  parts.push(
-    if hurt.is_empty() { "Nobody is worse off" } else { "{words.households(hurt.size)} worse off" }
-  )
-  if mended > 0 {
-    parts.push(mended.with_noun("problem goes away", "problems go away"))
-  }
-
-  parts.join(" · ")
 }

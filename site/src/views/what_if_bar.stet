@@ -1,0 +1,23 @@
+// The bar that sums up a what-if, and offers to keep it.
+import ../desk
+import ../rules/what_if { consequences }
+import ../words
+import ./typed_cut { tap_guard }
+
+pub view WhatIfBar() {
+  live taps = tap_guard()
+  live found = consequences(desk.plan, desk.plan_troubles, desk.outlook, desk.troubles)
+
+  <section class="what-if-bar" aria-label="Unsaved what-if" on.pointerdown={@taps.note_press()}>
+    <div role="status">
+      <strong>{words.consequences(@found)}</strong>
+      <small>"Not saved. Supposing {words.suppositions(desk.plan, desk.what_if)}."</small>
+    </div>
+    <button on.click={if @taps.is_meant(event) { desk.discard() }}>
+      "Discard"
+    </button>
+    <button class="primary" on.click={if @taps.is_meant(event) { desk.keep() }}>
+      "Keep changes"
+    </button>
+  </section>
+}
