@@ -4,6 +4,7 @@ import widgets/toasts
 import widgets/tooltips
 import ./desk
 import ./panels
+import ./saved
 import ./views/board_menu { SampleNotice }
 import ./views/dialogs { Dialogs }
 import ./views/toolbar { Toolbar }
@@ -38,7 +39,7 @@ view Page() {
       <SampleNotice/>
       <Toolbar/>
     </header>
-    if desk.board.deals.is_empty() { <Welcome/> } else { <Workspace/> }
+    if saved.board.deals.is_empty() { <Welcome/> } else { <Workspace/> }
     if desk.is_supposing { <WhatIfBar/> }
     <Dialogs/>
     <dialog.ConfirmDialog/>

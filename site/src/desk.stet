@@ -1,23 +1,14 @@
-// The page's state: the saved board, its history, and the what-if that's being tried on it.
-import locale
-import storage
-import tab
+// The saved board's history, and the what-if that's being tried on it.
 import extra/undo { History }
 import widgets/toasts
+import ./clock
 import ./rules/board { Board, Refusal }
 import ./rules/calendar { business_day_from }
 import ./rules/deal { Amount, Day, DealId, last_day }
-import ./rules/forecast { Forecast }
-import ./rules/sample
-import ./rules/troubles { find_all }
 import ./rules/what_if { Supposition, WhatIf, suppose, troubles_after, try_out }
+import ./saved
 import ./words
 
-pub var today = read_today()
-
-// The sample is dated once, so that its deals stay put as the days go by.
-var first_board = sample.board(read_today())
-live saved = storage.slot("board", @first_board, on.outside_change: forget_past())
 var history = History<Board>.new(max_steps: 200)
 
 pub var what_if: WhatIf = Map()
@@ -31,20 +22,13 @@ type Undone = saved_change | what_if(WhatIf)
 
 var undone: List<Undone> = []
 
-// The board as it's saved.
-pub live board = @saved.value
-pub live is_untouched = @saved.found is none
-pub live is_unreadable = @saved.is_unreadable
-pub live plan = Forecast(@board, @today)
-pub live plan_troubles = find_all(@plan)
-
 // The board as it would be after the what-if.
 pub live is_supposing = not @what_if.is_empty()
-pub live outlook = if @is_supposing { try_out(@plan, @what_if) } else { @plan }
-pub live troubles = troubles_after(@plan, @outlook)
+pub live outlook = if @is_supposing { try_out(saved.plan, @what_if) } else { saved.plan }
+pub live troubles = troubles_after(saved.plan, @outlook)
 
 // The deals that a what-if can be about, and the one that its controls are for.
-pub live pending = @board.deals.keys().filter(id => @board.deal(id).is_pending())
+pub live pending = saved.board.deals.keys().filter(id => saved.board.deal(id).is_pending())
 
 pub live subject: DealId? = if @chosen is some(id) and @pending.has(id) {
   id
@@ -55,45 +39,15 @@ pub live subject: DealId? = if @chosen is some(id) and @pending.has(id) {
 pub live can_undo = @is_supposing or @history.can_undo()
 pub live can_redo = not @undone.is_empty()
 
-fn read_today() -> Day {
-  date = locale.local_date(Clock.now()) else panic("the clock gives a date")
-  date.day_number()
-}
-
-// A board that's left open overnight moves on to the new day.
-task follow_calendar {
-  loop {
-    await sleep(1m)
-    @today = read_today()
-  }
-}
-
-// A tab that's frozen, or that the Back button returns to, isn't told of what others have saved.
-task catch_up {
-  run while tab.visible
-
-  @saved.read_again()
-}
-
-// Every save asks this first, since it was meant for the board that's on the screen. If that's out
-// of date, this says so and shows the new one.
-fn confirm_up_to_date() -> Bool {
-  shown = copy @board
-  @saved.read_again()
-  if @board == shown { return true }
-  toasts.show("Another tab had changed the board, so that wasn't saved.", kind: :warning)
-  false
-}
-
 // Saves a change as one step that can be undone. It returns false if this tab was out of date. The
 // step ends what's supposed about a deal that's no longer pending, or whose figures it `replaces`.
 pub fn attempt(make_change: fn(edit Board) fails Refusal, replaces: DealId? = none) -> Bool {
-  if not confirm_up_to_date() { return false }
-  var next = copy @board
+  if not saved.confirm_up_to_date() { return false }
+  var next = copy saved.board
   @history.change(edit next, make_change)
   var left = copy @what_if
   left.retain((id, _) => id != replaces and next.deals.get(id)?.is_pending() == true)
-  if next == @board {
+  if next == saved.board {
     change_what_if(() => @what_if = left)
   } else {
     @what_if = left
@@ -101,14 +55,14 @@ pub fn attempt(make_change: fn(edit Board) fails Refusal, replaces: DealId? = no
     @undone.clear()
   }
 
-  @saved.set(next)
+  saved.write(next)
   true
 }
 
 // The same, but if the board refuses the change, this says why.
 pub fn change(make_change: fn(edit Board) fails Refusal) -> ignorable Bool {
   attempt(make_change) catch refusal {
-    toasts.show(words.refusal(@board, refusal, @today), kind: :warning)
+    toasts.show(words.refusal(saved.board, refusal, clock.today), kind: :warning)
     false
   }
 }
@@ -121,26 +75,26 @@ pub fn undo() {
     return @what_if.clear()
   }
 
-  var earlier = copy @board
-  if confirm_up_to_date() and @history.undo(edit earlier) {
+  var earlier = copy saved.board
+  if saved.confirm_up_to_date() and @history.undo(edit earlier) {
     @steps_since_what_if = max(@steps_since_what_if - 1, 0)
     @undone.push(:saved_change)
-    @saved.set(earlier)
+    saved.write(earlier)
   }
 }
 
 pub fn redo() {
-  if @undone.last() is some(:saved_change) and not confirm_up_to_date() { return }
+  if @undone.last() is some(:saved_change) and not saved.confirm_up_to_date() { return }
   match @undone.pop() {
     some(:what_if(supposed)) => {
       @what_if = supposed
       @steps_since_what_if = 0
     }
     some(:saved_change) => {
-      var later = copy @board
+      var later = copy saved.board
       @history.redo(edit later)
       @steps_since_what_if += 1
-      @saved.set(later)
+      saved.write(later)
     }
     none => {}
   }
@@ -148,7 +102,7 @@ pub fn redo() {
 
 // Once another tab has changed the board, Undo would erase its work, and a what-if could be applied
 // to figures that it wasn't meant for.
-fn forget_past() {
+pub fn forget_past() {
   @history.clear()
   @undone.clear()
   if @is_supposing {
@@ -188,10 +142,10 @@ pub fn set_supposition(id: DealId, supposition: Supposition) {
 // forward, and trying mustn't make its agreed day later. So a day that it waits through anyway
 // supposes nothing. A weekend or a holiday stands for the next business day.
 pub fn suppose_day(id: DealId, from: Int, wanted: Int) {
-  day: Day = business_day_from(wanted.clamp(@today, last_day))
-  planned = @plan.closings.get(id)?.day else return
+  day: Day = business_day_from(wanted.clamp(clock.today, last_day))
+  planned = saved.plan.closings.get(id)?.day else return
   change_what_if(() => {
-    if @board.deal(id).day <= day <= max(from, planned) {
+    if saved.board.deal(id).day <= day <= max(from, planned) {
       put_supposition(id, Supposition { ..supposition_about(id), day: none })
 
       // The rest of the what-if may have freed it to close sooner, and then it needs holding here.
@@ -203,7 +157,10 @@ pub fn suppose_day(id: DealId, from: Int, wanted: Int) {
 }
 
 pub fn suppose_cut(id: DealId, cut: Amount) {
-  set_supposition(id, Supposition { ..supposition_about(id), cut: min(cut, @board.deal(id).price) })
+  set_supposition(id, Supposition {
+    ..supposition_about(id),
+    cut: min(cut, saved.board.deal(id).price),
+  })
 }
 
 pub fn suppose_collapse(id: DealId, collapses: Bool) {

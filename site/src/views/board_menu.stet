@@ -5,12 +5,14 @@ import uploads
 import widgets/dialog
 import widgets/menus
 import widgets/toasts
+import ../clock
 import ../desk
 import ../panels
 import ../rules/backup
 import ../rules/board { Board }
 import ../rules/clearing { closed_chains, finished_deals }
 import ../rules/sample
+import ../saved
 
 pub view BoardMenu() {
   <menus.Menu class="ghost">
@@ -18,7 +20,7 @@ pub view BoardMenu() {
     <menus.MenuItem on.click={download()}>"Download a backup"</menus.MenuItem>
     <menus.MenuItem on.click={panels.show(:restoring)}>"Open a backup"</menus.MenuItem>
     <menus.MenuItem on.click={clear_finished()}>"Clear finished chains"</menus.MenuItem>
-    <menus.MenuItem on.click={replace_board(sample.board(desk.today))}>
+    <menus.MenuItem on.click={replace_board(sample.board(clock.today))}>
       "Load the sample"
     </menus.MenuItem>
     <menus.MenuItem on.click={replace_board(Board())}>"Start an empty board"</menus.MenuItem>
@@ -26,11 +28,11 @@ pub view BoardMenu() {
 }
 
 pub view SampleNotice() {
-  if desk.is_unreadable {
+  if saved.is_unreadable {
     <p class="alert warning" role="alert">
       "The board that was saved in this browser can't be read, so this is the sample."
     </p>
-  } else if desk.is_untouched {
+  } else if saved.is_untouched {
     <p class="muted">
       "These deals are a sample. "
       <button class="link" on.click={replace_board(Board())}>"Start your own"</button>
@@ -58,7 +60,7 @@ pub view RestoreDialog() {
 }
 
 fn download() {
-  Files.download(File([backup.write(desk.board)], "closings.json"))
+  Files.download(File([backup.write(saved.board)], "closings.json"))
 }
 
 action restore(file: File) {
@@ -76,8 +78,8 @@ action replace_board(next: Board) {
   skip if running
 
   panels.hide()
-  if not desk.is_untouched and not desk.board.deals.is_empty() {
-    question = "Replace the {desk.board.deals.size.with_noun("deal", "deals")} on this board?"
+  if not saved.is_untouched and not saved.board.deals.is_empty() {
+    question = "Replace the {saved.board.deals.size.with_noun("deal", "deals")} on this board?"
     if not await dialog.confirm(question, accept: "Replace", is_destructive: true) { return }
   }
 
@@ -86,9 +88,9 @@ action replace_board(next: Board) {
 }
 
 fn clear_finished() {
-  closed = closed_chains(desk.plan).sum(ids => ids.size)
+  closed = closed_chains(saved.plan).sum(ids => ids.size)
   if closed == 0 { return toasts.show("No chain has finished closing yet.") }
-  finished = finished_deals(desk.plan)
+  finished = finished_deals(saved.plan)
   if not desk.change(it => it.remove(finished)) { return }
   if not finished.is_empty() { toasts.show("Cleared {closed_deals(finished.size)}.") }
   if finished.size < closed {

@@ -1,18 +1,20 @@
 // Each chain as a timeline, with a row for every deal in the order that they close.
 import icons { Icon }
 import locale
+import ../clock
 import ../desk
 import ../rules/deal { DealId, Stage }
 import ../rules/span { Span }
+import ../saved
 import ../words
 import ./deal_button { DealButton }
 import ./track { Track, marker_day }
 
 pub view Chains() {
   // The rows keep the saved order during a what-if, so that they don't jump about.
-  live chains = desk.plan.chains()
+  live chains = saved.plan.chains()
   live groups = @chains.filter(ids => ids.any(id => needs_watching(id)))
-  live unlinked = desk.plan.closings.keys().filter(id => @groups.has([id]))
+  live unlinked = saved.plan.closings.keys().filter(id => @groups.has([id]))
 
   <div class="stack">
     for ids in @groups key ids.min() else 0 {
@@ -29,8 +31,8 @@ pub view Chains() {
 
 // The buyer of a deal that has closed may have nowhere to stay until its seller leaves.
 fn needs_watching(id: DealId) -> Bool {
-  not desk.plan.deal(id).is_closed()
-    or desk.plan_troubles.any(trouble => trouble.deal == id)
+  not saved.plan.deal(id).is_closed()
+    or saved.troubles.any(trouble => trouble.deal == id)
     or desk.troubles.any(trouble => trouble.deal == id)
 }
 
@@ -80,7 +82,7 @@ fn summary(ids: [DealId]) -> Text {
   deals = ids.size.with_noun("deal", "deals")
   days = ids.filter_map(id => desk.outlook.closing(id).day)
   if days.size == ids.size and days.max() is some(last) {
-    "{deals}, done by {words.date(last, desk.today)}"
+    "{deals}, done by {words.date(last, clock.today)}"
   } else {
     "{deals}, {ids.size - days.size} can't close"
   }
@@ -109,11 +111,11 @@ view Calendar(span: Span) {
     }
     for monday in span.each_week(1) {
       // A label is left out where it would run into "Today" or be cut by an edge.
-      if (monday - desk.today).abs() > 5 and span.first + 2 < monday < span.last - 2 {
-        <span style.left="{span.percent(monday)}%">{words.date(monday, desk.today)}</span>
+      if (monday - clock.today).abs() > 5 and span.first + 2 < monday < span.last - 2 {
+        <span style.left="{span.percent(monday)}%">{words.date(monday, clock.today)}</span>
       }
     }
-    <div class="today" style.left="{span.percent(desk.today)}%"><span>"Today"</span></div>
+    <div class="today" style.left="{span.percent(clock.today)}%"><span>"Today"</span></div>
   </div>
 }
 

@@ -2,25 +2,27 @@
 import time { Date }
 import widgets/dialog
 import widgets/toasts
+import ../clock
 import ../desk
 import ../rules/deal { Amount, Day, DealId }
 import ../rules/dollars { Dollars, or_zero }
+import ../saved
 import ../words
 import ./deal_form { DateInput, Money }
 import ./progress { ask_for_day, day_of }
 
 pub view CorrectionForm(id: DealId, on.close) {
-  var original = desk.board.deal(id)
-  var date: Date? = Date.from_day_number(desk.board.deal(id).day)
-  var payoff: Dollars? = Dollars(desk.board.deal(id).payoff)
+  var original = saved.board.deal(id)
+  var date: Date? = Date.from_day_number(saved.board.deal(id).day)
+  var payoff: Dollars? = Dollars(saved.board.deal(id).payoff)
   live problem = obstacle(id, @date, or_zero(@payoff))
-  live joint = desk.plan.closing(id).joint.size
+  live joint = saved.plan.closing(id).joint.size
 
   // The browser doesn't submit a form while its payoff can't be read.
   fn submit() {
     day = day_of(@date) else return
     if @problem is not none { return }
-    if desk.change(board => board.correct(id, day, or_zero(@payoff), desk.today)) {
+    if desk.change(board => board.correct(id, day, or_zero(@payoff), clock.today)) {
       on.close()
       toasts.show("The closing is corrected.", kind: :success)
     }
@@ -34,7 +36,7 @@ pub view CorrectionForm(id: DealId, on.close) {
   >
     <form on.submit={submit()}>
       <h2>"Correct the closing"</h2>
-      if desk.board.deal(id) != @original and desk.board.deal(id).is_closed() {
+      if saved.board.deal(id) != @original and saved.board.deal(id).is_closed() {
         <p class="alert warning" role="alert">{words.changed_elsewhere}</p>
       }
       <label>"Day it closed" <DateInput date={edit @date}/></label>
@@ -55,8 +57,8 @@ pub view CorrectionForm(id: DealId, on.close) {
 
 fn obstacle(id: DealId, date: Date?, payoff: Amount) -> Text? {
   day = day_of(date) else return ask_for_day(date)
-  desk.board.check_correction(id, day, payoff, desk.today) catch refusal {
-    return words.refusal(desk.board, refusal, desk.today)
+  saved.board.check_correction(id, day, payoff, clock.today) catch refusal {
+    return words.refusal(saved.board, refusal, clock.today)
   }
 
   none

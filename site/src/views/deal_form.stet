@@ -3,16 +3,18 @@ import browser
 import time { Date }
 import unicode
 import widgets/dialog
+import ../clock
 import ../desk
 import ../panels
 import ../rules/deal { Deal, DealId, StayDays }
 import ../rules/dollars { Dollars, or_zero }
 import ../rules/entry { Entry }
+import ../saved
 import ../words
 import ./sums { CheckedSum }
 
 pub view DealForm(id: DealId?) {
-  live saved = saved_deal(id)
+  live latest = saved_deal(id)
   var original = saved_deal(id)
   var entry = entry_for(saved_deal(id))
   live title = if id is none { "Add a deal" } else { "Edit the deal" }
@@ -23,7 +25,7 @@ pub view DealForm(id: DealId?) {
     deal = @entry.to_deal() else return
     @problem = none
     save(id, deal) catch refusal {
-      @problem = words.refusal(desk.board, refusal, desk.today)
+      @problem = words.refusal(saved.board, refusal, clock.today)
       Window.scroll_into_view("deal-refusal")
     }
   }
@@ -44,7 +46,7 @@ pub view DealForm(id: DealId?) {
   >
     <form on.submit={submit()}>
       <h2>{@title}</h2>
-      if @saved != @original {
+      if @latest != @original {
         <p class="alert warning" role="alert">{words.changed_elsewhere}</p>
       }
       <Name label="Address" text={edit @entry.address}/>
@@ -89,7 +91,7 @@ view DiscardQuestion(on.discard, on.decline) {
   </dialog.AlertDialog>
 }
 
-fn saved_deal(id: DealId?) -> Deal? { desk.board.deals.get(try id) }
+fn saved_deal(id: DealId?) -> Deal? { saved.board.deals.get(try id) }
 
 fn entry_for(deal: Deal?) -> Entry { deal.map(known => Entry.from(known)) else Entry {} }
 
@@ -106,7 +108,7 @@ fn leave(id: DealId?) {
 
 fn save(id: DealId?, deal: Deal) {
   known = id else {
-    if desk.attempt(board => _ = board.add(deal)) { leave(desk.board.deals.keys().last()) }
+    if desk.attempt(board => _ = board.add(deal)) { leave(saved.board.deals.keys().last()) }
     return
   }
 

@@ -2,9 +2,11 @@
 import icons { Icon }
 import widgets/dialog
 import widgets/toasts
+import ../clock
 import ../desk
 import ../panels
 import ../rules/deal { Deal, DealId }
+import ../saved
 import ../words
 import ./correction { CorrectionForm }
 import ./linking { Suggestions }
@@ -13,8 +15,8 @@ import ./statement { BuyerStatement, SellerStatement }
 
 pub view Details(id: DealId) {
   var is_correcting = false
-  deal = desk.board.deal(id)
-  standing = desk.plan.standing(id)
+  deal = saved.board.deal(id)
+  standing = saved.plan.standing(id)
 
   <dialog.Sheet side={:right} class="details" aria-label={deal.address} on.close={panels.hide()}>
     <div class="body">
@@ -24,7 +26,7 @@ pub view Details(id: DealId) {
           <Icon name={icons.x}/>
         </button>
       </header>
-      <p class="status {words.tone(standing)}">{words.standing(desk.plan, standing)}</p>
+      <p class="status {words.tone(standing)}">{words.standing(saved.plan, standing)}</p>
       if desk.is_supposing {
         <p class="alert">"These are the saved figures, without your what-if."</p>
       }
@@ -42,8 +44,8 @@ pub view Details(id: DealId) {
 }
 
 view Dates(id: DealId) {
-  deal = desk.board.deal(id)
-  expected = desk.plan.closing(id).day
+  deal = saved.board.deal(id)
+  expected = saved.plan.closing(id).day
 
   <dl class="dates">
     <Dated label={if deal.is_closed() { "Closed on" } else { "Agreed for" }} day={deal.day}/>
@@ -59,11 +61,11 @@ view Dates(id: DealId) {
 }
 
 view Dated(label: Str, day: Int) {
-  <div><dt>{label}</dt><dd>{words.date(day, desk.today)}</dd></div>
+  <div><dt>{label}</dt><dd>{words.date(day, clock.today)}</dd></div>
 }
 
 view Actions(id: DealId, on.correct) {
-  deal = desk.board.deal(id)
+  deal = saved.board.deal(id)
 
   <div class="row actions">
     if deal.is_closed() {
@@ -83,7 +85,7 @@ fn set_collapsed(id: DealId, has_collapsed: Bool) {
 }
 
 fn remove(id: DealId) {
-  address = copy desk.board.deal(id).address
+  address = copy saved.board.deal(id).address
   if desk.change(board => board.remove([id])) {
     panels.hide()
     toasts.show("Removed {address}. Undo brings it back.")

@@ -5,6 +5,7 @@ import ../rules/troubles {
   Kind, Trouble, by_household, count_late, count_unhoused, total_shortfall,
 }
 import ../rules/what_if { trend }
+import ../saved
 import ../words
 
 pub view Totals() {
@@ -31,7 +32,7 @@ pub view Totals() {
 
 pub view Households() {
   // Those that the what-if hurts come first.
-  live ranked = desk.troubles.sorted_by(trouble => not trend(trouble, desk.plan_troubles).hurts())
+  live ranked = desk.troubles.sorted_by(trouble => not trend(trouble, saved.troubles).hurts())
 
   <section class="households panel" aria-label="Households at risk">
     <h2>"Households at risk"</h2>
@@ -50,7 +51,7 @@ pub view Households() {
 }
 
 view Finding(trouble: Trouble) {
-  change = trend(trouble, desk.plan_troubles)
+  change = trend(trouble, saved.troubles)
 
   <li>
     <KindIcon kind={trouble.harm.kind()}/>

@@ -3,6 +3,7 @@ import icons { Icon }
 import text_search
 import unicode
 import widgets/combobox
+import ../clock
 import ../desk
 import ../rules/calendar { WireDays }
 import ../rules/deal { DealId }
@@ -10,12 +11,13 @@ import ../rules/dollars { Dollars }
 import ../rules/links { Link }
 import ../rules/matching { possible_sales, suggestions }
 import ../rules/spelling { as_read }
+import ../saved
 import ../words
 import ./sums { CheckedSum, SumInput }
 
 pub view SalePicker(purchase: DealId) {
   var query = ""
-  live matches = possible_sales(desk.board, purchase)
+  live matches = possible_sales(saved.board, purchase)
     .filter(sale => text_search.contains(as_read(describe(sale)), as_read(@query).trim()))
 
   fn pick(sale: DealId) {
@@ -38,11 +40,11 @@ pub view SalePicker(purchase: DealId) {
 }
 
 fn describe(sale: DealId) -> Text {
-  desk.board.deals.get(sale).map(deal => "{deal.address}, sold by {deal.seller}") else ""
+  saved.board.deals.get(sale).map(deal => "{deal.address}, sold by {deal.seller}") else ""
 }
 
 pub view LinkTerms(link: Link) {
-  address = desk.board.deal(link.sale).address
+  address = saved.board.deal(link.sale).address
 
   <div class="terms">
     <label>
@@ -110,8 +112,8 @@ view Wire(link: Link, address: Str) {
         on.change={enter()}
       />
     </label>
-    if desk.plan.payment(link) is some(payment) {
-      <small class="payment muted">{words.payment(payment, desk.today)}</small>
+    if saved.plan.payment(link) is some(payment) {
+      <small class="payment muted">{words.payment(payment, clock.today)}</small>
     }
     if @typed is none {
       <small class="mistake" role="alert">"Enter from 0 to 10 days."</small>
@@ -127,8 +129,8 @@ fn read_wire_days(text: Str) -> WireDays? {
 fn revise(link: Link) { desk.change(board => board.revise_link(link)) }
 
 pub view Suggestions(id: DealId) {
-  for link in suggestions(desk.board, id) key "{link.sale}-{link.purchase}" {
-    (sale, purchase) = (desk.board.deal(link.sale), desk.board.deal(link.purchase))
+  for link in suggestions(saved.board, id) key "{link.sale}-{link.purchase}" {
+    (sale, purchase) = (saved.board.deal(link.sale), saved.board.deal(link.purchase))
     <div class="suggestion">
       <p>"{sale.seller}: selling {sale.address} to buy {purchase.address}?"</p>
       <button class="small" on.click={desk.change(board => board.link(link.sale, link.purchase))}>

@@ -2,6 +2,7 @@
 import icons { Icon }
 import page
 import extra/sortable/dragging
+import ../clock
 import ../desk
 import ../rules/calendar { Direction, step_from }
 import ../rules/deal { DealId }
@@ -14,7 +15,7 @@ pub view Marker(id: DealId, span: Span, on.hold: Bool) {
   match desk.outlook.closing(id).day {
     none => <span class="marker stalled">"No date"</span>
     some(day) if desk.outlook.deal(id).is_closed() => <span class="marker closed">
-      <Icon name={icons.check}/>{words.date(day, desk.today)}
+      <Icon name={icons.check}/>{words.date(day, clock.today)}
     </span>
     some(day) => <Handle id={id} day={day} span={span} on.hold={on.hold(value)}/>
   }
@@ -75,12 +76,12 @@ view Handle(id: DealId, day: Int, span: Span, on.hold: Bool) {
     class="marker plain"
     class.chosen={desk.subject == id}
     class.held={@drag.is_lifted}
-    aria-label="{desk.outlook.deal(id).address} closes {words.date(day, desk.today)}. Move it with the arrow keys."
+    aria-label="{desk.outlook.deal(id).address} closes {words.date(day, clock.today)}. Move it with the arrow keys."
     on.pointerdown={press(event)}
     on.click={desk.choose(id)}
     on.keydown.left.prevent={nudge(:earlier)}
     on.keydown.right.prevent={nudge(:later)}
   >
-    <Icon name={icons.grip_vertical}/>{words.date(day, desk.today)}
+    <Icon name={icons.grip_vertical}/>{words.date(day, clock.today)}
   </button>
 }

@@ -1,6 +1,7 @@
 // The proposed closing order, across every chain.
 import fields
 import extra/data_table
+import ../clock
 import ../desk
 import ../rules/deal { DealId, Usd }
 import ../rules/forecast { Forecast }
@@ -89,7 +90,7 @@ pub view Order() {
     <data_table.Table table={@table} label="Closing order" empty="Nothing is waiting to close.">
       view cell(row, field) {
         match field {
-          "day" => <span class="day">{words.closing_date(row.day, desk.today)}</span>
+          "day" => <span class="day">{words.closing_date(row.day, clock.today)}</span>
           "address" => <div class="home">
             <DealButton id={row.id}/><small class="muted">{row.parties}</small>
           </div>

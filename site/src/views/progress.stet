@@ -2,14 +2,16 @@
 import time { Date }
 import widgets/dialog
 import widgets/toasts
+import ../clock
 import ../desk
 import ../panels
 import ../rules/deal { Day, Deal, DealId, Stage, first_day }
+import ../saved
 import ../words
 import ./deal_form { DateInput }
 
 pub fn move_to_stage(id: DealId, stage: Stage) {
-  before = copy desk.board.deals.get(id) else return
+  before = copy saved.board.deals.get(id) else return
   if stage == before.stage { return }
   if stage == :closed { return panels.ask_to_close(id) }
   is_moved = desk.change(board => {
@@ -19,9 +21,9 @@ pub fn move_to_stage(id: DealId, stage: Stage) {
 
   // Whoever has only reopened it to mend a figure will need this day again.
   if is_moved and before.is_closed() {
-    taken_back = "The closing on {words.date(before.day, desk.today)} was taken back"
+    taken_back = "The closing on {words.date(before.day, clock.today)} was taken back"
     toasts.show(
-      if desk.plan.closing(id).is_joint() {
+      if saved.plan.closing(id).is_joint() {
         "{taken_back}, for its whole circle."
       } else {
         "{taken_back}."
@@ -33,7 +35,10 @@ pub fn move_to_stage(id: DealId, stage: Stage) {
 pub view StagePicker(id: DealId) {
   <div class="segmented" role="group" aria-label="Stage">
     for stage in Stage.all {
-      <button aria-pressed={desk.board.deal(id).stage == stage} on.click={move_to_stage(id, stage)}>
+      <button
+        aria-pressed={saved.board.deal(id).stage == stage}
+        on.click={move_to_stage(id, stage)}
+      >
         {stage.label}
       </button>
     }
@@ -41,9 +46,9 @@ pub view StagePicker(id: DealId) {
 }
 
 pub view ClosingDialog(id: DealId) {
-  var date: Date? = Date.from_day_number(desk.today)
+  var date: Date? = Date.from_day_number(clock.today)
   live day = day_of(@date)
-  live members = desk.plan.closing(id).joint
+  live members = saved.plan.closing(id).joint
   live problem: Text? = if @day is some(day) { obstacle(id, day) } else { ask_for_day(@date) }
 
   live title = if @members.size > 1 { "Record a joint closing" } else { "Record the closing" }
@@ -69,9 +74,11 @@ pub view ClosingDialog(id: DealId) {
 view Transfers(purchase: DealId) {
   <li>
     <div>
-      <strong>{desk.board.deal(purchase).address}</strong>
-      for link in desk.plan.paid.filter(each => each.purchase == purchase) key link.sale {
-        <small>"Spends {words.money(link.amount)} from {desk.board.deal(link.sale).address}"</small>
+      <strong>{saved.board.deal(purchase).address}</strong>
+      for link in saved.plan.paid.filter(each => each.purchase == purchase) key link.sale {
+        <small>
+          "Spends {words.money(link.amount)} from {saved.board.deal(link.sale).address}"
+        </small>
       }
     </div>
   </li>
@@ -86,15 +93,15 @@ pub fn ask_for_day(date: Date?) -> Text {
 }
 
 fn obstacle(id: DealId, day: Day) -> Text? {
-  desk.board.check_closing(id, day, desk.today) catch refusal {
-    return words.refusal(desk.board, refusal, desk.today)
+  saved.board.check_closing(id, day, clock.today) catch refusal {
+    return words.refusal(saved.board, refusal, clock.today)
   }
 
   none
 }
 
 fn close(id: DealId, day: Day) {
-  if desk.change(board => board.close(id, day, desk.today)) {
+  if desk.change(board => board.close(id, day, clock.today)) {
     panels.stop_closing()
     toasts.show("The closing is recorded.", kind: :success)
   }

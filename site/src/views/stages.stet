@@ -1,19 +1,21 @@
 // A column for each stage, with cards to drag between them.
 import extra/sortable
+import ../clock
 import ../desk
 import ../rules/deal { DealId, Stage }
+import ../saved
 import ../words
 import ./deal_button { DealButton }
 import ./progress { move_to_stage }
 
 pub view Stages() {
   live lists = Stage.all.map(
-    stage => desk.plan.closings.keys().filter(id => desk.plan.deal(id).stage == stage)
+    stage => saved.plan.closings.keys().filter(id => saved.plan.deal(id).stage == stage)
   )
   live columns = sortable.board(
     @lists,
     id => id,
-    id => desk.board.deals.get(id)?.address else "",
+    id => saved.board.deals.get(id)?.address else "",
     on.move: move_to_stage(value.id, Stage.all[value.to.list]),
   )
 
@@ -38,7 +40,7 @@ view Card(id: DealId) {
     <DealButton id={id}/>
     <small class="muted">"{deal.seller} → {deal.buyer}"</small>
     <small class="figures">
-      "{words.closing_date(closing.day, desk.today)} · {words.money(deal.price)}"
+      "{words.closing_date(closing.day, clock.today)} · {words.money(deal.price)}"
     </small>
     if standing is not :on_track | :closed {
       <small class={words.tone(standing)}>{words.standing(desk.outlook, standing)}</small>

@@ -1,8 +1,10 @@
 // One deal's row of a timeline: its closing, its deadline and any nights without a home.
 import icons { Icon }
+import ../clock
 import ../desk
 import ../rules/deal { DealId }
 import ../rules/span { Span }
+import ../saved
 import ../words
 import ./marker { Marker }
 
@@ -12,7 +14,7 @@ pub fn marker_day(id: DealId) -> Int { desk.outlook.closing(id).day else desk.ou
 pub view Track(id: DealId, span: Span, on.hold: Bool) {
   live deal = desk.outlook.deal(id)
   live day = marker_day(id)
-  live origin = if desk.plan.closing(id).day is some(planned) and planned != @day {
+  live origin = if saved.plan.closing(id).day is some(planned) and planned != @day {
     planned
   } else {
     @deal.day
@@ -30,7 +32,7 @@ pub view Track(id: DealId, span: Span, on.hold: Bool) {
         style.--at={span.percent(deadline)}
       >
         <span class="caption">
-          <Icon name={icons.flag}/>"Deadline {words.date(deadline, desk.today)}"
+          <Icon name={icons.flag}/>"Deadline {words.date(deadline, clock.today)}"
         </span>
       </span>
     }

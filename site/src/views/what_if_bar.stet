@@ -1,17 +1,18 @@
 // The bar that sums up a what-if, and offers to keep it.
 import ../desk
 import ../rules/what_if { consequences }
+import ../saved
 import ../words
 import ./typed_cut { tap_guard }
 
 pub view WhatIfBar() {
   live taps = tap_guard()
-  live found = consequences(desk.plan, desk.plan_troubles, desk.outlook, desk.troubles)
+  live found = consequences(saved.plan, saved.troubles, desk.outlook, desk.troubles)
 
   <section class="what-if-bar" aria-label="Unsaved what-if" on.pointerdown={@taps.note_press()}>
     <div role="status">
       <strong>{words.consequences(@found)}</strong>
-      <small>"Not saved. Supposing {words.suppositions(desk.plan, desk.what_if)}."</small>
+      <small>"Not saved. Supposing {words.suppositions(saved.plan, desk.what_if)}."</small>
     </div>
     <button on.click={if @taps.is_meant(event) { desk.discard() }}>
       "Discard"

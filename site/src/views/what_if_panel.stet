@@ -1,9 +1,11 @@
 // The controls that suppose a delay, a price cut or a collapse, and say how far each can go.
+import ../clock
 import ../desk
 import ../rules/calendar { Direction, step_from }
 import ../rules/deal { DealId, Usd }
 import ../rules/dollars { Dollars, or_zero }
 import ../rules/headroom { measure }
+import ../saved
 import ../words
 import ./sums { CheckedSum, SumInput }
 import ./typed_cut { cut_field, enter_cut_at_a_press }
@@ -18,7 +20,7 @@ pub view WhatIfPanel() {
       <h2>"What if"</h2>
       <select aria-label="Deal to try" value={Int(id)} on.change={desk.choose(DealId(value))}>
         for other in desk.pending {
-          <option value={Int(other)}>{desk.board.deal(other).address}</option>
+          <option value={Int(other)}>{saved.board.deal(other).address}</option>
         }
       </select>
     </header>
@@ -27,9 +29,9 @@ pub view WhatIfPanel() {
 }
 
 view Controls(id: DealId) {
-  live room = measure(desk.plan, id)
+  live room = measure(saved.plan, id)
 
-  if @room is some(room) and desk.plan.closing(id).day is some(expected) {
+  if @room is some(room) and saved.plan.closing(id).day is some(expected) {
     if desk.what_if.any((other, _) => other != id) {
       <p class="alert">
         "The limits below are for this deal alone, without the rest of your what-if."
@@ -47,7 +49,7 @@ view Delay(id: DealId, expected: Int, safe: Int?) {
   // The slider has the day that's asked for, but the deal may still have to wait for another.
   live asked: Int = desk.supposition_about(id).day else expected
   live delay = @asked - expected
-  live least = min(@delay, max(desk.today - expected, -longest_slide))
+  live least = min(@delay, max(clock.today - expected, -longest_slide))
   live most = max(@delay, longest_slide)
 
   // The slider's own step is a calendar day, which would never get back past a weekend.
@@ -69,7 +71,7 @@ view Delay(id: DealId, expected: Int, safe: Int?) {
   <div class="control">
     <label for="delay">"…closes on"</label>
     <output>
-      {words.closing_date(day, desk.today)}
+      {words.closing_date(day, clock.today)}
       if day is some(moved) and moved != expected {
         ", {words.days((moved - expected).abs())} {if moved > expected { "later" } else { "sooner" }}"
       }
@@ -119,7 +121,7 @@ view Cut(id: DealId, safe: Usd?) {
       aria-label="Price cut in dollars"
       min="0"
       step="500"
-      max={desk.board.deal(id).price.to_int(:down) / 5}
+      max={saved.board.deal(id).price.to_int(:down) / 5}
       value={cut.to_int(:down)}
       on.input={desk.suppose_cut(id, Usd(value))}
     />

@@ -1,7 +1,7 @@
 // The board, seen in whichever way is chosen, beside the what-if and its findings.
 import icons { Icon }
 import widgets/tabs
-import ../desk
+import ../saved
 import ../words
 import ./chains { Chains }
 import ./households { Households, Totals }
@@ -47,9 +47,9 @@ pub view Workspace() {
 }
 
 view RepeatedSales() {
-  live repeated = desk.board.repeated_sales().values()
+  live repeated = saved.board.repeated_sales().values()
 
   for id in @repeated {
-    <p class="repeat alert warning" role="alert">{words.repeated_sale(desk.board.deal(id))}</p>
+    <p class="repeat alert warning" role="alert">{words.repeated_sale(saved.board.deal(id))}</p>
   }
 }
