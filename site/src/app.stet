@@ -5,6 +5,7 @@ import widgets/tooltips
 import ./desk
 import ./panels
 import ./saved
+import ./supposed
 import ./views/board_menu { SampleNotice }
 import ./views/dialogs { Dialogs }
 import ./views/toolbar { Toolbar }
@@ -40,7 +41,7 @@ view Page() {
       <Toolbar/>
     </header>
     if saved.board.deals.is_empty() { <Welcome/> } else { <Workspace/> }
-    if desk.is_supposing { <WhatIfBar/> }
+    if supposed.is_anything { <WhatIfBar/> }
     <Dialogs/>
     <dialog.ConfirmDialog/>
     <toasts.ToastList/>

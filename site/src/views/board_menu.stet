@@ -13,6 +13,7 @@ import ../rules/board { Board }
 import ../rules/clearing { closed_chains, finished_deals }
 import ../rules/sample
 import ../saved
+import ../supposed
 
 pub view BoardMenu() {
   <menus.Menu class="ghost">
@@ -83,7 +84,7 @@ action replace_board(next: Board) {
     if not await dialog.confirm(question, accept: "Replace", is_destructive: true) { return }
   }
 
-  desk.discard()
+  supposed.discard()
   desk.change(it => it = next)
 }
 

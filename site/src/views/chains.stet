@@ -2,10 +2,10 @@
 import icons { Icon }
 import locale
 import ../clock
-import ../desk
 import ../rules/deal { DealId, Stage }
 import ../rules/span { Span }
 import ../saved
+import ../supposed
 import ../words
 import ./deal_button { DealButton }
 import ./track { Track, marker_day }
@@ -19,7 +19,7 @@ pub view Chains() {
   <div class="stack">
     for ids in @groups key ids.min() else 0 {
       if ids.size > 1 {
-        <Timeline title="The {desk.outlook.deal(ids[0]).address} chain" ids={ids}/>
+        <Timeline title="The {supposed.outlook.deal(ids[0]).address} chain" ids={ids}/>
       }
     }
     if not @unlinked.is_empty() { <Timeline title="Not linked to anything" ids={@unlinked}/> }
@@ -33,13 +33,13 @@ pub view Chains() {
 fn needs_watching(id: DealId) -> Bool {
   not saved.plan.deal(id).is_closed()
     or saved.troubles.any(trouble => trouble.deal == id)
-    or desk.troubles.any(trouble => trouble.deal == id)
+    or supposed.troubles.any(trouble => trouble.deal == id)
 }
 
 view Timeline(title: Str, ids: List<DealId>) {
   var held_span: Span? = none
-  live span = @held_span else Span.covering(desk.outlook, ids)
-  live circles = desk.outlook.joint_closings().filter(members => ids.has(members[0]))
+  live span = @held_span else Span.covering(supposed.outlook, ids)
+  live circles = supposed.outlook.joint_closings().filter(members => ids.has(members[0]))
 
   <section class="chain panel" aria-label={title}>
     <header>
@@ -47,7 +47,7 @@ view Timeline(title: Str, ids: List<DealId>) {
       <p class="muted">{summary(ids)}</p>
     </header>
     for members in @circles key members[0] {
-      addresses = locale.list(members.map(id => desk.outlook.deal(id).address))
+      addresses = locale.list(members.map(id => supposed.outlook.deal(id).address))
       <p class="joint-flag">
         <Icon name={icons.refresh_cw}/>
         <span>
@@ -80,7 +80,7 @@ view Timeline(title: Str, ids: List<DealId>) {
 
 fn summary(ids: [DealId]) -> Text {
   deals = ids.size.with_noun("deal", "deals")
-  days = ids.filter_map(id => desk.outlook.closing(id).day)
+  days = ids.filter_map(id => supposed.outlook.closing(id).day)
   if days.size == ids.size and days.max() is some(last) {
     "{deals}, done by {words.date(last, clock.today)}"
   } else {
@@ -89,7 +89,7 @@ fn summary(ids: [DealId]) -> Text {
 }
 
 view Heading(id: DealId) {
-  deal = desk.outlook.deal(id)
+  deal = supposed.outlook.deal(id)
 
   <div class="heading">
     <DealButton id={id}/>
@@ -122,15 +122,15 @@ view Calendar(span: Span) {
 // A line runs from each sale to the purchase that it funds. A row is one unit high.
 view Flows(ids: List<DealId>, span: Span) {
   <svg viewBox="0 0 100 {ids.size}" preserveAspectRatio="none">
-    for link in desk.outlook.paid key "{link.sale}-{link.purchase}" {
+    for link in supposed.outlook.paid key "{link.sale}-{link.purchase}" {
       from_row = ids.find(link.sale) else continue
       to_row = ids.find(link.purchase) else continue
       (from, to) = (span.percent(marker_day(link.sale)), span.percent(marker_day(link.purchase)))
       <path
         class="flow-line"
         class.broken={
-          desk.outlook.closing(link.purchase).day is none
-            or desk.outlook.shortfall(link.purchase) > 0
+          supposed.outlook.closing(link.purchase).day is none
+            or supposed.outlook.shortfall(link.purchase) > 0
         }
         d="M{from.to_fixed(2)} {from_row}.5 V{to_row}.5 H{to.to_fixed(2)}"
       />

@@ -108,15 +108,16 @@ fn leave(id: DealId?) {
 
 fn save(id: DealId?, deal: Deal) {
   known = id else {
-    if desk.attempt(board => _ = board.add(deal)) { leave(saved.board.deals.keys().last()) }
+    if desk.attempt((board, _) => _ = board.add(deal)) { leave(saved.board.deals.keys().last()) }
     return
   }
 
   // What was supposed about the old figures doesn't carry over to the new ones.
-  is_saved = desk.attempt(board => {
+  is_saved = desk.attempt((board, what_if) => {
     was = board.deal(known)
     board.revise(known, Deal { ..deal, stage: was.stage, has_collapsed: was.has_collapsed })
-  }, replaces: known)
+    what_if.retain((other, _) => other != known)
+  })
 
   if is_saved { leave(known) }
 }

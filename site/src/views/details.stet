@@ -7,6 +7,7 @@ import ../desk
 import ../panels
 import ../rules/deal { Deal, DealId }
 import ../saved
+import ../supposed
 import ../words
 import ./correction { CorrectionForm }
 import ./linking { Suggestions }
@@ -27,7 +28,7 @@ pub view Details(id: DealId) {
         </button>
       </header>
       <p class="status {words.tone(standing)}">{words.standing(saved.plan, standing)}</p>
-      if desk.is_supposing {
+      if supposed.is_anything {
         <p class="alert">"These are the saved figures, without your what-if."</p>
       }
       <StagePicker id={id}/>

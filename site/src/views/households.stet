@@ -1,18 +1,18 @@
 // Who is in trouble: the totals, and then each household.
 import icons { Icon }
-import ../desk
 import ../rules/troubles {
   Kind, Trouble, by_household, count_late, count_unhoused, total_shortfall,
 }
 import ../rules/what_if { trend }
 import ../saved
+import ../supposed
 import ../words
 
 pub view Totals() {
-  live missing = total_shortfall(desk.troubles)
-  live late = count_late(desk.troubles)
-  live unhoused = count_unhoused(desk.troubles)
-  live circles = desk.outlook.joint_closings().size
+  live missing = total_shortfall(supposed.troubles)
+  live late = count_late(supposed.troubles)
+  live unhoused = count_unhoused(supposed.troubles)
+  live circles = supposed.outlook.joint_closings().size
 
   <dl class="totals">
     <div class="panel" class.bad={@missing > 0}>
@@ -32,11 +32,11 @@ pub view Totals() {
 
 pub view Households() {
   // Those that the what-if hurts come first.
-  live ranked = desk.troubles.sorted_by(trouble => not trend(trouble, saved.troubles).hurts())
+  live ranked = supposed.troubles.sorted_by(trouble => not trend(trouble, saved.troubles).hurts())
 
   <section class="households panel" aria-label="Households at risk">
     <h2>"Households at risk"</h2>
-    if desk.troubles.is_empty() {
+    if supposed.troubles.is_empty() {
       <p class="muted">"Everyone has the money, the time and somewhere to stay."</p>
     }
     for household in by_household(@ranked) {
@@ -56,7 +56,7 @@ view Finding(trouble: Trouble) {
   <li>
     <KindIcon kind={trouble.harm.kind()}/>
     <p>
-      <strong>{words.harm(trouble.harm)}</strong>" {words.circumstances(desk.outlook, trouble)}"
+      <strong>{words.harm(trouble.harm)}</strong>" {words.circumstances(supposed.outlook, trouble)}"
     </p>
     if change != :same {
       <span class="badge" class.danger={change.hurts()} class.success={not change.hurts()}>

@@ -3,18 +3,18 @@ import icons { Icon }
 import page
 import extra/sortable/dragging
 import ../clock
-import ../desk
 import ../rules/calendar { Direction, step_from }
 import ../rules/deal { DealId }
 import ../rules/span { Span }
 import ../rules/what_if { Supposition }
+import ../supposed
 import ../words
 
 // `on.hold` says when a drag begins and ends, so that the calendar can keep still meanwhile.
 pub view Marker(id: DealId, span: Span, on.hold: Bool) {
-  match desk.outlook.closing(id).day {
+  match supposed.outlook.closing(id).day {
     none => <span class="marker stalled">"No date"</span>
-    some(day) if desk.outlook.deal(id).is_closed() => <span class="marker closed">
+    some(day) if supposed.outlook.deal(id).is_closed() => <span class="marker closed">
       <Icon name={icons.check}/>{words.date(day, clock.today)}
     </span>
     some(day) => <Handle id={id} day={day} span={span} on.hold={on.hold(value)}/>
@@ -35,8 +35,8 @@ view Handle(id: DealId, day: Int, span: Span, on.hold: Bool) {
 
   fn press(pointer: PointerEvent) {
     if @drag.begin(id, pointer.handle, on_handle: true) {
-      desk.choose(id)
-      @grip = Grip { x: pointer.client_x, day, supposition: desk.supposition_about(id) }
+      supposed.choose(id)
+      @grip = Grip { x: pointer.client_x, day, supposition: supposed.about(id) }
     }
   }
 
@@ -51,11 +51,11 @@ view Handle(id: DealId, day: Int, span: Span, on.hold: Bool) {
     days = (@drag.pointer.x - start.x) * F64(span.size()) / track.width
     wanted = start.day + days.round().to_int_clamped(-span.size(), span.size())
     furthest = max(span.last - 1, start.day)
-    desk.suppose_day(id, start.day, min(wanted, furthest))
+    supposed.set_day(id, start.day, min(wanted, furthest))
   }
 
   fn put_back() {
-    if @grip is some(start) { desk.set_supposition(id, start.supposition) }
+    if @grip is some(start) { supposed.set(id, start.supposition) }
     on.hold(false)
   }
 
@@ -68,17 +68,17 @@ view Handle(id: DealId, day: Int, span: Span, on.hold: Bool) {
   }
 
   fn nudge(direction: Direction) {
-    desk.choose(id)
-    desk.suppose_day(id, day, step_from(day, direction))
+    supposed.choose(id)
+    supposed.set_day(id, day, step_from(day, direction))
   }
 
   <button
     class="marker plain"
-    class.chosen={desk.subject == id}
+    class.chosen={supposed.subject == id}
     class.held={@drag.is_lifted}
-    aria-label="{desk.outlook.deal(id).address} closes {words.date(day, clock.today)}. Move it with the arrow keys."
+    aria-label="{supposed.outlook.deal(id).address} closes {words.date(day, clock.today)}. Move it with the arrow keys."
     on.pointerdown={press(event)}
-    on.click={desk.choose(id)}
+    on.click={supposed.choose(id)}
     on.keydown.left.prevent={nudge(:earlier)}
     on.keydown.right.prevent={nudge(:later)}
   >

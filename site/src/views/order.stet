@@ -2,11 +2,11 @@
 import fields
 import extra/data_table
 import ../clock
-import ../desk
 import ../rules/deal { DealId, Usd }
 import ../rules/forecast { Forecast }
 import ../rules/funding { received }
 import ../rules/spelling { as_read }
+import ../supposed
 import ../words
 import ./deal_button { DealButton }
 
@@ -75,7 +75,7 @@ pub view Order() {
     data_table.column("proceeds_used", "From sales", numeric: true),
     data_table.column("standing", "Outlook"),
   ]
-  live records = rows(desk.outlook)
+  live records = rows(supposed.outlook)
   var query = data_table.Query {}
   live table = data_table.table(
     @records,
@@ -105,4 +105,4 @@ pub view Order() {
   </div>
 }
 
-fn tone(id: DealId) -> Literal { words.tone(desk.outlook.standing(id)) }
+fn tone(id: DealId) -> Literal { words.tone(supposed.outlook.standing(id)) }

@@ -1,9 +1,9 @@
 // A column for each stage, with cards to drag between them.
 import extra/sortable
 import ../clock
-import ../desk
 import ../rules/deal { DealId, Stage }
 import ../saved
+import ../supposed
 import ../words
 import ./deal_button { DealButton }
 import ./progress { move_to_stage }
@@ -32,9 +32,9 @@ pub view Stages() {
 }
 
 view Card(id: DealId) {
-  closing = desk.outlook.closings.get(id) else return
-  deal = desk.outlook.deal(id)
-  standing = desk.outlook.standing(id)
+  closing = supposed.outlook.closings.get(id) else return
+  deal = supposed.outlook.deal(id)
+  standing = supposed.outlook.standing(id)
 
   <div class="deal">
     <DealButton id={id}/>
@@ -43,7 +43,7 @@ view Card(id: DealId) {
       "{words.closing_date(closing.day, clock.today)} · {words.money(deal.price)}"
     </small>
     if standing is not :on_track | :closed {
-      <small class={words.tone(standing)}>{words.standing(desk.outlook, standing)}</small>
+      <small class={words.tone(standing)}>{words.standing(supposed.outlook, standing)}</small>
     }
     if closing.is_joint() { <small class="joint">"Joint closing"</small> }
   </div>

@@ -1,18 +1,20 @@
 // One deal's row of a timeline: its closing, its deadline and any nights without a home.
 import icons { Icon }
 import ../clock
-import ../desk
 import ../rules/deal { DealId }
 import ../rules/span { Span }
 import ../saved
+import ../supposed
 import ../words
 import ./marker { Marker }
 
 // A stalled deal has no day of its own, so it's drawn at the one that was agreed.
-pub fn marker_day(id: DealId) -> Int { desk.outlook.closing(id).day else desk.outlook.deal(id).day }
+pub fn marker_day(id: DealId) -> Int {
+  supposed.outlook.closing(id).day else supposed.outlook.deal(id).day
+}
 
 pub view Track(id: DealId, span: Span, on.hold: Bool) {
-  live deal = desk.outlook.deal(id)
+  live deal = supposed.outlook.deal(id)
   live day = marker_day(id)
   live origin = if saved.plan.closing(id).day is some(planned) and planned != @day {
     planned
@@ -20,8 +22,8 @@ pub view Track(id: DealId, span: Span, on.hold: Bool) {
     @deal.day
   }
 
-  live standing = desk.outlook.standing(id)
-  live harms = desk.troubles.filter(trouble => trouble.deal == id).map(trouble => trouble.harm)
+  live standing = supposed.outlook.standing(id)
+  live harms = supposed.troubles.filter(trouble => trouble.deal == id).map(trouble => trouble.harm)
 
   <div class="track" id="track-{Int(id)}">
     if @origin != @day { <Slip from={@origin} to={@day} span={span}/> }
@@ -48,7 +50,7 @@ pub view Track(id: DealId, span: Span, on.hold: Bool) {
         class.flipped={span.percent(@day) > 74.0}
         style.--at={span.percent(@day)}
       >
-        <span class="note">{words.standing(desk.outlook, @standing)}</span>
+        <span class="note">{words.standing(supposed.outlook, @standing)}</span>
       </div>
     }
   </div>

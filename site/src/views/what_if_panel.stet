@@ -6,6 +6,7 @@ import ../rules/deal { DealId, Usd }
 import ../rules/dollars { Dollars, or_zero }
 import ../rules/headroom { measure }
 import ../saved
+import ../supposed
 import ../words
 import ./sums { CheckedSum, SumInput }
 import ./typed_cut { cut_field, enter_cut_at_a_press }
@@ -13,13 +14,13 @@ import ./typed_cut { cut_field, enter_cut_at_a_press }
 const longest_slide = 60
 
 pub view WhatIfPanel() {
-  id = desk.subject else return
+  id = supposed.subject else return
 
   <section class="what-if panel" aria-label="What if">
     <header>
       <h2>"What if"</h2>
-      <select aria-label="Deal to try" value={Int(id)} on.change={desk.choose(DealId(value))}>
-        for other in desk.pending {
+      <select aria-label="Deal to try" value={Int(id)} on.change={supposed.choose(DealId(value))}>
+        for other in supposed.pending {
           <option value={Int(other)}>{saved.board.deal(other).address}</option>
         }
       </select>
@@ -47,7 +48,7 @@ view Controls(id: DealId) {
 
 view Delay(id: DealId, expected: Int, safe: Int?) {
   // The slider has the day that's asked for, but the deal may still have to wait for another.
-  live asked: Int = desk.supposition_about(id).day else expected
+  live asked: Int = supposed.about(id).day else expected
   live delay = @asked - expected
   live least = min(@delay, max(clock.today - expected, -longest_slide))
   live most = max(@delay, longest_slide)
@@ -64,9 +65,9 @@ view Delay(id: DealId, expected: Int, safe: Int?) {
     slide((step_from(@asked, direction) - expected).clamp(@least, @most))
   }
 
-  fn slide(days: Int) { desk.suppose_day(id, expected, expected + days) }
+  fn slide(days: Int) { supposed.set_day(id, expected, expected + days) }
 
-  day = desk.outlook.closing(id).day
+  day = supposed.outlook.closing(id).day
 
   <div class="control">
     <label for="delay">"…closes on"</label>
@@ -99,7 +100,7 @@ view Delay(id: DealId, expected: Int, safe: Int?) {
 view Cut(id: DealId, safe: Usd?) {
   live early_entry = enter_cut_at_a_press()
 
-  cut = desk.supposition_about(id).cut
+  cut = supposed.about(id).cut
   typed: Dollars? = if cut == 0 { none } else { Dollars(cut) }
 
   <div class="control">
@@ -112,7 +113,7 @@ view Cut(id: DealId, safe: Usd?) {
           aria-label="Price cut"
           placeholder="0.00"
           amount={typed}
-          on.enter={desk.suppose_cut(id, or_zero(value))}
+          on.enter={supposed.set_cut(id, or_zero(value))}
         />
       </span>
     </CheckedSum>
@@ -123,7 +124,7 @@ view Cut(id: DealId, safe: Usd?) {
       step="500"
       max={saved.board.deal(id).price.to_int(:down) / 5}
       value={cut.to_int(:down)}
-      on.input={desk.suppose_cut(id, Usd(value))}
+      on.input={supposed.set_cut(id, Usd(value))}
     />
     <small>
       match safe {
@@ -142,8 +143,8 @@ view Collapse(id: DealId, stalls: Int) {
       id="collapse"
       type="checkbox"
       role="switch"
-      checked={desk.supposition_about(id).collapses}
-      on.change={desk.suppose_collapse(id, checked)}
+      checked={supposed.about(id).collapses}
+      on.change={supposed.set_collapse(id, checked)}
     />
     <small>
       if stalls == 0 {
