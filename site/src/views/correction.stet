@@ -8,7 +8,7 @@ import ../rules/deal { Amount, Day, DealId }
 import ../rules/dollars { Dollars, or_zero }
 import ../saved
 import ../words
-import ./deal_form { DateInput, Money }
+import ./inputs { DateInput, MoneyField }
 import ./progress { ask_for_day, day_of }
 
 pub view CorrectionForm(id: DealId, on.close) {
@@ -45,7 +45,7 @@ pub view CorrectionForm(id: DealId, on.close) {
           "The {@joint} deals in its circle closed together, so all get this day."
         </p>
       }
-      <Money label="Mortgage payoff and costs" amount={edit @payoff}/>
+      <MoneyField label="Mortgage payoff and costs" amount={edit @payoff}/>
       if @problem is some(problem) { <p class="alert warning" role="alert">{problem}</p> }
       <footer>
         <button type="button" on.click={on.close()}>"Cancel"</button>

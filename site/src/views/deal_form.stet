@@ -1,17 +1,16 @@
 // The form that adds a deal, or edits one.
 import browser
 import time { Date }
-import unicode
 import widgets/dialog
 import ../clock
 import ../desk
 import ../panels
 import ../rules/deal { Deal, DealId, StayDays }
-import ../rules/dollars { Dollars, or_zero }
+import ../rules/dollars { or_zero }
 import ../rules/entry { Entry }
 import ../saved
 import ../words
-import ./sums { CheckedSum }
+import ./inputs { DateInput, FormFigure, MoneyField }
 
 pub view DealForm(id: DealId?) {
   live latest = saved_deal(id)
@@ -127,16 +126,16 @@ view SellerFields(edit entry: Entry) {
 
   <div class="party">
     <Name label="Seller" text={edit @entry.seller}/>
-    <Money label="Sale price" amount={edit @entry.price} required/>
-    <Money label="Mortgage payoff and costs" amount={edit @entry.payoff}/>
+    <MoneyField label="Sale price" amount={edit @entry.price} required/>
+    <MoneyField label="Mortgage payoff and costs" amount={edit @entry.payoff}/>
     <label>
       "Days the seller stays after closing"
-      <Figure
+      <FormFigure
         inputmode="numeric"
         placeholder="0"
         figure={edit @entry.stay_days}
         read={read_stay}
-        problem="Enter from 0 to 365 days."
+        mistake="Enter from 0 to 365 days."
       />
     </label>
     <p>"Sale proceeds" <output>{words.money(proceeds)}</output></p>
@@ -150,8 +149,8 @@ view BuyerFields(edit entry: Entry) {
 
   <div class="party">
     <Name label="Buyer" text={edit @entry.buyer}/>
-    <Money label="Cash needed to close" amount={edit @entry.cash_needed}/>
-    <Money label="Buyer's own cash" amount={edit @entry.own_cash}/>
+    <MoneyField label="Cash needed to close" amount={edit @entry.cash_needed}/>
+    <MoneyField label="Buyer's own cash" amount={edit @entry.own_cash}/>
     <DateField label="Buyer's lease or lodging ends" date={edit @entry.housed_until}/>
     <p>"Needed from a sale" <output>{words.money(gap)}</output></p>
   </div>
@@ -159,43 +158,6 @@ view BuyerFields(edit entry: Entry) {
 
 view Name(label: Str, edit text: Text) {
   <label>{label}<input required pattern={`.*\S.*`} autocomplete="off" value={edit @text}/></label>
-}
-
-pub view Money(label: Str, edit amount: Dollars?, required: Bool = false) {
-  <div>
-    <CheckedSum>
-      <label>
-        {label}
-        <span class="input">
-          <span>"$"</span>
-          <Figure
-            problem="This {Dollars.misfit}."
-            aria-label={label}
-            inputmode="decimal"
-            placeholder="0.00"
-            required={required}
-            figure={edit @amount}
-            read={Dollars.read}
-          />
-        </span>
-      </label>
-    </CheckedSum>
-  </div>
-}
-
-// A sum or a count. It keeps its own text, since a field that's tied to a number would drop a
-// mistake at the click on "Keep editing".
-view Figure<T: Shown + Copy>(edit figure: T?, read: fn(Str) -> T?, problem: Str, ...input) {
-  var text = @figure.map(known => "{known}") else ""
-
-  fn enter(input: Event?) {
-    field = input?.target?.as<HTMLInputElement>() else panic("the event is the field's")
-    typed = unicode.trim(@text)
-    @figure = read(typed)
-    field.set_custom_validity(if typed != "" and @figure is none { problem } else { "" })
-  }
-
-  <input value={edit @text} on.input={enter(browser.event_of(event.handle))} .../>
 }
 
 view DateField(label: Str, edit date: Date?, hint: Str? = none, required: Bool = false) {
@@ -210,13 +172,4 @@ view DateField(label: Str, edit date: Date?, hint: Str? = none, required: Bool =
     />
     if hint is some(text) { <small>{text}</small> }
   </label>
-}
-
-// The field is filled in once, and after that it's only read. One that's tied to a var is emptied
-// by a click elsewhere, such as on "Keep editing", while its date is half typed or doesn't exist.
-// It also gives no date for a year such as 27.
-pub view DateInput(edit date: Date?, ...input) {
-  fn fill_in(field: HTMLInputElement) { field.value = @date.map(known => "{known}") else "" }
-
-  <input type="date" on.mount={fill_in(element)} on.input={@date = Date.parse(value)} .../>
 }

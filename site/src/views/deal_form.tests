@@ -109,10 +109,7 @@ test "a sum that stops the save says what's expected" {
   tab = start_pine_row()
   tab.type("Cash needed to close", "-4")
   tab.click("Save deal")
-  expect tab.has_text(
-    css(".checked-sum", showing: "Cash needed to close"),
-    "Enter dollars and cents",
-  )
+  expect tab.has_text(css(".checked", showing: "Cash needed to close"), "Enter dollars and cents")
 }
 
 const question = "Discard what you typed?"

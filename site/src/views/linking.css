@@ -6,8 +6,8 @@
 .last-line { display: flex; flex-basis: 100%; align-items: start; justify-content: space-between }
 .last-line button { flex: none }
 .wire { display: flex; flex-wrap: wrap; align-items: center; gap: 2px 14px }
-.terms .wire input { width: 3.2rem }
-.mistake { color: var(--harm) }
+.terms .wire :global(input) { width: 3.2rem }
+.wire :global([role="alert"]) { flex-basis: auto; margin-top: 0.4em }
 
 .suggestion { display: flex; align-items: center; justify-content: space-between; gap: 10px; padding: 8px 12px; border: 1px dashed var(--money); border-radius: 10px }
 .suggestion button { flex: none }

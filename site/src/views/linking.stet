@@ -1,7 +1,6 @@
 // The controls that link a purchase to the sales that fund it.
 import icons { Icon }
 import text_search
-import unicode
 import widgets/combobox
 import ../clock
 import ../desk
@@ -13,7 +12,7 @@ import ../rules/matching { possible_sales, suggestions }
 import ../rules/spelling { as_read }
 import ../saved
 import ../words
-import ./sums { CheckedSum, SumInput }
+import ./inputs { Checked, InstantFigure, ask_for_sum }
 
 pub view SalePicker(purchase: DealId) {
   var query = ""
@@ -56,17 +55,19 @@ pub view LinkTerms(link: Link) {
       />
       "Lives there"
     </label>
-    <CheckedSum>
+    <Checked expected={ask_for_sum}>
       <label>
         "Up to $"
-        <SumInput
+        <InstantFigure
+          inputmode="decimal"
           aria-label="Most to take from {address}"
           placeholder="all of it"
-          amount={link.limit.map(amount => Dollars(amount))}
+          figure={link.limit.map(amount => Dollars(amount))}
+          read={Dollars.read}
           on.enter={revise(Link { ..link, limit: value?.amount })}
         />
       </label>
-    </CheckedSum>
+    </Checked>
     <div class="last-line">
       <Wire link={link} address={address}/>
       <button
@@ -80,51 +81,28 @@ pub view LinkTerms(link: Link) {
   </div>
 }
 
-// Like a SumInput, this keeps its own text, so that a mistake stays marked.
 view Wire(link: Link, address: Str) {
-  live shown = "{link.wire_days}"
-  var text = @shown
-  live typed = read_wire_days(@text)
-
-  task follow_link {
-    restart on @shown
-
-    @text = @shown
-  }
-
-  fn enter() {
-    wire_days = @typed else return
-    revise(Link { ..link, wire_days })
-
-    // The days may stay as they were, and then the field has to go back to them.
-    @text = @shown
-  }
-
   <div class="wire">
-    <label>
-      "Days to wire"
-      <input
-        inputmode="numeric"
-        aria-label="Days to wire from {address}"
-        aria-invalid={@typed is none}
-        placeholder="0"
-        value={edit @text}
-        on.change={enter()}
-      />
-    </label>
-    if saved.plan.payment(link) is some(payment) {
-      <small class="payment muted">{words.payment(payment, clock.today)}</small>
-    }
-    if @typed is none {
-      <small class="mistake" role="alert">"Enter from 0 to 10 days."</small>
-    }
+    <Checked expected="Enter from 0 to 10 days.">
+      <label>
+        "Days to wire"
+        <InstantFigure
+          inputmode="numeric"
+          aria-label="Days to wire from {address}"
+          placeholder="0"
+          figure={some(link.wire_days)}
+          read={read_wire_days}
+          on.enter={revise(Link { ..link, wire_days: value else 0 })}
+        />
+      </label>
+      if saved.plan.payment(link) is some(payment) {
+        <small class="payment muted">{words.payment(payment, clock.today)}</small>
+      }
+    </Checked>
   </div>
 }
 
-fn read_wire_days(text: Str) -> WireDays? {
-  figure = unicode.trim(text)
-  if figure == "" { 0 } else { WireDays.of(try figure.to_int()) }
-}
+fn read_wire_days(text: Str) -> WireDays? { WireDays.of(try text.to_int()) }
 
 fn revise(link: Link) { desk.change(board => board.revise_link(link)) }
 

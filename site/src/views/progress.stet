@@ -8,7 +8,7 @@ import ../panels
 import ../rules/deal { Day, Deal, DealId, Stage, first_day }
 import ../saved
 import ../words
-import ./deal_form { DateInput }
+import ./inputs { DateInput }
 
 pub fn move_to_stage(id: DealId, stage: Stage) {
   before = copy saved.board.deals.get(id) else return

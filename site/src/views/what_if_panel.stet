@@ -8,7 +8,7 @@ import ../rules/headroom { measure }
 import ../saved
 import ../supposed
 import ../words
-import ./sums { CheckedSum, SumInput }
+import ./inputs { Checked, InstantFigure, ask_for_sum }
 import ./typed_cut { cut_field, enter_cut_at_a_press }
 
 const longest_slide = 60
@@ -105,18 +105,20 @@ view Cut(id: DealId, safe: Usd?) {
 
   <div class="control">
     <label for={cut_field}>"…has its price cut by"</label>
-    <CheckedSum>
+    <Checked expected={ask_for_sum}>
       <span class="input">
         <span>"$"</span>
-        <SumInput
+        <InstantFigure
+          inputmode="decimal"
           id={cut_field}
           aria-label="Price cut"
           placeholder="0.00"
-          amount={typed}
+          figure={typed}
+          read={Dollars.read}
           on.enter={supposed.set_cut(id, or_zero(value))}
         />
       </span>
-    </CheckedSum>
+    </Checked>
     <input
       type="range"
       aria-label="Price cut in dollars"
