@@ -2,7 +2,7 @@
 import locale
 import time
 import ./rules/board { Board, Refusal }
-import ./rules/deal { Deal, DealId, Usd }
+import ./rules/deal { Deal, DealId, Usd, first_day }
 import ./rules/forecast { Forecast, Payment, Standing }
 import ./rules/troubles { Harm, Trouble }
 import ./rules/what_if { Consequences, WhatIf }
@@ -112,7 +112,13 @@ pub fn consequences(found: Consequences) -> Text {
   parts.join(" · ")
 }
 
-pub const ask_for_closing_day = "Enter today's date or an earlier one."
+const ask_for_earlier_day = "Enter today's date or an earlier one."
+
+// What's said of a closing's date that's blank or out of range.
+pub fn unfit_closing_day(typed: time.Date?) -> Text {
+  is_too_early = typed is some(known) and known.day_number() < first_day
+  if is_too_early { "Enter a date in 2000 or later." } else { ask_for_earlier_day }
+}
 
 pub const changed_elsewhere =
   "Another tab has just changed this deal. Saving replaces its figures with these."
@@ -136,7 +142,7 @@ pub fn refusal(board: Board, reason: Refusal, today: Int) -> Text {
     :before_sale(id) => "That's before the sale of {board.deal(id).address} closed."
     :not_arrived(id, day) =>
       "The proceeds of {board.deal(id).address} don't arrive until {date(day, today)}."
-    :after_today => ask_for_closing_day
+    :after_today => ask_for_earlier_day
     :buyer_short(id, amount) => "The buyer of {board.deal(id).address} is {money(amount)} short."
     :seller_short(id, amount) =>
       "The seller of {board.deal(id).address} owes {money(amount)} more than its price."

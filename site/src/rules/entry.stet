@@ -40,7 +40,7 @@ pub fn Entry.to_deal(self) -> Deal? {
     address: unicode.trim(@address),
     seller: unicode.trim(@seller),
     buyer: unicode.trim(@buyer),
-    day: try day_of(try @day),
+    day: try day_of(@day),
     deadline: if @deadline is some(date) { try day_of(date) } else { none },
     price: try @price?.amount,
     payoff: or_zero(@payoff),
@@ -51,7 +51,8 @@ pub fn Entry.to_deal(self) -> Deal? {
   }
 }
 
-fn day_of(date: Date) -> Day? { Day.of(date.day_number()) }
+// This is none for a date that's blank or out of range.
+pub fn day_of(date: Date?) -> Day? { Day.of((try date).day_number()) }
 
 test "a form that's saved untouched changes no figure" (any_deal: Deal) {
   deal = Deal {

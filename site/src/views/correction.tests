@@ -2,7 +2,7 @@
 import json
 import test_tabs { BrowserTab, css, role }
 import ../rules/board { Board }
-import ../rules/deal { Deal }
+import ../rules/deal { Day, Deal }
 import ../rules/helpers { elm, february, oak, today, wired }
 import ./pages {
   deal_dates, findings, go_through_backup, open_board, payments, save_unheard, set_stage, status,

@@ -10,21 +10,21 @@ import ../rules/dollars { or_zero }
 import ../rules/entry { Entry }
 import ../saved
 import ../words
-import ./inputs { DateInput, FormFigure, MoneyField }
+import ./inputs { DateInput, FormFigure, MoneyField, Warning }
 
 pub view DealForm(id: DealId?) {
   live latest = saved_deal(id)
   var original = saved_deal(id)
   var entry = entry_for(saved_deal(id))
   live title = if id is none { "Add a deal" } else { "Edit the deal" }
-  var problem: Text? = none
+  var warning: Text? = none
   var is_asking = false
 
   fn submit() {
     deal = @entry.to_deal() else return
-    @problem = none
+    @warning = none
     save(id, deal) catch refusal {
-      @problem = words.refusal(saved.board, refusal, clock.today)
+      @warning = words.refusal(saved.board, refusal, clock.today)
       Window.scroll_into_view("deal-refusal")
     }
   }
@@ -46,7 +46,7 @@ pub view DealForm(id: DealId?) {
     <form on.submit={submit()}>
       <h2>{@title}</h2>
       if @latest != @original {
-        <p class="alert warning" role="alert">{words.changed_elsewhere}</p>
+        <Warning text={words.changed_elsewhere}/>
       }
       <Name label="Address" text={edit @entry.address}/>
       <div class="pair">
@@ -58,9 +58,7 @@ pub view DealForm(id: DealId?) {
         />
       </div>
       <div class="pair"><SellerFields entry={edit @entry}/><BuyerFields entry={edit @entry}/></div>
-      if @problem is some(problem) {
-        <p id="deal-refusal" class="alert warning" role="alert">{problem}</p>
-      }
+      <Warning id="deal-refusal" text={@warning}/>
       <footer>
         <button type="button" on.click={leave(id)}>"Cancel"</button>
         <button class="primary">"Save deal"</button>

@@ -110,3 +110,8 @@ pub view DateInput(edit date: Date?, ...input) {
 
   <input type="date" on.mount={fill_in(element)} on.input={@date = Date.parse(value)} .../>
 }
+
+// A form's warning, while it has one.
+pub view Warning(text: Str?, ...p) {
+  if text is some(shown) { <p class="alert warning" role="alert" ...>{shown}</p> }
+}

@@ -5,10 +5,12 @@ import widgets/toasts
 import ../clock
 import ../desk
 import ../panels
-import ../rules/deal { Day, Deal, DealId, Stage, first_day }
+import ../rules/deal { Day, Deal, DealId, Stage }
+import ../rules/entry { day_of }
 import ../saved
 import ../words
-import ./inputs { DateInput }
+import ./closing_day { ClosingDayField, obstacle }
+import ./inputs { Warning }
 
 pub fn move_to_stage(id: DealId, stage: Stage) {
   before = copy saved.board.deals.get(id) else return
@@ -47,23 +49,21 @@ pub view StagePicker(id: DealId) {
 
 pub view ClosingDialog(id: DealId) {
   var date: Date? = Date.from_day_number(clock.today)
-  live day = day_of(@date)
   live members = saved.plan.closing(id).joint
-  live problem: Text? = if @day is some(day) { obstacle(id, day) } else { ask_for_day(@date) }
-
+  live warning = obstacle(@date, day => saved.board.check_closing(id, day, clock.today))
   live title = if @members.size > 1 { "Record a joint closing" } else { "Record the closing" }
 
   <dialog.AlertDialog class="closing" aria-label={@title} on.close={panels.stop_closing()}>
-    <form on.submit={if @day is some(day) { close(id, day) }}>
+    <form on.submit={if day_of(@date) is some(day) { close(id, day) }}>
       <h2>{@title}</h2>
       <ul class="list">
         for member in @members { <Transfers purchase={member}/> }
       </ul>
-      <label>"Day it closed" <DateInput date={edit @date}/></label>
-      if @problem is some(problem) { <p class="alert warning" role="alert">{problem}</p> }
+      <ClosingDayField date={edit @date}/>
+      <Warning text={@warning}/>
       <footer>
         <button type="button" on.click={panels.stop_closing()}>"Cancel"</button>
-        <button class="primary" disabled={@problem is not none}>
+        <button class="primary" disabled={@warning is not none}>
           if @members.size > 1 { "Close {@members.size} deals together" } else { "Close the deal" }
         </button>
       </footer>
@@ -82,22 +82,6 @@ view Transfers(purchase: DealId) {
       }
     </div>
   </li>
-}
-
-pub fn day_of(date: Date?) -> Day? { Day.of((try date).day_number()) }
-
-// What's said of a date that `day_of` turns down.
-pub fn ask_for_day(date: Date?) -> Text {
-  is_too_early = date is some(typed) and typed.day_number() < first_day
-  if is_too_early { "Enter a date in 2000 or later." } else { words.ask_for_closing_day }
-}
-
-fn obstacle(id: DealId, day: Day) -> Text? {
-  saved.board.check_closing(id, day, clock.today) catch refusal {
-    return words.refusal(saved.board, refusal, clock.today)
-  }
-
-  none
 }
 
 fn close(id: DealId, day: Day) {
