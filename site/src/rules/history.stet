@@ -29,6 +29,7 @@ pub fn History.undoes_what_if(self) -> Bool { @done.last() is some(:what_if(_)) 
 pub fn History.redoes_saved_change(self) -> Bool { @undone.last() is some(:saved_change(_)) }
 
 // Replaces the what-if. If that supposes anything different, it becomes the latest step.
+// Otherwise it's no step, though its parts may be in a new order.
 pub fn History.suppose(edit self, what_if: WhatIf) {
   if what_if == @what_if() { return @amend(what_if) }
   @done.retain(step => step is :saved_change(_))

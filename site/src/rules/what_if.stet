@@ -7,7 +7,7 @@ import ./troubles { Harm, Household, Trouble, by_household, find_all, is_real }
 // What's supposed about one deal.
 pub data Supposition { day: Day? = none, cut: Amount = 0, collapses: Bool = false }
 
-// All that's supposed, in the order that the deals were first touched.
+// All that's supposed, in the order that the what-if's bar lists it.
 pub type WhatIf = Map<DealId, Supposition>
 
 pub fn Supposition.applied_to(self, deal: Deal) -> Deal {
