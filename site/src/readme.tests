@@ -10,6 +10,7 @@ with test_tabs
 
 // The days are a whole week, Memorial Day's long weekend, and a New Year's Eve.
 test "the example runs as shown, whatever today is" {
+  set_time_limit(120s)
   days_on = each(0, 1, 2, 3, 4, 5, 6, 88, 89, 91, 305)
   _ = tasks.sleep(24h * days_on)
   tab = open_tab("/")
